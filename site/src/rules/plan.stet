@@ -1,0 +1,60 @@
+// A finished designation, and the way that each of its shares goes when people die.
+import json { Json }
+import ./money { Percent }
+
+// Someone who is named in several places has the same id in each.
+pub type PersonId = Text
+
+pub data Person is Json { id: PersonId, name: Text, children: List<Person> = [] }
+
+// What the signer chose for a share whose beneficiary dies first.
+pub type Lapse is Json = down | across | backups
+
+pub type SharePercent = Percent where 0 < it <= 100
+
+pub data Share is Json {
+  beneficiary: Person,
+  relationship: Text = "",
+  percent: SharePercent,
+  lapse: Lapse,
+  backups: List<Person> = [],
+}
+
+pub data Plan is Json { shares: List<Share> }
+  where shares.sum(share => share.percent.units) == 100_00
+
+// The way that a share actually goes, once it's known who has died.
+pub type Route = kept | down | across | backups | nobody
+
+// Whether this person, or anyone descended from them, is living.
+pub fn line_survives(person: Person, dead: [PersonId]) -> Bool {
+  not dead.has(person.id) or person.children.any(child => line_survives(child, dead))
+}
+
+// The children who count when a share passes down from this person.
+pub fn surviving_lines(parent: Person, dead: [PersonId]) -> List<Person> {
+  parent.children.filter(child => line_survives(child, dead))
+}
+
+pub fn Plan.surviving_shares(self, dead: [PersonId]) -> List<Share> {
+  @shares.filter(share => not dead.has(share.beneficiary.id))
+}
+
+pub fn Share.surviving_backups(self, dead: [PersonId]) -> List<Person> {
+  @backups.filter(backup => not dead.has(backup.id))
+}
+
+// A lapsed share goes where the signer chose, or to its backups if nobody is living there.
+pub fn Plan.route(self, share: Share, dead: [PersonId]) -> Route {
+  claim (result == :kept) == not dead.has(share.beneficiary.id)
+  claim if result == :nobody {
+    every backup in share.backups { dead.has(backup.id) }
+  }
+
+  if not dead.has(share.beneficiary.id) { return :kept }
+  match share.lapse {
+    :down if not surviving_lines(share.beneficiary, dead).is_empty() => :down
+    :across if not @surviving_shares(dead).is_empty() => :across
+    else => if share.surviving_backups(dead).is_empty() { :nobody } else { :backups }
+  }
+}
