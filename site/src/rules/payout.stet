@@ -1,0 +1,123 @@
+// Divides a sample payment under a plan, once some people have been crossed out.
+import ./money { Money, divide, divide_equally }
+import ./plan { Person, PersonId, Plan, Route, Share, line_survives, surviving_lines }
+
+pub data Payment { to: PersonId, name: Text, amount: Money }
+
+// What became of one share.
+pub data Outcome { amount: Money, route: Route, payments: List<Payment>, unassigned: Money }
+
+// One scenario. It has an outcome for each of the plan's shares, in the same order.
+pub type Payout {
+  pub readonly sample: Money,
+  pub readonly dead: List<PersonId>,
+  pub readonly outcomes: List<Outcome>,
+}
+  // The payments and the unassigned remainder add up to the sample, to the cent.
+  claim @outcomes.sum(outcome => cents_in(outcome.payments))
+      + @outcomes.sum(outcome => outcome.unassigned.units)
+    == @sample.units
+  // Nobody who is crossed out is paid, and no figure is negative to make the sum come out.
+  claim every outcome in @outcomes {
+    go_to_the_living(outcome.payments, @dead) and outcome.unassigned >= 0
+  }
+
+spec fn cents_in(payments: [Payment]) -> Int { payments.sum(payment => payment.amount.units) }
+
+spec fn go_to_the_living(payments: [Payment], dead: [PersonId]) -> Bool {
+  every payment in payments { not dead.has(payment.to) and payment.amount >= 0 }
+}
+
+pub fn pay_out(plan: Plan, sample: Money, dead: [PersonId]) -> Payout {
+  require sample >= 0
+  claim result.sample == sample and result.dead == dead
+  claim result.outcomes.size == plan.shares.size
+  claim every at, outcome in result.outcomes {
+    follows_route(outcome, plan.route(plan.shares[at], dead))
+  }
+
+  amounts = divide(sample, plan.shares.map(share => share.percent.units))
+  var outcomes = List<Outcome>()
+  for at, share in plan.shares { outcomes.push(settle(plan, share, amounts[at], dead)) }
+  Payout { sample, dead, outcomes }
+}
+
+// A share is unassigned only if it has nobody to go to, and then all of it is.
+pub spec fn follows_route(outcome: Outcome, route: Route) -> Bool {
+  outcome.route == route and outcome.unassigned == if route == :nobody { outcome.amount } else { 0 }
+}
+
+fn settle(plan: Plan, share: Share, amount: Money, dead: [PersonId]) -> Outcome {
+  proved require amount >= 0
+  claim cents_in(result.payments) + result.unassigned.units == amount.units
+  claim go_to_the_living(result.payments, dead) and result.unassigned >= 0
+  claim follows_route(result, plan.route(share, dead))
+
+  route = plan.route(share, dead)
+  payments: List<Payment> = match route {
+    :kept | :down => pay_line(share.beneficiary, amount, dead)
+    :across => pay_across(plan, amount, dead)
+    :backups => pay_backups(share, amount, dead)
+    :nobody => []
+  }
+
+  Outcome { amount, route, payments, unassigned: if route == :nobody { amount } else { 0 } }
+}
+
+// Pays a person if they're living. Otherwise each child whose line survives gets an equal part,
+// which passes on in the same way.
+fn pay_line(person: Person, amount: Money, dead: [PersonId]) -> List<Payment> {
+  proved require amount >= 0 and line_survives(person, dead)
+  claim cents_in(result) == amount.units and go_to_the_living(result, dead)
+
+  if not dead.has(person.id) { return [payment_to(person, amount)] }
+  heirs = surviving_lines(person, dead)
+  parts = divide_equally(amount, heirs.size)
+  var payments = List<Payment>()
+  for at, heir in heirs { payments.append(pay_line(heir, parts[at], dead)) }
+  payments
+}
+
+fn pay_across(plan: Plan, amount: Money, dead: [PersonId]) -> List<Payment> {
+  proved require amount >= 0 and not plan.surviving_shares(dead).is_empty()
+  claim cents_in(result) == amount.units and go_to_the_living(result, dead)
+
+  others = plan.surviving_shares(dead)
+  parts = divide(amount, others.map(other => other.percent.units))
+  pay_each(others.map(other => other.beneficiary), parts)
+}
+
+fn pay_backups(share: Share, amount: Money, dead: [PersonId]) -> List<Payment> {
+  proved require amount >= 0 and not share.surviving_backups(dead).is_empty()
+  claim cents_in(result) == amount.units and go_to_the_living(result, dead)
+
+  backups = share.surviving_backups(dead)
+  pay_each(backups, divide_equally(amount, backups.size))
+}
+
+fn pay_each(people: [Person], parts: [Money]) -> List<Payment> {
+  proved require people.size == parts.size
+  claim cents_in(result) == parts.sum(part => part.units) and result.size == people.size
+  claim every at, payment in result { payment.to == people[at].id and payment.amount == parts[at] }
+
+  var payments = List<Payment>()
+  for at, person in people { payments.push(payment_to(person, parts[at])) }
+  payments
+}
+
+fn payment_to(person: Person, amount: Money) -> Payment {
+  Payment { to: person.id, name: person.name, amount }
+}
+
+// What this share pays someone, who may inherit along more than one line.
+pub fn Outcome.paid_to(self, id: PersonId) -> Money {
+  @payments.sum(payment => if payment.to == id { payment.amount } else { 0 })
+}
+
+pub fn Payout.paid_to(self, id: PersonId) -> Money {
+  claim if @dead.has(id) { result == 0 }
+
+  @outcomes.sum(outcome => outcome.paid_to(id))
+}
+
+pub fn Payout.unassigned(self) -> Money { @outcomes.sum(outcome => outcome.unassigned) }
