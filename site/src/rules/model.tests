@@ -1,0 +1,104 @@
+// Compares the payments with a slow model on generated plans. The model asks what exact fraction
+// reaches one person, and shares no code with the rules.
+import ./families { person, share }
+import ./gaps { gaps }
+import ./money { Money, Percent }
+import ./payout { pay_out }
+import ./plan { Lapse, Person, Plan, Share }
+
+// There are few people, so that one of them is often named in several places.
+type Name = ann | bob | cat | dee | eli | fay
+type Weight = Int where 1 <= it <= 9
+type Few<T> = List<T> where it.size <= 3
+
+data Sketch {
+  name: Name,
+  weight: Weight,
+  lapse: Lapse,
+  children: Few<(Name, Few<Name>)>,
+  backups: Few<Name>,
+}
+
+fn people(names: [Name]) -> List<Person> { names.map(name => person(name.name)) }
+
+fn plan_of(sketches: [Sketch]) -> Plan {
+  whole: Percent = 100
+  percents =
+    whole.split_by_weights(sketches.map(sketch => Int(sketch.weight))) else panic("no weights")
+  var shares = List<Share>()
+  for at, sketch in sketches {
+    children =
+      sketch.children.map(((child, theirs)) => person(child.name, children: people(theirs)))
+    beneficiary = person(sketch.name.name, children: children)
+    shares.push(share(beneficiary, percents[at], sketch.lapse, backups: people(sketch.backups)))
+  }
+
+  Plan { shares }
+}
+
+// Everyone who takes from this person's line, each with their fraction of it.
+fn takers(head: Person, dead: [Text]) -> List<(Text, F64)> {
+  if not dead.has(head.id) { return [(head.id, 1.0)] }
+  branches = head.children.map(child => takers(child, dead)).filter(branch => branch.size > 0)
+  branches.flat_map(branch => branch.map(((id, part)) => (id, part / F64(branches.size))))
+}
+
+fn among_living(weighted: [(Text, F64)], dead: [Text]) -> List<(Text, F64)> {
+  living = weighted.filter(((id, _)) => not dead.has(id))
+  whole = living.sum(((_, weight)) => weight)
+  living.map(((id, weight)) => (id, weight / whole))
+}
+
+fn takers_of_share(plan: Plan, lapsed: Share, dead: [Text]) -> List<(Text, F64)> {
+  if not dead.has(lapsed.beneficiary.id) { return [(lapsed.beneficiary.id, 1.0)] }
+  down = takers(lapsed.beneficiary, dead)
+  across =
+    among_living(plan.shares.map(other => (other.beneficiary.id, F64(other.percent.units))), dead)
+  backups = among_living(lapsed.backups.map(backup => (backup.id, 1.0)), dead)
+  if lapsed.lapse == :down and down.size > 0 { return down }
+  if lapsed.lapse == :across and across.size > 0 { return across }
+  if backups.size > 0 { backups } else { [("nobody", 1.0)] }
+}
+
+fn fraction_for(id: Str, plan: Plan, dead: [Text]) -> F64 {
+  var fraction = 0.0
+  for each_share in plan.shares {
+    for (taker, part) in takers_of_share(plan, each_share, dead) {
+      if taker == id { fraction += part * F64(each_share.percent.units) / 10_000.0 }
+    }
+  }
+
+  fraction
+}
+
+test "everyone gets their exact fraction, give or take the rounding" (
+  first: Sketch,
+  rest: Few<Sketch>,
+  died: List<Name>,
+  cents: u32,
+) {
+  plan = plan_of([first] + rest)
+  dead: List<Text> = died.map(name => "{name.name}")
+  payout = pay_out(plan, Money.units(cents), dead)
+  for name in Name.all {
+    // Each payment has been rounded at most three times, by less than a cent each time.
+    payments =
+      payout.outcomes.sum(outcome => outcome.payments.count(payment => payment.to == name.name))
+    exact = fraction_for(name.name, plan, dead) * F64(cents)
+    expect (F64(payout.paid_to(name.name).units) - exact).abs() <= F64(3 * payments)
+  }
+
+  stranded = payout.outcomes.count(outcome => outcome.route == :nobody)
+  exact = fraction_for("nobody", plan, dead) * F64(cents)
+  expect (F64(payout.unassigned().units) - exact).abs() <= F64(stranded)
+}
+
+test "the gaps are the shares that the model strands after any one death" (
+  first: Sketch,
+  rest: Few<Sketch>,
+) {
+  plan = plan_of([first] + rest)
+  expect gaps(plan) == plan.shares.filter(
+    lapsed => Name.all.any(name => takers_of_share(plan, lapsed, ["{name.name}"])[0].0 == "nobody")
+  )
+}
