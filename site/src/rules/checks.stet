@@ -1,0 +1,111 @@
+// Says what's missing or wrong on a form, and turns a form with no problems into a plan.
+import ./family { Family, id_for, is_named, tidy }
+import ./form { Entry, EntryId, Form }
+import ./money { percent_text }
+import ./plan { Plan, Share }
+
+// The part of the form where a problem can be put right.
+pub type Field = name(EntryId) | percent(EntryId) | lapse(EntryId) | whole_form
+
+// A blank is something that hasn't been filled in yet, which isn't shown as a mistake.
+pub data Problem { field: Field, message: Text, is_blank: Bool = false }
+
+pub fn problems(form: Form) -> List<Problem> {
+  family = Family(form)
+  var found = List<Problem>()
+  for entry in form.entries {
+    if name_problem(form, family, entry) is some(problem) { found.push(problem) }
+    found.append(terms_problems(form, entry))
+  }
+
+  if total_problem(form) is some(problem) { found.push(problem) }
+  found
+}
+
+pub fn plan_from(form: Form) -> Plan? {
+  if not problems(form).is_empty() { return none }
+  family = Family(form)
+  var shares = List<Share>()
+  for entry in form.beneficiaries() {
+    terms = try entry.terms()
+    backups = form.with_role(:backup_for(entry.id)).filter(is_named)
+    shares.push(Share {
+      beneficiary: family.person(id_for(entry.name)),
+      relationship: tidy(terms.relationship),
+      percent: try entry.percent(),
+      lapse: try terms.lapse,
+      backups: backups.map(backup => family.person(id_for(backup.name))),
+    })
+  }
+
+  Plan { shares }
+}
+
+// What to call a beneficiary, who may have no name yet.
+pub fn title_of(form: Form, beneficiary: Entry) -> Text {
+  if is_named(beneficiary) { return tidy(beneficiary.name) }
+  "beneficiary {form.beneficiaries().count(other => other.id <= beneficiary.id)}"
+}
+
+fn name_problem(form: Form, family: Family, entry: Entry) -> Problem? {
+  field = Field.name(entry.id)
+  if is_named(entry) {
+    return Problem { field, message: try name_clash(form, family, entry) }
+  }
+
+  if entry.role is :beneficiary(_) {
+    return Problem { field, message: "Enter a name for {title_of(form, entry)}.", is_blank: true }
+  }
+
+  // An empty row for a child or a backup is just left out, unless that would lose someone.
+  if not form.with_role(:child_of(entry.id)).any(is_named) { return none }
+  Problem { field, message: "A child who has children listed needs a name too." }
+}
+
+fn name_clash(form: Form, family: Family, entry: Entry) -> Text? {
+  (id, name) = (id_for(entry.name), tidy(entry.name))
+  advice = "If these are two people, tell them apart with a middle name or “Jr.”"
+  earlier = form.entries.filter(other => other.id < entry.id and other.is_listed_with(entry))
+  if earlier.any(other => id_for(other.name) == id) { return "{name} is listed twice. {advice}" }
+
+  above = id_for((try form.entry(try entry.listed_under())).name)
+  match entry.role {
+    :backup_for(_) if above == id => "{name} can't be their own backup. {advice}"
+    :child_of(_) if family.descendants_of(id).has(above) =>
+      "{name} can't be their own descendant. {advice}"
+    else => none
+  }
+}
+
+fn terms_problems(form: Form, entry: Entry) -> List<Problem> {
+  terms = entry.terms() else return []
+  who = title_of(form, entry)
+  var found = List<Problem>()
+  if entry.percent() is none {
+    message = "Give {who} a share from 0.01% to 100%, with at most two decimals."
+    found.push(Problem { field: :percent(entry.id), message, is_blank: terms.percent.is_blank() })
+  }
+
+  if terms.lapse is none {
+    message = "Choose where the share goes if {who} dies first."
+    found.push(Problem { field: :lapse(entry.id), message, is_blank: true })
+  }
+
+  found
+}
+
+fn total_problem(form: Form) -> Problem? {
+  if form.beneficiaries().is_empty() {
+    return Problem { field: :whole_form, message: "Name at least one beneficiary.", is_blank: true }
+  }
+
+  total = form.total_percent()
+  if total == 100 { return none }
+  cure = if total < 100 {
+    "Give out the other {percent_text(100 - total)}."
+  } else {
+    "Take back {percent_text(total - 100)}."
+  }
+
+  Problem { field: :whole_form, message: "The shares total {percent_text(total)}. {cure}" }
+}

@@ -1,0 +1,95 @@
+import ./example { example_form }
+import ./form { Terms }
+import ./payout { pay_out }
+
+fn add_beneficiary(edit form: Form, name: Str, percent: Str) -> ignorable EntryId {
+  form.add(:beneficiary(Terms { percent, lapse: :down }), name: name)
+}
+
+fn messages(form: Form) -> List<Text> {
+  problems(form).map(problem => "{problem.message.cut_text(" If these").0}")
+}
+
+test "the example has no problems, and an empty form has no plan" {
+  expect messages(example_form()).is_empty() and plan_from(example_form()) is not none
+  expect messages(Form()) == ["Name at least one beneficiary."] and plan_from(Form()) is none
+}
+
+test "a new beneficiary's blanks are listed, but not as mistakes" {
+  var form = example_form()
+  _ = form.add_beneficiary()
+  expect messages(form) == [
+    "Enter a name for beneficiary 5.",
+    "Give beneficiary 5 a share from 0.01% to 100%, with at most two decimals.",
+    "Choose where the share goes if beneficiary 5 dies first.",
+  ]
+  expect problems(form).all(problem => problem.is_blank)
+}
+
+test "the shares have to total exactly 100" {
+  var form = Form()
+  add_beneficiary(edit form, "Ann", "99.99")
+  expect messages(form) == ["The shares total 99.99%. Give out the other 0.01%."]
+  add_beneficiary(edit form, "Bob", "5")
+  expect messages(form) == ["The shares total 104.99%. Take back 4.99%."]
+}
+
+test "nobody is listed twice in one list, or as their own backup" {
+  var form = Form()
+  ann = add_beneficiary(edit form, "Ann Lée", "50")
+  add_beneficiary(edit form, " ANN  LÉE", "50")
+  form.add(:backup_for(ann), name: "ann lée")
+  for _ in 0..2 { form.add(:child_of(ann), name: "Bob") }
+  form.add(:backup_for(ann), name: "Bob")
+  expect messages(form)
+    == ["ANN LÉE is listed twice.", "ann lée can't be their own backup.", "Bob is listed twice."]
+}
+
+test "nobody descends from themselves, even by way of another beneficiary" {
+  var form = Form()
+  ann = add_beneficiary(edit form, "Ann", "50")
+  bob = add_beneficiary(edit form, "Bob", "50")
+  child = form.add(:child_of(ann), name: "Ann")
+  expect messages(form) == ["Ann can't be their own descendant."]
+  form.rename(child, "Bob")
+  form.add(:child_of(bob), name: "Ann")
+  expect messages(form)
+    == ["Bob can't be their own descendant.", "Ann can't be their own descendant."]
+}
+
+test "an empty row is left out, unless someone is listed under it" {
+  var form = Form()
+  ann = add_beneficiary(edit form, "Ann", "100")
+  alone = plan_from(form)
+  form.add(:backup_for(ann), name: " ")
+  child = form.add(:child_of(ann))
+  expect alone is not none and plan_from(form) == alone
+  form.add(:child_of(child), name: "Cat")
+  expect messages(form) == ["A child who has children listed needs a name too."]
+}
+
+test "a person's children count wherever that person is named" {
+  var form = Form()
+  ann = add_beneficiary(edit form, "Ann", "70")
+  form.add(:child_of(ann), name: "bob")
+  bob = add_beneficiary(edit form, "Bob", "30")
+  form.add(:child_of(bob), name: "Cat")
+  plan = plan_from(form) else panic("the form is complete")
+  expect plan.shares[0].beneficiary.children[0].name == "Bob"
+  expect pay_out(plan, 100, ["ann", "bob"]).paid_to("cat") == 100
+}
+
+type Name = blank | ann | bob | cat | dee
+type Row = Int where 1 <= it <= 6
+
+test "any form has either a problem or a plan" (additions: List<(Row, Bool, Name)>) {
+  var form = Form()
+  add_beneficiary(edit form, "ann", "50")
+  add_beneficiary(edit form, "bob", "50")
+  for (row, is_child, name) in additions {
+    above = min(row, form.entries.size)
+    typed = if name == :blank { "" } else { name.name }
+    form.add(if is_child { :child_of(above) } else { :backup_for(above) }, name: typed)
+    expect problems(form).is_empty() == (plan_from(form) is not none)
+  }
+}
