@@ -5,6 +5,7 @@ import ./gaps { gaps }
 import ./money { Money, Percent }
 import ./payout { pay_out }
 import ./plan { Lapse, Person, Plan, Share }
+import ./roster { roster }
 
 // There are few people, so that one of them is often named in several places.
 type Name = ann | bob | cat | dee | eli | fay
@@ -101,4 +102,16 @@ test "the gaps are the shares that the model strands after any one death" (
   expect gaps(plan) == plan.shares.filter(
     lapsed => Name.all.any(name => takers_of_share(plan, lapsed, ["{name.name}"])[0].0 == "nobody")
   )
+}
+
+test "the roster's rows and the remainder hold the whole sample" (
+  first: Sketch,
+  rest: Few<Sketch>,
+  died: List<Name>,
+  cents: u32,
+) {
+  plan = plan_of([first] + rest)
+  payout = pay_out(plan, Money.units(cents), died.map(name => "{name.name}"))
+  expect roster(plan).sum(member => payout.paid_to(member.id)) + payout.unassigned()
+    == Money.units(cents)
 }

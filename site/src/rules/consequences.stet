@@ -1,0 +1,88 @@
+// Tells what happened in a scenario in plain sentences, and tries each single death.
+import ./money { Money, dollars }
+import ./payout { Outcome, Payout, pay_out }
+import ./plan { Person, PersonId, Plan, Share }
+import ./roster { roster }
+
+// What one death would do. It has no sentences if the payments would stay as they are.
+pub data SingleDeath {
+  key id: PersonId,
+  name: Text,
+  sentences: List<Text>,
+  unassigned: Money,
+  leaves_gap: Bool,
+}
+
+pub fn single_deaths(plan: Plan, sample: Money) -> List<SingleDeath> {
+  roster(plan).map(member => {
+    payout = pay_out(plan, sample, [member.id])
+    SingleDeath {
+      id: member.id,
+      name: member.name,
+      sentences: explain(plan, payout),
+      unassigned: payout.unassigned(),
+      leaves_gap: payout.outcomes.any(outcome => outcome.route == :nobody),
+    }
+  })
+}
+
+// Explains each share that has lapsed.
+pub fn explain(plan: Plan, payout: Payout) -> List<Text> {
+  var explained = List<Text>()
+  for at, share in plan.shares {
+    outcome = payout.outcomes[at]
+    fate = fate_of(share, outcome) else continue
+    left_out = left_out_note(share, outcome, payout.dead)
+    explained.push("{share.beneficiary.name}'s {dollars(outcome.amount)} {fate}.{left_out}")
+  }
+
+  explained
+}
+
+// Joins words as a sentence does, as in "Ann, Bob and Cat".
+pub fn series(words: [Text], last_link: Str = "and") -> Text {
+  if words.size < 2 { return words.join("") }
+  "{words[..words.size - 1].join(", ")} {last_link} {words[words.size - 1]}"
+}
+
+fn fate_of(share: Share, outcome: Outcome) -> Text? {
+  paid = payments_text(outcome)
+  backups = if share.backups.size == 1 { "the backup" } else { "the backups" }
+  match outcome.route {
+    :kept => none
+    :down => "passes down the family: {paid}"
+    :across => "passes across: {paid}"
+    :backups if share.lapse == :backups => "goes to {backups}: {paid}"
+    :backups => "has nobody to pass {share.lapse.name} to, so it goes to {backups}: {paid}"
+    :nobody => "is left without a recipient, because {why_stranded(share)}"
+  }
+}
+
+pub fn why_stranded(share: Share) -> Text {
+  backup = if share.backups.is_empty() { "no backup is named" } else { "no backup is living" }
+  match share.lapse {
+    :down if share.beneficiary.children.is_empty() => "no children are listed and {backup}"
+    :down => "no listed descendant is living and {backup}"
+    :across => "no other beneficiary is living and {backup}"
+    :backups => backup
+  }
+}
+
+fn payments_text(outcome: Outcome) -> Text {
+  names = Map.of(outcome.payments, payment => (payment.to, payment.name))
+  series(names.map((id, name) => "{dollars(outcome.paid_to(id))} to {name}"))
+}
+
+// Cutting out a beneficiary's children is the consequence that signers least expect.
+fn left_out_note(share: Share, outcome: Outcome, dead: [PersonId]) -> Text {
+  heirs = nearest_living(share.beneficiary, dead)
+  left_out = heirs.filter(heir => not outcome.payments.any(payment => payment.to == heir.id))
+  if left_out.is_empty() { return "" }
+  names = Map.of(left_out, heir => (heir.id, heir.name)).values()
+  " None of it goes to {series(names, last_link: "or")}."
+}
+
+fn nearest_living(person: Person, dead: [PersonId]) -> List<Person> {
+  if not dead.has(person.id) { return [person] }
+  person.children.flat_map(child => nearest_living(child, dead))
+}

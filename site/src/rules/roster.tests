@@ -1,0 +1,27 @@
+import ./families { person, share, three_families }
+
+fn outline(plan: Plan) -> List<Text> {
+  roster(plan)
+    .map(member => "{"-".repeat(member.generation)}{member.name}: {member.roles.join(", ")}")
+}
+
+test "everyone is listed once, by family, with all of their roles" {
+  expect outline(three_families()) == [
+    "Ann: beneficiary",
+    "-Dee: child of Ann",
+    "--Fay: child of Dee",
+    "--Gus: child of Dee",
+    "-Eli: child of Ann, backup for Cat",
+    "Bob: beneficiary",
+    "-Ivy: child of Bob",
+    "Cat: beneficiary",
+    "Hal: backup for Ann, backup for Cat",
+  ]
+}
+
+test "a child who is also a beneficiary is listed as one" {
+  bob = person("Bob", children: [person("Cat")])
+  plan = Plan { shares: [share(person("Ann", children: [bob]), 50, :down), share(bob, 50, :down)] }
+  expect outline(plan)
+    == ["Ann: beneficiary", "Bob: beneficiary, child of Ann", "-Cat: child of Bob"]
+}
