@@ -58,3 +58,10 @@ pub fn Plan.route(self, share: Share, dead: [PersonId]) -> Route {
     else => if share.surviving_backups(dead).is_empty() { :nobody } else { :backups }
   }
 }
+
+// Crosses someone out, or brings them back if they're crossed out already.
+pub fn toggled(dead: [PersonId], id: PersonId) -> List<PersonId> {
+  claim every other: PersonId { result.has(other) == (dead.has(other) != (other == id)) }
+
+  if dead.has(id) { dead.filter(other => other != id) } else { dead + [id] }
+}

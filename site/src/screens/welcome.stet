@@ -1,0 +1,31 @@
+// The first screen, which shows the idea on the example family and saves nothing.
+import ../flow/diagram { Diagram }
+import ../flow/story { Story }
+import ../rules/checks { plan_from }
+import ../rules/example { example_form }
+import ../rules/payout { pay_out }
+import ../rules/plan { PersonId, toggled }
+
+pub view Welcome() {
+  var dead = List<PersonId>()
+  live plan = plan_from(example_form()) else panic("the example is complete")
+  live payout = pay_out(@plan, 500_000, @dead)
+
+  <div class="welcome">
+    <div class="pitch">
+      <h1>"What if someone you name dies before you?"</h1>
+      <p>
+        "Their share of your life insurance could pass down to their children, pass across to the "
+        "others, or be left to nobody. This form lets you see which, before you sign it."
+      </p>
+    </div>
+    <section class="panel stack" aria-label="An example">
+      <hgroup>
+        <h2>"Try it: cross someone out"</h2>
+        <p>"A made-up family, and a $500,000 policy. Start with Maya, Daniel or Ruth."</p>
+      </hgroup>
+      <Diagram plan={@plan} payout={@payout} on.toggle={@dead = toggled(@dead, value)}/>
+      <Story plan={@plan} payout={@payout}/>
+    </section>
+  </div>
+}
