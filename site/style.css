@@ -13,7 +13,7 @@
   --green-ink: light-dark(#1c6b45, #7fd6a6);
 }
 
-body { background: var(--desk) }
+html, body { background: var(--desk) }
 h1, h2, h3 { font-family: var(--font-heading); font-weight: 600 }
 h1 { font-size: clamp(1.8rem, 4vw, 2.4rem); line-height: 1.1 }
 h2 { font-size: 1.35rem }
@@ -35,3 +35,12 @@ h2 { font-size: 1.35rem }
 }
 
 .figure { font-variant-numeric: tabular-nums; white-space: nowrap }
+
+/* A screen has a heading, and then its work with a narrower column beside it. */
+.screen { display: grid; grid-template-columns: minmax(0, 1fr); gap: 1.5rem }
+.screen > hgroup p { max-width: 48rem }
+.with-aside { display: grid; grid-template-columns: minmax(0, 1fr); gap: 1.5rem; align-items: start }
+
+@media screen and (width >= 62rem) {
+  .with-aside { grid-template-columns: minmax(0, 1fr) 22rem }
+}

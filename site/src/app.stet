@@ -1,3 +1,35 @@
+// The frame around every screen, and the screens' addresses.
+import calls { CallError }
+import icons { Icon }
+import router
+import ./screens/people { People }
 import ./screens/welcome { Welcome }
 
-view Page() { <main><Welcome/></main> }
+view Frame(children: view()) {
+  <header class="masthead">
+    <a class="home" href="/"><Icon name={icons.split}/>"Naming Your Beneficiaries"</a>
+    <nav aria-label="Steps">
+      <a href="/name" aria-current={current("name")}>"Name"</a>
+    </nav>
+  </header>
+  <main>children()</main>
+}
+
+fn current(segment: Str) -> Literal? {
+  if router.segments().first() == segment { "step" } else { none }
+}
+
+view WelcomeScreen() at "/" in Frame {
+  <title>"Naming Your Beneficiaries"</title>
+  <Welcome/>
+}
+
+view PeopleScreen() at "/name" in Frame {
+  <title>"Name your beneficiaries"</title>
+  <People/>
+}
+
+view Missing(error: CallError) at else in Frame {
+  <title>"Naming Your Beneficiaries"</title>
+  <h1>{error.message}</h1>
+}

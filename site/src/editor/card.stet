@@ -1,0 +1,93 @@
+// One beneficiary's part of the form.
+import icons { Icon }
+import ../desk
+import ../rules/checks { title_of }
+import ../rules/form { Entry, EntryId }
+import ../rules/plan { Lapse }
+import ../tints { tint }
+import ./fields { Mistake, field_id, mistake_in }
+
+pub view Card(entry: Entry, position: Int) {
+  live who = title_of(desk.form, entry)
+
+  terms = entry.terms() else return
+  number = position + 1
+
+  <section class="beneficiary panel tint-{tint(position)}" aria-label="Beneficiary {number}">
+    <div class="basics">
+      <label>
+        "Full name"
+        <input
+          id={field_id(:name(entry.id))}
+          aria-label="Full name of beneficiary {number}"
+          aria-invalid={mistake_in(:name(entry.id)) is not none}
+          autocomplete="off"
+          value={entry.name}
+          on.input={desk.rename(entry.id, value)}
+        />
+      </label>
+      <label>
+        "Relationship to you"
+        <input
+          aria-label="Relationship to you of beneficiary {number}"
+          placeholder="optional"
+          value={terms.relationship}
+          on.input={desk.set_relationship(entry.id, value)}
+        />
+      </label>
+      <label>
+        "Share"
+        <span class="input">
+          <input
+            id={field_id(:percent(entry.id))}
+            aria-label="Share of beneficiary {number}"
+            aria-invalid={mistake_in(:percent(entry.id)) is not none}
+            inputmode="decimal"
+            autocomplete="off"
+            value={terms.percent}
+            on.input={desk.set_percent(entry.id, value)}
+          />
+          "%"
+        </span>
+      </label>
+      <button
+        class="remove ghost icon"
+        aria-label="Remove beneficiary {number}"
+        on.click={desk.remove(entry.id)}
+      >
+        <Icon name={icons.trash_2}/>
+      </button>
+    </div>
+    <Mistake field={:name(entry.id)}/>
+    <Mistake field={:percent(entry.id)}/>
+    <LapseChoice id={entry.id} who={@who} chosen={terms.lapse}/>
+  </section>
+}
+
+table lapse_wording(lapse: Lapse) -> (Str, Str) {
+  :down    => ("Down the family", "to their children, in equal parts")
+  :across  => ("Across to the others", "in proportion to their shares")
+  :backups => ("Straight to a backup", "to someone else that you choose")
+}
+
+view LapseChoice(id: EntryId, who: Str, chosen: Lapse?) {
+  <fieldset>
+    <legend>"If {who} dies before you, this share passes…"</legend>
+    <div class="choices">
+      for at, lapse in Lapse.all key at {
+        (title, detail) = lapse_wording(lapse)
+        <label class="choice">
+          <input
+            type="radio"
+            id={if at == 0 { field_id(:lapse(id)) }}
+            name="lapse-{id}"
+            aria-label="{title}, if {who} dies"
+            checked={chosen == lapse}
+            on.change={desk.set_lapse(id, lapse)}
+          />
+          <span><strong>{title}</strong><small>{detail}</small></span>
+        </label>
+      }
+    </div>
+  </fieldset>
+}

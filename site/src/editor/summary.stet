@@ -1,0 +1,52 @@
+// The column beside the form, with the shares so far and what's left to do.
+import ../desk
+import ../rules/checks { title_of }
+import ../rules/money { percent_text }
+import ../tints { tint }
+import ./fields { focus_field }
+
+pub view Summary() {
+  <aside class="summary panel stack" aria-label="Summary">
+    <Shares/>
+    if not desk.problems.is_empty() { <ToDo/> }
+  </aside>
+}
+
+view Shares() {
+  live beneficiaries = desk.form.beneficiaries()
+  live total = desk.form.total_percent()
+
+  <h2 class="total" class.danger={@total > 100}>"{percent_text(@total)} given out"</h2>
+  <div class="share-bar" aria-hidden="true">
+    for at, entry in @beneficiaries {
+      percent = entry.percent() else continue
+      <span class="tint-{tint(at)}" style.width="{F64(percent.units) / 100.0}%"></span>
+    }
+  </div>
+  <ul class="legend">
+    for at, entry in @beneficiaries {
+      <li class="tint-{tint(at)}">
+        <span>"{title_of(desk.form, entry)} "</span>
+        <span class="figure">{entry.percent().map(percent_text) else "–"}</span>
+      </li>
+    }
+  </ul>
+  if @beneficiaries.size > 1 {
+    <button class="small" on.click={desk.split_equally()}>"Make the shares equal"</button>
+  }
+}
+
+view ToDo() {
+  <h3>"Still to do"</h3>
+  <ul class="to-do">
+    for at, problem in desk.problems key at {
+      <li>
+        if problem.field == :whole_form {
+          {problem.message}
+        } else {
+          <button class="link" on.click={focus_field(problem.field)}>{problem.message}</button>
+        }
+      </li>
+    }
+  </ul>
+}

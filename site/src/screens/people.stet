@@ -1,0 +1,35 @@
+// Step 1, where people are named and given their shares.
+import icons { Icon }
+import ../desk
+import ../editor/card { Card }
+import ../editor/fields { focus_field }
+import ../editor/summary { Summary }
+
+pub view People() {
+  live beneficiaries = desk.form.beneficiaries()
+
+  <div class="screen">
+    <hgroup>
+      <h1>"Name your beneficiaries"</h1>
+      <p>"Use full names. If a name appears in two places, the form takes it to be one person."</p>
+    </hgroup>
+    <div class="with-aside">
+      <div class="stack" tabindex="-1">
+        if @beneficiaries.is_empty() {
+          <p class="empty panel">"Nobody is named yet. Who should receive the payment?"</p>
+        }
+        for position, entry in @beneficiaries { <Card entry={entry} position={position}/> }
+        <div class="row">
+          <button
+            id="add-beneficiary"
+            class.primary={@beneficiaries.is_empty()}
+            on.click={focus_field(:name(desk.add_beneficiary()))}
+          >
+            <Icon name={icons.user_plus}/>"Add a beneficiary"
+          </button>
+        </div>
+      </div>
+      <Summary/>
+    </div>
+  </div>
+}

@@ -1,0 +1,9 @@
+// Things that several page tests do.
+import test_tabs { BrowserTab }
+
+pub fn add_beneficiary(tab: BrowserTab, number: Int, name: Str, percent: Str, choice: Str) {
+  tab.click("Add a beneficiary")
+  tab.type("Full name of beneficiary {number}", name)
+  tab.type("Share of beneficiary {number}", percent)
+  tab.click("{choice}, if {name} dies")
+}
