@@ -2,8 +2,9 @@
 import json { Json }
 import storage
 import ./rules/checks
+import ./rules/family { Family }
 import ./rules/form { EntryId, Form, Role }
-import ./rules/gaps { gaps }
+import ./rules/gaps { gaps_in }
 import ./rules/plan { Lapse }
 
 data Papers is Json { form: Form = Form() }
@@ -11,10 +12,14 @@ data Papers is Json { form: Form = Form() }
 live papers = storage.slot("beneficiaries", Papers {})
 
 pub live form = @papers.value.form
+pub live family = Family(@form)
 pub live problems = checks.problems(@form)
 pub live plan = checks.plan_from(@form)
+pub live gaps = @plan.map(gaps_in) else []
 
 pub fn add_beneficiary() -> EntryId { change_form((edit it) => it.add_beneficiary()) }
+
+pub fn add(role: Role) -> EntryId { change_form((edit it) => it.blank_entry(role)) }
 
 pub fn remove(id: EntryId) { change_form((edit it) => it.remove(id)) }
 

@@ -1,11 +1,14 @@
 // One beneficiary's part of the form.
 import icons { Icon }
 import ../desk
+import ../gap_notice { GapNotice }
 import ../rules/checks { title_of }
+import ../rules/family { id_for }
 import ../rules/form { Entry, EntryId }
 import ../rules/plan { Lapse }
 import ../tints { tint }
 import ./fields { Mistake, field_id, mistake_in }
+import ./relatives { Relatives }
 
 pub view Card(entry: Entry, position: Int) {
   live who = title_of(desk.form, entry)
@@ -61,6 +64,10 @@ pub view Card(entry: Entry, position: Int) {
     <Mistake field={:name(entry.id)}/>
     <Mistake field={:percent(entry.id)}/>
     <LapseChoice id={entry.id} who={@who} chosen={terms.lapse}/>
+    <Relatives entry={entry} who={@who} lapse={terms.lapse}/>
+    if desk.gaps.first_where(share => share.beneficiary.id == id_for(entry.name)) is some(gap) {
+      <GapNotice gap={gap}/>
+    }
   </section>
 }
 

@@ -1,5 +1,5 @@
 // Tells what happened in a scenario in plain sentences, and tries each single death.
-import ./money { Money, dollars }
+import ./money { Money, dollars, percent_text }
 import ./payout { Outcome, Payout, pay_out }
 import ./plan { Person, PersonId, Plan, Share }
 import ./roster { roster }
@@ -39,6 +39,11 @@ pub fn explain(plan: Plan, payout: Payout) -> List<Text> {
   explained
 }
 
+pub fn gap_warning(gap: Share) -> Text {
+  stranded = "{percent_text(gap.percent)} of the payment has no recipient"
+  "If {gap.beneficiary.name} dies first, {stranded}, because {why_stranded(gap)}."
+}
+
 // Joins words as a sentence does, as in "Ann, Bob and Cat".
 pub fn series(words: [Text], last_link: Str = "and") -> Text {
   if words.size < 2 { return words.join("") }
@@ -58,7 +63,7 @@ fn fate_of(share: Share, outcome: Outcome) -> Text? {
   }
 }
 
-pub fn why_stranded(share: Share) -> Text {
+fn why_stranded(share: Share) -> Text {
   backup = if share.backups.is_empty() { "no backup is named" } else { "no backup is living" }
   match share.lapse {
     :down if share.beneficiary.children.is_empty() => "no children are listed and {backup}"

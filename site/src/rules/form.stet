@@ -57,6 +57,11 @@ pub fn Form.add(edit self, role: Role, name: Str = "") -> ignorable EntryId {
   id
 }
 
+// Gives a child's or a backup's entry to type in, and adds one only if none is still blank.
+pub fn Form.blank_entry(edit self, role: Role) -> EntryId {
+  @with_role(role).first_where(entry => entry.name.is_blank())?.id else @add(role)
+}
+
 // The new beneficiary starts with whatever hasn't been given out.
 pub fn Form.add_beneficiary(edit self) -> EntryId {
   left = 100 - @total_percent()

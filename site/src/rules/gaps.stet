@@ -4,7 +4,7 @@ import ./payout { pay_out }
 import ./plan { PersonId, Plan, Share }
 
 // Only the beneficiary's own death has to be tried, as the second claim shows.
-pub fn gaps(plan: Plan) -> List<Share> {
+pub fn gaps_in(plan: Plan) -> List<Share> {
   claim every gap in result { plan.route(gap, [gap.beneficiary.id]) == :nobody }
   claim every share in plan.shares {
     every id: PersonId {
@@ -20,7 +20,7 @@ pub proof fn one_death_strands_only_gaps(plan: Plan, sample: Money, id: PersonId
   require sample >= 0
   claim if pay_out(plan, sample, [id]) returns payout {
     every at, outcome in payout.outcomes {
-      if outcome.unassigned != 0 { gaps(plan).has(plan.shares[at]) }
+      if outcome.unassigned != 0 { gaps_in(plan).has(plan.shares[at]) }
     }
   }
 }

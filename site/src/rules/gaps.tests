@@ -2,11 +2,11 @@ import ./families { person, share, three_families }
 import ./plan { Lapse }
 
 fn gap_names(shares: List<Share>) -> List<Text> {
-  gaps(Plan { shares }).map(gap => gap.beneficiary.name)
+  gaps_in(Plan { shares }).map(gap => gap.beneficiary.name)
 }
 
 test "a plan in which every share has somewhere to go has no gaps" {
-  expect gaps(three_families()).is_empty()
+  expect gaps_in(three_families()).is_empty()
 }
 
 test "a childless sole beneficiary with no backup is a gap, whatever was chosen" (lapse: Lapse) {

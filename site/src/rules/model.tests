@@ -1,7 +1,7 @@
 // Compares the payments with a slow model on generated plans. The model asks what exact fraction
 // reaches one person, and shares no code with the rules.
 import ./families { person, share }
-import ./gaps { gaps }
+import ./gaps { gaps_in }
 import ./money { Money, Percent }
 import ./payout { pay_out }
 import ./plan { Lapse, Person, Plan, Share }
@@ -99,7 +99,7 @@ test "the gaps are the shares that the model strands after any one death" (
   rest: Few<Sketch>,
 ) {
   plan = plan_of([first] + rest)
-  expect gaps(plan) == plan.shares.filter(
+  expect gaps_in(plan) == plan.shares.filter(
     lapsed => Name.all.any(name => takers_of_share(plan, lapsed, ["{name.name}"])[0].0 == "nobody")
   )
 }

@@ -1,0 +1,53 @@
+import test_tabs { css, open_tab, role }
+import ../steps { add_beneficiary }
+
+with test_tabs
+
+test "a gap is pointed out on its card until someone is named to fill it" {
+  tab = open_tab("/name")
+  add_beneficiary(tab, 1, "Ann", "100", "Down the family")
+  expect tab.texts(css(".beneficiary .gap")) == [
+    "If Ann dies first, 100% of the payment has no recipient, because no children are listed and no backup is named.",
+  ]
+  tab.click("Add a child of Ann")
+  expect tab.count(css(".beneficiary .gap")) == 1
+  tab.type("Full name of child 1 of Ann", "Bob")
+  expect tab.count(css(".beneficiary .gap")) == 0
+  tab.click("Across to the others, if Ann dies")
+  expect tab.has_text(css(".beneficiary .gap"), "no other beneficiary is living")
+  tab.click("Add a backup for Ann")
+  tab.type("Full name of backup 1 for Ann", "Cat")
+  expect tab.count(css(".beneficiary .gap")) == 0
+  tab.click("Remove backup 1 for Ann")
+  expect tab.count(css(".beneficiary .gap")) == 1
+}
+
+test "pressing Add twice makes one blank row" {
+  tab = open_tab("/name")
+  add_beneficiary(tab, 1, "Ann", "100", "Down the family")
+  for _ in 0..2 { tab.click("Add a child of Ann") }
+  expect tab.count(css(".name-row")) == 1 and tab.is_focused("Full name of child 1 of Ann")
+}
+
+test "someone who is already named is suggested, and brings their children along" {
+  tab = open_tab("/name")
+  add_beneficiary(tab, 1, "Ann", "50", "Down the family")
+  add_beneficiary(tab, 2, "Bob Lee", "50", "Down the family")
+  tab.click("Add a child of Ann")
+  tab.type("Full name of child 1 of Ann", "bo")
+  tab.click(role(:option, "Bob Lee"))
+  tab.click("Add a child of Bob Lee, child 1 of Ann")
+  tab.type("Full name of child 1 of child 1 of Ann", "Cat")
+  expect tab.texts(css(".elsewhere")) == ["Also counted, from elsewhere on this form: Cat"]
+  expect tab.count(css(".gap")) == 0
+}
+
+test "a son who has his father's name has to be told apart" {
+  tab = open_tab("/name")
+  add_beneficiary(tab, 1, "Bob Lee", "100", "Down the family")
+  tab.click("Add a child of Bob Lee")
+  tab.type("Full name of child 1 of Bob Lee", "Bob Lee")
+  expect tab.has_text(css(".mistake"), "Bob Lee can't be their own descendant.")
+  tab.type("Full name of child 1 of Bob Lee", "Bob Lee Jr.")
+  expect tab.count(css(".mistake")) == 0
+}
