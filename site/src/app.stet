@@ -2,8 +2,13 @@
 import calls { CallError }
 import icons { Icon }
 import router
+import widgets/dialog
+import ./desk
 import ./screens/people { People }
 import ./screens/welcome { Welcome }
+
+// The form is erased only after a yes.
+claim before desk.erase() { dialog.confirm returned true }
 
 view Frame(children: view()) {
   <header class="masthead">
@@ -13,6 +18,7 @@ view Frame(children: view()) {
     </nav>
   </header>
   <main>children()</main>
+  <dialog.ConfirmDialog/>
 }
 
 fn current(segment: Str) -> Literal? {

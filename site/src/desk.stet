@@ -1,7 +1,9 @@
 // The person's work, which is kept in this browser and shared by every screen.
 import json { Json }
 import storage
+import extra/undo { History }
 import ./rules/checks
+import ./rules/example { example_form }
 import ./rules/family { Family }
 import ./rules/form { EntryId, Form, Role }
 import ./rules/gaps { gaps_in }
@@ -9,13 +11,22 @@ import ./rules/plan { Lapse }
 
 data Papers is Json { form: Form = Form() }
 
-live papers = storage.slot("beneficiaries", Papers {})
+type TextField = name(EntryId) | relationship(EntryId) | percent(EntryId)
+
+var history = History<Form>.new()
+var last_typed_in: TextField? = none
+
+// Undo mustn't take back what another tab has done.
+live papers = storage.slot("beneficiaries", Papers {}, on.outside_change: forget_history())
 
 pub live form = @papers.value.form
 pub live family = Family(@form)
 pub live problems = checks.problems(@form)
 pub live plan = checks.plan_from(@form)
 pub live gaps = @plan.map(gaps_in) else []
+pub live can_undo = @history.can_undo()
+pub live can_redo = @history.can_redo()
+pub live has_nothing_to_erase = @papers.value == Papers {} and not @can_undo and not @can_redo
 
 pub fn add_beneficiary() -> EntryId { change_form((edit it) => it.add_beneficiary()) }
 
@@ -23,14 +34,22 @@ pub fn add(role: Role) -> EntryId { change_form((edit it) => it.blank_entry(role
 
 pub fn remove(id: EntryId) { change_form((edit it) => it.remove(id)) }
 
-pub fn rename(id: EntryId, name: Str) { change_form((edit it) => it.rename(id, name)) }
+pub fn rename(id: EntryId, name: Str) {
+  change_form((edit it) => it.rename(id, name), typed_in: :name(id))
+}
 
 pub fn set_relationship(id: EntryId, typed: Str) {
-  change_form((edit it) => it.change_terms(id, (edit terms) => terms.relationship = typed))
+  change_form(
+    (edit it) => it.change_terms(id, (edit terms) => terms.relationship = typed),
+    typed_in: :relationship(id),
+  )
 }
 
 pub fn set_percent(id: EntryId, typed: Str) {
-  change_form((edit it) => it.change_terms(id, (edit terms) => terms.percent = typed))
+  change_form(
+    (edit it) => it.change_terms(id, (edit terms) => terms.percent = typed),
+    typed_in: :percent(id),
+  )
 }
 
 pub fn set_lapse(id: EntryId, lapse: Lapse) {
@@ -39,6 +58,39 @@ pub fn set_lapse(id: EntryId, lapse: Lapse) {
 
 pub fn split_equally() { change_form((edit it) => it.split_equally()) }
 
-fn change_form<R: Owned>(change: pure fn(edit Form) -> R) -> R {
-  @papers.change(it => change(edit it.form))
+pub fn load_example() { change_form((edit it) => it = example_form()) }
+
+pub fn undo_change() {
+  var earlier = copy @form
+  if @history.undo(edit earlier) { restore(earlier) }
+}
+
+pub fn redo_change() {
+  var later = copy @form
+  if @history.redo(edit later) { restore(later) }
+}
+
+pub fn erase() {
+  @papers.set(Papers {})
+  forget_history()
+}
+
+// A run of typing in one field is a single step for Undo.
+fn change_form<R: Owned>(change: pure fn(edit Form) -> R, typed_in: TextField? = none) -> R {
+  before = copy @form
+  answer = @papers.change(it => change(edit it.form))
+  if @form == before { return answer }
+  if typed_in is none or typed_in != @last_typed_in { @history.record(before) }
+  @last_typed_in = typed_in
+  answer
+}
+
+fn restore(version: Form) {
+  @papers.change(it => it.form = version)
+  @last_typed_in = none
+}
+
+fn forget_history() {
+  @history.clear()
+  @last_typed_in = none
 }

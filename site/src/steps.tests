@@ -1,5 +1,11 @@
 // Things that several page tests do.
-import test_tabs { BrowserTab }
+import test_tabs { BrowserTab, open_tab }
+
+pub fn open_example() -> BrowserTab {
+  tab = open_tab("/")
+  tab.click("Open the example")
+  tab
+}
 
 pub fn add_beneficiary(tab: BrowserTab, number: Int, name: Str, percent: Str, choice: Str) {
   tab.click("Add a beneficiary")

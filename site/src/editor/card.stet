@@ -50,7 +50,7 @@ pub view Card(entry: Entry, position: Int) {
             value={terms.percent}
             on.input={desk.set_percent(entry.id, value)}
           />
-          "%"
+          <span>"%"</span>
         </span>
       </label>
       <button

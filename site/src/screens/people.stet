@@ -4,6 +4,7 @@ import ../desk
 import ../editor/card { Card }
 import ../editor/fields { focus_field }
 import ../editor/summary { Summary }
+import ../editor/toolbar { Toolbar }
 
 pub view People() {
   live beneficiaries = desk.form.beneficiaries()
@@ -15,6 +16,7 @@ pub view People() {
     </hgroup>
     <div class="with-aside">
       <div class="stack" tabindex="-1">
+        <Toolbar/>
         if @beneficiaries.is_empty() {
           <p class="empty panel">"Nobody is named yet. Who should receive the payment?"</p>
         }
@@ -27,6 +29,9 @@ pub view People() {
           >
             <Icon name={icons.user_plus}/>"Add a beneficiary"
           </button>
+          if @beneficiaries.is_empty() {
+            <button on.click={toolbar.open_example()}>"Fill it in with the example"</button>
+          }
         </div>
       </div>
       <Summary/>

@@ -1,4 +1,7 @@
-// The first screen, which shows the idea on the example family and saves nothing.
+// The first screen, which shows the idea on the example family.
+import icons { Icon }
+import ../desk
+import ../editor/toolbar
 import ../flow/diagram { Diagram }
 import ../flow/story { Story }
 import ../rules/checks { plan_from }
@@ -18,6 +21,22 @@ pub view Welcome() {
         "Their share of your life insurance could pass down to their children, pass across to the "
         "others, or be left to nobody. This form lets you see which, before you sign it."
       </p>
+      <div class="row">
+        <a class="button primary" href="/name">
+          if desk.form.entries.is_empty() { "Start your form" } else { "Continue your form" }
+          <Icon name={icons.arrow_right}/>
+        </a>
+        <button on.click={toolbar.open_example()}>"Open the example"</button>
+      </div>
+      <ol class="outline">
+        <li><strong>"Name"</strong>" people, their children, their shares and their backups."</li>
+        <li>
+          <strong>"Review"</strong>
+          " what any deaths would do. The form tries each single one for you."
+        </li>
+        <li><strong>"Sign"</strong>" and print it, with the consequences in plain sentences."</li>
+      </ol>
+      <small class="muted">"What you enter stays in this browser. This isn't legal advice."</small>
     </div>
     <section class="panel stack" aria-label="An example">
       <hgroup>

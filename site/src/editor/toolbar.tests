@@ -1,0 +1,59 @@
+import test_tabs { css, open_tab }
+import ../steps { add_beneficiary }
+
+with test_tabs
+
+test "Undo brings back a removed beneficiary with their children, and Redo removes them again" {
+  tab = steps.open_example()
+  tab.click("Remove beneficiary 2")
+  expect tab.texts(css(".total")) == ["75% given out"]
+  tab.click("Undo")
+  expect tab.value("Full name of child 2 of Maya Lin") == "Leo Lin"
+  tab.click("Redo")
+  expect tab.texts(css(".total")) == ["75% given out"] and tab.is_disabled("Redo")
+}
+
+test "a run of typing in one field is undone in one step" {
+  tab = steps.open_example()
+  tab.type("Share of beneficiary 1", "4")
+  tab.type("Share of beneficiary 1", "45")
+  tab.type("Share of beneficiary 2", "30")
+  tab.click("Undo")
+  expect tab.texts(css(".total")) == ["95% given out"]
+  tab.click("Undo")
+  expect tab.value("Share of beneficiary 1") == "50"
+}
+
+test "two tabs work on one form, and neither can undo the other's change" {
+  first = steps.open_example()
+  second = open_tab("/name")
+  first.type("Share of beneficiary 1", "40")
+  second.type("Share of beneficiary 4", "20")
+  expect first.texts(css(".legend .figure")) == ["40%", "25%", "15%", "20%"]
+  expect first.is_disabled("Undo") and second.is_enabled("Undo")
+}
+
+test "erasing asks first, and then leaves no name behind" {
+  tab = steps.open_example()
+  tab.click("Erase the form")
+  tab.click("Cancel")
+  expect (tab.stored(:local, "beneficiaries") else "").contains("Marsh")
+  tab.click("Erase the form")
+  tab.click("Erase")
+  expect not (tab.stored(:local, "beneficiaries") else "").contains("Marsh")
+  expect tab.count(css(".beneficiary")) == 0 and tab.is_disabled("Undo")
+}
+
+test "the example replaces someone's own form only if they agree" {
+  tab = open_tab("/name")
+  add_beneficiary(tab, 1, "Ann", "100", "Down the family")
+  tab.visit("/")
+  tab.click("Open the example")
+  tab.click("Cancel")
+  tab.click("Continue your form")
+  expect tab.texts(css(".legend li")) == ["Ann 100%"]
+  tab.back()
+  tab.click("Open the example")
+  tab.click("Replace")
+  expect tab.value("Full name of beneficiary 1") == "Elena Marsh"
+}
