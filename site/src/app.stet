@@ -5,6 +5,7 @@ import router
 import widgets/dialog
 import ./desk
 import ./screens/people { People }
+import ./screens/review { Review }
 import ./screens/welcome { Welcome }
 
 // The form is erased only after a yes.
@@ -15,6 +16,7 @@ view Frame(children: view()) {
     <a class="home" href="/"><Icon name={icons.split}/>"Naming Your Beneficiaries"</a>
     <nav aria-label="Steps">
       <a href="/name" aria-current={current("name")}>"Name"</a>
+      <a href="/review" aria-current={current("review")}>"Review"</a>
     </nav>
   </header>
   <main>children()</main>
@@ -33,6 +35,11 @@ view WelcomeScreen() at "/" in Frame {
 view PeopleScreen() at "/name" in Frame {
   <title>"Name your beneficiaries"</title>
   <People/>
+}
+
+view ReviewScreen() at "/review" in Frame {
+  <title>"Review your beneficiaries"</title>
+  <Review/>
 }
 
 view Missing(error: CallError) at else in Frame {

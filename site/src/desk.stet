@@ -7,9 +7,10 @@ import ./rules/example { example_form }
 import ./rules/family { Family }
 import ./rules/form { EntryId, Form, Role }
 import ./rules/gaps { gaps_in }
+import ./rules/money { Sample }
 import ./rules/plan { Lapse }
 
-data Papers is Json { form: Form = Form() }
+data Papers is Json { form: Form = Form(), sample: Sample = 500_000 }
 
 type TextField = name(EntryId) | relationship(EntryId) | percent(EntryId)
 
@@ -20,6 +21,7 @@ var last_typed_in: TextField? = none
 live papers = storage.slot("beneficiaries", Papers {}, on.outside_change: forget_history())
 
 pub live form = @papers.value.form
+pub live sample = @papers.value.sample
 pub live family = Family(@form)
 pub live problems = checks.problems(@form)
 pub live plan = checks.plan_from(@form)
@@ -69,6 +71,8 @@ pub fn redo_change() {
   var later = copy @form
   if @history.redo(edit later) { restore(later) }
 }
+
+pub fn set_sample(amount: Sample) { @papers.change(it => it.sample = amount) }
 
 pub fn erase() {
   @papers.set(Papers {})

@@ -1,6 +1,8 @@
 // Points out a gap, in the same words on every screen.
 import icons { Icon }
 import ./rules/consequences { gap_warning }
+import ./desk
+import ./rules/family { id_for }
 import ./rules/plan { Share }
 
 pub view GapNotice(gap: Share, children: view()) {
@@ -8,4 +10,13 @@ pub view GapNotice(gap: Share, children: view()) {
     <Icon name={icons.triangle_alert}/>
     <div><p>{gap_warning(gap)}</p>children()</div>
   </div>
+}
+
+pub view FixLink(gap: Share) {
+  entry =
+    desk.form.beneficiaries().first_where(it => id_for(it.name) == gap.beneficiary.id) else return
+
+  <a href="/name#card-{entry.id}" aria-label="Name someone for {gap.beneficiary.name}'s share">
+    "Name someone"
+  </a>
 }

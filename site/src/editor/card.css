@@ -1,4 +1,4 @@
-.beneficiary { display: grid; grid-template-columns: minmax(0, 1fr); gap: 1rem; border-left: 6px solid var(--tint) }
+.beneficiary { display: grid; grid-template-columns: minmax(0, 1fr); gap: 1rem; border-left: 6px solid var(--tint); scroll-margin-top: 3.5rem }
 .basics { display: grid; grid-template-columns: minmax(0, 3fr) minmax(0, 2fr) 6.5rem auto; gap: 0.75rem; align-items: end }
 .basics input { width: 100%; min-width: 0 }
 

@@ -16,7 +16,11 @@ pub view Card(entry: Entry, position: Int) {
   terms = entry.terms() else return
   number = position + 1
 
-  <section class="beneficiary panel tint-{tint(position)}" aria-label="Beneficiary {number}">
+  <section
+    id="card-{entry.id}"
+    class="beneficiary panel tint-{tint(position)}"
+    aria-label="Beneficiary {number}"
+  >
     <div class="basics">
       <label>
         "Full name"

@@ -1,6 +1,8 @@
 // The column beside the form, with the shares so far and what's left to do.
+import icons { Icon }
 import ../desk
 import ../rules/checks { title_of }
+import ../rules/consequences { series }
 import ../rules/money { percent_text }
 import ../tints { tint }
 import ./fields { focus_field }
@@ -8,7 +10,7 @@ import ./fields { focus_field }
 pub view Summary() {
   <aside class="summary panel stack" aria-label="Summary">
     <Shares/>
-    if not desk.problems.is_empty() { <ToDo/> }
+    if desk.problems.is_empty() { <Onward/> } else { <ToDo/> }
   </aside>
 }
 
@@ -34,6 +36,16 @@ view Shares() {
   if @beneficiaries.size > 1 {
     <button class="small" on.click={desk.split_equally()}>"Make the shares equal"</button>
   }
+}
+
+view Onward() {
+  if not desk.gaps.is_empty() {
+    owners = series(desk.gaps.map(gap => "{gap.beneficiary.name}'s"), last_link: "or")
+    <p class="danger">"One death could leave {owners} share without a recipient."</p>
+  }
+  <a class="button primary" href="/review">
+    "See who would receive what"<Icon name={icons.arrow_right}/>
+  </a>
 }
 
 view ToDo() {

@@ -6,11 +6,13 @@ pub type Percent = Decimal(2)
 // This is far above any real policy, and keeps the figures short enough for the page.
 pub const largest_sample: Money = 999_999_999.99
 
+pub type Sample = Money where 0 < it <= largest_sample
+
 // Reads an amount such as "$250,000" or "99.5".
-pub fn read_money(typed: Str) -> Money? {
+pub fn read_sample(typed: Str) -> Sample? {
   trimmed = typed.trim()
   amount = try Money.read(try plain_digits(trimmed.strip_prefix("$") else trimmed))
-  if amount <= largest_sample { amount } else { none }
+  if 0 < amount <= largest_sample { amount } else { none }
 }
 
 // Reads a share such as "25" or "33.33%", which has to be above 0 and at most 100.
@@ -39,7 +41,9 @@ fn is_grouped_in_thousands(whole: Str) -> Bool {
 
 fn is_digits(text: Str) -> Bool { text.bytes.all(byte => byte.is_digit()) }
 
-pub fn dollars(amount: Money) -> Text { "${amount.text().with_commas()}" }
+pub fn money_digits(amount: Money) -> Text { amount.text().with_commas() }
+
+pub fn dollars(amount: Money) -> Text { "${money_digits(amount)}" }
 
 pub fn percent_digits(percent: Percent) -> Text { percent.text().without_trailing_zeros() }
 

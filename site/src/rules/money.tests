@@ -1,15 +1,15 @@
 test "an amount may have a dollar sign, commas and cents" {
-  expect read_money("500000") == some(500_000)
-  expect read_money(" $ 1,234,567.89 ") == some(1_234_567.89)
-  expect read_money(".5") == some(0.50)
-  expect read_money("0") == some(0)
-  expect read_money("999,999,999.99") == some(largest_sample)
+  expect read_sample("500000") == some(500_000)
+  expect read_sample(" $ 1,234,567.89 ") == some(1_234_567.89)
+  expect read_sample(".5") == some(0.50)
+  expect read_sample("0.01") == some(0.01)
+  expect read_sample("999,999,999.99") == some(largest_sample)
 }
 
 test "anything that could be misread is not an amount" {
-  expect read_money(each("", "$", ".", "-5", "+5", "1e3", "1.005", "1.2.3", "lots")) is none
-  expect read_money(each("12,50", "1,", ",100", "0,100", "1234,567", "1.000,00")) is none
-  expect read_money(each("1,000,000,000", "99999999999999999999999")) is none
+  expect read_sample(each("", "$", ".", "-5", "+5", "1e3", "1.005", "1.2.3", "lots")) is none
+  expect read_sample(each("12,50", "1,", ",100", "0,100", "1234,567", "1.000,00")) is none
+  expect read_sample(each("0", "1,000,000,000", "99999999999999999999999")) is none
 }
 
 test "a share is above 0 and at most 100, to two decimals" {
@@ -24,8 +24,8 @@ test "figures are written as people expect" {
 }
 
 test "an amount reads back as it was written" (cents: u32) {
-  amount = Money.units(cents)
-  expect read_money(dollars(amount)) == amount
+  amount = Money.units(Int(cents) + 1)
+  expect read_sample(dollars(amount)) == amount
 }
 
 test "the odd cents go to the parts that lost the most, and then to the earliest" {

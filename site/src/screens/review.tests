@@ -1,0 +1,103 @@
+import test_tabs { BrowserTab, css, open_tab }
+import ../steps { open_example }
+
+with test_tabs
+
+fn open_review() -> BrowserTab {
+  tab = open_example()
+  tab.click("Review")
+  tab
+}
+
+fn rows(tab: BrowserTab) -> List<Text> {
+  amounts = tab.texts(css(".recipient .amount"))
+  names = tab.texts(css(".recipient .name"))
+  List.filled_by(names.size, at => "{names[at]} {amounts[at]}")
+}
+
+test "every row and the tally are right when shares go down, across and nowhere at once" {
+  tab = open_review()
+  for name in ["Maya Lin", "Leo Lin", "Elena Marsh", "Ruth Bell"] { tab.click("Cross out {name}") }
+  expect rows(tab) == [
+    "Elena Marsh $0.00",
+    "Maya Lin $0.00",
+    "Zoe Lin $125,000.00",
+    "Leo Lin $0.00",
+    "Daniel Marsh $325,000.00",
+    "Ivy Marsh $0.00",
+    "Ruth Bell $0.00",
+    "Sam Okafor $0.00",
+    "Unassigned $50,000.00",
+  ]
+  expect tab.texts(css(".dead .name")) == ["Elena Marsh", "Maya Lin", "Leo Lin", "Ruth Bell"]
+  expect tab.texts(css(".gain")) == ["+$250,000.00"]
+  expect tab.texts(css(".tally")) == ["$450,000.00 paid + $50,000.00 unassigned = $500,000.00"]
+  tab.click("Bring everyone back")
+  expect tab.texts(css(".tally")) == ["$500,000.00 paid + $0.00 unassigned = $500,000.00"]
+}
+
+test "a ribbon ends at the row of the person who is paid" {
+  tab = open_review()
+  for name in ["Maya Lin", "Zoe Lin", "Ruth Bell"] { tab.click("Cross out {name}") }
+
+  // The rows are 56 high. Leo's is the fourth, and the unassigned one is the ninth.
+  expect (tab.attribute(css(".flowing.tint-1 .coins"), "d") else "").ends_with("100 196.0")
+  expect (tab.attribute(css(".flowing.lost.tint-3 .coins"), "d") else "").ends_with("100 476.0")
+}
+
+test "an awkward sample is divided to the cent, and is remembered" {
+  tab = open_review()
+  tab.type("Sample payment", "$1,000.03")
+  expect tab.texts(css(".sources strong"))[2] == "15% · Daniel Marsh"
+  expect tab.texts(css(".sources small")) == ["$500.02", "$250.01", "$150.00", "$100.00"]
+  tab.click("Cross out Daniel Marsh")
+
+  // Daniel's $150.00 goes 50:25:10, which is $88.23, $44.12 and $17.65.
+  expect tab.texts(css(".paid .amount")) == ["$588.25", "$294.13", "$117.65"]
+  expect tab.texts(css(".tally")) == ["$1,000.03 paid + $0.00 unassigned = $1,000.03"]
+  tab.reload()
+  expect tab.value("Sample payment") == "1,000.03"
+}
+
+test "a sample that can't be read is refused, and the page says which amount it's showing" {
+  tab = open_review()
+  for typed in ["", "0", "-5", "12,50"] {
+    tab.type("Sample payment", typed)
+    expect tab.has_text(css(".mistake"), "The figures are still for $500,000.00.")
+    expect rows(tab)[0] == "Elena Marsh $250,000.00"
+  }
+}
+
+test "a gap can be shown, mended, and then seen again with the same death" {
+  tab = open_review()
+  tab.click("Cross out Elena Marsh")
+  tab.click("Show me Ruth Bell's gap")
+  expect tab.texts(css(".dead .name")) == ["Ruth Bell"]
+  expect tab.texts(css(".verdict h2")) == ["1 gap to look at"]
+  tab.click("Name someone for Ruth Bell's share")
+  expect tab.is_visible("One death could leave Ruth Bell's share without a recipient.")
+  tab.click("Add a backup for Ruth Bell")
+  tab.type("Full name of backup 1 for Ruth Bell", "ivy marsh")
+  tab.click("Review")
+  expect tab.texts(css(".verdict h2")) == ["No gaps"] and rows(tab).has("Ivy Marsh $50,000.00")
+  tab.click("Cross out Ivy Marsh")
+  expect rows(tab).has("Ivy Marsh $0.00") and rows(tab).has("Unassigned $50,000.00")
+}
+
+test "someone who is crossed out and then renamed leaves no hidden death behind" {
+  tab = open_review()
+  tab.click("Cross out Elena Marsh")
+  open_tab("/name").type("Full name of beneficiary 1", "Helen Marsh")
+  expect rows(tab)[0] == "Helen Marsh $250,000.00" and tab.is_disabled("Bring everyone back")
+  expect tab.has_text(css(".story"), "Everyone is living")
+  tab.click("Cross out Zoe Lin")
+  expect tab.has_text(css(".story"), "Nothing moves")
+}
+
+test "an unfinished form shows what's left to do, and no payments" {
+  tab = open_example()
+  tab.type("Share of beneficiary 1", "60")
+  tab.click("Review")
+  expect tab.texts(css(".unfinished li")) == ["The shares total 110%. Take back 10%."]
+  expect rows(tab).is_empty()
+}
