@@ -8,6 +8,7 @@ import ../rules/money { dollars, largest_sample, money_digits, read_sample }
 import ../rules/payout { pay_out }
 import ../rules/plan { PersonId, Plan, toggled }
 import ../rules/roster { roster }
+import ./death_table { DeathTable }
 import ./unfinished { Unfinished }
 
 // This outlasts the screen, so that someone can change the form and come back to the same deaths.
@@ -50,6 +51,7 @@ view Scenario(plan: Plan) {
       <Verdict/>
     </div>
   </div>
+  <DeathTable plan={plan} sample={desk.sample} on.show={show_death_of(value)}/>
 }
 
 view SampleField() {
