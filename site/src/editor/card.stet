@@ -10,15 +10,16 @@ import ../tints { tint }
 import ./fields { Mistake, field_id, mistake_in }
 import ./relatives { Relatives }
 
-pub view Card(entry: Entry, position: Int) {
+pub view Card(entry: Entry) {
+  live position = desk.form.position_of(entry.id)
   live who = title_of(desk.form, entry)
 
   terms = entry.terms() else return
-  number = position + 1
+  number = @position + 1
 
   <section
     id="card-{entry.id}"
-    class="beneficiary panel tint-{tint(position)}"
+    class="beneficiary panel tint-{tint(@position)}"
     aria-label="Beneficiary {number}"
   >
     <div class="basics">

@@ -44,7 +44,7 @@ pub fn plan_from(form: Form) -> Plan? {
 // What to call a beneficiary, who may have no name yet.
 pub fn title_of(form: Form, beneficiary: Entry) -> Text {
   if is_named(beneficiary) { return tidy(beneficiary.name) }
-  "beneficiary {form.beneficiaries().count(other => other.id <= beneficiary.id)}"
+  "beneficiary {form.position_of(beneficiary.id) + 1}"
 }
 
 fn name_problem(form: Form, family: Family, entry: Entry) -> Problem? {

@@ -43,6 +43,9 @@ pub fn Form.beneficiaries(self) -> List<Entry> {
   @entries.filter(entry => entry.role is :beneficiary(_))
 }
 
+// Where a beneficiary stands among the beneficiaries, counting from 0.
+pub fn Form.position_of(self, id: EntryId) -> Int { @beneficiaries().count(other => other.id < id) }
+
 pub fn Form.with_role(self, role: Role) -> List<Entry> {
   @entries.filter(entry => entry.role == role)
 }

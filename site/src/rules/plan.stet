@@ -5,14 +5,14 @@ import ./money { Percent }
 // Someone who is named in several places has the same id in each.
 pub type PersonId = Text
 
-pub data Person is Json { id: PersonId, name: Text, children: List<Person> = [] }
+pub data Person { id: PersonId, name: Text, children: List<Person> = [] }
 
 // What the signer chose for a share whose beneficiary dies first.
 pub type Lapse is Json = down | across | backups
 
 pub type SharePercent = Percent where 0 < it <= 100
 
-pub data Share is Json {
+pub data Share {
   beneficiary: Person,
   relationship: Text = "",
   percent: SharePercent,
@@ -20,8 +20,7 @@ pub data Share is Json {
   backups: List<Person> = [],
 }
 
-pub data Plan is Json { shares: List<Share> }
-  where shares.sum(share => share.percent.units) == 100_00
+pub data Plan { shares: List<Share> } where shares.sum(share => share.percent.units) == 100_00
 
 // The way that a share actually goes, once it's known who has died.
 pub type Route = kept | down | across | backups | nobody

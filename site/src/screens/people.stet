@@ -20,7 +20,7 @@ pub view People() {
         if @beneficiaries.is_empty() {
           <p class="empty panel">"Nobody is named yet. Who should receive the payment?"</p>
         }
-        for position, entry in @beneficiaries { <Card entry={entry} position={position}/> }
+        for entry in @beneficiaries { <Card entry={entry}/> }
         <div class="row">
           <button
             id="add-beneficiary"

@@ -1,0 +1,76 @@
+// Signing, which can't be done past a gap that the signer hasn't accepted.
+import json { Json }
+import time
+import ./checks { plan_from }
+import ./family { id_for, tidy }
+import ./form { Form }
+import ./gaps { gaps_in }
+import ./money { Money, Sample }
+import ./payout { pay_out }
+import ./plan { PersonId, Plan, Share }
+import ./roster { roster }
+
+pub data Signer is Json { name: Text = "", policy_number: Text = "" }
+
+// Everything that the printed designation is made from.
+pub data Designation { plan: Plan, sample: Sample, signer: Signer }
+
+// A gap is accepted as a whole share, so accepting it doesn't carry over to a larger one.
+pub type Signature {
+  pub readonly designation: Designation,
+  pub readonly day: time.Date,
+  pub readonly accepted: List<Share>,
+}
+  claim every gap in gaps_in(@designation.plan) { @accepted.has(gap) }
+
+// What the browser keeps of a signature. It has to pass `sign` again whenever it's read.
+pub data SignedCopy is Json {
+  form: Form,
+  sample: Sample,
+  signer: Signer,
+  day: time.Date,
+  accepted: List<PersonId>,
+}
+
+pub type Refusal = gap_not_accepted | no_name | signer_is_named
+
+pub fn sign(designation: Designation, accepted: [Share], day: time.Date) -> Signature
+    fails Refusal {
+  claim if succeeds {
+    result.designation == designation and result.accepted == accepted
+  }
+
+  if not gaps_in(designation.plan).all(gap => accepted.has(gap)) { fail Refusal.gap_not_accepted }
+  name = tidy(designation.signer.name)
+  if name.is_empty() { fail Refusal.no_name }
+  if roster(designation.plan).any(member => id_for(member.name) == id_for(name)) {
+    fail Refusal.signer_is_named
+  }
+
+  Signature { designation, day, accepted }
+}
+
+pub fn Signature.copy_to_keep(self, form: Form) -> SignedCopy {
+  accepted = gaps_in(@designation.plan).map(gap => gap.beneficiary.id)
+  SignedCopy { form, sample: @designation.sample, signer: @designation.signer, day: @day, accepted }
+}
+
+pub fn SignedCopy.signature(self) -> Signature? {
+  plan = try plan_from(@form)
+  accepted = plan.shares.filter(share => @accepted.has(share.beneficiary.id))
+  sign(Designation { plan, sample: @sample, signer: @signer }, accepted, @day) catch _ {
+    return none
+  }
+}
+
+// Under a signed form, no single death strands a cent of a share that the signer didn't accept.
+pub proof fn no_death_surprises_the_signer(signature: Signature, amount: Money, id: PersonId) {
+  require amount >= 0
+
+  spec plan = signature.designation.plan
+  claim if pay_out(plan, amount, [id]) returns payout {
+    every at, outcome in payout.outcomes {
+      if outcome.unassigned != 0 { signature.accepted.has(plan.shares[at]) }
+    }
+  }
+}

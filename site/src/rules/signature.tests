@@ -1,0 +1,33 @@
+import ./example { example_form }
+import ./families { person, share, three_families }
+import ./plan { SharePercent }
+
+fn signed(plan: Plan, name: Str, accepted: [Share]) -> Signature {
+  day = time.Date.of(2027, 1, 8) else panic("that's a date")
+  sign(Designation { plan, sample: 100, signer: Signer { name } }, accepted, day)
+}
+
+fn two_gaps(first: SharePercent, second: SharePercent) -> Plan {
+  Plan { shares: [share(person("Ann"), first, :down), share(person("Bob"), second, :backups)] }
+}
+
+test "every gap has to be accepted, as it now stands" {
+  plan = two_gaps(10, 90)
+  expect signed(plan, "Zed", plan.shares).designation.plan == plan
+  expect signed(plan, "Zed", plan.shares[..1]) fails Refusal.gap_not_accepted
+  expect signed(two_gaps(20, 80), "Zed", plan.shares) fails Refusal.gap_not_accepted
+}
+
+test "the signer needs a name that nobody on the form has" {
+  expect signed(three_families(), "Zed", []).accepted.is_empty()
+  expect signed(three_families(), "  ", []) fails Refusal.no_name
+  expect signed(three_families(), each("ann", "Fay", " HAL"), []) fails Refusal.signer_is_named
+}
+
+test "a kept copy gives the signature back, but not once its acceptances have been taken out" {
+  plan = plan_from(example_form()) else panic("the example is complete")
+  signature = signed(plan, "Zed", gaps_in(plan))
+  kept = signature.copy_to_keep(example_form())
+  expect kept.signature() == signature
+  expect SignedCopy { ..kept, accepted: [] }.signature() is none
+}
