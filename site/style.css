@@ -44,3 +44,9 @@ h2 { font-size: 1.35rem }
 @media screen and (width >= 62rem) {
   .with-aside { grid-template-columns: minmax(0, 1fr) 22rem }
 }
+
+@media print {
+  html, body { background: none }
+  .screen-only { display: none !important }
+  .screen, .with-aside { display: block }
+}

@@ -9,3 +9,7 @@ nav a { padding: 0.35rem 0.9rem 0.35rem 0.4rem; border-radius: 2rem; font-size: 
 nav a::before { content: counter(step); display: grid; place-items: center; width: 1.6rem; height: 1.6rem; border: 1px solid; border-radius: 50%; font-size: 0.8rem }
 nav a:hover { background: var(--sheet) }
 .masthead nav a[aria-current] { background: var(--primary); color: var(--primary-foreground) }
+
+@media print {
+  main { padding-block: 0 }
+}

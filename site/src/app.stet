@@ -6,17 +6,19 @@ import widgets/dialog
 import ./desk
 import ./screens/people { People }
 import ./screens/review { Review }
+import ./screens/sign { Sign }
 import ./screens/welcome { Welcome }
 
 // The form is erased only after a yes.
 claim before desk.erase() { dialog.confirm returned true }
 
 view Frame(children: view()) {
-  <header class="masthead">
+  <header class="masthead screen-only">
     <a class="home" href="/"><Icon name={icons.split}/>"Naming Your Beneficiaries"</a>
     <nav aria-label="Steps">
       <a href="/name" aria-current={current("name")}>"Name"</a>
       <a href="/review" aria-current={current("review")}>"Review"</a>
+      <a href="/sign" aria-current={current("sign")}>"Sign"</a>
     </nav>
   </header>
   <main>children()</main>
@@ -40,6 +42,11 @@ view PeopleScreen() at "/name" in Frame {
 view ReviewScreen() at "/review" in Frame {
   <title>"Review your beneficiaries"</title>
   <Review/>
+}
+
+view SignScreen() at "/sign" in Frame {
+  <title>"Beneficiary Designation"</title>
+  <Sign/>
 }
 
 view Missing(error: CallError) at else in Frame {

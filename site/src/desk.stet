@@ -9,8 +9,9 @@ import ./rules/form { EntryId, Form, Role }
 import ./rules/gaps { gaps_in }
 import ./rules/money { Sample }
 import ./rules/plan { Lapse }
+import ./rules/signature { Designation, Signer }
 
-data Papers is Json { form: Form = Form(), sample: Sample = 500_000 }
+data Papers is Json { form: Form = Form(), sample: Sample = 500_000, signer: Signer = Signer {} }
 
 type TextField = name(EntryId) | relationship(EntryId) | percent(EntryId)
 
@@ -26,6 +27,10 @@ pub live family = Family(@form)
 pub live problems = checks.problems(@form)
 pub live plan = checks.plan_from(@form)
 pub live gaps = @plan.map(gaps_in) else []
+
+pub live draft =
+  @plan.map(it => Designation { plan: it, sample: @sample, signer: @papers.value.signer })
+
 pub live can_undo = @history.can_undo()
 pub live can_redo = @history.can_redo()
 pub live has_nothing_to_erase = @papers.value == Papers {} and not @can_undo and not @can_redo

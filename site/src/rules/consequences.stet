@@ -33,7 +33,8 @@ pub fn explain(plan: Plan, payout: Payout) -> List<Text> {
     outcome = payout.outcomes[at]
     fate = fate_of(share, outcome) else continue
     left_out = left_out_note(share, outcome, payout.dead)
-    explained.push("{share.beneficiary.name}'s {dollars(outcome.amount)} {fate}.{left_out}")
+    subject = "{share.beneficiary.name}'s {dollars(outcome.amount)}"
+    explained.push(without_double_stops("{subject} {fate}.{left_out}"))
   }
 
   explained
@@ -49,6 +50,9 @@ pub fn series(words: [Text], last_link: Str = "and") -> Text {
   if words.size < 2 { return words.join("") }
   "{words[..words.size - 1].join(", ")} {last_link} {words[words.size - 1]}"
 }
+
+// A sentence may end with a name such as "Bob Lee Jr.", which has its own period.
+pub fn without_double_stops(text: Str) -> Text { text.replace("..", ".") }
 
 fn fate_of(share: Share, outcome: Outcome) -> Text? {
   paid = payments_text(outcome)

@@ -113,5 +113,6 @@ view Verdict() {
         </div>
       </GapNotice>
     }
+    <a class="button primary" href="/sign">"Read it and sign"<Icon name={icons.arrow_right}/></a>
   </section>
 }

@@ -1,0 +1,94 @@
+// The designation, as it's shown for signing and as it's printed.
+import locale
+import time
+import ../rules/clauses { general_clauses, gift_clause, lapse_clause }
+import ../rules/consequences { gap_warning, series, single_deaths }
+import ../rules/gaps { gaps_in }
+import ../rules/money { Money, dollars }
+import ../rules/payout { pay_out }
+import ../rules/plan { Plan }
+import ../rules/signature { Designation, Signature }
+
+pub view DraftPaper(designation: Designation) {
+  <Paper designation={designation} signed_on={none}/>
+}
+
+pub view SignedPaper(signature: Signature) {
+  <Paper designation={signature.designation} signed_on={signature.day}/>
+}
+
+view Paper(designation: Designation, signed_on: time.Date?) {
+  signer = designation.signer
+
+  <article class="paper" aria-label="Designation">
+    <header>
+      <h2>"Beneficiary Designation"</h2>
+      if signed_on is none { <span class="stamp">"Draft, not signed"</span> }
+    </header>
+    <div class="blanks">
+      <Blank label="Policyholder">{signer.name}</Blank>
+      <Blank label="Policy number">{signer.policy_number}</Blank>
+    </div>
+    <Clauses plan={designation.plan}/>
+    <Consequences plan={designation.plan} sample={designation.sample}/>
+    <Gaps plan={designation.plan} is_signed={signed_on is not none}/>
+    <div class="blanks">
+      <Blank label="Signature">
+        if signed_on is not none { <span class="autograph">{signer.name}</span> }
+      </Blank>
+      <Blank label="Date">
+        if signed_on is some(day) { {locale.date(day, style: :long)} }
+      </Blank>
+    </div>
+  </article>
+}
+
+view Blank(label: Str, children: view()) {
+  <div class="blank"><div class="filled">children()</div><small>{label}</small></div>
+}
+
+view Clauses(plan: Plan) {
+  <h3>"Who receives the payment"</h3>
+  <p>"In place of any earlier designation, I direct that the payment be divided as follows."</p>
+  <ol class="clauses">
+    for share in plan.shares key share.beneficiary.id {
+      <li><strong>{gift_clause(share)}</strong><p>{lapse_clause(plan, share)}</p></li>
+    }
+  </ol>
+  <p class="general">{general_clauses(plan).join(" ")}</p>
+}
+
+view Consequences(plan: Plan, sample: Money) {
+  live deaths = single_deaths(plan, sample)
+  live usual = pay_out(plan, sample, []).outcomes.flat_map(outcome => outcome.payments)
+  live harmless = @deaths.filter(death => death.sentences.is_empty()).map(death => death.name)
+
+  <h3>"What this means for a payment of {dollars(sample)}"</h3>
+  <ul class="consequences">
+    paid = series(@usual.map(payment => "{payment.name} receives {dollars(payment.amount)}"))
+    <li><strong>"If everyone survives me, "</strong>"{paid}."</li>
+    for death in @deaths if not death.sentences.is_empty() {
+      <li><strong>"If only {death.name} dies before me, "</strong>{death.sentences.join(" ")}</li>
+    }
+    if not @harmless.is_empty() {
+      <li>
+        <strong>"If only {series(@harmless, last_link: "or")} dies before me, "</strong>
+        "the payments stay the same."
+      </li>
+    }
+  </ul>
+}
+
+view Gaps(plan: Plan, is_signed: Bool) {
+  live found = gaps_in(plan)
+
+  <h3>"Shares that one death would leave without a recipient"</h3>
+  <div class="warnings" class.boxed={not @found.is_empty()}>
+    for gap in @found key gap.beneficiary.id { <p>{gap_warning(gap)}</p> }
+    if @found.is_empty() {
+      <p>"There are none."</p>
+    } else if is_signed {
+      <p>"I was shown this before signing, and I accept it."</p>
+    }
+  </div>
+}

@@ -1,0 +1,40 @@
+import test_tabs { css }
+import ../steps { open_example }
+
+with test_tabs
+
+test "the designation has every share, each single death at the sample amount, and the gap" {
+  tab = open_example()
+  tab.click("Review")
+  tab.type("Sample payment", "1700")
+  tab.click("Read it and sign")
+  expect tab.texts(css(".clauses strong")) == [
+    "50% to Elena Marsh (wife)",
+    "25% to Maya Lin (daughter)",
+    "15% to Daniel Marsh (son)",
+    "10% to Ruth Bell (sister)",
+  ]
+  expect tab.texts(css(".clauses p"))[3]
+    == "If Ruth Bell dies before me, this share has no recipient."
+  expect tab.has_text(css(".general"), "When a share passes down")
+  expect tab.texts(css(".consequences li")) == [
+    "If everyone survives me, Elena Marsh receives $850.00, Maya Lin receives $425.00, Daniel Marsh receives $255.00 and Ruth Bell receives $170.00.",
+    "If only Elena Marsh dies before me, Elena Marsh's $850.00 passes across: $425.00 to Maya Lin, $255.00 to Daniel Marsh and $170.00 to Ruth Bell.",
+    "If only Maya Lin dies before me, Maya Lin's $425.00 passes down the family: $212.50 to Zoe Lin and $212.50 to Leo Lin.",
+    "If only Daniel Marsh dies before me, Daniel Marsh's $255.00 passes across: $150.00 to Elena Marsh, $75.00 to Maya Lin and $30.00 to Ruth Bell. None of it goes to Ivy Marsh.",
+    "If only Ruth Bell dies before me, Ruth Bell's $170.00 is left without a recipient, because no children are listed and no backup is named.",
+    "If only Zoe Lin, Leo Lin, Ivy Marsh or Sam Okafor dies before me, the payments stay the same.",
+  ]
+  expect tab.texts(css(".warnings p")) == [
+    "If Ruth Bell dies first, 10% of the payment has no recipient, because no children are listed and no backup is named.",
+  ]
+}
+
+test "a printout has the designation and its warnings, and none of the page around it" {
+  tab = open_example()
+  tab.click("Sign")
+  expect tab.is_visible(css("h1")) and tab.is_visible(css(".masthead"))
+  tab.set_printing(true)
+  expect tab.is_visible("Draft, not signed") and tab.is_visible(css(".warnings"))
+  expect not tab.is_visible(css("h1")) and not tab.is_visible(css(".masthead"))
+}
