@@ -1,5 +1,6 @@
 // The person's work, which is kept in this browser and shared by every screen.
 import json { Json }
+import locale
 import storage
 import extra/undo { History }
 import ./rules/checks
@@ -8,10 +9,15 @@ import ./rules/family { Family }
 import ./rules/form { EntryId, Form, Role }
 import ./rules/gaps { gaps_in }
 import ./rules/money { Sample }
-import ./rules/plan { Lapse }
-import ./rules/signature { Designation, Signer }
+import ./rules/plan { Lapse, Share }
+import ./rules/signature { Designation, SignedCopy, Signer }
 
-data Papers is Json { form: Form = Form(), sample: Sample = 500_000, signer: Signer = Signer {} }
+data Papers is Json {
+  form: Form = Form(),
+  sample: Sample = 500_000,
+  signer: Signer = Signer {},
+  signed_copy: SignedCopy? = none,
+}
 
 type TextField = name(EntryId) | relationship(EntryId) | percent(EntryId)
 
@@ -30,6 +36,11 @@ pub live gaps = @plan.map(gaps_in) else []
 
 pub live draft =
   @plan.map(it => Designation { plan: it, sample: @sample, signer: @papers.value.signer })
+
+// A signature counts only while the form says exactly what was signed.
+live last_signed = @papers.value.signed_copy?.signature()
+pub live signed = if @last_signed?.designation.plan == @plan { @last_signed } else { none }
+pub live has_outdated_signature = @last_signed is not none and @signed is none
 
 pub live can_undo = @history.can_undo()
 pub live can_redo = @history.can_redo()
@@ -78,6 +89,17 @@ pub fn redo_change() {
 }
 
 pub fn set_sample(amount: Sample) { @papers.change(it => it.sample = amount) }
+
+pub fn set_signer(signer: Signer) { @papers.change(it => it.signer = signer) }
+
+pub fn sign(accepted: [Share]) {
+  designation = @draft else return
+  today = locale.local_date(Clock.now()) else panic("the browser knows its own time zone")
+  kept = signature.sign(designation, accepted, today).copy_to_keep(@form)
+  @papers.change(it => it.signed_copy = kept)
+}
+
+pub fn remove_signature() { @papers.change(it => it.signed_copy = none) }
 
 pub fn erase() {
   @papers.set(Papers {})

@@ -1,6 +1,7 @@
 // Step 3, where the designation is read, signed and printed.
 import ../desk
-import ../signing/paper { DraftPaper }
+import ../signing/panel { SignedPanel, SigningPanel }
+import ../signing/paper { DraftPaper, SignedPaper }
 import ./unfinished { Unfinished }
 
 pub view Sign() {
@@ -11,8 +12,16 @@ pub view Sign() {
         "Your insurer may need its own form, an ink signature or a spouse's consent, so ask before you rely on this."
       </p>
     </hgroup>
-    if desk.draft is some(draft) {
-      <DraftPaper designation={draft}/>
+    if desk.signed is some(signature) {
+      <div class="with-aside">
+        <SignedPaper signature={signature}/>
+        <aside class="screen-only"><SignedPanel signature={signature}/></aside>
+      </div>
+    } else if desk.draft is some(draft) {
+      <div class="with-aside">
+        <DraftPaper designation={draft}/>
+        <aside class="screen-only"><SigningPanel signer={draft.signer}/></aside>
+      </div>
     } else {
       <Unfinished/>
     }

@@ -1,0 +1,96 @@
+import test_tabs { BrowserTab, css, open_tab }
+import ../steps { add_beneficiary, open_example }
+
+with test_tabs
+
+const accept_ruths_gap = "I accept this gap in Ruth Bell's share"
+
+fn ready_to_sign() -> BrowserTab {
+  tab = open_example()
+  tab.click("Sign")
+  tab.type("Your full name", "Tom Marsh")
+  tab.click(accept_ruths_gap)
+  tab
+}
+
+fn is_signed(tab: BrowserTab) -> Bool { tab.is_visible(css(".autograph")) }
+
+test "a signed designation has the name, the policy and the accepted gap, and outlasts a reload" {
+  tab = ready_to_sign()
+  tab.type("Policy number", "LX-204")
+  tab.click("Sign the designation")
+  tab.reload()
+  expect tab.texts(css(".filled"))[..3] == ["Tom Marsh", "LX-204", "Tom Marsh"]
+  expect tab.texts(css(".warnings p"))[1] == "I was shown this before signing, and I accept it."
+  expect not tab.is_visible("Draft, not signed")
+  tab.click("Remove my signature")
+  expect tab.is_visible("Draft, not signed") and not is_signed(tab)
+}
+
+test "neither the button nor Enter signs past a gap that isn't accepted" {
+  tab = ready_to_sign()
+  tab.click(accept_ruths_gap)
+  tab.click("Sign the designation")
+  tab.press_in("Your full name", "enter")
+  expect not is_signed(tab) and tab.has_text(css(".refusal"), "accept each gap")
+  tab.click(accept_ruths_gap)
+  expect tab.count(css(".refusal")) == 0
+  tab.press_in("Your full name", "enter")
+  expect is_signed(tab)
+}
+
+test "signing needs a name, which isn't a beneficiary's" {
+  tab = ready_to_sign()
+  tab.type("Your full name", " ")
+  tab.click("Sign the designation")
+  expect tab.texts(css(".refusal")) == ["Enter your full name to sign."]
+  tab.type("Your full name", "daniel marsh")
+  tab.click("Sign the designation")
+  expect tab.has_text(css(".refusal"), "Someone on the form has your name") and not is_signed(tab)
+}
+
+test "a gap that another tab opens or enlarges has to be accepted afresh" {
+  tab = ready_to_sign()
+  other = open_tab("/name")
+  other.click("Straight to a backup, if Daniel Marsh dies")
+  tab.click("Sign the designation")
+  expect not is_signed(tab) and tab.count(css(".gap")) == 2 and tab.is_checked(accept_ruths_gap)
+  other.click("Make the shares equal")
+  expect not tab.is_checked(accept_ruths_gap)
+}
+
+test "a change to the form voids the signature, and undoing it brings that back" {
+  tab = ready_to_sign()
+  tab.click("Sign the designation")
+  tab.click("Name")
+  tab.click("Down the family, if Daniel Marsh dies")
+  tab.click("Sign")
+  expect not is_signed(tab) and tab.has_text(css(".alert"), "it needs signing again")
+  tab.click("Name")
+  tab.click("Undo")
+  tab.click("Sign")
+  expect is_signed(tab)
+}
+
+test "trying other deaths and amounts leaves a signed designation as it was" {
+  tab = ready_to_sign()
+  tab.click("Sign the designation")
+  signed = tab.texts(css(".paper"))
+  tab.click("Review")
+  tab.click("Cross out Elena Marsh")
+  tab.type("Sample payment", "7")
+  tab.click("Sign")
+  expect tab.texts(css(".paper")) == signed
+}
+
+test "a form with no gaps goes from blank to signed with nothing to accept" {
+  tab = open_tab("/sign")
+  tab.click("Go to the form")
+  add_beneficiary(tab, 1, "Ann", "60", "Across to the others")
+  add_beneficiary(tab, 2, "Bob", "40", "Across to the others")
+  tab.click("See who would receive what")
+  tab.click("Read it and sign")
+  tab.type("Your full name", "Zed")
+  tab.click("Sign the designation")
+  expect is_signed(tab) and tab.texts(css(".warnings p")) == ["There are none."]
+}

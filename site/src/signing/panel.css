@@ -1,0 +1,2 @@
+.panel { outline: none }
+.panel > button { width: 100% }
