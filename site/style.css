@@ -14,7 +14,7 @@
 }
 
 html, body { background: var(--desk) }
-h1, h2, h3 { font-family: var(--font-heading); font-weight: 600 }
+h1, h2, h3 { margin: 0; font-family: var(--font-heading); font-weight: 600 }
 h1 { font-size: clamp(1.8rem, 4vw, 2.4rem); line-height: 1.1 }
 h2 { font-size: 1.35rem }
 
@@ -46,6 +46,7 @@ h2 { font-size: 1.35rem }
 }
 
 @media print {
+  :root { color-scheme: light }
   html, body { background: none }
   .screen-only { display: none !important }
   .screen, .with-aside { display: block }

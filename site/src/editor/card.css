@@ -1,4 +1,5 @@
-.beneficiary { display: grid; grid-template-columns: minmax(0, 1fr); gap: 1rem; border-left: 6px solid var(--tint); scroll-margin-top: 3.5rem }
+.beneficiary { display: grid; grid-template-columns: minmax(0, 1fr); gap: 1rem; border-left: 6px solid var(--tint) }
+.beneficiary, .beneficiary :global(input) { scroll-margin-top: 4rem }
 .basics { display: grid; grid-template-columns: minmax(0, 3fr) minmax(0, 2fr) 6.5rem auto; gap: 0.75rem; align-items: end }
 .basics input { width: 100%; min-width: 0 }
 
@@ -13,7 +14,7 @@ legend { margin-bottom: 0.4rem; padding: 0; font-size: 1rem; font-weight: 500 }
 .choice small { color: var(--muted-foreground); font-size: 0.8rem }
 
 @media (width < 40rem) {
-  .basics { grid-template-columns: minmax(0, 1fr) 3rem auto }
+  .basics { grid-template-columns: minmax(0, 1fr) 3rem 2.75rem }
   .basics > :nth-child(odd) { grid-column: span 2 }
   .basics .remove { grid-area: 1 / 3 }
 }

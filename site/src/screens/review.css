@@ -3,4 +3,5 @@
 .sample { display: flex; gap: 0.75rem; align-items: center }
 .sample .input { width: 11.5rem }
 .sample input { min-width: 0; font-weight: 600 }
+.verdict .row { --gap: 1.25rem }
 .mistake { order: 1; width: 100% }
