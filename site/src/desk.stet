@@ -12,6 +12,8 @@ import ./rules/money { Sample }
 import ./rules/plan { Lapse, Share }
 import ./rules/signature { Designation, SignedCopy, Signer }
 
+const storage_key = "beneficiaries"
+
 data Papers is Json {
   form: Form = Form(),
   sample: Sample = 500_000,
@@ -25,7 +27,7 @@ var history = History<Form>.new()
 var last_typed_in: TextField? = none
 
 // Undo mustn't take back what another tab has done.
-live papers = storage.slot("beneficiaries", Papers {}, on.outside_change: forget_history())
+live papers = storage.slot(storage_key, Papers {}, on.outside_change: forget_history())
 
 pub live form = @papers.value.form
 pub live sample = @papers.value.sample
@@ -44,7 +46,7 @@ pub live has_outdated_signature = @last_signed is not none and @signed is none
 
 pub live can_undo = @history.can_undo()
 pub live can_redo = @history.can_redo()
-pub live has_nothing_to_erase = @papers.value == Papers {} and not @can_undo and not @can_redo
+pub live is_unreadable = @papers.is_unreadable
 
 pub fn add_beneficiary() -> EntryId { change_form((edit it) => it.add_beneficiary()) }
 
@@ -101,8 +103,13 @@ pub fn sign(accepted: [Share]) {
 
 pub fn remove_signature() { @papers.change(it => it.signed_copy = none) }
 
+// The slot sets aside any text that it couldn't read in full, which has names in it too.
 pub fn erase() {
-  @papers.set(Papers {})
+  for suffix in ["", ".unread", ".replaced"] {
+    _ = Storage.set(:local, "{storage_key}{suffix}", none)
+  }
+
+  @papers.read_again()
   forget_history()
 }
 

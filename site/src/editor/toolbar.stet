@@ -13,7 +13,7 @@ pub view Toolbar() {
     <button class="ghost small" disabled={not desk.can_redo} on.click={desk.redo_change()}>
       <Icon name={icons.redo_2}/>"Redo"
     </button>
-    <button class="ghost small end" disabled={desk.has_nothing_to_erase} on.click={ask_to_erase()}>
+    <button class="ghost small end" on.click={ask_to_erase()}>
       <Icon name={icons.eraser}/>"Erase the form"
     </button>
   </div>

@@ -57,3 +57,14 @@ test "the example replaces someone's own form only if they agree" {
   tab.click("Replace")
   expect tab.value("Full name of beneficiary 1") == "Elena Marsh"
 }
+
+test "a saved form that can't be read is reported, and is erased with the rest" {
+  tab = open_tab("/name")
+  tab.store(:local, "beneficiaries", "Elena Marsh, cut sho")
+  tab.reload()
+  expect tab.has_text(css(".alert"), "can't be read")
+  tab.click("Erase the form")
+  tab.click("Erase")
+  expect not tab.stored_keys(:local)
+    .any(name => (tab.stored(:local, name) else "").contains("Marsh"))
+}

@@ -93,3 +93,7 @@ test "any form has either a problem or a plan" (additions: List<(Row, Bool, Name
     expect problems(form).is_empty() == (plan_from(form) is not none)
   }
 }
+
+test "a name is the same person with either kind of apostrophe" {
+  expect id_for("Pat O’Neil") == id_for("pat o'neil")
+}

@@ -8,8 +8,8 @@ pub type Family { names: Map<PersonId, Text>, children: Map<PersonId, List<Perso
 
 pub fn tidy(typed: Str) -> Text { unicode.words(typed).join(" ") }
 
-// Capitals and spacing don't make a different person.
-pub fn id_for(name: Str) -> PersonId { unicode.name_key(tidy(name)) }
+// Capitals and spacing don't make a different person, and nor does a phone's curly apostrophe.
+pub fn id_for(name: Str) -> PersonId { unicode.name_key(tidy(name).replace("’", "'")) }
 
 pub fn is_named(entry: Entry) -> Bool { not tidy(entry.name).is_empty() }
 

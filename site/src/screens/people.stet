@@ -14,6 +14,15 @@ pub view People() {
       <h1>"Name your beneficiaries"</h1>
       <p>"Use full names. If a name appears in two places, the form takes it to be one person."</p>
     </hgroup>
+    if desk.is_unreadable {
+      <p class="alert warning">
+        "The form that was saved in this browser can't be read, so this one is blank."
+      </p>
+    } else if desk.signed is not none {
+      <p class="alert">
+        "You've signed this form. If you change it, you'll need to sign it again."
+      </p>
+    }
     <div class="with-aside">
       <div class="stack" tabindex="-1">
         <Toolbar/>

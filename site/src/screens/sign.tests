@@ -20,7 +20,9 @@ test "a signed designation has the name, the policy and the accepted gap, and ou
   tab.type("Policy number", "LX-204")
   tab.click("Sign the designation")
   tab.reload()
-  expect tab.texts(css(".filled"))[..3] == ["Tom Marsh", "LX-204", "Tom Marsh"]
+
+  // A test's clock starts on this day.
+  expect tab.texts(css(".filled")) == ["Tom Marsh", "LX-204", "Tom Marsh", "March 1, 2027"]
   expect tab.texts(css(".warnings p"))[1] == "I was shown this before signing, and I accept it."
   expect not tab.is_visible("Draft, not signed")
   tab.click("Remove my signature")
@@ -63,6 +65,7 @@ test "a change to the form voids the signature, and undoing it brings that back"
   tab = ready_to_sign()
   tab.click("Sign the designation")
   tab.click("Name")
+  expect tab.has_text(css(".alert"), "You've signed this form.")
   tab.click("Down the family, if Daniel Marsh dies")
   tab.click("Sign")
   expect not is_signed(tab) and tab.has_text(css(".alert"), "it needs signing again")
