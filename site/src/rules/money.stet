@@ -49,6 +49,10 @@ pub fn percent_digits(percent: Percent) -> Text { percent.text().without_trailin
 
 pub fn percent_text(percent: Percent) -> Text { "{percent_digits(percent)}%" }
 
+pub spec fn is_within_a_cent(part: Money, amount: Money, weight: Int, whole: Int) -> Bool {
+  -whole < part.units * whole - amount.units * weight < whole
+}
+
 // Divides an amount in proportion to the weights. The odd cents go to the parts that rounding down
 // cost the most, and on a tie to the earliest.
 pub fn divide(amount: Money, weights: [Int]) -> List<Money> {
@@ -56,6 +60,7 @@ pub fn divide(amount: Money, weights: [Int]) -> List<Money> {
   claim result.size == weights.size
   claim result.sum(part => part.units) == amount.units
   claim every part in result { part >= 0 }
+  claim every at, part in result { is_within_a_cent(part, amount, weights[at], weights.sum()) }
 
   amount.split_by_weights(weights) else panic("the weights are positive")
 }

@@ -1,5 +1,5 @@
 // Divides a sample payment under a plan, once some people have been crossed out.
-import ./money { Money, divide, divide_equally }
+import ./money { Money, divide, divide_equally, is_within_a_cent }
 import ./plan { Person, PersonId, Plan, Route, Share, line_survives, surviving_lines }
 
 pub data Payment { to: PersonId, name: Text, amount: Money }
@@ -36,6 +36,15 @@ pub fn pay_out(plan: Plan, sample: Money, dead: [PersonId]) -> Payout {
     follows_route(outcome, plan.route(plan.shares[at], dead))
   }
 
+  // Each share is worth its percentage, and a living beneficiary never loses any of it.
+  claim every at, share in plan.shares {
+    is_within_a_cent(result.outcomes[at].amount, sample, share.percent.units, 100_00)
+  }
+
+  claim every at, share in plan.shares {
+    stays_if_living(result.outcomes[at], share.beneficiary, dead)
+  }
+
   amounts = divide(sample, plan.shares.map(share => share.percent.units))
   var outcomes = List<Outcome>()
   for at, share in plan.shares { outcomes.push(settle(plan, share, amounts[at], dead)) }
@@ -47,11 +56,17 @@ pub spec fn follows_route(outcome: Outcome, route: Route) -> Bool {
   outcome.route == route and outcome.unassigned == if route == :nobody { outcome.amount } else { 0 }
 }
 
+spec fn stays_if_living(outcome: Outcome, beneficiary: Person, dead: [PersonId]) -> Bool {
+  dead.has(beneficiary.id)
+    or (outcome.payments is [only] and only.to == beneficiary.id and only.amount == outcome.amount)
+}
+
 fn settle(plan: Plan, share: Share, amount: Money, dead: [PersonId]) -> Outcome {
   proved require amount >= 0
   claim cents_in(result.payments) + result.unassigned.units == amount.units
   claim go_to_the_living(result.payments, dead) and result.unassigned >= 0
   claim follows_route(result, plan.route(share, dead))
+  claim result.amount == amount and stays_if_living(result, share.beneficiary, dead)
 
   route = plan.route(share, dead)
   payments: List<Payment> = match route {
@@ -69,6 +84,7 @@ fn settle(plan: Plan, share: Share, amount: Money, dead: [PersonId]) -> Outcome 
 fn pay_line(person: Person, amount: Money, dead: [PersonId]) -> List<Payment> {
   proved require amount >= 0 and line_survives(person, dead)
   claim cents_in(result) == amount.units and go_to_the_living(result, dead)
+  claim if not dead.has(person.id) { result == [payment_to(person, amount)] }
 
   if not dead.has(person.id) { return [payment_to(person, amount)] }
   heirs = surviving_lines(person, dead)
@@ -120,4 +136,8 @@ pub fn Payout.paid_to(self, id: PersonId) -> Money {
   @outcomes.sum(outcome => outcome.paid_to(id))
 }
 
-pub fn Payout.unassigned(self) -> Money { @outcomes.sum(outcome => outcome.unassigned) }
+pub fn Payout.unassigned(self) -> Money {
+  claim result.units == @sample.units - @outcomes.sum(outcome => cents_in(outcome.payments))
+
+  @outcomes.sum(outcome => outcome.unassigned)
+}
