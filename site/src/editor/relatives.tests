@@ -51,3 +51,20 @@ test "a son who has his father's name has to be told apart" {
   tab.type("Full name of child 1 of Bob Lee", "Bob Lee Jr.")
   expect tab.count(css(".mistake")) == 0
 }
+
+test "the hints say what the children and the backups are for under each choice" {
+  tab = open_tab("/name")
+  add_beneficiary(tab, 1, "Ann", "100", "Down the family")
+  hints = css(".names p small")
+  expect tab.texts(hints) == [
+    "Only those that you list can take over.",
+    "They step in if no listed descendant is living.",
+  ]
+  tab.click("Across to the others, if Ann dies")
+  expect tab.texts(hints) == [
+    "With this choice, the share passes them by.",
+    "They step in if no other beneficiary is living.",
+  ]
+  tab.click("Straight to a backup, if Ann dies")
+  expect tab.texts(hints)[1] == "Those who are living take equal parts."
+}

@@ -19,4 +19,6 @@ test "the table has each single death, with the gap first, whoever is crossed ou
   ]
   tab.click("Show Daniel Marsh's death")
   expect tab.texts(css(".dead .name")) == ["Daniel Marsh"]
+  tab.type("Sample payment", "80")
+  expect tab.texts(css(".deaths .remainder"))[0] == "$8.00"
 }

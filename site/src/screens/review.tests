@@ -30,6 +30,8 @@ test "every row and the tally are right when shares go down, across and nowhere 
     "Unassigned $50,000.00",
   ]
   expect tab.texts(css(".dead .name")) == ["Elena Marsh", "Maya Lin", "Leo Lin", "Ruth Bell"]
+  expect tab.texts(css(".roles"))[5..]
+    == ["child of Daniel Marsh", "sister", "backup for Elena Marsh"]
   expect tab.texts(css(".gain")) == ["+$250,000.00"]
   expect tab.texts(css(".tally")) == ["$450,000.00 paid + $50,000.00 unassigned = $500,000.00"]
   tab.click("Bring everyone back")
@@ -43,6 +45,9 @@ test "a ribbon ends at the row of the person who is paid" {
   // The rows are 56 high. Leo's is the fourth, and the unassigned one is the ninth.
   expect (tab.attribute(css(".flowing.tint-1 .coins"), "d") else "").ends_with("100 196.0")
   expect (tab.attribute(css(".flowing.lost.tint-3 .coins"), "d") else "").ends_with("100 476.0")
+
+  // A whole payment arrives 48 wide, so Maya's quarter is 12.
+  expect (tab.attribute(css(".flowing.tint-1 .band"), "d") else "").contains("100 190.0 L100 202.0")
 }
 
 test "an awkward sample is divided to the cent, and is remembered" {
