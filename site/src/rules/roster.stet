@@ -28,7 +28,7 @@ pub fn roster(plan: Plan) -> List<Member> {
 
 fn add_family(edit members: Map<PersonId, Member>, plan: Plan, person: Person, generation: Int) {
   if members.has(person.id) { return }
-  members[person.id] = Member { id: person.id, name: person.name, generation, roles: [] }
+  members[person.id] = member_for(person, generation)
   for child in person.children {
     heads_a_family = plan.shares.any(share => share.beneficiary.id == child.id)
     if not heads_a_family { add_family(edit members, plan, child, generation + 1) }
@@ -42,8 +42,12 @@ fn add_child_roles(edit members: Map<PersonId, Member>, parent: Person) {
   }
 }
 
+// Everyone who could be paid has a role, so this also makes sure that they have a row.
 fn add_role(edit members: Map<PersonId, Member>, person: Person, role: Str) {
-  if edit members.get(person.id) is some(member) and not member.roles.has(role) {
-    member.roles.push(role)
-  }
+  edit member = members.get_or_insert(person.id, member_for(person, 0))
+  if not member.roles.has(role) { member.roles.push(role) }
+}
+
+fn member_for(person: Person, generation: Int) -> Member {
+  Member { id: person.id, name: person.name, generation, roles: [] }
 }

@@ -25,3 +25,9 @@ test "a child who is also a beneficiary is listed as one" {
   expect outline(plan)
     == ["Ann: beneficiary", "Bob: beneficiary, child of Ann", "-Cat: child of Bob"]
 }
+
+test "a child who is listed only under a second mention of their parent still has a row" {
+  fay = person("Fay", children: [person("Fay", children: [person("Eli")])])
+  expect roster(Plan { shares: [share(fay, 100, :down)] }).map(member => member.name)
+    == ["Fay", "Eli"]
+}
