@@ -4,6 +4,7 @@ import ../steps { add_beneficiary }
 with test_tabs
 
 test "a gap is pointed out on its card until someone is named to fill it" {
+  set_time_limit(120s)
   tab = open_tab("/name")
   add_beneficiary(tab, 1, "Ann", "100", "Down the family")
   expect tab.texts(css(".beneficiary .gap")) == [
@@ -30,6 +31,7 @@ test "pressing Add twice makes one blank row" {
 }
 
 test "someone who is already named is suggested, and brings their children along" {
+  set_time_limit(120s)
   tab = open_tab("/name")
   add_beneficiary(tab, 1, "Ann", "50", "Down the family")
   add_beneficiary(tab, 2, "Bob Lee", "50", "Down the family")

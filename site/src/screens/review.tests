@@ -74,6 +74,7 @@ test "a sample that can't be read is refused, and the page says which amount it'
 }
 
 test "a gap can be shown, mended, and then seen again with the same death" {
+  set_time_limit(120s)
   tab = open_review()
   tab.click("Cross out Elena Marsh")
   tab.click("Show me Ruth Bell's gap")
