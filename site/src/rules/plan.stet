@@ -25,8 +25,19 @@ pub data Plan { shares: List<Share> } where shares.sum(share => share.percent.un
 // The way that a share actually goes, once it's known who has died.
 pub type Route = kept | down | across | backups | nobody
 
+// A person, and everyone who is descended from them.
+pub spec fn line_of(person: Person) -> [PersonId] {
+  [person.id] + person.children.flat_map(child => line_of(child))
+}
+
+pub spec fn has_living_line(person: Person, dead: [PersonId]) -> Bool {
+  any id in line_of(person) { not dead.has(id) }
+}
+
 // Whether this person, or anyone descended from them, is living.
 pub fn line_survives(person: Person, dead: [PersonId]) -> Bool {
+  claim result == has_living_line(person, dead)
+
   not dead.has(person.id) or person.children.any(child => line_survives(child, dead))
 }
 
@@ -43,12 +54,24 @@ pub fn Share.surviving_backups(self, dead: [PersonId]) -> List<Person> {
   @backups.filter(backup => not dead.has(backup.id))
 }
 
+// Whether someone is living to take this share in a certain way, if its beneficiary has died.
+pub spec fn Plan.can_pass(self, share: Share, way: Lapse, dead: [PersonId]) -> Bool {
+  match way {
+    :down => any child in share.beneficiary.children { has_living_line(child, dead) }
+    :across => any other in @shares { not dead.has(other.beneficiary.id) }
+    :backups => any backup in share.backups { not dead.has(backup.id) }
+  }
+}
+
 // A lapsed share goes where the signer chose, or to its backups if nobody is living there.
 pub fn Plan.route(self, share: Share, dead: [PersonId]) -> Route {
-  claim (result == :kept) == not dead.has(share.beneficiary.id)
-  claim if result == :nobody {
-    every backup in share.backups { dead.has(backup.id) }
-  }
+  spec has_lapsed = dead.has(share.beneficiary.id)
+  spec passes_as_chosen = has_lapsed and @can_pass(share, share.lapse, dead)
+  claim (result == :kept) == not has_lapsed
+  claim (result == :down) == (passes_as_chosen and share.lapse == :down)
+  claim (result == :across) == (passes_as_chosen and share.lapse == :across)
+  claim (result == :nobody)
+    == (has_lapsed and not passes_as_chosen and not @can_pass(share, :backups, dead))
 
   if not dead.has(share.beneficiary.id) { return :kept }
   match share.lapse {
