@@ -69,7 +69,7 @@ pub fn divide_equally(amount: Money, count: Size) -> List<Money> {
   proved require amount >= 0 and count > 0
   claim result.size == count
   claim result.sum(part => part.units) == amount.units
-  claim every part in result { part >= 0 }
+  claim every part in result { part >= 0 and is_within_a_cent(part, amount, 1, count) }
 
   divide(amount, List.filled(count, 1))
 }

@@ -1,6 +1,13 @@
 // Divides a sample payment under a plan, once some people have been crossed out.
 import ./money { Money, divide, divide_equally, is_within_a_cent }
-import ./plan { Person, PersonId, Plan, Route, Share, line_survives, surviving_lines }
+import ./plan {
+  Person, PersonId, Plan, Route, Share, has_living_line, line_survives, surviving_lines,
+}
+import ./portions {
+  Portion, divided_by, portions_across, portions_down, portions_for_backups, portions_of,
+}
+
+part proofs/payout
 
 pub data Payment { to: PersonId, name: Text, amount: Money }
 
@@ -28,6 +35,18 @@ spec fn go_to_the_living(payments: [Payment], dead: [PersonId]) -> Bool {
   every payment in payments { not dead.has(payment.to) and payment.amount >= 0 }
 }
 
+// There's a payment for each portion and no other, and it's that fraction of the amount.
+spec fn pay_portions(payments: [Payment], amount: Money, due: [Portion]) -> Bool {
+  payments.size == due.size
+    and every at, portion in due { pays_portion(payments[at], amount, portion) }
+}
+
+spec fn pays_portion(payment: Payment, amount: Money, portion: Portion) -> Bool {
+  payment.to == portion.to.id
+    and payment.name == portion.to.name
+    and is_within_a_cent(payment.amount, amount, portion.weight, portion.whole)
+}
+
 pub fn pay_out(plan: Plan, sample: Money, dead: [PersonId]) -> Payout {
   require sample >= 0
   claim result.sample == sample and result.dead == dead
@@ -43,6 +62,11 @@ pub fn pay_out(plan: Plan, sample: Money, dead: [PersonId]) -> Payout {
 
   claim every at, share in plan.shares {
     stays_if_living(result.outcomes[at], share.beneficiary, dead)
+  }
+
+  // Each share goes to just the people who are due it, and each has their fraction of it.
+  claim every at, outcome in result.outcomes {
+    pay_portions(outcome.payments, outcome.amount, portions_of(plan, plan.shares[at], dead))
   }
 
   amounts = divide(sample, plan.shares.map(share => share.percent.units))
@@ -67,6 +91,7 @@ fn settle(plan: Plan, share: Share, amount: Money, dead: [PersonId]) -> Outcome 
   claim go_to_the_living(result.payments, dead) and result.unassigned >= 0
   claim follows_route(result, plan.route(share, dead))
   claim result.amount == amount and stays_if_living(result, share.beneficiary, dead)
+  claim pay_portions(result.payments, amount, portions_of(plan, share, dead))
 
   route = plan.route(share, dead)
   payments: List<Payment> = match route {
@@ -85,18 +110,36 @@ fn pay_line(person: Person, amount: Money, dead: [PersonId]) -> List<Payment> {
   proved require amount >= 0 and line_survives(person, dead)
   claim cents_in(result) == amount.units and go_to_the_living(result, dead)
   claim if not dead.has(person.id) { result == [payment_to(person, amount)] }
+  claim pay_portions(result, amount, portions_down(person, dead))
 
   if not dead.has(person.id) { return [payment_to(person, amount)] }
   heirs = surviving_lines(person, dead)
   parts = divide_equally(amount, heirs.size)
   var payments = List<Payment>()
-  for at, heir in heirs { payments.append(pay_line(heir, parts[at], dead)) }
+  for at, heir in heirs {
+    invariant pay_portions(payments, amount, portions_of_branches(heirs[..at], heirs.size, dead))
+
+    branch = pay_line(heir, parts[at], dead)
+    spec due = portions_down(heir, dead)
+    proof pays_one_branch(branch, parts[at], amount, due, heirs.size)
+    proof pays_both(
+      payments,
+      portions_of_branches(heirs[..at], heirs.size, dead),
+      branch,
+      divided_by(due, heirs.size),
+      amount,
+    )
+    payments.append(branch)
+  }
+
+  proof only_living_lines_count(person, heirs, dead)
   payments
 }
 
 fn pay_across(plan: Plan, amount: Money, dead: [PersonId]) -> List<Payment> {
   proved require amount >= 0 and not plan.surviving_shares(dead).is_empty()
   claim cents_in(result) == amount.units and go_to_the_living(result, dead)
+  claim pay_portions(result, amount, portions_across(plan, dead))
 
   others = plan.surviving_shares(dead)
   parts = divide(amount, others.map(other => other.percent.units))
@@ -106,6 +149,7 @@ fn pay_across(plan: Plan, amount: Money, dead: [PersonId]) -> List<Payment> {
 fn pay_backups(share: Share, amount: Money, dead: [PersonId]) -> List<Payment> {
   proved require amount >= 0 and not share.surviving_backups(dead).is_empty()
   claim cents_in(result) == amount.units and go_to_the_living(result, dead)
+  claim pay_portions(result, amount, portions_for_backups(share, dead))
 
   backups = share.surviving_backups(dead)
   pay_each(backups, divide_equally(amount, backups.size))
@@ -114,7 +158,7 @@ fn pay_backups(share: Share, amount: Money, dead: [PersonId]) -> List<Payment> {
 fn pay_each(people: [Person], parts: [Money]) -> List<Payment> {
   proved require people.size == parts.size
   claim cents_in(result) == parts.sum(part => part.units) and result.size == people.size
-  claim every at, payment in result { payment.to == people[at].id and payment.amount == parts[at] }
+  claim every at, payment in result { payment == payment_to(people[at], parts[at]) }
 
   var payments = List<Payment>()
   for at, person in people { payments.push(payment_to(person, parts[at])) }

@@ -43,6 +43,8 @@ pub fn line_survives(person: Person, dead: [PersonId]) -> Bool {
 
 // The children who count when a share passes down from this person.
 pub fn surviving_lines(parent: Person, dead: [PersonId]) -> List<Person> {
+  claim result == parent.children.filter(child => has_living_line(child, dead))
+
   parent.children.filter(child => line_survives(child, dead))
 }
 

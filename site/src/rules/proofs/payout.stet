@@ -1,0 +1,79 @@
+// The lemmas that payout.stet's claims need.
+part of payout
+
+// Rounding at each generation still leaves everyone within a cent of their exact fraction.
+proof fn rounding_twice(
+  payment: Payment,
+  part: Money,
+  amount: Money,
+  portion: Portion,
+  branches: Int,
+) {
+  require branches > 0 and portion.weight == 1
+  require pays_portion(payment, part, portion) and is_within_a_cent(part, amount, 1, branches)
+  claim pays_portion(payment, amount, Portion { ..portion, whole: portion.whole * branches })
+
+  spec error = payment.amount.units * portion.whole - part.units
+  prove (1 - portion.whole) * branches <= error * branches <= (portion.whole - 1) * branches
+}
+
+proof fn pays_one_branch(
+  payments: [Payment],
+  part: Money,
+  amount: Money,
+  due: [Portion],
+  branches: Int,
+) {
+  require branches > 0 and every portion in due { portion.weight == 1 }
+  require pay_portions(payments, part, due) and is_within_a_cent(part, amount, 1, branches)
+  claim pay_portions(payments, amount, divided_by(due, branches))
+
+  prove every at in 0..due.size {
+    pays_portion(payments[at], amount, divided_by(due, branches)[at])
+  } by {
+    rounding_twice(payments[at], part, amount, due[at], branches)
+  }
+}
+
+proof fn pays_both(
+  first: [Payment],
+  first_due: [Portion],
+  next: [Payment],
+  next_due: [Portion],
+  amount: Money,
+) {
+  require pay_portions(first, amount, first_due) and pay_portions(next, amount, next_due)
+  claim pay_portions(first + next, amount, first_due + next_due)
+}
+
+proof fn nothing_is_due_to_a_dead_line(person: Person, dead: [PersonId]) {
+  claim if not has_living_line(person, dead) { portions_down(person, dead).is_empty() }
+
+  if not has_living_line(person, dead) {
+    prove every child in person.children { portions_down(child, dead).is_empty() } by {
+      nothing_is_due_to_a_dead_line(child, dead)
+    }
+  }
+}
+
+spec fn portions_of_branches(children: [Person], branches: Int, dead: [PersonId]) -> [Portion] {
+  children.flat_map(child => divided_by(portions_down(child, dead), branches))
+}
+
+proof fn only_living_lines_count(parent: Person, heirs: [Person], dead: [PersonId]) {
+  require dead.has(parent.id)
+    and heirs == parent.children.filter(child => has_living_line(child, dead))
+  claim portions_down(parent, dead) == portions_of_branches(heirs, heirs.size, dead)
+
+  prove every child in parent.children {
+    has_living_line(child, dead) or portions_down(child, dead).is_empty()
+  } by {
+    nothing_is_due_to_a_dead_line(child, dead)
+  }
+
+  filter_flat_map(
+    parent.children,
+    child => has_living_line(child, dead),
+    child => divided_by(portions_down(child, dead), heirs.size),
+  )
+}
