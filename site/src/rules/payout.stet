@@ -1,7 +1,7 @@
 // Divides a sample payment under a plan, once some people have been crossed out.
 import ./money { Money, divide, divide_equally, is_within_a_cent }
 import ./plan {
-  Person, PersonId, Plan, Route, Share, has_living_line, line_survives, surviving_lines,
+  Person, PersonId, Plan, Route, Share, has_living_line, line_of, line_survives, surviving_lines,
 }
 import ./portions {
   Portion, divided_by, portions_across, portions_down, portions_for_backups, portions_of,
@@ -64,15 +64,28 @@ pub fn pay_out(plan: Plan, sample: Money, dead: [PersonId]) -> Payout {
     stays_if_living(result.outcomes[at], share.beneficiary, dead)
   }
 
+  // Not even an odd cent of a share depends on who has died.
+  claim result.outcomes.map(outcome => outcome.amount) == share_amounts(plan, sample)
+
   // Each share goes to just the people who are due it, and each has their fraction of it.
   claim every at, outcome in result.outcomes {
     pay_portions(outcome.payments, outcome.amount, portions_of(plan, plan.shares[at], dead))
   }
 
-  amounts = divide(sample, plan.shares.map(share => share.percent.units))
+  claim every at, share in plan.shares {
+    disinherits_nobody(result.outcomes[at], plan, share, dead)
+  }
+
+  amounts = share_amounts(plan, sample)
   var outcomes = List<Outcome>()
   for at, share in plan.shares { outcomes.push(settle(plan, share, amounts[at], dead)) }
   Payout { sample, dead, outcomes }
+}
+
+fn share_amounts(plan: Plan, sample: Money) -> List<Money> {
+  proved require sample >= 0
+
+  divide(sample, plan.shares.map(share => share.percent.units))
 }
 
 // A share is unassigned only if it has nobody to go to, and then all of it is.
@@ -85,6 +98,27 @@ spec fn stays_if_living(outcome: Outcome, beneficiary: Person, dead: [PersonId])
     or (outcome.payments is [only] and only.to == beneficiary.id and only.amount == outcome.amount)
 }
 
+// The harms that a signer fears, said without the portions. A share that's to pass down doesn't
+// leave the family while any of them lives, and nobody who was chosen and is living is passed over.
+spec fn disinherits_nobody(outcome: Outcome, plan: Plan, share: Share, dead: [PersonId]) -> Bool {
+  (head, payments) = (share.beneficiary, outcome.payments)
+  if not dead.has(head.id) { return true }
+  match share.lapse {
+    :down => reach_the_living(payments, head.children, dead)
+      and if has_living_line(head, dead) {
+        outcome.unassigned == 0 and every payment in payments { line_of(head).has(payment.to) }
+      }
+    :across => reach_the_living(payments, plan.shares.map(other => other.beneficiary), dead)
+    :backups => reach_the_living(payments, share.backups, dead)
+  }
+}
+
+spec fn reach_the_living(payments: [Payment], people: [Person], dead: [PersonId]) -> Bool {
+  every person in people {
+    dead.has(person.id) or any payment in payments { payment.to == person.id }
+  }
+}
+
 fn settle(plan: Plan, share: Share, amount: Money, dead: [PersonId]) -> Outcome {
   proved require amount >= 0
   claim cents_in(result.payments) + result.unassigned.units == amount.units
@@ -92,6 +126,7 @@ fn settle(plan: Plan, share: Share, amount: Money, dead: [PersonId]) -> Outcome 
   claim follows_route(result, plan.route(share, dead))
   claim result.amount == amount and stays_if_living(result, share.beneficiary, dead)
   claim pay_portions(result.payments, amount, portions_of(plan, share, dead))
+  claim disinherits_nobody(result, plan, share, dead)
 
   route = plan.route(share, dead)
   payments: List<Payment> = match route {
@@ -111,6 +146,8 @@ fn pay_line(person: Person, amount: Money, dead: [PersonId]) -> List<Payment> {
   claim cents_in(result) == amount.units and go_to_the_living(result, dead)
   claim if not dead.has(person.id) { result == [payment_to(person, amount)] }
   claim pay_portions(result, amount, portions_down(person, dead))
+  claim every payment in result { line_of(person).has(payment.to) }
+  claim if dead.has(person.id) { reach_the_living(result, person.children, dead) }
 
   if not dead.has(person.id) { return [payment_to(person, amount)] }
   heirs = surviving_lines(person, dead)
@@ -119,7 +156,10 @@ fn pay_line(person: Person, amount: Money, dead: [PersonId]) -> List<Payment> {
   for at, heir in heirs {
     invariant pay_portions(payments, amount, portions_of_branches(heirs[..at], heirs.size, dead))
 
+    invariant every payment in payments { line_of(person).has(payment.to) }
+
     branch = pay_line(heir, parts[at], dead)
+    prove every id in line_of(heir) { line_of(person).has(id) }
     spec due = portions_down(heir, dead)
     proof pays_one_branch(branch, parts[at], amount, due, heirs.size)
     proof pays_both(
@@ -140,6 +180,7 @@ fn pay_across(plan: Plan, amount: Money, dead: [PersonId]) -> List<Payment> {
   proved require amount >= 0 and not plan.surviving_shares(dead).is_empty()
   claim cents_in(result) == amount.units and go_to_the_living(result, dead)
   claim pay_portions(result, amount, portions_across(plan, dead))
+  claim reach_the_living(result, plan.shares.map(other => other.beneficiary), dead)
 
   others = plan.surviving_shares(dead)
   parts = divide(amount, others.map(other => other.percent.units))
@@ -150,6 +191,7 @@ fn pay_backups(share: Share, amount: Money, dead: [PersonId]) -> List<Payment> {
   proved require amount >= 0 and not share.surviving_backups(dead).is_empty()
   claim cents_in(result) == amount.units and go_to_the_living(result, dead)
   claim pay_portions(result, amount, portions_for_backups(share, dead))
+  claim reach_the_living(result, share.backups, dead)
 
   backups = share.surviving_backups(dead)
   pay_each(backups, divide_equally(amount, backups.size))
@@ -184,4 +226,12 @@ pub fn Payout.unassigned(self) -> Money {
   claim result.units == @sample.units - @outcomes.sum(outcome => cents_in(outcome.payments))
 
   @outcomes.sum(outcome => outcome.unassigned)
+}
+
+// The page says that the payments stay the same while every beneficiary is living.
+pub proof fn only_a_beneficiarys_death_moves_money(plan: Plan, sample: Money, dead: [PersonId]) {
+  require sample >= 0 and every share in plan.shares { not dead.has(share.beneficiary.id) }
+  claim if pay_out(plan, sample, dead) returns payout and pay_out(plan, sample, []) returns usual {
+    every at, outcome in payout.outcomes { outcome == usual.outcomes[at] }
+  }
 }
