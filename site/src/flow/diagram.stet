@@ -3,41 +3,37 @@ import icons { Icon }
 import ../rules/money { Money, dollars, percent_text }
 import ../rules/payout { Payout, pay_out }
 import ../rules/plan { PersonId, Plan }
-import ../rules/roster { Member, roster }
+import ../rules/statement { Row, Statement }
 import ../tints { tint }
 import ./ribbons { Layout, lay_out }
 
-pub view Diagram(plan: Plan, payout: Payout, on.toggle: PersonId) {
-  live members = roster(plan)
-  live layout = lay_out(payout, @members)
-  live with_all_living = pay_out(plan, payout.sample, [])
-  live paid = @members.sum(member => payout.paid_to(member.id))
+pub view Diagram(plan: Plan, statement: Statement, on.toggle: PersonId) {
+  live layout = lay_out(statement.payout, statement.rows.map(row => row.member))
+  live with_all_living = pay_out(plan, statement.payout.sample, [])
 
   <div class="diagram">
     <div class="streams">
-      <Sources plan={plan} payout={payout} layout={@layout}/>
-      <Ribbons layout={@layout} unassigned_row={@members.size}/>
+      <Sources plan={plan} payout={statement.payout} layout={@layout}/>
+      <Ribbons layout={@layout} unassigned_row={statement.rows.size}/>
       <ul class="recipients" aria-label="Who receives what">
-        for member in @members {
+        for row in statement.rows key row.member.id {
           <Recipient
-            member={member}
-            amount={payout.paid_to(member.id)}
-            usual_amount={@with_all_living.paid_to(member.id)}
-            is_dead={payout.dead.has(member.id)}
-            on.toggle={on.toggle(member.id)}
+            row={row}
+            usual_amount={@with_all_living.paid_to(row.member.id)}
+            on.toggle={on.toggle(row.member.id)}
           />
         }
-        <Unassigned amount={payout.unassigned()}/>
+        <Unassigned amount={statement.unassigned}/>
       </ul>
     </div>
     <p class="tally">
-      <span class="figure">"{dollars(@paid)} paid"</span>
+      <span class="figure">"{dollars(statement.paid)} paid"</span>
       " + "
-      <span class="figure" class.stranded={payout.unassigned() > 0}>
-        "{dollars(payout.unassigned())} unassigned"
+      <span class="figure" class.stranded={statement.unassigned > 0}>
+        "{dollars(statement.unassigned)} unassigned"
       </span>
       " = "
-      <strong class="figure">{dollars(@paid + payout.unassigned())}</strong>
+      <strong class="figure">{dollars(statement.paid + statement.unassigned)}</strong>
     </p>
   </div>
 }
@@ -73,8 +69,10 @@ view Ribbons(layout: Layout, unassigned_row: Int) {
   </div>
 }
 
-view Recipient(member: Member, amount: Money, usual_amount: Money, is_dead: Bool, on.toggle) {
-  live roles = member.roles.join(", ")
+view Recipient(row: Row, usual_amount: Money, on.toggle) {
+  live roles = row.member.roles.join(", ")
+
+  (member, amount, is_dead) = (row.member, row.amount, row.is_dead)
 
   <li>
     <label class="recipient" class.dead={is_dead} class.paid={amount > 0}>

@@ -29,7 +29,11 @@ pub type Payout {
     go_to_the_living(outcome.payments, @dead) and outcome.unassigned >= 0
   }
 
-spec fn cents_in(payments: [Payment]) -> Int { payments.sum(payment => payment.amount.units) }
+pub spec fn cents_in(payments: [Payment]) -> Int { payments.sum(payment => payment.amount.units) }
+
+pub spec fn cents_to(id: PersonId, payments: [Payment]) -> Int {
+  payments.sum(payment => if payment.to == id { payment.amount.units } else { 0 })
+}
 
 spec fn go_to_the_living(payments: [Payment], dead: [PersonId]) -> Bool {
   every payment in payments { not dead.has(payment.to) and payment.amount >= 0 }
@@ -62,6 +66,11 @@ pub fn pay_out(plan: Plan, sample: Money, dead: [PersonId]) -> Payout {
 
   claim every at, share in plan.shares {
     stays_if_living(result.outcomes[at], share.beneficiary, dead)
+  }
+
+  // Only people whom the plan names are paid.
+  claim every outcome in result.outcomes {
+    every payment in outcome.payments { plan.names(payment.to) }
   }
 
   // Not even an odd cent of a share depends on who has died.
@@ -120,13 +129,14 @@ spec fn reach_the_living(payments: [Payment], people: [Person], dead: [PersonId]
 }
 
 fn settle(plan: Plan, share: Share, amount: Money, dead: [PersonId]) -> Outcome {
-  proved require amount >= 0
+  proved require amount >= 0 and plan.shares.has(share)
   claim cents_in(result.payments) + result.unassigned.units == amount.units
   claim go_to_the_living(result.payments, dead) and result.unassigned >= 0
   claim follows_route(result, plan.route(share, dead))
   claim result.amount == amount and stays_if_living(result, share.beneficiary, dead)
   claim pay_portions(result.payments, amount, portions_of(plan, share, dead))
   claim disinherits_nobody(result, plan, share, dead)
+  claim every payment in result.payments { plan.names(payment.to) }
 
   route = plan.route(share, dead)
   payments: List<Payment> = match route {
@@ -213,10 +223,13 @@ fn payment_to(person: Person, amount: Money) -> Payment {
 
 // What this share pays someone, who may inherit along more than one line.
 pub fn Outcome.paid_to(self, id: PersonId) -> Money {
+  claim result.units == cents_to(id, @payments)
+
   @payments.sum(payment => if payment.to == id { payment.amount } else { 0 })
 }
 
 pub fn Payout.paid_to(self, id: PersonId) -> Money {
+  claim result.units == @outcomes.sum(outcome => cents_to(id, outcome.payments))
   claim if @dead.has(id) { result == 0 }
 
   @outcomes.sum(outcome => outcome.paid_to(id))

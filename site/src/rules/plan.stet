@@ -56,6 +56,13 @@ pub fn Share.surviving_backups(self, dead: [PersonId]) -> List<Person> {
   @backups.filter(backup => not dead.has(backup.id))
 }
 
+// Whether this is a beneficiary, a descendant of one, or a backup.
+pub spec fn Plan.names(self, id: PersonId) -> Bool {
+  any share in @shares {
+    line_of(share.beneficiary).has(id) or any backup in share.backups { backup.id == id }
+  }
+}
+
 // Whether someone is living to take this share in a certain way, if its beneficiary has died.
 pub spec fn Plan.can_pass(self, share: Share, way: Lapse, dead: [PersonId]) -> Bool {
   match way {

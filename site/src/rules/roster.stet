@@ -1,24 +1,54 @@
 // Lists everyone in a plan once, with children under their parents and the backups last.
-import ./plan { Person, PersonId, Plan }
+import ./plan { Person, PersonId, Plan, Share, line_of }
 
 // `generation` is 0 for someone who isn't listed under a parent.
 pub data Member { key id: PersonId, name: Text, generation: Int, roles: List<Text> }
 
+spec fn is_keyed_by_id(members: Map<PersonId, Member>) -> Bool {
+  every id, member in members { member.id == id }
+}
+
+spec fn keeps_rows(members: Map<PersonId, Member>, before: Map<PersonId, Member>) -> Bool {
+  is_keyed_by_id(members) and every id, _ in before { members.has(id) }
+}
+
+spec fn has_rows_for(share: Share, members: Map<PersonId, Member>) -> Bool {
+  (every id in line_of(share.beneficiary) { members.has(id) })
+    and every backup in share.backups { members.has(backup.id) }
+}
+
+// Everyone who could be paid has exactly one row.
 pub fn roster(plan: Plan) -> List<Member> {
+  claim result.all_distinct(member => member.id)
+  claim every id: PersonId {
+    if plan.names(id) {
+      any member in result { member.id == id }
+    }
+  }
+
   var members = Map<PersonId, Member>()
   for share in plan.shares { add_family(edit members, plan, share.beneficiary, 0) }
   for share in plan.shares {
     for backup in share.backups { add_family(edit members, plan, backup, 0) }
   }
 
-  for share in plan.shares {
+  for at, share in plan.shares {
+    invariant every done in plan.shares[..at] { members.has(done.beneficiary.id) }
+
     role = if share.relationship.is_empty() { "beneficiary" } else { share.relationship }
     add_role(edit members, share.beneficiary, role)
   }
 
-  for share in plan.shares {
+  for at, share in plan.shares {
+    invariant every other in plan.shares { members.has(other.beneficiary.id) }
+    invariant every done in plan.shares[..at] { has_rows_for(done, members) }
+
     add_child_roles(edit members, share.beneficiary)
-    for backup in share.backups {
+    spec before = members
+    for backup_at, backup in share.backups {
+      invariant keeps_rows(members, before)
+      invariant every done in share.backups[..backup_at] { members.has(done.id) }
+
       add_role(edit members, backup, "backup for {share.beneficiary.name}")
     }
   }
@@ -27,6 +57,9 @@ pub fn roster(plan: Plan) -> List<Member> {
 }
 
 fn add_family(edit members: Map<PersonId, Member>, plan: Plan, person: Person, generation: Int) {
+  proved require is_keyed_by_id(members)
+  claim keeps_rows(members, old members)
+
   if members.has(person.id) { return }
   members[person.id] = member_for(person, generation)
   for child in person.children {
@@ -36,6 +69,10 @@ fn add_family(edit members: Map<PersonId, Member>, plan: Plan, person: Person, g
 }
 
 fn add_child_roles(edit members: Map<PersonId, Member>, parent: Person) {
+  proved require is_keyed_by_id(members) and members.has(parent.id)
+  claim keeps_rows(members, old members)
+  claim every id in line_of(parent) { members.has(id) }
+
   for child in parent.children {
     add_role(edit members, child, "child of {parent.name}")
     add_child_roles(edit members, child)
@@ -44,6 +81,9 @@ fn add_child_roles(edit members: Map<PersonId, Member>, parent: Person) {
 
 // Everyone who could be paid has a role, so this also makes sure that they have a row.
 fn add_role(edit members: Map<PersonId, Member>, person: Person, role: Str) {
+  proved require is_keyed_by_id(members)
+  claim keeps_rows(members, old members) and members.has(person.id)
+
   edit member = members.get_or_insert(person.id, member_for(person, 0))
   if not member.roles.has(role) { member.roles.push(role) }
 }

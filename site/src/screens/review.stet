@@ -5,9 +5,9 @@ import ../flow/diagram { Diagram }
 import ../flow/story { Story }
 import ../gap_notice { FixLink, GapNotice }
 import ../rules/money { dollars, largest_sample, money_digits, read_sample }
-import ../rules/payout { pay_out }
 import ../rules/plan { PersonId, Plan, toggled }
 import ../rules/roster { roster }
+import ../rules/statement { Statement }
 import ./death_table { DeathTable }
 import ./unfinished { Unfinished }
 
@@ -31,7 +31,7 @@ pub view Review() {
 
 view Scenario(plan: Plan) {
   live dead = roster(plan).map(member => member.id).filter(id => @crossed_out.has(id))
-  live payout = pay_out(plan, desk.sample, @dead)
+  live statement = Statement(plan, desk.sample, @dead)
 
   <div class="with-aside" id="scenario">
     <section class="panel stack" aria-label="The sample payment">
@@ -41,12 +41,12 @@ view Scenario(plan: Plan) {
           <Icon name={icons.rotate_ccw}/>"Bring everyone back"
         </button>
       </div>
-      <Diagram plan={plan} payout={@payout} on.toggle={@crossed_out = toggled(@dead, value)}/>
+      <Diagram plan={plan} statement={@statement} on.toggle={@crossed_out = toggled(@dead, value)}/>
     </section>
     <div class="stack">
       <section class="panel stack">
         <h2>"What happens"</h2>
-        <Story plan={plan} payout={@payout}/>
+        <Story plan={plan} payout={@statement.payout}/>
       </section>
       <Verdict/>
     </div>

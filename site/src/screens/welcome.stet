@@ -6,13 +6,13 @@ import ../flow/diagram { Diagram }
 import ../flow/story { Story }
 import ../rules/checks { plan_from }
 import ../rules/example { example_form }
-import ../rules/payout { pay_out }
 import ../rules/plan { PersonId, toggled }
+import ../rules/statement { Statement }
 
 pub view Welcome() {
   var dead = List<PersonId>()
   live plan = plan_from(example_form()) else panic("the example is complete")
-  live payout = pay_out(@plan, 500_000, @dead)
+  live statement = Statement(@plan, 500_000, @dead)
 
   <div class="welcome">
     <div class="pitch">
@@ -43,8 +43,8 @@ pub view Welcome() {
         <h2>"Try it: cross someone out"</h2>
         <p>"A made-up family, and a $500,000 policy. Start with Maya, Daniel or Ruth."</p>
       </hgroup>
-      <Diagram plan={@plan} payout={@payout} on.toggle={@dead = toggled(@dead, value)}/>
-      <Story plan={@plan} payout={@payout}/>
+      <Diagram plan={@plan} statement={@statement} on.toggle={@dead = toggled(@dead, value)}/>
+      <Story plan={@plan} payout={@statement.payout}/>
     </section>
   </div>
 }
