@@ -1,5 +1,6 @@
 import ./example { example_form }
-import ./form { Terms }
+import ./form { Role, Terms }
+import ./gaps { gaps_in }
 import ./payout { pay_out }
 
 fn add_beneficiary(edit form: Form, name: Str, percent: Str) -> ignorable EntryId {
@@ -96,4 +97,31 @@ test "any form has either a problem or a plan" (additions: List<(Row, Bool, Name
 
 test "a name is the same person with either kind of apostrophe" {
   expect id_for("Pat O’Neil") == id_for("pat o'neil")
+}
+
+test "a row that only looks blank doesn't hide a gap" {
+  var form = Form()
+  ann = add_beneficiary(edit form, "Ann", "100")
+  form.add(
+    each(Role.child_of(ann), Role.backup_for(ann)),
+    name: each("\u{200b}", "\u{202a} \u{202c}", "\u{ad}"),
+  )
+  plan = plan_from(form) else panic("the form is complete")
+  expect gaps_in(plan).size == 1
+}
+
+test "someone who is crossed out isn't paid under a pasted copy of their name" {
+  var form = Form()
+  ann = add_beneficiary(edit form, "Ann", "50")
+  add_beneficiary(edit form, "Bob Lee", "50")
+  form.add(
+    :backup_for(ann),
+    name: each("\u{202a}Bob Lee\u{202c}", "Bob \u{200b} Lee", "Bob\u{feff}Lee"),
+  )
+  plan = plan_from(form) else panic("the form is complete")
+  expect pay_out(plan, 100, ["ann", "bob lee"]).unassigned() == 100
+}
+
+test "a name is printed with the joiners that its script needs" {
+  expect tidy("علی\u{200c}رضا") == "علی\u{200c}رضا"
 }

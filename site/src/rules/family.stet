@@ -8,10 +8,18 @@ pub type Family { names: Map<PersonId, Text>, children: Map<PersonId, List<Perso
 
 pub fn tidy(typed: Str) -> Text { unicode.words(typed).join(" ") }
 
-// Capitals and spacing don't make a different person, and nor does a phone's curly apostrophe.
-pub fn id_for(name: Str) -> PersonId { unicode.name_key(tidy(name).replace("’", "'")) }
+// Capitals and spacing don't make a different person. Nor does a phone's curly apostrophe, or an
+// invisible character that was pasted in with the name.
+pub fn id_for(name: Str) -> PersonId {
+  var visible = ""
+  for letter in tidy(name).chars {
+    if not unicode.is_default_ignorable(letter) { visible.push_char(letter) }
+  }
 
-pub fn is_named(entry: Entry) -> Bool { not tidy(entry.name).is_empty() }
+  unicode.name_key(tidy(visible).replace("’", "'"))
+}
+
+pub fn is_named(entry: Entry) -> Bool { not id_for(entry.name).is_empty() }
 
 pub fn Family.new(form: Form) -> Family {
   var family = Family { names: Map(), children: Map() }

@@ -2,7 +2,7 @@
 import json { Json }
 import time
 import ./checks { plan_from }
-import ./family { id_for, tidy }
+import ./family { id_for }
 import ./form { Form }
 import ./gaps { gaps_in }
 import ./money { Money, Sample }
@@ -41,9 +41,9 @@ pub fn sign(designation: Designation, accepted: [Share], day: time.Date) -> Sign
   }
 
   if not gaps_in(designation.plan).all(gap => accepted.has(gap)) { fail Refusal.gap_not_accepted }
-  name = tidy(designation.signer.name)
-  if name.is_empty() { fail Refusal.no_name }
-  if roster(designation.plan).any(member => id_for(member.name) == id_for(name)) {
+  signer = id_for(designation.signer.name)
+  if signer.is_empty() { fail Refusal.no_name }
+  if roster(designation.plan).any(member => id_for(member.name) == signer) {
     fail Refusal.signer_is_named
   }
 

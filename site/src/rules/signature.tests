@@ -20,7 +20,7 @@ test "every gap has to be accepted, as it now stands" {
 
 test "the signer needs a name that nobody on the form has" {
   expect signed(three_families(), "Zed", []).accepted.is_empty()
-  expect signed(three_families(), "  ", []) fails Refusal.no_name
+  expect signed(three_families(), each("  ", "\u{200b}"), []) fails Refusal.no_name
   expect signed(three_families(), each("ann", "Fay", " HAL"), []) fails Refusal.signer_is_named
 }
 
