@@ -1,8 +1,9 @@
 // Says what's missing or wrong on a form, and turns a form with no problems into a plan.
+import ./as_typed { keeps_backups, keeps_card, keeps_form, lacks_name }
 import ./family { Family, id_for, is_named, tidy }
 import ./form { Entry, EntryId, Form }
-import ./money { percent_text }
-import ./plan { Plan, Share }
+import ./money { percent_text, read_percent }
+import ./plan { Person, Plan, Share }
 
 // The part of the form where a problem can be put right.
 pub type Field = name(EntryId) | percent(EntryId) | lapse(EntryId) | whole_form
@@ -11,9 +12,17 @@ pub type Field = name(EntryId) | percent(EntryId) | lapse(EntryId) | whole_form
 pub data Problem { field: Field, message: Text, is_blank: Bool = false }
 
 pub fn problems(form: Form) -> List<Problem> {
+  claim if result.is_empty() {
+    every entry in form.entries { not lacks_terms(entry) and not lacks_name(entry, form) }
+  }
+
   family = Family(form)
   var found = List<Problem>()
-  for entry in form.entries {
+  for at, entry in form.entries {
+    invariant if found.is_empty() {
+      every done in form.entries[..at] { not lacks_terms(done) and not lacks_name(done, form) }
+    }
+
     if name_problem(form, family, entry) is some(problem) { found.push(problem) }
     found.append(terms_problems(form, entry))
   }
@@ -23,22 +32,51 @@ pub fn problems(form: Form) -> List<Problem> {
 }
 
 pub fn plan_from(form: Form) -> Plan? {
+  claim (result is none) == not problems(form).is_empty()
+  claim if result is some(plan) { keeps_form(plan, form) }
+  claim if result is not none {
+    every entry in form.entries { not lacks_name(entry, form) }
+  }
+
   if not problems(form).is_empty() { return none }
   family = Family(form)
   var shares = List<Share>()
-  for entry in form.beneficiaries() {
-    terms = try entry.terms()
-    backups = form.with_role(:backup_for(entry.id)).filter(is_named)
-    shares.push(Share {
-      beneficiary: family.person(id_for(entry.name)),
-      relationship: tidy(terms.relationship),
-      percent: try entry.percent(),
-      lapse: try terms.lapse,
-      backups: backups.map(backup => family.person(id_for(backup.name))),
-    })
+  cards = form.beneficiaries()
+  for at, card in cards {
+    invariant shares.size == at
+      and every done, share in shares { keeps_card(share, cards[done], form) }
+
+    shares.push(try share_from(form, family, card))
   }
 
   Plan { shares }
+}
+
+spec fn lacks_terms(entry: Entry) -> Bool {
+  entry.role is :beneficiary(terms) and (read_percent(terms.percent) is none or terms.lapse is none)
+}
+
+fn share_from(form: Form, family: Family, card: Entry) -> Share? {
+  proved require family.is_from(form) and card.role is :beneficiary(_)
+  claim (result is none) == lacks_terms(card)
+  claim if result is some(share) { keeps_card(share, card, form) }
+
+  terms = try card.terms()
+  Share {
+    beneficiary: family.person(id_for(card.name)),
+    relationship: tidy(terms.relationship),
+    percent: try card.percent(),
+    lapse: try terms.lapse,
+    backups: backups_from(form, family, card),
+  }
+}
+
+fn backups_from(form: Form, family: Family, card: Entry) -> List<Person> {
+  proved require family.is_from(form)
+  claim keeps_backups(result, card, form)
+
+  rows = form.with_role(:backup_for(card.id)).filter(is_named)
+  rows.map(row => family.person(id_for(row.name)))
 }
 
 // What to call a beneficiary, who may have no name yet.
@@ -48,6 +86,8 @@ pub fn title_of(form: Form, beneficiary: Entry) -> Text {
 }
 
 fn name_problem(form: Form, family: Family, entry: Entry) -> Problem? {
+  claim if lacks_name(entry, form) { result is not none }
+
   field = Field.name(entry.id)
   if is_named(entry) {
     return Problem { field, message: try name_clash(form, family, entry) }
@@ -78,6 +118,8 @@ fn name_clash(form: Form, family: Family, entry: Entry) -> Text? {
 }
 
 fn terms_problems(form: Form, entry: Entry) -> List<Problem> {
+  claim result.is_empty() == not lacks_terms(entry)
+
   terms = entry.terms() else return []
   who = title_of(form, entry)
   var found = List<Problem>()

@@ -1,6 +1,7 @@
 // Works out who is who on a form. A printed designation knows people only by name, so entries that
 // have the same name are one person, whose children are all those listed under any of them.
 import unicode
+import ./as_typed { are_the_children, is_listed_under, keeps_name, people_in }
 import ./form { Entry, Form }
 import ./plan { Person, PersonId }
 
@@ -22,19 +23,63 @@ pub fn id_for(name: Str) -> PersonId {
 pub fn is_named(entry: Entry) -> Bool { not id_for(entry.name).is_empty() }
 
 pub fn Family.new(form: Form) -> Family {
-  var family = Family { names: Map(), children: Map() }
+  claim result.is_from(form)
+
+  Family { names: names_on(form), children: children_on(form) }
+}
+
+pub spec fn Family.is_from(self, form: Form) -> Bool {
+  (every id, name in @names { keeps_name(id, name, form) }) and every parent: PersonId {
+    are_the_children(children_in(@children, parent), parent, form.entries, form)
+  }
+}
+
+spec fn children_in(children: Map<PersonId, List<PersonId>>, parent: PersonId) -> [PersonId] {
+  children.get(parent) else []
+}
+
+fn names_on(form: Form) -> Map<PersonId, Text> {
+  claim every id, name in result { keeps_name(id, name, form) }
+
+  var names = Map<PersonId, Text>()
 
   // A beneficiary's own entry decides how their name is spelled.
   for entry in (form.beneficiaries() + form.entries).filter(is_named) {
     id = id_for(entry.name)
-    if not family.names.has(id) { family.names[id] = tidy(entry.name) }
-    if entry.role is :child_of(above) and form.entry(above) is some(parent) and is_named(parent) {
-      edit siblings = family.children.get_or_insert(id_for(parent.name), [])
-      if not siblings.has(id) { siblings.push(id) }
-    }
+    if not names.has(id) { names[id] = tidy(entry.name) }
   }
 
-  family
+  names
+}
+
+fn children_on(form: Form) -> Map<PersonId, List<PersonId>> {
+  claim every parent: PersonId {
+    are_the_children(children_in(result, parent), parent, form.entries, form)
+  }
+
+  var children = Map<PersonId, List<PersonId>>()
+  for at, entry in form.entries {
+    invariant every parent: PersonId {
+      are_the_children(children_in(children, parent), parent, form.entries[..at], form)
+    }
+
+    parent = parent_of(entry, form) else continue
+    id = id_for(entry.name)
+    edit siblings = children.get_or_insert(parent, [])
+    if not siblings.has(id) { siblings.push(id) }
+  }
+
+  children
+}
+
+fn parent_of(entry: Entry, form: Form) -> PersonId? {
+  claim every parent: PersonId {
+    is_listed_under(entry, parent, form) == (result == some(parent))
+  }
+
+  :child_of(above) = entry.role else return none
+  parent = try form.entry(above)
+  if is_named(entry) and is_named(parent) { id_for(parent.name) } else { none }
 }
 
 pub fn Family.all_names(self) -> List<Text> { @names.values() }
@@ -57,5 +102,15 @@ pub fn Family.descendants_of(self, id: PersonId) -> Set<PersonId> {
 // Gives a person with all their descendants. Call it only once it's known that nobody is their own
 // descendant, or it won't end.
 pub fn Family.person(self, id: PersonId) -> Person {
-  Person { id, name: @name_of(id), children: @children_of(id).map(child => @person(child)) }
+  claim result.id == id
+  claim every person in people_in(result) { @describes(person) }
+
+  children = @children_of(id).map(child => @person(child))
+  prove children.map(child => child.id) == children_in(@children, id)
+  Person { id, name: @name_of(id), children }
+}
+
+pub spec fn Family.describes(self, person: Person) -> Bool {
+  @names.get(person.id) == person.name
+    and person.children.map(child => child.id) == children_in(@children, person.id)
 }

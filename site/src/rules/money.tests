@@ -28,6 +28,14 @@ test "an amount reads back as it was written" (cents: u32) {
   expect read_sample(dollars(amount)) == amount
 }
 
+test "every share that can be typed is read as typed, and is printed as the same number" {
+  for hundredths in 1..=100_00 {
+    percent = Percent.units(hundredths)
+    expect read_percent("{hundredths / 100}.{(hundredths % 100).zero_pad(2)}") == percent
+    expect read_percent(percent_text(percent)) == percent
+  }
+}
+
 test "the odd cents go to the parts that lost the most, and then to the earliest" {
   expect divide_equally(1.00, 3) == [0.34, 0.33, 0.33]
   expect divide(1.00, [1, 2]) == [0.33, 0.67]
