@@ -39,9 +39,8 @@ pub live gaps = @plan.map(gaps_in) else []
 pub live draft =
   @plan.map(it => Designation { plan: it, sample: @sample, signer: @papers.value.signer })
 
-// A signature counts only while the form says exactly what was signed.
 live last_signed = @papers.value.signed_copy?.signature()
-pub live signed = if @last_signed?.designation.plan == @plan { @last_signed } else { none }
+pub live signed = if @last_signed is some(last) and last.covers(@plan) { @last_signed } else { none }
 pub live has_outdated_signature = @last_signed is not none and @signed is none
 
 pub live can_undo = @history.can_undo()

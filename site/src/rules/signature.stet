@@ -1,6 +1,7 @@
 // Signing, which can't be done past a gap that the signer hasn't accepted.
 import json { Json }
 import time
+import ./as_typed { keeps_form }
 import ./checks { plan_from }
 import ./family { id_for }
 import ./form { Form }
@@ -37,8 +38,16 @@ pub type Refusal = gap_not_accepted | no_name | signer_is_named
 pub fn sign(designation: Designation, accepted: [Share], day: time.Date) -> Signature
     fails Refusal {
   claim if succeeds {
-    result.designation == designation and result.accepted == accepted
+    result.designation == designation and result.accepted == accepted and result.day == day
   }
+
+  spec has_own_name = not id_for(designation.signer.name).is_empty()
+    and every member in roster(designation.plan) {
+      id_for(member.name) != id_for(designation.signer.name)
+    }
+
+  claim succeeds
+    == ((every gap in gaps_in(designation.plan) { accepted.has(gap) }) and has_own_name)
 
   if not gaps_in(designation.plan).all(gap => accepted.has(gap)) { fail Refusal.gap_not_accepted }
   signer = id_for(designation.signer.name)
@@ -50,12 +59,35 @@ pub fn sign(designation: Designation, accepted: [Share], day: time.Date) -> Sign
   Signature { designation, day, accepted }
 }
 
+// A signature counts only while the form's plan is exactly the one that was signed.
+pub fn Signature.covers(self, plan: Plan?) -> Bool { plan == @designation.plan }
+
+// While a signature counts, what was signed has each beneficiary, share, choice, descendant and
+// backup that's on the form now, and no other.
+pub proof fn a_change_voids_the_signature(signature: Signature, form: Form) {
+  claim if plan_from(form) returns plan and signature.covers(plan) {
+    keeps_form(signature.designation.plan, form)
+  }
+}
+
 pub fn Signature.copy_to_keep(self, form: Form) -> SignedCopy {
   accepted = gaps_in(@designation.plan).map(gap => gap.beneficiary.id)
   SignedCopy { form, sample: @designation.sample, signer: @designation.signer, day: @day, accepted }
 }
 
 pub fn SignedCopy.signature(self) -> Signature? {
+  claim if result is some(signature) {
+    keeps_form(signature.designation.plan, @form)
+      and signature.designation.sample == @sample
+      and signature.designation.signer == @signer
+      and signature.day == @day
+  }
+
+  // Reading a copy back accepts no gap that it doesn't list.
+  claim if result is some(signature) {
+    every gap in signature.accepted { @accepted.has(gap.beneficiary.id) }
+  }
+
   plan = try plan_from(@form)
   accepted = plan.shares.filter(share => @accepted.has(share.beneficiary.id))
   sign(Designation { plan, sample: @sample, signer: @signer }, accepted, @day) catch _ {

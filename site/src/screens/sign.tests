@@ -75,6 +75,59 @@ test "a change to the form voids the signature, and undoing it brings that back"
   expect is_signed(tab)
 }
 
+fn expect_void_until_undone(paper: BrowserTab, editor: BrowserTab) {
+  expect not is_signed(paper) and paper.has_text(css(".alert"), "it needs signing again")
+  editor.click("Undo")
+  expect is_signed(paper)
+}
+
+test "renaming, removing or adding a child, a grandchild or a backup voids the signature" {
+  set_time_limit(120s)
+  paper = ready_to_sign()
+  editor = open_tab("/name")
+  add_grandchild = "Add a child of Zoe Lin, child 1 of Maya Lin"
+  editor.click(add_grandchild)
+  editor.type("Full name of child 1 of child 1 of Maya Lin", "Kit Quay")
+  paper.click("Sign the designation")
+  expect is_signed(paper)
+
+  // Daniel's share passes across, so a change to his child alters no clause and no payment.
+  (row, add_button, new_row) = each(
+    ("child 1 of Daniel Marsh", "Add a child of Daniel Marsh", "child 2 of Daniel Marsh"),
+    ("child 1 of child 1 of Maya Lin", add_grandchild, "child 2 of child 1 of Maya Lin"),
+    ("backup 1 for Elena Marsh", "Add a backup for Elena Marsh", "backup 2 for Elena Marsh"),
+  )
+  editor.type("Full name of {row}", "Wyn Frost")
+  expect_void_until_undone(paper, editor)
+  editor.click("Remove {row}")
+  expect_void_until_undone(paper, editor)
+
+  // A blank row isn't a change yet.
+  editor.click(add_button)
+  expect is_signed(paper)
+  editor.type("Full name of {new_row}", "Wyn Frost")
+  expect_void_until_undone(paper, editor)
+}
+
+test "a new name, relationship or share voids the signature, and a reload doesn't bring it back" {
+  tab = ready_to_sign()
+  tab.click("Sign the designation")
+  expect is_signed(tab)
+  tab.click("Name")
+  match each("Full name", "Relationship to you", "Share") {
+    "Share" => {
+      tab.type("Share of beneficiary 1", "49.99")
+      tab.type("Share of beneficiary 2", "25.01")
+    }
+    field => tab.type("{field} of beneficiary 1", "Someone else")
+  }
+
+  tab.click("Sign")
+  tab.reload()
+  expect not is_signed(tab) and tab.is_visible("Draft, not signed")
+  expect not tab.is_checked(accept_ruths_gap)
+}
+
 test "trying other deaths and amounts leaves a signed designation as it was" {
   tab = ready_to_sign()
   tab.click("Sign the designation")
