@@ -1,5 +1,8 @@
+import ./drawn { all_deaths, drawn_plan, ids_of }
 import ./families { person, share, three_families }
+import ./insurer { Insurer, estate }
 import ./plan { Lapse }
+import ./statement { Statement }
 
 test "each choice has its clause, which names everyone who could take" {
   plan = three_families()
@@ -21,3 +24,44 @@ test "a choice that leads to nobody isn't written as if it did" (lapse: Lapse) {
   expect lapse_clause(Plan { shares: [backed] }, backed)
     == "If Ann dies before me, this share goes to Hal Jr."
 }
+
+test "an insurer who reads only the clauses pays what the rows show, whoever has died" (seed: u32) {
+  plan = drawn_plan(seed)
+  insurer = Insurer(
+    plan.shares.map(gift_clause),
+    plan.shares.map(it => lapse_clause(plan, it)),
+    general_clauses(plan).join(" "),
+  )
+  for dead in all_deaths() {
+    statement = Statement(plan, 1_000_000.03, ids_of(dead))
+    sample = statement.payout.sample
+    for row in statement.rows {
+      expect insurer.would_pay(row.member.name, row.amount, sample, dead)
+    }
+
+    expect insurer.would_pay(estate, statement.unassigned, sample, dead)
+  }
+}
+
+test "the drawn forms have every kind of clause, and families deeper than a card" {
+  plans = List.filled_by(100, seed => drawn_plan(u32(seed)))
+  written = plans.flat_map(plan => plan.shares.map(it => lapse_clause(plan, it)))
+  for words in [
+    "their child ",
+    "their children",
+    "also dies",
+    "across to whichever",
+    "it goes to",
+    "share goes to whichever",
+    "no backup",
+    "no recipient",
+  ] {
+    expect written.any(clause => clause.contains(words))
+  }
+
+  expect plans.any(
+    plan => plan.shares.any(it => it.lapse == :down and generations(it.beneficiary) > 3)
+  )
+}
+
+fn generations(head: Person) -> Int { 1 + (head.children.map(generations).max() else 0) }

@@ -1,0 +1,82 @@
+// Draws finished forms at random. There are few people, so one of them is often named in several
+// places, and a family can run deeper than one card has room for.
+import random
+import unicode
+import ./checks { plan_from }
+import ./family { id_for }
+import ./form { EntryId, Form, Terms }
+import ./money { Percent }
+import ./plan { Lapse, PersonId, Plan }
+
+// The eldest is first. One name has its own comma and period, which a sentence mustn't trip on.
+pub const cast: List<Text> = [
+  "Ann Lee", "Bob", "Cat O’Neil", "Dan Lee, Jr.", "Éli Roy", "Fay", "Gus Anders",
+]
+
+pub fn drawn_form(seed: u32) -> Form {
+  var dice = random.new(seed), form = Form()
+  heads = some_of(edit dice, List.filled_by(cast.size, at => at), 1 + dice.below(4))
+  var weights = List<Int>()
+  for _ in heads { weights.push(1 + dice.below(40)) }
+  whole: Percent = 100
+  percents = whole.split_by_weights(weights) else panic("the weights are positive")
+
+  for at, head in heads {
+    terms = Terms {
+      relationship: ["", "friend"][dice.below(2)],
+      percent: "{percents[at]}",
+      lapse: Lapse.all[dice.below(3)],
+    }
+
+    card = form.add(:beneficiary(terms), name: cast[head])
+    add_children(edit form, edit dice, card, head, 2)
+    others = List.filled_by(cast.size, other => other).filter(other => other != head)
+    for backup in some_of(edit dice, others, dice.below(4)) {
+      form.add(:backup_for(card), name: cast[backup])
+    }
+
+    if dice.below(4) == 0 { form.add(:backup_for(card)) }
+  }
+
+  // A beneficiary's own card decides how they're spelled, so elsewhere that can be careless.
+  for entry in copy form.entries {
+    if entry.terms() is none and heads.any(head => cast[head] == entry.name) {
+      form.rename(entry.id, " {unicode.upper(entry.name)} ")
+    }
+  }
+
+  form
+}
+
+fn add_children(
+  edit form: Form,
+  edit dice: random.Rng,
+  row: EntryId,
+  parent: Int,
+  generations: Int,
+) {
+  if generations == 0 { return }
+  younger = List.filled_by(cast.size - parent - 1, at => parent + 1 + at)
+  for child in some_of(edit dice, younger, dice.below(4)) {
+    child_row = form.add(:child_of(row), name: cast[child])
+    add_children(edit form, edit dice, child_row, child, generations - 1)
+  }
+}
+
+fn some_of(edit dice: random.Rng, take people: List<Int>, most: Int) -> List<Int> {
+  dice.shuffle(edit people)
+  people[..min(most, people.size)]
+}
+
+pub fn drawn_plan(seed: u32) -> Plan {
+  plan_from(drawn_form(seed)) else panic("a drawn form is finished")
+}
+
+// Every set of people who could die first, by name.
+pub fn all_deaths() -> List<List<Text>> {
+  var sets: List<List<Text>> = [[]]
+  for name in cast { sets.append(sets.map(others => others + [name])) }
+  sets
+}
+
+pub fn ids_of(names: [Text]) -> List<PersonId> { names.map(name => id_for(name)) }
