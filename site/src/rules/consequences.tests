@@ -1,4 +1,8 @@
+import ./drawn { all_deaths, drawn_plan, ids_of }
 import ./families { person, share, three_families }
+import ./gaps { gaps_in }
+import ./listener { Heard, hear }
+import ./statement { Statement }
 
 fn told(dead: [PersonId]) -> List<Text> {
   explain(three_families(), pay_out(three_families(), 1000, dead))
@@ -37,4 +41,89 @@ test "every person's death is tried, and only a beneficiary's changes anything" 
   expect deaths.size == 9 and not deaths.any(death => death.leaves_gap)
   expect deaths.filter(death => death.sentences.size > 0).map(death => death.name)
     == ["Ann", "Bob", "Cat"]
+}
+
+test "the sentences account for every cent that moves, whoever has died" (seed: u32, cents: u32) {
+  (plan, sample) = (drawn_plan(seed), Money.units(cents))
+  usual = pay_out(plan, sample, [])
+  for dead in all_deaths() {
+    statement = Statement(plan, sample, ids_of(dead))
+    story = explain(plan, statement.payout).map(sentence => hear(sentence))
+    expect story.sum(heard => heard.stranded()) == statement.unassigned
+    for row in statement.rows {
+      lost = story.filter(heard => heard.beneficiary == row.member.name).sum(heard => heard.amount)
+      gained = story.sum(heard => heard.paid_to(row.member.name))
+      expect row.amount == usual.paid_to(row.member.id) - lost + gained
+    }
+  }
+}
+
+fn living(people: [Person], dead: [Text]) -> List<Text> {
+  people.map(it => it.name).filter(name => not dead.has(name))
+}
+
+// The living descendants who have no living ancestor in between.
+fn next_of_kin(parent: Person, dead: [Text]) -> List<Text> {
+  dead_children = parent.children.filter(child => dead.has(child.name))
+  living(parent.children, dead) + dead_children.flat_map(child => next_of_kin(child, dead))
+}
+
+fn are_each_once(said: [Text], people: [Text]) -> Bool {
+  Set.of(said) == Set.of(people) and said.size == Set.of(people).size
+}
+
+fn is_true(words: Str, heard: Heard, plan: Plan, lapsed: Share, dead: [Text]) -> Bool {
+  paid = heard.payments.map(((name, _)) => name)
+  kin = next_of_kin(lapsed.beneficiary, dead)
+  others = living(plan.shares.map(other => other.beneficiary), dead)
+  backups = living(lapsed.backups, dead)
+  match words {
+    "passes down the family" => lapsed.lapse == :down and are_each_once(paid, kin)
+    "passes across" => lapsed.lapse == :across and are_each_once(paid, others)
+    "goes to the backup" => lapsed.backups.size == 1 and are_each_once(paid, backups)
+    "goes to the backups" => lapsed.backups.size > 1 and are_each_once(paid, backups)
+    "no children are listed" => lapsed.lapse == :down and lapsed.beneficiary.children.is_empty()
+    "has nobody to pass down to" | "no listed descendant is living" =>
+      lapsed.lapse == :down and kin.is_empty()
+    "has nobody to pass across to" | "no other beneficiary is living" =>
+      lapsed.lapse == :across and others.is_empty()
+    "no backup is named" => lapsed.backups.is_empty()
+    "no backup is living" => not lapsed.backups.is_empty() and backups.is_empty()
+    else => false
+  }
+}
+
+test "a sentence gives the true way, the true reasons and everyone who is left out" (seed: u32) {
+  plan = drawn_plan(seed)
+  for dead in all_deaths() {
+    story = explain(plan, pay_out(plan, 1000, ids_of(dead))).map(sentence => hear(sentence))
+    lapsed = plan.shares.filter(it => dead.has(it.beneficiary.name))
+    expect story.map(heard => heard.beneficiary) == lapsed.map(it => it.beneficiary.name)
+    for at, heard in story {
+      for words in heard.phrases { expect is_true(words, heard, plan, lapsed[at], dead) }
+      kin = next_of_kin(lapsed[at].beneficiary, dead)
+      expect are_each_once(heard.left_out, kin.filter(name => heard.paid_to(name) == 0))
+    }
+  }
+}
+
+test "each single death is reported, and one that strands money has a warning of how much" (
+  seed: u32,
+) {
+  plan = drawn_plan(seed)
+  var warnings = List<Text>()
+
+  // With a sample of $100, a dollar is one percent.
+  for death in single_deaths(plan, 100) {
+    payout = pay_out(plan, 100, ids_of([death.name]))
+    expect death.sentences == explain(plan, payout) and death.unassigned == payout.unassigned()
+    expect death.leaves_gap == (death.unassigned > 0)
+    if not death.leaves_gap { continue }
+    why = hear(death.sentences[0]).phrases.join(" and ")
+    warnings.push(
+      "If {death.name} dies first, {death.unassigned.text().without_trailing_zeros()}% of the payment has no recipient, because {why}."
+    )
+  }
+
+  expect gaps_in(plan).map(gap_warning) == warnings
 }

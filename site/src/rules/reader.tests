@@ -21,6 +21,12 @@ pub fn Reader.words(edit self, words: Str) {
   if not @sees(words) { @is_lost("“{words}”") }
 }
 
+pub fn Reader.up_to(edit self, mark: Str) -> Text {
+  words: Text = @text[@at..].cut_text(mark).0
+  @at += words.size
+  words
+}
+
 // A name's own period also ends its sentence.
 pub fn Reader.full_stop(edit self) {
   if not @text[..@at].ends_with(".") { @words(".") }

@@ -1,0 +1,46 @@
+// Takes from a sentence about a lapsed share just what its words say. It never sees the payout.
+import ./money { Money }
+import ./reader { Reader }
+
+pub data Heard {
+  beneficiary: Text,
+  amount: Money,
+  // These say which way the share went, and why.
+  phrases: List<Text> = [],
+  payments: List<(Text, Money)> = [],
+  left_out: List<Text> = [],
+}
+
+pub fn hear(sentence: Str) -> Heard {
+  var reader = Reader(sentence)
+  beneficiary = reader.name()
+  reader.words("'s $")
+  var heard = Heard { beneficiary, amount: reader.figure() }
+  if reader.sees(" is left without a recipient, because ") {
+    for reason in reader.up_to(".").split_text(" and ") { heard.phrases.push(reason) }
+  } else {
+    for phrase in reader.up_to(":").split_text(", so it ") { heard.phrases.push(phrase.trim()) }
+    while reader.sees(": $") or reader.sees(", $") or reader.sees(" and $") {
+      amount = reader.figure()
+      reader.words(" to ")
+      heard.payments.push((reader.name(), amount))
+    }
+  }
+
+  reader.full_stop()
+  if reader.sees(" None of it goes to ") {
+    heard.left_out = reader.names(last_link: "or")
+    reader.full_stop()
+  }
+
+  reader.end()
+  heard
+}
+
+pub fn Heard.paid_to(self, name: Str) -> Money {
+  @payments.sum(((to, amount)) => if to == name { amount } else { 0 })
+}
+
+pub fn Heard.stranded(self) -> Money {
+  if @payments.is_empty() { @amount } else { 0 }
+}
