@@ -27,8 +27,8 @@ pub fn Insurer.new(gifts: [Text], lapses: [Text], general: Str) -> Insurer {
 
 fn read_clause(gift: Str, lapse: Str) -> Clause {
   var reader = Reader(gift)
-  fraction = F64(reader.figure().units) / 100_00.0
-  reader.words("% to ")
+  fraction = reader.percent() / 100.0
+  reader.words(" to ")
   var clause = Clause { beneficiary: reader.name(), fraction }
 
   reader = Reader(lapse)

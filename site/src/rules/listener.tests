@@ -14,14 +14,14 @@ pub data Heard {
 pub fn hear(sentence: Str) -> Heard {
   var reader = Reader(sentence)
   beneficiary = reader.name()
-  reader.words("'s $")
-  var heard = Heard { beneficiary, amount: reader.figure() }
+  reader.words("'s ")
+  var heard = Heard { beneficiary, amount: reader.dollars() }
   if reader.sees(" is left without a recipient, because ") {
     for reason in reader.up_to(".").split_text(" and ") { heard.phrases.push(reason) }
   } else {
     for phrase in reader.up_to(":").split_text(", so it ") { heard.phrases.push(phrase.trim()) }
-    while reader.sees(": $") or reader.sees(", $") or reader.sees(" and $") {
-      amount = reader.figure()
+    while reader.sees(": ") or reader.sees(", ") or reader.sees(" and ") {
+      amount = reader.dollars()
       reader.words(" to ")
       heard.payments.push((reader.name(), amount))
     }

@@ -8,6 +8,8 @@ pub fn Reader.new(text: Str) -> Reader { Reader { text } }
 
 fn Reader.is_lost(self, wanted: Str) -> never { panic("wanted {wanted} at byte {@at} of: {@text}") }
 
+pub fn Reader.rest(self) -> Text { @text[@at..] }
+
 pub fn Reader.is_at(self, words: Str) -> Bool { @text[@at..].starts_with(words) }
 
 // Reads these words if they're next.
@@ -55,11 +57,15 @@ pub fn Reader.names(edit self, last_link: Str = "and") -> List<Text> {
   names
 }
 
-// Reads a number of dollars or a percentage, without its sign.
-pub fn Reader.figure(edit self) -> Money {
-  digits = @text[@at..@text.bytes.skip(@at, figure_bytes)]
-  @at += digits.size
-  Money.read(digits.replace(",", "")) else @is_lost("a figure")
+pub fn Reader.dollars(edit self) -> Money {
+  @words("$")
+  digits = @up_to(".").replace(",", "") + @text[@at..@at + 3]
+  @at += 3
+  Money.read(digits) else @is_lost("an amount")
 }
 
-const figure_bytes = ascii_set("0123456789,.")
+pub fn Reader.percent(edit self) -> F64 {
+  digits = @up_to("%")
+  @words("%")
+  digits.to_float() else @is_lost("a percentage")
+}

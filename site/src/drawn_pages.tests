@@ -1,0 +1,122 @@
+// Opens drawn families on the page, and checks what one part of it shows against another.
+import json
+import test_tabs { BrowserTab, css, open_tab }
+import ./rules/drawn { cast, drawn_form }
+import ./rules/insurer { Insurer, estate }
+import ./rules/listener { Heard, hear }
+import ./rules/money { Money }
+import ./rules/reader { Reader }
+
+with test_tabs
+
+const sample: Money = 1_000_000.03
+
+fn open_paper(seed: Int) -> BrowserTab {
+  tab = open_tab("/sign")
+  tab.store(
+    :local,
+    "beneficiaries",
+    "\{\"sample\":{sample},\"form\":{json.encode(drawn_form(u32(seed)))}}",
+  )
+  tab
+}
+
+fn insurer_reading(tab: BrowserTab) -> Insurer {
+  Insurer(
+    tab.texts(css(".clauses strong")),
+    tab.texts(css(".clauses p")),
+    tab.texts(css(".general"))[0],
+  )
+}
+
+fn read_usual_payments(line: Str) -> Map<Text, Money> {
+  var reader = Reader(line), payments = Map<Text, Money>()
+  reader.words("If everyone survives me")
+  while reader.sees(", ") or reader.sees(" and ") {
+    name = reader.name()
+    reader.words(" receives ")
+    payments[name] = reader.dollars()
+  }
+
+  reader.full_stop()
+  payments
+}
+
+test "the printed consequences are what the printed clauses would pay" {
+  tab = open_paper(each(0..20))
+  insurer = insurer_reading(tab)
+  lines = tab.texts(css(".consequences li"))
+  usual = read_usual_payments(lines[0])
+  var tried = List<Text>()
+  for line in lines[1..] {
+    var reader = Reader(line)
+    reader.words("If only ")
+    people = reader.names(last_link: "or")
+    reader.words(" dies before me, ")
+    story: List<Heard> = if reader.sees("the payments stay the same.") {
+      []
+    } else {
+      [hear(reader.rest())]
+    }
+
+    for dead in people {
+      tried.push(dead)
+      expect insurer.would_pay(estate, story.sum(heard => heard.stranded()), sample, [dead])
+      for name in cast {
+        kept: Money = if name == dead { 0 } else { usual.get(name) else 0 }
+        expect insurer.would_pay(name, kept + story.sum(heard => heard.paid_to(name)), sample, [
+          dead,
+        ])
+      }
+    }
+  }
+
+  expect cast.all(name => tried.has(name) or not tab.has_text(css(".clauses"), name))
+}
+
+test "the review page's rows are what the printed clauses would pay, as everyone is crossed out" {
+  set_time_limit(120s)
+  tab = open_paper(each(0..4))
+  insurer = insurer_reading(tab)
+  tab.click("Review")
+  people = tab.texts(css("label.recipient .name"))
+  for last, name in people {
+    tab.click("Cross out {name}")
+    amounts = tab.texts(css(".recipient .amount")).map(text => read_dollars(text))
+    expect amounts.sum(amount => amount) == sample
+    for row, recipient in people + [estate] {
+      expect insurer.would_pay(recipient, amounts[row], sample, people[..last + 1])
+    }
+  }
+}
+
+fn read_dollars(text: Str) -> Money {
+  var reader = Reader(text)
+  reader.dollars()
+}
+
+fn warned_of(tab: BrowserTab, selector: Str) -> List<Text> {
+  tab.texts(css(selector)).map(warning => {
+    var reader = Reader(warning)
+    reader.words("If ")
+    reader.name()
+  })
+}
+
+test "each share that the printed clauses would strand is pointed out, and has to be ticked" {
+  tab = open_paper(each(0..20))
+  insurer = insurer_reading(tab)
+  gaps = cast.flat_map(name => insurer.stranded([name])).sorted()
+  expect warned_of(tab, ".gap p").sorted() == gaps
+    and warned_of(tab, ".warnings.boxed p").sorted() == gaps
+
+  tab.type("Your full name", "Zed")
+  for name in gaps {
+    tab.click("Sign the designation")
+    expect tab.has_text(css(".refusal"), "accept each gap")
+    tab.click("I accept this gap in {name}'s share")
+  }
+
+  tab.click("Sign the designation")
+  expect tab.is_visible(css(".autograph")) and insurer_reading(tab) == insurer
+}
