@@ -40,7 +40,7 @@ pub live draft =
   @plan.map(it => Designation { plan: it, sample: @sample, signer: @papers.value.signer })
 
 live last_signed = @papers.value.signed_copy?.signature()
-pub live signed = if @last_signed is some(last) and last.covers(@plan) { @last_signed } else { none }
+pub live signed = @last_signed?.if_it_covers(@plan)
 pub live has_outdated_signature = @last_signed is not none and @signed is none
 
 pub live can_undo = @history.can_undo()

@@ -1,3 +1,5 @@
+import unicode
+import ./drawn { cast, drawn_form }
 import ./example { example_form }
 import ./form { Role, Terms }
 import ./gaps { gaps_in }
@@ -124,4 +126,45 @@ test "someone who is crossed out isn't paid under a pasted copy of their name" {
 
 test "a name is printed with the joiners that its script needs" {
   expect tidy("علی\u{200c}رضا") == "علی\u{200c}رضا"
+}
+
+fn is_called(entry: Entry, name: Str) -> Bool {
+  unicode.upper(entry.name.trim()) == unicode.upper(name.trim())
+}
+
+// Whether one person is the other or descends from them, going by the rows alone.
+fn is_in_line_of(elder: Str, younger: Str, form: Form) -> Bool {
+  form.entries
+    .filter(entry => is_called(entry, elder))
+    .any(
+      entry => is_called(entry, younger)
+        or form.entries.any(
+          row => row.role == :child_of(entry.id) and is_in_line_of(row.name, younger, form)
+        )
+    )
+}
+
+test "a new row is refused just if it's a repeat, or someone's own backup or descendant" (
+  seed: u32,
+  place: u8,
+) {
+  finished = drawn_form(seed)
+  named = finished.entries.filter(entry => not entry.name.is_blank())
+  above = named[Int(place) % named.size]
+  var roles: List<Role> = [:child_of(above.id)]
+  if above.role is :beneficiary(_) { roles.push(:backup_for(above.id)) }
+  for role in roles {
+    for name in cast {
+      is_repeat = finished.entries.any(row => row.role == role and is_called(row, name))
+      is_own = if role is :child_of(_) {
+        is_in_line_of(name, above.name, finished)
+      } else {
+        is_called(above, name)
+      }
+
+      var form = copy finished
+      form.add(role, name: name)
+      expect problems(form).is_empty() == not (is_repeat or is_own)
+    }
+  }
 }

@@ -60,13 +60,15 @@ pub fn sign(designation: Designation, accepted: [Share], day: time.Date) -> Sign
 }
 
 // A signature counts only while the form's plan is exactly the one that was signed.
-pub fn Signature.covers(self, plan: Plan?) -> Bool { plan == @designation.plan }
+pub fn Signature.if_it_covers(self, plan: Plan?) -> Signature? {
+  if plan == @designation.plan { self } else { none }
+}
 
 // While a signature counts, what was signed has each beneficiary, share, choice, descendant and
 // backup that's on the form now, and no other.
 pub proof fn a_change_voids_the_signature(signature: Signature, form: Form) {
-  claim if plan_from(form) returns plan and signature.covers(plan) {
-    keeps_form(signature.designation.plan, form)
+  claim if plan_from(form) returns plan and signature.if_it_covers(plan) is some(counted) {
+    keeps_form(counted.designation.plan, form)
   }
 }
 
