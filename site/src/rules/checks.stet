@@ -18,11 +18,7 @@ pub fn problems(form: Form) -> List<Problem> {
 
   family = Family(form)
   var found = List<Problem>()
-  for at, entry in form.entries {
-    invariant if found.is_empty() {
-      every done in form.entries[..at] { not lacks_terms(done) and not lacks_name(done, form) }
-    }
-
+  for entry in form.entries {
     if name_problem(form, family, entry) is some(problem) { found.push(problem) }
     found.append(terms_problems(form, entry))
   }

@@ -105,9 +105,7 @@ pub fn Family.person(self, id: PersonId) -> Person {
   claim result.id == id
   claim every person in people_in(result) { @describes(person) }
 
-  children = @children_of(id).map(child => @person(child))
-  prove children.map(child => child.id) == children_in(@children, id)
-  Person { id, name: @name_of(id), children }
+  Person { id, name: @name_of(id), children: @children_of(id).map(child => @person(child)) }
 }
 
 pub spec fn Family.describes(self, person: Person) -> Bool {

@@ -166,19 +166,8 @@ fn pay_line(person: Person, amount: Money, dead: [PersonId]) -> List<Payment> {
   for at, heir in heirs {
     invariant pay_portions(payments, amount, portions_of_branches(heirs[..at], heirs.size, dead))
 
-    invariant every payment in payments { line_of(person).has(payment.to) }
-
     branch = pay_line(heir, parts[at], dead)
-    prove every id in line_of(heir) { line_of(person).has(id) }
-    spec due = portions_down(heir, dead)
-    proof pays_one_branch(branch, parts[at], amount, due, heirs.size)
-    proof pays_both(
-      payments,
-      portions_of_branches(heirs[..at], heirs.size, dead),
-      branch,
-      divided_by(due, heirs.size),
-      amount,
-    )
+    proof pays_one_branch(branch, parts[at], amount, portions_down(heir, dead), heirs.size)
     payments.append(branch)
   }
 

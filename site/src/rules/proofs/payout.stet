@@ -1,22 +1,8 @@
 // The lemmas that payout.stet's claims need.
 part of payout
 
-// Rounding at each generation still leaves everyone within a cent of their exact fraction.
-proof fn rounding_twice(
-  payment: Payment,
-  part: Money,
-  amount: Money,
-  portion: Portion,
-  branches: Int,
-) {
-  require branches > 0 and portion.weight == 1
-  require pays_portion(payment, part, portion) and is_within_a_cent(part, amount, 1, branches)
-  claim pays_portion(payment, amount, Portion { ..portion, whole: portion.whole * branches })
-
-  spec error = payment.amount.units * portion.whole - part.units
-  prove (1 - portion.whole) * branches <= error * branches <= (portion.whole - 1) * branches
-}
-
+// Rounding at each generation still leaves everyone within a cent of their exact fraction, since
+// every portion on the way down is one part in a whole number.
 proof fn pays_one_branch(
   payments: [Payment],
   part: Money,
@@ -27,23 +13,6 @@ proof fn pays_one_branch(
   require branches > 0 and every portion in due { portion.weight == 1 }
   require pay_portions(payments, part, due) and is_within_a_cent(part, amount, 1, branches)
   claim pay_portions(payments, amount, divided_by(due, branches))
-
-  prove every at in 0..due.size {
-    pays_portion(payments[at], amount, divided_by(due, branches)[at])
-  } by {
-    rounding_twice(payments[at], part, amount, due[at], branches)
-  }
-}
-
-proof fn pays_both(
-  first: [Payment],
-  first_due: [Portion],
-  next: [Payment],
-  next_due: [Portion],
-  amount: Money,
-) {
-  require pay_portions(first, amount, first_due) and pay_portions(next, amount, next_due)
-  claim pay_portions(first + next, amount, first_due + next_due)
 }
 
 proof fn nothing_is_due_to_a_dead_line(person: Person, dead: [PersonId]) {

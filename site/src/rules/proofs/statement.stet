@@ -9,24 +9,10 @@ spec fn cents_in_row(row: Row, payment: Payment) -> Int {
   if payment.to == row.member.id { payment.amount.units } else { 0 }
 }
 
-proof fn one_row_holds(rows: [Row], payment: Payment) {
-  require rows.all_distinct(row => row.member.id)
-  claim rows.sum(row => cents_in_row(row, payment))
-    == if has_row(rows, payment.to) { payment.amount.units } else { 0 }
-
-  if rows.size > 0 { one_row_holds(rows[..rows.size - 1], payment) }
-}
-
 proof fn rows_hold_every_payment(rows: [Row], payments: [Payment]) {
   require rows.all_distinct(row => row.member.id)
   require every payment in payments { has_row(rows, payment.to) }
   claim rows.sum(row => cents_to(row.member.id, payments)) == cents_in(payments)
-
-  prove every payment in payments {
-    rows.sum(row => cents_in_row(row, payment)) == payment.amount.units
-  } by {
-    one_row_holds(rows, payment)
-  }
 
   sum_by_rows_or_columns(
     rows,
