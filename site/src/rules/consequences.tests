@@ -103,6 +103,12 @@ test "a sentence gives the true way, the true reasons and everyone who is left o
       for words in heard.phrases { expect is_true(words, heard, plan, lapsed[at], dead) }
       kin = next_of_kin(lapsed[at].beneficiary, dead)
       expect are_each_once(heard.left_out, kin.filter(name => heard.paid_to(name) == 0))
+
+      // If the signer's choice found nobody, that's said before anything about backups.
+      expect heard.phrases[0].contains("backup") == (lapsed[at].lapse == :backups)
+      if heard.payments.is_empty() {
+        expect heard.phrases.any(words => words.starts_with("no backup"))
+      }
     }
   }
 }
