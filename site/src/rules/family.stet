@@ -11,16 +11,19 @@ pub fn tidy(typed: Str) -> Text { unicode.words(typed).join(" ") }
 
 // Capitals and spacing don't make a different person. Nor does a phone's curly apostrophe, or an
 // invisible character that was pasted in with the name.
-pub fn id_for(name: Str) -> PersonId {
+pub fn id_for(name: Str) -> PersonId { unicode.name_key(as_seen(name).replace("’", "'")) }
+
+pub fn is_named(entry: Entry) -> Bool { not as_seen(entry.name).is_empty() }
+
+fn as_seen(typed: Str) -> Text {
+  if typed.is_ascii() { return tidy(typed) }
   var visible = ""
-  for letter in tidy(name).chars {
+  for letter in tidy(typed).chars {
     if not unicode.is_default_ignorable(letter) { visible.push_char(letter) }
   }
 
-  unicode.name_key(tidy(visible).replace("’", "'"))
+  tidy(visible)
 }
-
-pub fn is_named(entry: Entry) -> Bool { not id_for(entry.name).is_empty() }
 
 pub fn Family.new(form: Form) -> Family {
   claim result.is_from(form)
