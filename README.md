@@ -46,27 +46,64 @@ And on the form:
 
 ## What's proved
 
-For every plan, sample and set of deaths, whenever the calculation returns:
+Each of these holds for every form, sample and set of deaths, whenever the calculation returns. That it always returns isn't proved.
 
-- The payments and the remainder add up to the sample exactly, and none of them is negative.
-- Nobody who is crossed out is paid.
-- Each share is worth its percentage to within a cent, and a living beneficiary is paid all of theirs.
+**The money**
+
+- The review page's rows and the remainder add up to the sample exactly. Everyone who could be paid has just one row, which holds all that's paid to them.
+- Nobody who is crossed out is paid, and no payment or remainder is negative.
+- Each share is worth its percentage to within a cent, and a living beneficiary is paid all of theirs. While every beneficiary lives, no other death moves a cent.
+
+These stop at the figures that the page is given to draw.
+
+**A lapsed share**
+
+- It goes the way that was chosen if anyone there is living, or else to its living backups. It's unassigned only if both find nobody.
+- It's paid to just the people that the rules above give it to. Each payment is within a cent of its exact fraction of the share, however many generations it passes through.
+- A share that's to pass down stays in that family while any of them lives. No living child, beneficiary or backup is passed over by a share that's to go their way, though a tiny part can round to $0.00.
+
+These don't say who gets an odd cent.
+
+**What was typed**
+
+- A form gives a plan just when it has no problems listed. A beneficiary with no name, readable share or choice is always a problem, and so is a blank row with a named child under it.
+- The plan has each beneficiary in order, with the relationship, percentage, choice and backups on their card, and has no other share.
+- A beneficiary, and each of their descendants, has just the children that are listed under their name anywhere on the form, each once. Their names and the backups' are spelled as they are somewhere on it.
+
+These take on trust how one field is read: which number a percentage is, whether a name is blank, and whether two names are one person.
+
+**Gaps and signing**
+
 - After any one death, no money is unassigned except from a share that's listed as a gap.
-- A signature can't be made unless every gap is in its list of accepted ones. So under a signed plan, one death strands money only from a share in that list.
+- Signing succeeds just when every gap is in the list of accepted ones, and the signer has a name that no row has. So under a signed plan, one death strands money only from a share in that list.
+- A signature is counted only if the plan that was signed has all of what's typed now, as above. So it can't outlast a change of beneficiary, share, choice, child, grandchild or backup.
+- A saved signature that's read back has its own form, sample, signer and date, and accepts no gap that it didn't list.
+
+These stop at the rules' functions. That the page gives them the current form and the ticked gaps is only tested.
 
 It's also proved, on Stet's experimental model of a page, that the function that erases the form is called only after a yes in a dialog.
 
 ## What's only tested
 
-- Who receives a lapsed share, and in what parts. That's compared with answers worked out by hand, and with a separate model on generated plans.
-- Turning what's typed into a plan, which includes deciding that two names are one person.
-- That the rows on the review page hold every payment.
-- All that the page draws and says: its figures, ribbons, warnings and sentences, and the printout.
-- That the accepted gaps are those that were ticked, that a change voids the signature, and saving, Undo and working in two tabs.
+Many of these are tried on *drawn* families, which are random forms that name up to seven people.
+
+- **The clauses.** A test reads them as an insurer would, without the plan, and has to arrive at the rows' figures, give or take the rounding. It tries every set of deaths in each drawn family.
+- **The sentences.** On the same families and deaths, they have to account for every cent that moves, give true reasons, and name whoever is left out.
+- **All that the page draws:** its figures, ribbons and warnings, and the printout. For 20 drawn families the printed clauses are compared with the printed consequences and the gaps to tick, and for four of those with the review page.
+- **Reading a field,** which includes deciding that two names are one person.
+- **Refusing** a repeated name, or someone's own backup or descendant, and not refusing a good form.
+- Who gets an odd cent.
+- That the page voids its signature on each kind of change, and saving, Undo and working in two tabs.
+
+The payments are also compared with answers worked out by hand, and with a separate model.
+
+## What's checked as it runs
+
+Whenever a plan is made, it's checked that the shares total 100%. A saved sample is checked to be in range as it's read, and a saved signature has to pass the rules for signing again.
 
 ## The code
 
-site/src/rules has the rules and the wording, with no vars or views. A `Form` is what's typed, checks.stet turns it into a `Plan`, and payout.stet divides a payment under that. desk.stet has the saved state. screens/ has the screens, whose parts are in editor/, flow/ and signing/.
+site/src/rules has the rules and the wording, with no vars or views. A `Form` is what's typed, checks.stet turns it into a `Plan`, payout.stet divides a payment under that, and statement.stet makes the rows. portions.stet and as_typed.stet say what the proofs hold that code to, so they have to stay separate from it. desk.stet has the saved state. screens/ has the screens, whose parts are in editor/, flow/ and signing/.
 
 The page uses Stet's look, icons, dialog, combobox, data_table and undo. It leaves these parts:
 
