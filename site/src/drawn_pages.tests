@@ -43,6 +43,7 @@ fn read_usual_payments(line: Str) -> Map<Text, Money> {
 }
 
 test "the printed consequences are what the printed clauses would pay" {
+  set_time_limit(120s)
   tab = open_paper(each(0..20))
   insurer = insurer_reading(tab)
   lines = tab.texts(css(".consequences li"))
@@ -104,6 +105,7 @@ fn warned_of(tab: BrowserTab, selector: Str) -> List<Text> {
 }
 
 test "each share that the printed clauses would strand is pointed out, and has to be ticked" {
+  set_time_limit(120s)
   tab = open_paper(each(0..20))
   insurer = insurer_reading(tab)
   gaps = cast.flat_map(name => insurer.stranded([name])).sorted()

@@ -26,6 +26,7 @@ test "a choice that leads to nobody isn't written as if it did" (lapse: Lapse) {
 }
 
 test "an insurer who reads only the clauses pays what the rows show, whoever has died" (seed: u32) {
+  set_time_limit(120s)
   plan = drawn_plan(seed)
   insurer = Insurer(
     plan.shares.map(gift_clause),

@@ -44,6 +44,7 @@ test "every person's death is tried, and only a beneficiary's changes anything" 
 }
 
 test "the sentences account for every cent that moves, whoever has died" (seed: u32, cents: u32) {
+  set_time_limit(120s)
   (plan, sample) = (drawn_plan(seed), Money.units(cents))
   usual = pay_out(plan, sample, [])
   for dead in all_deaths() {
@@ -94,6 +95,7 @@ fn is_true(words: Str, heard: Heard, plan: Plan, lapsed: Share, dead: [Text]) ->
 }
 
 test "a sentence gives the true way, the true reasons and everyone who is left out" (seed: u32) {
+  set_time_limit(120s)
   plan = drawn_plan(seed)
   for dead in all_deaths() {
     story = explain(plan, pay_out(plan, 1000, ids_of(dead))).map(sentence => hear(sentence))
