@@ -124,6 +124,15 @@ test "someone who is crossed out isn't paid under a pasted copy of their name" {
   expect pay_out(plan, 100, ["ann", "bob lee"]).unassigned() == 100
 }
 
+test "a period left off a name doesn't let someone be their own backup, and hide a gap" {
+  var form = Form()
+  bob = add_beneficiary(edit form, "Bob Lee Jr.", "100")
+  form.add(:backup_for(bob), name: "Bob Lee Jr")
+  expect messages(form) == [
+    "“Bob Lee Jr” looks like “Bob Lee Jr.” on this form. If that's one person, spell it one way.",
+  ]
+}
+
 test "a name is printed with the joiners that its script needs" {
   expect tidy("علی\u{200c}رضا") == "علی\u{200c}رضا"
 }

@@ -24,6 +24,11 @@ test "the signer needs a name that nobody on the form has" {
   expect signed(three_families(), each("ann", "Fay", " HAL"), []) fails Refusal.signer_is_named
 }
 
+test "a period left off their name doesn't let the signer be a backup" {
+  plan = Plan { shares: [share(person("Ann"), 100, :backups, backups: [person("Zed Lee Jr.")])] }
+  expect signed(plan, "Zed Lee Jr", []) fails Refusal.signer_is_named
+}
+
 test "a kept copy gives the signature back, but not once its acceptances have been taken out" {
   plan = plan_from(example_form()) else panic("the example is complete")
   signature = signed(plan, "Zed", gaps_in(plan))
