@@ -1,0 +1,92 @@
+import random
+import time
+import unicode
+import ./checks { plan_from, problems }
+import ./drawn { drawn_form, drawn_plan }
+import ./family { id_for }
+import ./form { Form, Terms }
+import ./gaps { gaps_in }
+import ./roster { roster }
+import ./signature { Designation, Refusal, Signer, sign }
+
+// What a keyboard, a phone or a paste may put between a name's letters.
+const fillers: List<Text> = [
+  " ",
+  ".",
+  ",",
+  "-",
+  "‑",
+  "–",
+  "'",
+  "‘",
+  "ʼ",
+  "´",
+  "\"",
+  "\u{1}",
+  "\u{200b}",
+  "\u{2800}",
+  "\u{fffc}",
+]
+
+// The same letters, typed another way.
+fn retyped(name: Str, seed: u32) -> Text {
+  var dice = random.new(seed), typed = ""
+  for letter in name.chars {
+    if dice.below(4) == 0 { typed.add(fillers[dice.below(fillers.size)]) }
+    if unicode.is_letter(letter) or dice.below(2) == 0 { typed.push_char(letter) }
+  }
+
+  typed
+}
+
+test "however one mention of someone is typed, a plan never has them twice" (seed: u32, way: u32) {
+  set_time_limit(120s)
+  finished = drawn_form(seed)
+  people = roster(drawn_plan(seed)).size
+  for entry in finished.entries.filter(row => not row.name.is_blank()) {
+    var form = copy finished
+    form.rename(entry.id, retyped(entry.name, way))
+    if plan_from(form) is some(plan) {
+      expect roster(plan).size == people
+    } else {
+      expect finished.entries.count(row => id_for(row.name) == id_for(entry.name)) > 1
+      expect problems(form).all(problem => problem.message.contains("spell it one way"))
+    }
+  }
+}
+
+test "however the signer's name is typed, it can't be that of anyone on the form" (
+  seed: u32,
+  way: u32,
+) {
+  plan = drawn_plan(seed)
+  day = time.Date.of(2027, 1, 8) else panic("that's a date")
+  for member in roster(plan) {
+    designation = Designation {
+      plan,
+      sample: 100,
+      signer: Signer { name: retyped(member.name, way) },
+    }
+
+    expect sign(designation, gaps_in(plan), day) fails Refusal.signer_is_named
+  }
+}
+
+fn can_be_backup(backup: Str, beneficiary: Str) -> Bool {
+  var form = Form()
+  card = form.add(:beneficiary(Terms { percent: "100", lapse: :backups }), name: beneficiary)
+  form.add(:backup_for(card), name: backup)
+  plan_from(form) is not none
+}
+
+test "another script's capitals, spacing or wide letters don't make a second person" {
+  expect not can_be_backup("İPEK IŞIK", "İpek Işık")
+  expect not can_be_backup("山田太郎", "山田 太郎")
+  expect not can_be_backup("Ｂｏｂ", "Bob")
+}
+
+test "a different letter, accent, vowel sign or number does" {
+  expect can_be_backup("Bob Lee Jr.", "Bob Lee") and can_be_backup("Bob Lee Ⅲ", "Bob Lee Ⅱ")
+  expect can_be_backup("Lê Thủy", "Lê Thúy") and can_be_backup("रीना", "रानी")
+  expect can_be_backup("Lee Trust 2", "Lee Trust 1")
+}
