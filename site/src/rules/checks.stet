@@ -3,6 +3,7 @@ import ./as_typed { keeps_backups, keeps_card, keeps_form, lacks_name }
 import ./family { Family, id_for, is_named, tidy }
 import ./form { Entry, EntryId, Form }
 import ./money { percent_text, read_percent }
+import ./names { letters_of }
 import ./plan { Person, Plan, Share }
 
 // The part of the form where a problem can be put right.
@@ -16,9 +17,15 @@ pub fn problems(form: Form) -> List<Problem> {
     every entry in form.entries { not lacks_terms(entry) and not lacks_name(entry, form) }
   }
 
+  claim if result.is_empty() { has_nobody_twice(form) }
+
   family = Family(form)
   var found = List<Problem>()
-  for entry in form.entries {
+  for at, entry in form.entries {
+    invariant if found.is_empty() {
+      every done in form.entries[..at] { has_first_spelling(done, family) }
+    }
+
     if name_problem(form, family, entry) is some(problem) { found.push(problem) }
     found.append(terms_problems(form, entry))
   }
@@ -46,6 +53,25 @@ pub fn plan_from(form: Form) -> Plan? {
   }
 
   Plan { shares }
+}
+
+// Someone who counted as two people could be their own backup, or be paid while crossed out.
+spec fn has_nobody_twice(form: Form) -> Bool {
+  every one in form.entries {
+    every other in form.entries {
+      if is_named(one)
+          and is_named(other)
+          and letters_of(id_for(one.name)) == letters_of(id_for(other.name)) {
+        id_for(one.name) == id_for(other.name)
+      }
+    }
+  }
+}
+
+spec fn has_first_spelling(entry: Entry, family: Family) -> Bool {
+  if is_named(entry) {
+    family.first_with(letters_of(id_for(entry.name))) == id_for(entry.name)
+  }
 }
 
 spec fn lacks_terms(entry: Entry) -> Bool {
@@ -83,6 +109,7 @@ pub fn title_of(form: Form, beneficiary: Entry) -> Text {
 
 fn name_problem(form: Form, family: Family, entry: Entry) -> Problem? {
   claim if lacks_name(entry, form) { result is not none }
+  claim if result is none { has_first_spelling(entry, family) }
 
   field = Field.name(entry.id)
   if is_named(entry) {
@@ -103,6 +130,13 @@ fn name_clash(form: Form, family: Family, entry: Entry) -> Text? {
   advice = "If these are two people, tell them apart with a middle name or “Jr.”"
   earlier = form.entries.filter(other => other.id < entry.id and other.is_listed_with(entry))
   if earlier.any(other => id_for(other.name) == id) { return "{name} is listed twice. {advice}" }
+
+  // "Li Na" and "Lina" may well be two people, so the signer is asked.
+  first = family.first_with(letters_of(id))
+  if first != id {
+    likeness = "“{name}” looks like “{family.name_of(first)}” on this form."
+    return "{likeness} If that's one person, spell it one way. {advice}"
+  }
 
   above = id_for((try form.entry(try entry.listed_under())).name)
   match entry.role {

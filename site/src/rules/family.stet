@@ -3,9 +3,14 @@
 import unicode
 import ./as_typed { are_the_children, is_listed_under, keeps_name, people_in }
 import ./form { Entry, Form }
+import ./names { letters_of }
 import ./plan { Person, PersonId }
 
-pub type Family { names: Map<PersonId, Text>, children: Map<PersonId, List<PersonId>> }
+pub type Family {
+  names: Map<PersonId, Text>,
+  children: Map<PersonId, List<PersonId>>,
+  first_with_letters: Map<Text, PersonId>,
+}
 
 pub fn tidy(typed: Str) -> Text { unicode.words(typed).join(" ") }
 
@@ -28,7 +33,10 @@ fn as_seen(typed: Str) -> Text {
 pub fn Family.new(form: Form) -> Family {
   claim result.is_from(form)
 
-  Family { names: names_on(form), children: children_on(form) }
+  spelled = names_on(form)
+  var first_with_letters = Map<Text, PersonId>()
+  for id, _ in spelled { _ = first_with_letters.get_or_insert(letters_of(id), id) }
+  Family { names: spelled, children: children_on(form), first_with_letters }
 }
 
 pub spec fn Family.is_from(self, form: Form) -> Bool {
@@ -89,6 +97,11 @@ pub fn Family.all_names(self) -> List<Text> { @names.values() }
 
 pub fn Family.name_of(self, id: PersonId) -> Text {
   @names.get(id) else panic("the id is of someone in this family")
+}
+
+// The first person on the form whose name has these letters.
+pub fn Family.first_with(self, letters: Text) -> PersonId {
+  @first_with_letters.get(letters) else panic("the letters are of someone in this family")
 }
 
 pub fn Family.children_of(self, id: PersonId) -> List<PersonId> { @children.get(id) else [] }

@@ -7,6 +7,7 @@ import ./family { id_for }
 import ./form { Form }
 import ./gaps { gaps_in }
 import ./money { Money, Sample }
+import ./names { letters_of }
 import ./payout { pay_out }
 import ./plan { PersonId, Plan, Share }
 import ./roster { roster }
@@ -43,7 +44,7 @@ pub fn sign(designation: Designation, accepted: [Share], day: time.Date) -> Sign
 
   spec has_own_name = not id_for(designation.signer.name).is_empty()
     and every member in roster(designation.plan) {
-      id_for(member.name) != id_for(designation.signer.name)
+      letters_of(id_for(member.name)) != letters_of(id_for(designation.signer.name))
     }
 
   claim succeeds
@@ -52,7 +53,7 @@ pub fn sign(designation: Designation, accepted: [Share], day: time.Date) -> Sign
   if not gaps_in(designation.plan).all(gap => accepted.has(gap)) { fail Refusal.gap_not_accepted }
   signer = id_for(designation.signer.name)
   if signer.is_empty() { fail Refusal.no_name }
-  if roster(designation.plan).any(member => id_for(member.name) == signer) {
+  if roster(designation.plan).any(member => letters_of(id_for(member.name)) == letters_of(signer)) {
     fail Refusal.signer_is_named
   }
 
