@@ -112,6 +112,14 @@ test "a row that only looks blank doesn't hide a gap" {
   expect gaps_in(plan).size == 1
 }
 
+test "a dash or “none” for a child or a backup doesn't hide a gap" {
+  var form = Form()
+  ann = add_beneficiary(edit form, "Ann", "100")
+  typed = each("-", "None", "N/A")
+  form.add(each(Role.child_of(ann), Role.backup_for(ann)), name: typed)
+  expect messages(form) == ["“{typed}” doesn't name anyone. Enter a name there, or remove it."]
+}
+
 test "someone who is crossed out isn't paid under a pasted copy of their name" {
   var form = Form()
   ann = add_beneficiary(edit form, "Ann", "50")
