@@ -4,10 +4,11 @@ import unicode
 import ./checks { plan_from, problems }
 import ./drawn { drawn_form, drawn_plan }
 import ./family { id_for }
-import ./form { Form, Terms }
+import ./form { Form, Role, Terms }
 import ./gaps { gaps_in }
+import ./plan { Plan }
 import ./roster { roster }
-import ./signature { Designation, Refusal, Signer, sign }
+import ./signature { Designation, Refusal, Signature, Signer, sign }
 
 // What a keyboard, a phone or a paste may put between a name's letters.
 const fillers: List<Text> = [
@@ -60,16 +61,14 @@ test "however the signer's name is typed, it can't be that of anyone on the form
   way: u32,
 ) {
   plan = drawn_plan(seed)
-  day = time.Date.of(2027, 1, 8) else panic("that's a date")
   for member in roster(plan) {
-    designation = Designation {
-      plan,
-      sample: 100,
-      signer: Signer { name: retyped(member.name, way) },
-    }
-
-    expect sign(designation, gaps_in(plan), day) fails Refusal.signer_is_named
+    expect signed_by(retyped(member.name, way), plan) fails Refusal.signer_is_named
   }
+}
+
+fn signed_by(name: Str, plan: Plan) -> Signature {
+  day = time.Date.of(2027, 1, 8) else panic("that's a date")
+  sign(Designation { plan, sample: 100, signer: Signer { name } }, gaps_in(plan), day)
 }
 
 fn can_be_backup(backup: Str, beneficiary: Str) -> Bool {
@@ -89,4 +88,48 @@ test "a different letter, accent, vowel sign or number does" {
   expect can_be_backup("Bob Lee Jr.", "Bob Lee") and can_be_backup("Bob Lee Ⅲ", "Bob Lee Ⅱ")
   expect can_be_backup("Lê Thủy", "Lê Thúy") and can_be_backup("रीना", "रानी")
   expect can_be_backup("Lee Trust 2", "Lee Trust 1")
+}
+
+fn expect_to_be_nobody(typed: Str, seed: u32) {
+  (finished, plan) = (drawn_form(seed), drawn_plan(seed))
+  expect signed_by(typed, plan) fails Refusal.no_name
+  for card in finished.beneficiaries() {
+    for role in [Role.child_of(card.id), Role.backup_for(card.id)] {
+      var with_row = copy finished
+      with_row.add(role, name: typed)
+      expect (plan_from(with_row) else plan) == plan
+    }
+
+    var renamed = copy finished
+    renamed.rename(card.id, typed)
+    expect plan_from(renamed) is none
+  }
+}
+
+test "nothing without a letter is ever paid, or signs" (seed: u32, marks: List<Char>) {
+  set_time_limit(120s)
+  var typed = ""
+  for mark in marks.filter(it => not unicode.is_letter(it)) { typed.push_char(mark) }
+  expect_to_be_nobody(typed, seed)
+}
+
+test "nor is a usual way of saying that there's nobody" {
+  answer = each(
+    "NONE",
+    "no one",
+    "No-one",
+    "Nobody",
+    "n/a",
+    "N.A.",
+    "Not applicable",
+    "no children",
+    "No backup",
+    "unknown",
+    "TBD",
+  )
+  expect_to_be_nobody(each("{answer}", " ({answer}) ", "{answer}."), 0)
+}
+
+test "a real name that resembles one of those is accepted" {
+  expect can_be_backup(each("Na", "Li Na", "Noone", "Nona", "N. A. Lee", "李"), "Bob")
 }
