@@ -41,7 +41,8 @@ And on the form:
 - Shares have up to two decimals and have to total 100%. No choice is made for you, and an unfinished form can't be reviewed or signed.
 - One name is one person, whatever its capitals, extra spaces or invisible characters, and their children count wherever they're named. Nobody can be in one list twice, or be their own backup or descendant.
 - Other names that have the same letters, such as "Bob Lee Jr" and "Bob Lee, Jr.", are refused until they're spelled one way or told apart. The signer's name can't have the same letters as anyone's on the form.
-- A beneficiary's card has room for children and grandchildren. A row there that looks blank is ignored.
+- A beneficiary's card has room for children and grandchildren. A row there that's empty, apart from spaces and zero-width characters, is ignored.
+- Any other name needs a letter, and can't be a usual way to say "nobody" in English, such as "none" or "N/A". That goes for the signer's too.
 - The sample is in US dollars, from $0.01 to $999,999,999.99. Each division is rounded by itself, and its odd cents go to the largest remainders, or to the earliest on a tie.
 - A signature counts only while the form says what was signed. It keeps the sample that it was signed with.
 

@@ -3,7 +3,7 @@ import ./as_typed { keeps_backups, keeps_card, keeps_form, lacks_name }
 import ./family { Family, id_for, is_named, tidy }
 import ./form { Entry, EntryId, Form }
 import ./money { percent_text, read_percent }
-import ./names { letters_of }
+import ./names { could_be_a_name, letters_of }
 import ./plan { Person, Plan, Share }
 
 // The part of the form where a problem can be put right.
@@ -112,6 +112,11 @@ fn name_problem(form: Form, family: Family, entry: Entry) -> Problem? {
   claim if result is none { has_first_spelling(entry, family) }
 
   field = Field.name(entry.id)
+  if is_named(entry) and not could_be_a_name(entry.name) {
+    message = "“{tidy(entry.name)}” doesn't name anyone. Enter a name there, or remove it."
+    return Problem { field, message }
+  }
+
   if is_named(entry) {
     return Problem { field, message: try name_clash(form, family, entry) }
   }

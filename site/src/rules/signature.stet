@@ -7,7 +7,7 @@ import ./family { id_for }
 import ./form { Form }
 import ./gaps { gaps_in }
 import ./money { Money, Sample }
-import ./names { letters_of }
+import ./names { could_be_a_name, letters_of }
 import ./payout { pay_out }
 import ./plan { PersonId, Plan, Share }
 import ./roster { roster }
@@ -42,7 +42,7 @@ pub fn sign(designation: Designation, accepted: [Share], day: time.Date) -> Sign
     result.designation == designation and result.accepted == accepted and result.day == day
   }
 
-  spec has_own_name = not id_for(designation.signer.name).is_empty()
+  spec has_own_name = could_be_a_name(designation.signer.name)
     and every member in roster(designation.plan) {
       letters_of(id_for(member.name)) != letters_of(id_for(designation.signer.name))
     }
@@ -51,9 +51,9 @@ pub fn sign(designation: Designation, accepted: [Share], day: time.Date) -> Sign
     == ((every gap in gaps_in(designation.plan) { accepted.has(gap) }) and has_own_name)
 
   if not gaps_in(designation.plan).all(gap => accepted.has(gap)) { fail Refusal.gap_not_accepted }
-  signer = id_for(designation.signer.name)
-  if signer.is_empty() { fail Refusal.no_name }
-  if roster(designation.plan).any(member => letters_of(id_for(member.name)) == letters_of(signer)) {
+  if not could_be_a_name(designation.signer.name) { fail Refusal.no_name }
+  signer = letters_of(id_for(designation.signer.name))
+  if roster(designation.plan).any(member => letters_of(id_for(member.name)) == signer) {
     fail Refusal.signer_is_named
   }
 
