@@ -4,7 +4,7 @@ import text_search
 import widgets/combobox
 import ../desk
 import ../rules/consequences { series }
-import ../rules/family { id_for, is_named, tidy }
+import ../rules/family { id_for, is_named, printed }
 import ../rules/form { Entry, Role }
 import ../rules/plan { Lapse }
 import ./fields { Mistake, field_id, focus_field, mistake_in }
@@ -55,7 +55,7 @@ view Child(entry: Entry, place: Str) {
       }
       <ChildrenElsewhere parent={entry}/>
       if is_named(entry) {
-        words = "Add a child of {tidy(entry.name)}"
+        words = "Add a child of {printed(entry.name)}"
         <AddButton role={:child_of(entry.id)} label="{words}, {place}">{words}</AddButton>
       }
     </div>

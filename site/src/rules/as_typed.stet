@@ -1,6 +1,6 @@
 // Says what it is for a plan to keep what was typed. `plan_from` is proved to, so this reads the
 // entries for itself. It shares only the reading of one field with the code.
-import ./family { id_for, is_named, tidy }
+import ./family { id_for, is_named, printed }
 import ./form { Entry, Form }
 import ./money { read_percent }
 import ./plan { Person, PersonId, Plan, Share }
@@ -17,7 +17,7 @@ pub spec fn keeps_card(share: Share, card: Entry, form: Form) -> Bool {
 
   card.role is :beneficiary(terms)
     and share.beneficiary.id == id_for(card.name)
-    and share.relationship == tidy(terms.relationship)
+    and share.relationship == printed(terms.relationship)
     and read_percent(terms.percent) is some(percent)
     and share.percent == percent
     and terms.lapse == some(share.lapse)
@@ -36,7 +36,7 @@ pub spec fn keeps_backups(backups: [Person], card: Entry, form: Form) -> Bool {
 
 // The name is spelled as it is in one of the places where this person is named.
 pub spec fn keeps_name(id: PersonId, name: Text, form: Form) -> Bool {
-  any entry in form.entries { id_for(entry.name) == id and tidy(entry.name) == name }
+  any entry in form.entries { id_for(entry.name) == id and printed(entry.name) == name }
 }
 
 // Their children are those who are listed under them anywhere on the form, and each counts once.

@@ -1,6 +1,6 @@
 // Says what's missing or wrong on a form, and turns a form with no problems into a plan.
 import ./as_typed { keeps_backups, keeps_card, keeps_form, lacks_name }
-import ./family { Family, id_for, is_named, tidy }
+import ./family { Family, id_for, is_named, printed }
 import ./form { Entry, EntryId, Form }
 import ./money { percent_text, read_percent }
 import ./names { could_be_a_name, letters_of }
@@ -86,7 +86,7 @@ fn share_from(form: Form, family: Family, card: Entry) -> Share? {
   terms = try card.terms()
   Share {
     beneficiary: family.person(id_for(card.name)),
-    relationship: tidy(terms.relationship),
+    relationship: printed(terms.relationship),
     percent: try card.percent(),
     lapse: try terms.lapse,
     backups: backups_from(form, family, card),
@@ -103,7 +103,7 @@ fn backups_from(form: Form, family: Family, card: Entry) -> List<Person> {
 
 // What to call a beneficiary, who may have no name yet.
 pub fn title_of(form: Form, beneficiary: Entry) -> Text {
-  if is_named(beneficiary) { return tidy(beneficiary.name) }
+  if is_named(beneficiary) { return printed(beneficiary.name) }
   "beneficiary {form.position_of(beneficiary.id) + 1}"
 }
 
@@ -113,7 +113,7 @@ fn name_problem(form: Form, family: Family, entry: Entry) -> Problem? {
 
   field = Field.name(entry.id)
   if is_named(entry) and not could_be_a_name(entry.name) {
-    message = "“{tidy(entry.name)}” doesn't name anyone. Enter a name there, or remove it."
+    message = "“{printed(entry.name)}” doesn't name anyone. Enter a name there, or remove it."
     return Problem { field, message }
   }
 
@@ -131,7 +131,7 @@ fn name_problem(form: Form, family: Family, entry: Entry) -> Problem? {
 }
 
 fn name_clash(form: Form, family: Family, entry: Entry) -> Text? {
-  (id, name) = (id_for(entry.name), tidy(entry.name))
+  (id, name) = (id_for(entry.name), printed(entry.name))
   advice = "If these are two people, tell them apart with a middle name or “Jr.”"
   earlier = form.entries.filter(other => other.id < entry.id and other.is_listed_with(entry))
   if earlier.any(other => id_for(other.name) == id) { return "{name} is listed twice. {advice}" }

@@ -142,7 +142,7 @@ test "a period left off a name doesn't let someone be their own backup, and hide
 }
 
 test "a name is printed with the joiners that its script needs" {
-  expect tidy("علی\u{200c}رضا") == "علی\u{200c}رضا"
+  expect printed("علی\u{200c}رضا") == "\u{2068}علی\u{200c}رضا\u{2069}"
 }
 
 fn is_called(entry: Entry, name: Str) -> Bool {

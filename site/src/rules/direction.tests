@@ -1,4 +1,3 @@
-// A name that's written from right to left mustn't rearrange the sentence that it's in.
 import ./checks { plan_from, problems }
 import ./clauses { gift_clause, lapse_clause }
 import ./consequences { explain, gap_warning, single_deaths }

@@ -2,6 +2,7 @@
 // have the same name are one person, whose children are all those listed under any of them.
 import unicode
 import ./as_typed { are_the_children, is_listed_under, keeps_name, people_in }
+import ./direction { set_apart, without_direction_marks }
 import ./form { Entry, Form }
 import ./names { letters_of }
 import ./plan { Person, PersonId }
@@ -12,7 +13,10 @@ pub type Family {
   first_with_letters: Map<Text, PersonId>,
 }
 
-pub fn tidy(typed: Str) -> Text { unicode.words(typed).join(" ") }
+// A name or a relationship as it goes into a sentence.
+pub fn printed(typed: Str) -> Text { set_apart(tidy(without_direction_marks(typed))) }
+
+fn tidy(typed: Str) -> Text { unicode.words(typed).join(" ") }
 
 // Capitals and spacing don't make a different person. Nor does a phone's curly apostrophe, or an
 // invisible character that was pasted in with the name.
@@ -57,7 +61,7 @@ fn names_on(form: Form) -> Map<PersonId, Text> {
   // A beneficiary's own entry decides how their name is spelled.
   for entry in (form.beneficiaries() + form.entries).filter(is_named) {
     id = id_for(entry.name)
-    if not names.has(id) { names[id] = tidy(entry.name) }
+    if not names.has(id) { names[id] = printed(entry.name) }
   }
 
   names
@@ -93,7 +97,10 @@ fn parent_of(entry: Entry, form: Form) -> PersonId? {
   if is_named(entry) and is_named(parent) { id_for(parent.name) } else { none }
 }
 
-pub fn Family.all_names(self) -> List<Text> { @names.values() }
+// These are for filling in a field, and not for a sentence.
+pub fn Family.all_names(self) -> List<Text> {
+  @names.map((_, name) => without_direction_marks(name))
+}
 
 pub fn Family.name_of(self, id: PersonId) -> Text {
   @names.get(id) else panic("the id is of someone in this family")
