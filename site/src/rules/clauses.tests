@@ -16,6 +16,14 @@ test "each choice has its clause, which names everyone who could take" {
   ]
 }
 
+test "the backup's sentence can't be read as giving them one child's part" {
+  plan = three_families()
+  payout = Statement(plan, 100, ["Ann", "Dee", "Fay", "Gus"]).payout
+  expect payout.paid_to("Eli") == 50 and payout.paid_to("Hal") == 0
+  expect lapse_clause(plan, plan.shares[0])
+    .ends_with("If nobody is living to take any of this share that way, it goes to Hal.")
+}
+
 test "a choice that leads to nobody isn't written as if it did" (lapse: Lapse) {
   alone = share(person("Ann"), 100, lapse)
   expect lapse_clause(Plan { shares: [alone] }, alone)
