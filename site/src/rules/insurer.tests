@@ -35,9 +35,13 @@ fn read_clause(gift: Str, lapse: Str) -> Clause {
   reader.words("If {clause.beneficiary} dies before me, this share ")
   if reader.sees("passes ") {
     read_first_choice(edit reader, edit clause)
-    if not reader.sees(" It has no backup.") {
-      reader.words(" If nobody is living to take it that way, it ")
+    if reader.sees(" If nobody is living to take ") {
+      read_whole_share(edit reader, clause, "any of this share", "it")
+      reader.words(" that way, it ")
       clause.backups = read_survivors(edit reader, "goes to", "in equal parts")
+    } else {
+      read_whole_share(edit reader, clause, " This share", " It")
+      reader.words(" has no backup.")
     }
   } else if not reader.sees("has no recipient.") {
     clause.backups = read_survivors(edit reader, "goes to", "in equal parts")
@@ -45,6 +49,12 @@ fn read_clause(gift: Str, lapse: Str) -> Clause {
 
   reader.end()
   clause
+}
+
+// Once a clause has spoken of a child's part, a pronoun could mean that.
+fn read_whole_share(edit reader: Reader, clause: Clause, in_full: Str, pronoun: Str) {
+  speaks_of_parts = clause.children.size > 1
+  if speaks_of_parts or not reader.sees(pronoun) { reader.words(in_full) }
 }
 
 fn read_first_choice(edit reader: Reader, edit clause: Clause) {
