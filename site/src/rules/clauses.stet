@@ -17,9 +17,8 @@ pub fn lapse_clause(plan: Plan, share: Share) -> Text {
   }
 
   clause = match (first_choice(plan, share), backups) {
-    (some(first), some(second)) =>
-      "{opening} {first}. If nobody is living to take it that way, it goes to {second}."
-    (some(first), none) => "{opening} {first}. It has no backup."
+    (some(first), some(second)) => "{opening} {first}. If nobody is living to take any of this share that way, it goes to {second}."
+    (some(first), none) => "{opening} {first}. This share has no backup."
     (none, some(second)) => "{opening} goes to {second}."
     (none, none) => "{opening} has no recipient."
   }

@@ -9,9 +9,9 @@ test "each choice has its clause, which names everyone who could take" {
   expect plan.shares.map(it => lapse_clause(plan, it)) == [
     "If Ann dies before me, this share passes down to their children Dee and Eli, in equal parts. "
       + "If Dee also dies before me, that part passes down to their children Fay and Gus, in equal parts. "
-      + "If nobody is living to take it that way, it goes to Hal.",
+      + "If nobody is living to take any of this share that way, it goes to Hal.",
     "If Bob dies before me, this share passes across to whichever of Ann and Cat survive me, "
-      + "in proportion to their own shares. It has no backup.",
+      + "in proportion to their own shares. This share has no backup.",
     "If Cat dies before me, this share goes to whichever of Hal and Eli survive me, in equal parts.",
   ]
 }
