@@ -70,3 +70,15 @@ test "the hints say what the children and the backups are for under each choice"
   tab.click("Straight to a backup, if Ann dies")
   expect tab.texts(hints)[1] == "Those who are living take equal parts."
 }
+
+test "a child who is also the backup isn't said to be passed by" {
+  tab = open_tab("/name")
+  add_beneficiary(tab, 1, "Ann", "100", "Straight to a backup")
+  for (button, row) in [("child of", "child 1 of"), ("backup for", "backup 1 for")] {
+    tab.click("Add a {button} Ann")
+    tab.type("Full name of {row} Ann", "Bob")
+  }
+
+  expect tab.texts(css(".names p small"))[0]
+    == "The share passes them by, unless they're also backups."
+}
