@@ -1,10 +1,11 @@
 // Opens drawn families on the page, and checks what one part of it shows against another.
 import json
 import test_tabs { BrowserTab, css, open_tab }
-import ./rules/drawn { cast, drawn_form }
+import ./rules/drawn { all_deaths, cast, drawn_form, drawn_plan, ids_of }
 import ./rules/insurer { Insurer, estate }
 import ./rules/listener { Heard, hear }
 import ./rules/money { Money }
+import ./rules/payout { pay_out }
 import ./rules/reader { Reader }
 
 with test_tabs
@@ -121,4 +122,28 @@ test "each share that the printed clauses would strand is pointed out, and has t
 
   tab.click("Sign the designation")
   expect tab.is_visible(css(".autograph")) and insurer_reading(tab) == insurer
+}
+
+test "a card's hint allows for every way in which its children are paid from its share" {
+  set_time_limit(120s)
+  seed = each(0..20)
+  (tab, plan) = (open_paper(seed), drawn_plan(u32(seed)))
+  tab.click("Name")
+  hints = tab.texts(css(".relatives > :first-child > p small"))
+  expect hints.size == plan.shares.size
+  for dead in all_deaths() {
+    for at, outcome in pay_out(plan, sample, ids_of(dead)).outcomes {
+      if plan.shares[at].beneficiary.children.all(child => outcome.paid_to(child.id) == 0) {
+        continue
+      }
+
+      way = match outcome.route {
+        :across => "beneficiaries"
+        :backups => "backups"
+        else => "can take over"
+      }
+
+      expect hints[at].contains(way)
+    }
+  }
 }
