@@ -32,9 +32,10 @@ pub view Relatives(entry: Entry, who: Str, lapse: Lapse?) {
 }
 
 table children_hint(lapse: Lapse?) -> Str {
-  none        => "They take over if the share passes down."
-  some(:down) => "Only those that you list can take over."
-  else        => "With this choice, the share passes them by."
+  none           => "They take over if the share passes down."
+  some(:down)    => "Only those that you list can take over."
+  some(:across)  => "The share passes them by, unless they're also beneficiaries or backups."
+  some(:backups) => "The share passes them by, unless they're also backups."
 }
 
 table backups_hint(lapse: Lapse?) -> Str {

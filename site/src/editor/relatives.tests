@@ -64,7 +64,7 @@ test "the hints say what the children and the backups are for under each choice"
   ]
   tab.click("Across to the others, if Ann dies")
   expect tab.texts(hints) == [
-    "With this choice, the share passes them by.",
+    "The share passes them by, unless they're also beneficiaries or backups.",
     "They step in if no other beneficiary is living.",
   ]
   tab.click("Straight to a backup, if Ann dies")
