@@ -9,6 +9,7 @@ test "an amount may have a dollar sign, commas and cents" {
 test "anything that could be misread is not an amount" {
   expect read_sample(each("", "$", ".", "-5", "+5", "1e3", "1.005", "1.2.3", "lots")) is none
   expect read_sample(each("12,50", "1,", ",100", "0,100", "1234,567", "1.000,00")) is none
+  expect read_sample(each("500.000", "$1.250")) is none
   expect read_sample(each("0", "1,000,000,000", "99999999999999999999999")) is none
 }
 
