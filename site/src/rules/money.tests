@@ -29,6 +29,18 @@ test "an amount reads back as it was written" (cents: u32) {
   expect read_sample(dollars(amount)) == amount
 }
 
+test "in any country's punctuation, an amount is read as it was meant or not at all" (
+  leading: u16,
+  zeros: u8,
+) {
+  amount = Money.units((Int(leading) + 1) * 10.pow(zeros % 7))
+  (thousands, point) = each((",", "."), (".", ","), (" ", ","), ("'", "."), ("", ","))
+  for usual in [money_digits(amount), money_digits(amount).replace(".00", "")] {
+    typed = usual.replace(",", "_").replace(".", point).replace("_", thousands)
+    expect (read_sample(typed) else amount) == amount
+  }
+}
+
 test "every share that can be typed is read as typed, and is printed as the same number" {
   for hundredths in 1..=100_00 {
     percent = Percent.units(hundredths)
