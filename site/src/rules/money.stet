@@ -11,7 +11,11 @@ pub type Sample = Money where 0 < it <= largest_sample
 // Reads an amount such as "$250,000" or "99.5".
 pub fn read_sample(typed: Str) -> Sample? {
   trimmed = typed.trim()
-  amount = try Money.read(try plain_digits(trimmed.strip_prefix("$") else trimmed))
+  digits = try plain_digits(trimmed.strip_prefix("$") else trimmed)
+
+  // Someone who types "500.000" doesn't mean 500.
+  if digits.cut('.').1 is some(cents) and cents.size > 2 { return none }
+  amount = try Money.read(digits)
   if 0 < amount <= largest_sample { amount } else { none }
 }
 
