@@ -44,6 +44,15 @@ test "erasing asks first, and then leaves no name behind" {
   expect tab.count(css(".beneficiary")) == 0 and tab.is_disabled("Undo")
 }
 
+test "a form that couldn't be saved is erased too" {
+  tab = open_tab("/name")
+  tab.set_storage_full(true)
+  add_beneficiary(tab, 1, "Ann", "100", "Down the family")
+  tab.click("Erase the form")
+  tab.click("Erase")
+  expect tab.count(css(".beneficiary")) == 0
+}
+
 test "the example replaces someone's own form only if they agree" {
   tab = open_tab("/name")
   add_beneficiary(tab, 1, "Ann", "100", "Down the family")
