@@ -1,4 +1,4 @@
-import test_tabs { css, open_tab }
+import test_tabs { BrowserTab, css, open_tab }
 import ../steps { add_beneficiary }
 
 with test_tabs
@@ -51,6 +51,40 @@ test "a form that couldn't be saved is erased too" {
   tab.click("Erase the form")
   tab.click("Erase")
   expect tab.count(css(".beneficiary")) == 0
+}
+
+fn screens_of_a_new_example(tab: BrowserTab) -> List<Text> {
+  if tab.is_visible("Dismiss") { tab.click("Dismiss") }
+  tab.set_storage_full(false)
+  tab.click("Fill it in with the example")
+  ["Name", "Review", "Sign"].map(step => {
+    tab.click(step)
+    tab.screen()
+  })
+}
+
+test "after Erase, every screen is as in a new browser, however much had been saved" {
+  set_time_limit(120s)
+  tab = open_tab("/name")
+  steps_saved = each(0..4)
+  tab.set_storage_full(steps_saved < 1)
+  tab.click("Fill it in with the example")
+
+  tab.set_storage_full(steps_saved < 2)
+  tab.click("Review")
+  tab.type("Sample payment", "1,234,567")
+  tab.click("Cross out Maya Lin")
+
+  tab.set_storage_full(steps_saved < 3)
+  tab.click("Sign")
+  tab.type("Your full name", "Tom Marsh")
+  tab.click("I accept this gap in Ruth Bell's share")
+  tab.click("Sign the designation")
+
+  for button in ["Name", "Erase the form", "Erase"] { tab.click(button) }
+  expect tab.stored_keys(:local).is_empty()
+  expect screens_of_a_new_example(tab)
+    == screens_of_a_new_example(open_tab("/name", browser: "new"))
 }
 
 test "the example replaces someone's own form only if they agree" {
