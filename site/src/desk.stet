@@ -9,7 +9,7 @@ import ./rules/family { Family }
 import ./rules/form { EntryId, Form, Role }
 import ./rules/gaps { gaps_in }
 import ./rules/money { Sample }
-import ./rules/plan { Lapse, Share }
+import ./rules/plan { Lapse, PersonId, Share }
 import ./rules/signature { Designation, SignedCopy, Signer }
 
 const storage_key = "beneficiaries"
@@ -25,6 +25,10 @@ type TextField = name(EntryId) | relationship(EntryId) | percent(EntryId)
 
 var history = History<Form>.new()
 var last_typed_in: TextField? = none
+
+// This outlasts the review screen, so that someone can change the form and come back to the same
+// deaths.
+pub var crossed_out = List<PersonId>()
 
 // Undo mustn't take back what another tab has done.
 live papers = storage.slot(storage_key, Papers {}, on.outside_change: forget_history())
@@ -91,6 +95,8 @@ pub fn redo_change() {
 
 pub fn set_sample(amount: Sample) { @papers.change(it => it.sample = amount) }
 
+pub fn cross_out_only(dead: [PersonId]) { @crossed_out = dead }
+
 pub fn set_signer(signer: Signer) { @papers.change(it => it.signer = signer) }
 
 pub fn sign(accepted: [Share]) {
@@ -108,7 +114,10 @@ pub fn erase() {
     _ = Storage.set(:local, "{storage_key}{suffix}", none)
   }
 
-  @papers.read_again()
+  // It also holds on to whatever it couldn't save. This has to come after the removal, or a slot
+  // that can't save goes on believing that the old text is stored.
+  @papers.set(Papers {})
+  @crossed_out = []
   forget_history()
 }
 

@@ -82,7 +82,8 @@ test "after Erase, every screen is as in a new browser, however much had been sa
   tab.click("Sign the designation")
 
   for button in ["Name", "Erase the form", "Erase"] { tab.click(button) }
-  expect tab.stored_keys(:local).is_empty()
+  kept = tab.stored_keys(:local).filter_map(name => tab.stored(:local, name)).join("")
+  for entered in ["Marsh", "Maya", "ruth", "1234567"] { expect not kept.contains(entered) }
   expect screens_of_a_new_example(tab)
     == screens_of_a_new_example(open_tab("/name", browser: "new"))
 }

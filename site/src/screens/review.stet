@@ -11,11 +11,8 @@ import ../rules/statement { Statement }
 import ./death_table { DeathTable }
 import ./unfinished { Unfinished }
 
-// This outlasts the screen, so that someone can change the form and come back to the same deaths.
-var crossed_out = List<PersonId>()
-
 fn show_death_of(id: PersonId) {
-  @crossed_out = [id]
+  desk.cross_out_only([id])
   Window.scroll_to("scenario")
 }
 
@@ -30,18 +27,22 @@ pub view Review() {
 }
 
 view Scenario(plan: Plan) {
-  live dead = roster(plan).map(member => member.id).filter(id => @crossed_out.has(id))
+  live dead = roster(plan).map(member => member.id).filter(id => desk.crossed_out.has(id))
   live statement = Statement(plan, desk.sample, @dead)
 
   <div class="with-aside" id="scenario">
     <section class="panel stack" aria-label="The sample payment">
       <div class="controls">
         <SampleField/>
-        <button class="ghost small" disabled={@dead.is_empty()} on.click={@crossed_out = []}>
+        <button class="ghost small" disabled={@dead.is_empty()} on.click={desk.cross_out_only([])}>
           <Icon name={icons.rotate_ccw}/>"Bring everyone back"
         </button>
       </div>
-      <Diagram plan={plan} statement={@statement} on.toggle={@crossed_out = toggled(@dead, value)}/>
+      <Diagram
+        plan={plan}
+        statement={@statement}
+        on.toggle={desk.cross_out_only(toggled(@dead, value))}
+      />
     </section>
     <div class="stack">
       <section class="panel stack">
