@@ -24,6 +24,15 @@ test "a run of typing in one field is undone in one step" {
   expect tab.value("Share of beneficiary 1") == "50"
 }
 
+test "a later slip in the same field is undone by itself" {
+  tab = steps.open_example()
+  tab.type("Full name of beneficiary 1", "Helen Marsh")
+  for step in ["Sign", "Name"] { tab.click(step) }
+  tab.type("Full name of beneficiary 1", "x")
+  tab.click("Undo")
+  expect tab.value("Full name of beneficiary 1") == "Helen Marsh"
+}
+
 test "two tabs work on one form, and neither can undo the other's change" {
   first = steps.open_example()
   second = open_tab("/name")
