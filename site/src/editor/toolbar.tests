@@ -33,6 +33,36 @@ test "a later slip in the same field is undone by itself" {
   expect tab.value("Full name of beneficiary 1") == "Helen Marsh"
 }
 
+test "Undo gives back what any field held when it was left, however it was left" {
+  set_time_limit(120s)
+  tab = steps.open_example()
+  field = each(
+    "Full name of beneficiary 1",
+    "Relationship to you of beneficiary 1",
+    "Share of beneficiary 1",
+    "Full name of child 1 of Maya Lin",
+    "Full name of backup 1 for Elena Marsh",
+  )
+  ways: List<Text> = ["by a key", "by a link", "by Back"]
+  for way in ways {
+    tab.type(field, way)
+    match way {
+      "by a key" => tab.press("tab")
+      "by a link" => for step in ["Sign", "Name"] { tab.click(step) }
+      else => {
+        tab.back()
+        tab.forward()
+      }
+    }
+  }
+
+  tab.type(field, "a slip")
+  for way in reverse ways {
+    tab.click("Undo")
+    expect tab.value(field) == way
+  }
+}
+
 test "two tabs work on one form, and neither can undo the other's change" {
   first = steps.open_example()
   second = open_tab("/name")
