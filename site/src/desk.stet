@@ -83,6 +83,8 @@ pub fn split_equally() { change_form((edit it) => it.split_equally()) }
 
 pub fn load_example() { change_form((edit it) => it = example_form()) }
 
+pub fn end_run_of_typing() { @last_typed_in = none }
+
 pub fn undo_change() {
   var earlier = copy @form
   if @history.undo(edit earlier) { restore(earlier) }

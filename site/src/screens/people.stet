@@ -24,7 +24,7 @@ pub view People() {
       </p>
     }
     <div class="with-aside">
-      <div class="stack" tabindex="-1">
+      <div class="stack" tabindex="-1" on.focusin={desk.end_run_of_typing()}>
         <Toolbar/>
         if @beneficiaries.is_empty() {
           <p class="empty panel">"Nobody is named yet. Who should receive the payment?"</p>
