@@ -72,6 +72,21 @@ test "two tabs work on one form, and neither can undo the other's change" {
   expect first.is_disabled("Undo") and second.is_enabled("Undo")
 }
 
+// A browser tells a tab of another's save only a moment later.
+fn rename_ruth_unheard(tab: BrowserTab) {
+  saved = tab.stored(:local, "beneficiaries") else panic("the form was saved")
+  tab.store(:local, "beneficiaries", saved.replace("Ruth Bell", "Ruth Quay"), is_heard: false)
+}
+
+test "Undo doesn't take back another tab's change that hadn't been heard of" {
+  tab = steps.open_example()
+  rename_ruth_unheard(tab)
+  tab.type("Share of beneficiary 1", "40")
+  tab.click("Undo")
+  expect tab.value("Full name of beneficiary 4") == "Ruth Quay"
+  expect tab.value("Share of beneficiary 1") == "50"
+}
+
 test "erasing asks first, and then leaves no name behind" {
   tab = steps.open_example()
   tab.click("Erase the form")
