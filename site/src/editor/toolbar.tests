@@ -87,6 +87,19 @@ test "Undo doesn't take back another tab's change that hadn't been heard of" {
   expect tab.value("Share of beneficiary 1") == "50"
 }
 
+test "whatever comes next after an unheard change, no amount of Undo loses it" {
+  set_time_limit(120s)
+  tab = steps.open_example()
+  tab.type("Share of beneficiary 2", "30")
+  tab.type("Share of beneficiary 1", "4")
+  next = each("more typing", "Make the shares equal", "Remove beneficiary 1", "Undo", "Redo")
+  if next == "Redo" { tab.click("Undo") }
+  rename_ruth_unheard(tab)
+  if next == "more typing" { tab.type("Share of beneficiary 1", "45") } else { tab.click(next) }
+  while tab.is_enabled("Undo") { tab.click("Undo") }
+  expect tab.has_text(css(".legend"), "Ruth Quay")
+}
+
 test "erasing asks first, and then leaves no name behind" {
   tab = steps.open_example()
   tab.click("Erase the form")
