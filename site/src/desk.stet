@@ -30,7 +30,8 @@ var last_typed_in: TextField? = none
 // deaths.
 pub var crossed_out = List<PersonId>()
 
-// Undo mustn't take back what another tab has done.
+// Undo mustn't take back what another tab has done. The browser may not have told of that yet, so
+// whatever uses the history reads the slot again first.
 live papers = storage.slot(storage_key, Papers {}, on.outside_change: forget_history())
 
 pub live form = @papers.value.form
@@ -86,11 +87,13 @@ pub fn load_example() { change_form((edit it) => it = example_form()) }
 pub fn end_run_of_typing() { @last_typed_in = none }
 
 pub fn undo_change() {
+  @papers.read_again()
   var earlier = copy @form
   if @history.undo(edit earlier) { restore(earlier) }
 }
 
 pub fn redo_change() {
+  @papers.read_again()
   var later = copy @form
   if @history.redo(edit later) { restore(later) }
 }
@@ -125,6 +128,7 @@ pub fn erase() {
 
 // A run of typing in one field is a single step for Undo.
 fn change_form<R: Owned>(change: pure fn(edit Form) -> R, typed_in: TextField? = none) -> R {
+  @papers.read_again()
   before = copy @form
   answer = @papers.change(it => change(edit it.form))
   if @form == before { return answer }
