@@ -107,3 +107,13 @@ test "an unfinished form shows what's left to do, and no payments" {
   expect tab.texts(css(".unfinished li")) == ["The shares total 110%. Take back 10%."]
   expect rows(tab).is_empty()
 }
+
+test "on a phone, a son's row shows the “Jr.” that tells him from his father" {
+  set_time_limit(120s)
+  tab = open_example()
+  tab.type("Full name of beneficiary 1", "Christopher Montgomery")
+  tab.type("Full name of beneficiary 2", "Christopher Montgomery Jr.")
+  tab.resize(390, 800)
+  tab.click("Review")
+  expect not tab.overflows_horizontally(css(".recipients li:nth-child(2) .name"))
+}
