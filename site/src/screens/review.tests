@@ -117,3 +117,24 @@ test "on a phone, a son's row shows the “Jr.” that tells him from his father
   tab.click("Review")
   expect not tab.overflows_horizontally(css(".recipients li:nth-child(2) .name"))
 }
+
+test "at any width, each row holds its whole name and amount, and is as tall as the ribbons expect" {
+  set_time_limit(120s)
+  tab = open_example()
+  tab.type("Full name of child 1 of Maya Lin", "María de los Ángeles Fernández de Córdoba y Lin")
+  tab.type("Full name of beneficiary 1", "Venkatanarasimharajuvaripeta Wolfeschlegelsteinhausen")
+  tab.resize(each(320, 700, 1280), 800)
+  tab.click("Review")
+  tab.type("Sample payment", "999,999,999.99")
+  tab.click("Cross out Maya Lin")
+  boxes = tab.bounding_boxes(css(".recipients li"))
+  for at, box in boxes {
+    row = ".recipients li:nth-child({at + 1})"
+    for part in [".name", ".recipient"] {
+      expect not tab.overflows_horizontally(css("{row} {part}"))
+    }
+
+    expect tab.bounding_box(css("{row} .who")).height <= box.height
+    expect (box.height - boxes[0].height).abs() < 0.1
+  }
+}
