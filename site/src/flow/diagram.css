@@ -8,7 +8,7 @@ strong { font-weight: 600 }
 
 .sources { display: flex; flex-direction: column; padding-right: 0.9rem; text-align: right }
 .sources li { display: grid; flex-basis: 0; min-height: 0; align-content: center; font-size: 0.85rem; line-height: 1.3 }
-.sources strong, .who > * { overflow: hidden; text-overflow: ellipsis; white-space: nowrap }
+.sources strong, .roles { overflow: hidden; text-overflow: ellipsis; white-space: nowrap }
 
 /* The drawing is stretched to the height of the rows, which are all equally tall. */
 .ribbons { position: relative }
@@ -23,7 +23,8 @@ path { vector-effect: non-scaling-stroke; transition: d 0.7s ease-in-out }
 .flowing .coins { animation: drift 4s ease-out }
 @keyframes drift { to { stroke-dashoffset: -180 } }
 
-.recipients li { height: 3.5rem; padding-block: 0.15rem }
+.recipients { display: grid; grid-template-columns: minmax(0, 1fr); grid-auto-rows: 1fr }
+.recipients li { min-height: 3.5rem; padding-block: 0.15rem }
 .recipient {
   position: relative;
   display: flex;
@@ -31,7 +32,7 @@ path { vector-effect: non-scaling-stroke; transition: d 0.7s ease-in-out }
   gap: 0.6rem;
   width: 100%;
   height: 100%;
-  padding-inline: 0.7rem;
+  padding: 0.25rem 0.7rem;
   border: 1px solid transparent;
   border-radius: 8px;
   color: var(--muted-foreground);
@@ -49,13 +50,8 @@ label.recipient:hover { border-color: var(--muted-foreground) }
 .dead .cross { border-color: var(--red-ink); background: var(--red-ink); color: var(--sheet) }
 
 .who { display: grid; flex: 1; min-width: 0 }
-.name {
-  justify-self: start;
-  max-width: 100%;
-  background: linear-gradient(var(--red-ink), var(--red-ink)) 0 55% / 0 2px no-repeat;
-  transition: background-size 0.3s;
-}
-.dead .name { background-size: 100% 2px }
+.name { overflow-wrap: anywhere }
+.dead .name { text-decoration: line-through 2px var(--red-ink) }
 .sum { display: grid; text-align: right }
 .recipient:not(.paid, .stranded) .amount { font-weight: 400 }
 .gain { color: var(--green-ink) }
@@ -73,6 +69,6 @@ label.recipient:hover { border-color: var(--muted-foreground) }
 }
 
 @media (prefers-reduced-motion: reduce) {
-  path, .ribbon, .name { transition: none }
+  path, .ribbon { transition: none }
   .flowing .coins { animation: none }
 }

@@ -75,7 +75,7 @@ view Recipient(row: Row, usual_amount: Money, on.toggle) {
   (member, amount, is_dead) = (row.member, row.amount, row.is_dead)
 
   <li>
-    <label class="recipient" class.dead={is_dead} class.paid={amount > 0}>
+    <label class="recipient" class.dead={is_dead} class.paid={amount > 0} title={@roles}>
       <input
         type="checkbox"
         aria-label="Cross out {member.name}"
@@ -85,7 +85,7 @@ view Recipient(row: Row, usual_amount: Money, on.toggle) {
       <span class="cross" style.margin-left="{min(member.generation, 3) * 14}px">
         <Icon name={icons.x}/>
       </span>
-      <span class="who" title="{member.name}: {@roles}">
+      <span class="who">
         <strong class="name">{member.name}</strong>
         <small class="roles">{@roles}</small>
       </span>
