@@ -111,6 +111,17 @@ test "erasing asks first, and then leaves no name behind" {
   expect tab.count(css(".beneficiary")) == 0 and tab.is_disabled("Undo")
 }
 
+test "once the storage is full, the page says so, and keeps each change and its Undo" {
+  tab = steps.open_example()
+  tab.set_storage_full(true)
+  for number in 1..=3 { tab.type("Share of beneficiary {number}", "30.5") }
+  expect tab.has_text(css("body"), "couldn't be saved")
+  tab.click("Undo")
+  expect tab.texts(css(".legend .figure")) == ["30.5%", "30.5%", "15%", "10%"]
+  for _ in 0..2 { tab.click("Undo") }
+  expect tab.texts(css(".legend .figure")) == ["50%", "25%", "15%", "10%"]
+}
+
 test "a form that couldn't be saved is erased too" {
   tab = open_tab("/name")
   tab.set_storage_full(true)
