@@ -1,6 +1,6 @@
 # Naming Your Beneficiaries
 
-A life insurance beneficiary form that shows who would receive what if some of the people you name died before you. It runs in the browser, saves there as you type, and sends nothing anywhere.
+A life insurance beneficiary form that shows who would receive what if some of the people you name died before you. It runs in the browser, saves there as you type, and sends nothing anywhere. A browser that's killed can lose the last minute's changes.
 
 1. **Name** your beneficiaries, their shares, their children and their backups. For each share, choose whether it passes down that family, across to the others or straight to a backup.
 2. **Review** it by crossing people out and watching a sample payment move. The form also tries each single death itself.
@@ -15,11 +15,14 @@ It isn't legal advice, and an insurer may need its own form. It's written in Ste
 
 ## Open questions
 
-The spec leaves these open. The printed designation states each answer.
+The spec leaves these open. The printed designation states the first three answers.
 
 - **Does a share that passes across reach the children of another beneficiary who has also died?** Here it doesn't. It goes only to beneficiaries who are living themselves.
 - **Do backups belong to a share or to the whole policy?** Here they belong to a share. To have one for the whole policy, pass every share across and name the same backup on each.
 - **Does a gap forbid signing?** A *gap* is a share that one death would leave without a recipient. Here the signer may sign once they've ticked each gap to accept it.
+- **Is a name enough to say who someone is?** Here it is. So two cousins with one name are one person, while "José" and "Jose", or "Bob" and "Robert", are two. One of those can be the other's backup, which hides a gap, and is still paid when the other is crossed out. The alternative is to enter each person once, with a date of birth, and pick them from a list.
+- **May a row name a group?** Here "my children" or "Tom and Sue" counts as one person, who takes one part and dies all at once. The alternative is to refuse it.
+- **Should a signature outlast a new version of the page?** Here it does, if its form still passes the checks. The form is saved, and not its words, so a signed designation is shown in the new wording. The alternative is to save the words, and ask for a new signature when they differ.
 
 ## The rules
 
@@ -43,12 +46,12 @@ And on the form:
 - Other names that have the same letters, such as "Bob Lee Jr" and "Bob Lee, Jr.", are refused until they're spelled one way or told apart. The signer's name can't have the same letters as anyone's on the form.
 - A beneficiary's card has room for children and grandchildren. A row there that's empty, apart from spaces and zero-width characters, is ignored.
 - Any other name needs a letter, and can't be a usual way to say "nobody" in English, such as "none" or "N/A". That goes for the signer's too.
-- The sample is in US dollars, from $0.01 to $999,999,999.99. Each division is rounded by itself, and its odd cents go to the largest remainders, or to the earliest on a tie.
+- The sample is in US dollars, from $0.01 to $999,999,999.99, with at most two decimals. Each division is rounded by itself, and its odd cents go to the largest remainders, or to the earliest on a tie.
 - A signature counts only while the form says what was signed. It keeps the sample that it was signed with.
 
 ## What's proved
 
-Each of these holds for every form, sample and set of deaths, whenever the calculation returns. That it always returns isn't proved.
+Each of these holds for every form, sample and set of deaths, whenever the calculation returns. That it always returns isn't proved. Its work, and a clause's length, double with each generation in which two of someone's descendants share their children, so some 15 such generations stall the page.
 
 **The money**
 
@@ -56,7 +59,7 @@ Each of these holds for every form, sample and set of deaths, whenever the calcu
 - Nobody who is crossed out is paid, and no payment or remainder is negative.
 - Each share is worth its percentage to within a cent, and a living beneficiary is paid all of theirs. While every beneficiary lives, no other death moves a cent.
 
-These stop at the figures that the page is given to draw.
+These stop at the figures that the page is given to draw. That a row has the right name and roles on it is only tested.
 
 **A lapsed share**
 
@@ -69,21 +72,22 @@ These don't say who gets an odd cent.
 **What was typed**
 
 - A form gives a plan just when it has no problems listed. A beneficiary with no name, readable share or choice is always a problem, and so is a blank row with a named child under it.
+- On a form with no problems, two names that have the same letters are never two people.
 - The plan has each beneficiary in order, with the relationship, percentage, choice and backups on their card, and has no other share.
 - A beneficiary, and each of their descendants, has just the children that are listed under their name anywhere on the form, each once. Their names and the backups' are spelled as they are somewhere on it.
 
-These take on trust how one field is read: which number a percentage is, whether a name is blank, and whether two names are one person.
+These take on trust how one field is read: which number a percentage is, whether a name is blank, what its letters are, how it's printed, and whether two names are one person.
 
 **Gaps and signing**
 
 - After any one death, no money is unassigned except from a share that's listed as a gap.
-- Signing succeeds just when every gap is in the list of accepted ones, and the signer has a name that no row has. So under a signed plan, one death strands money only from a share in that list.
+- Signing succeeds just when every gap is in the list of accepted ones, and the signer has given a name whose letters no row has. So under a signed plan, one death strands money only from a share in that list.
 - A signature is counted only if the plan that was signed has all of what's typed now, as above. So it can't outlast a change of beneficiary, share, choice, child, grandchild or backup.
 - A saved signature that's read back has its own form, sample, signer and date, and accepts no gap that it didn't list.
 
 These stop at the rules' functions. That the page gives them the current form and the ticked gaps is only tested.
 
-It's also proved, on Stet's experimental model of a page, that the function that erases the form is called only after a yes in a dialog.
+It's also proved, on Stet's experimental model of a page, that the function that erases the form is called only after a yes in a dialog. That the example asks before it replaces a form is only tested.
 
 ## What's only tested
 
@@ -93,9 +97,10 @@ Many of these are tried on *drawn* families, which are random forms that name up
 - **The sentences.** On the same families and deaths, they have to account for every cent that moves, give true reasons, and name whoever is left out.
 - **All that the page draws:** its figures, ribbons and warnings, and the printout. For 20 drawn families the printed clauses are compared with the printed consequences and the gaps to tick, and for four of those with the review page.
 - **Reading a field,** which includes deciding that two names are one person.
-- **Refusing** a repeated name, or someone's own backup or descendant, and not refusing a good form.
+- **Refusing** a repeated name, one that names nobody, or someone's own backup or descendant, and not refusing a good form.
+- That a name which is written from right to left is set apart from the words around it.
 - Who gets an odd cent.
-- That the page voids its signature on each kind of change, and saving, Undo and working in two tabs.
+- That the page voids its signature on each kind of change, and saving, erasing, Undo and working in two tabs.
 
 The payments are also compared with answers worked out by hand, and with a separate model.
 
