@@ -2,7 +2,7 @@
 
 A life insurance beneficiary form that shows who would receive what if some of the people you name died before you. It runs in the browser, saves there as you type, and sends nothing anywhere. A browser that's killed can lose the last minute's changes.
 
-1. **Name** your beneficiaries, their shares, their children and their backups. For each share, choose whether it passes down that family, across to the others or straight to a backup.
+1. **Name** your beneficiaries, their shares, their children and their backups. For each share, choose whether it passes down that family, across to the others or straight to a backup. You may also name *contingent beneficiaries*, who take any share that finds nobody else.
 2. **Review** it by crossing people out and watching a sample payment move. The form also tries each single death itself.
 3. **Sign** and print the designation, which gives its consequences in plain sentences.
 
@@ -13,41 +13,45 @@ It isn't legal advice, and an insurer may need its own form. It's written in Ste
     stet prove
     stet release        # writes site/dist, whose host has to answer /name, /review and /sign with index.html
 
-## Open questions
-
-The spec leaves these open. The printed designation states the first three answers.
-
-- **Does a share that passes across reach the children of another beneficiary who has also died?** Here it doesn't. It goes only to beneficiaries who are living themselves.
-- **Do backups belong to a share or to the whole policy?** Here they belong to a share. To have one for the whole policy, pass every share across and name the same backup on each.
-- **Does a gap forbid signing?** A *gap* is a share that one death would leave without a recipient. Here the signer may sign once they've ticked each gap to accept it.
-- **Is a name enough to say who someone is?** Here it is. So two cousins with one name are one person, while "José" and "Jose", or "Bob" and "Robert", are two. One of those can be the other's backup, which hides a gap, and is still paid when the other is crossed out. The alternative is to enter each person once, with a date of birth, and pick them from a list.
-- **May a row name a group?** Here "my children" or "Tom and Sue" counts as one person, who takes one part and dies all at once. The alternative is to refuse it.
-- **Should a signature outlast a new version of the page?** Here it does, if its form still passes the checks. The form is saved, and not its words, so a signed designation is shown in the new wording. The alternative is to save the words, and ask for a new signature when they differ.
-
 ## The rules
 
 These always hold:
 
 - The payments and the unassigned remainder add up to the sample, to the cent.
 - Nobody who is crossed out receives anything.
-- Every gap is pointed out before signing.
+- Contingents receive, as contingents, only money that would otherwise be unassigned, and nothing is unassigned while any of them counts.
+- Every *gap*, which is a share that one death would leave without a recipient, is pointed out before signing.
 
 When a beneficiary has died:
 
 - **Down:** each child who is living, or has a living descendant, counts for an equal part. A dead child's part passes down in the same way. Only people on the form count.
-- **Across:** the living beneficiaries divide the share in proportion to their own.
+- **Across:** the living beneficiaries divide the share in proportion to their own. The children of another beneficiary who has died don't take that one's place.
 - **Backups:** if that was the choice, or the choice finds nobody, the share's living backups take equal parts. A backup's children don't take their place.
+- **Contingents:** if the choice and the backups both find nobody, the share goes to the contingents who count, even while other beneficiaries live. Backups belong to a share, and contingents to the policy.
 - Otherwise the share is unassigned.
+
+When a share reaches the contingents:
+
+- A contingent *counts* if they're living, or if their choice is down and they have a living descendant on the form. Their other choice is across, and they have no backups.
+- Those who count divide it in one step, in proportion to their percentages. A dead one's part then passes down as above. So what passes across among contingents can reach a dead one's children.
+- Each share is divided and rounded by itself, and a tie goes to the earlier contingent.
 
 And on the form:
 
-- Shares have up to two decimals and have to total 100%. No choice is made for you, and an unfinished form can't be reviewed or signed.
-- One name is one person, whatever its capitals, extra spaces or invisible characters, and their children count wherever they're named. Nobody can be in one list twice, or be their own backup or descendant.
+- Shares have up to two decimals and have to total 100%. So do the contingents' percentages, by themselves, if there are any. No choice is made for you, and an unfinished form can't be reviewed or signed.
+- One name is one person, whatever its capitals, extra spaces or invisible characters, and their children count wherever they're named. Nobody can be in one list twice, or be their own backup or descendant. A contingent may also be a beneficiary, a child or a backup.
 - Other names that have the same letters, such as "Bob Lee Jr" and "Bob Lee, Jr.", are refused until they're spelled one way or told apart. The signer's name can't have the same letters as anyone's on the form.
-- A beneficiary's card has room for children and grandchildren. A row there that's empty, apart from spaces and zero-width characters, is ignored.
+- A beneficiary's or a contingent's card has room for children and grandchildren. A row there that's empty, apart from spaces and zero-width characters, is ignored.
 - Any other name needs a letter, and can't be a usual way to say "nobody" in English, such as "none" or "N/A". That goes for the signer's too.
 - The sample is in US dollars, from $0.01 to $999,999,999.99, with at most two decimals. Each division is rounded by itself, and its odd cents go to the largest remainders, or to the earliest on a tie.
-- A signature counts only while the form says what was signed. It keeps the sample that it was signed with.
+- A gap may be accepted by ticking it. Its warning offers contingents as a remedy, but not on the printout, where a form with no contingents never mentions them.
+- A signature counts only while the form says what was signed, which includes the contingents and their families. It keeps the sample that it was signed with.
+- A signature outlasts new wording that changes no payment. The form is saved, and not its words, so a signed designation is shown in the new wording.
+
+## Limits
+
+- **A name is enough to say who someone is.** So two cousins with one name are one person, while "José" and "Jose", or "Bob" and "Robert", are two. One of those can be the other's backup or contingent, which hides a gap, and is still paid when the other is crossed out.
+- **A row is one person,** as the Name page says. "my children" or "Tom and Sue" isn't refused, and takes one part and dies all at once.
 
 ## What's proved
 
