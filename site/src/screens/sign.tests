@@ -150,3 +150,41 @@ test "a form with no gaps goes from blank to signed with nothing to accept" {
   tab.click("Sign the designation")
   expect is_signed(tab) and tab.texts(css(".warnings p")) == ["There are none."]
 }
+
+// This is what the page saved for the signed example, before there were contingents.
+fn open_earlier_save() -> BrowserTab {
+  form = `{"entries":[`
+    + `{"id":1,"name":"Elena Marsh","role":{"beneficiary":{"relationship":"wife","percent":"50","lapse":"across"}}},`
+    + `{"id":2,"name":"Sam Okafor","role":{"backup_for":1}},`
+    + `{"id":3,"name":"Maya Lin","role":{"beneficiary":{"relationship":"daughter","percent":"25","lapse":"down"}}},`
+    + `{"id":4,"name":"Zoe Lin","role":{"child_of":3}},`
+    + `{"id":5,"name":"Leo Lin","role":{"child_of":3}},`
+    + `{"id":6,"name":"Daniel Marsh","role":{"beneficiary":{"relationship":"son","percent":"15","lapse":"across"}}},`
+    + `{"id":7,"name":"Ivy Marsh","role":{"child_of":6}},`
+    + `{"id":8,"name":"Ruth Bell","role":{"beneficiary":{"relationship":"sister","percent":"10","lapse":"down"}}}`
+    + `],"next_id":9}`
+  papers = `"form":` + form + `,"sample":500000.00,"signer":{"name":"Tom Marsh","policy_number":""}`
+  signing = `"day":"2027-03-01","accepted":["ruth bell"]`
+  tab = open_tab("/sign")
+  tab.store(:local, "beneficiaries", "\{{papers},\"signed_copy\":\{{papers},{signing}}}")
+  tab.reload()
+  tab
+}
+
+test "a form that was signed before there were contingents is still signed, in the same words" {
+  tab = open_earlier_save()
+  expect is_signed(tab)
+  expect tab.texts(css(".paper h3, .paper p")) == [
+    "Who receives the payment",
+    "In place of any earlier designation, I direct that the payment be divided as follows.",
+    "If Elena Marsh dies before me, this share passes across to whichever of Maya Lin, Daniel Marsh and Ruth Bell survive me, in proportion to their own shares. If nobody is living to take any of this share that way, it goes to Sam Okafor.",
+    "If Maya Lin dies before me, this share passes down to their children Zoe Lin and Leo Lin, in equal parts. This share has no backup.",
+    "If Daniel Marsh dies before me, this share passes across to whichever of Elena Marsh, Maya Lin and Ruth Bell survive me, in proportion to their own shares. This share has no backup.",
+    "If Ruth Bell dies before me, this share has no recipient.",
+    "Only people who are named here, and who survive me, receive anything. When a share passes down, a child who has died is counted only if a descendant of theirs who is named here survives me. A share with no recipient is left to the terms of the policy, which may pay it to my estate.",
+    "What this means for a payment of $500,000.00",
+    "Shares that one death would leave without a recipient",
+    "If Ruth Bell dies first, 10% of the payment has no recipient, because no children are listed and no backup is named.",
+    "I was shown this before signing, and I accept it.",
+  ]
+}
