@@ -63,6 +63,7 @@ fn fate_of(share: Share, outcome: Outcome) -> Text? {
     :across => "passes across: {paid}"
     :backups if share.lapse == :backups => "goes to {backups}: {paid}"
     :backups => "has nobody to pass {share.lapse.name} to, so it goes to {backups}: {paid}"
+    :contingents => "goes to the contingents: {paid}"
     :nobody => "is left without a recipient, because {why_stranded(share)}"
   }
 }

@@ -1,5 +1,5 @@
 // Short ways for tests to build plans. A person's id is their name.
-import ./plan { Lapse, Person, Plan, Share, SharePercent }
+import ./plan { Contingent, ContingentLapse, Lapse, Person, Plan, Share, SharePercent }
 
 pub fn person(name: Str, children: List<Person> = []) -> Person {
   Person { id: name, name, children }
@@ -14,6 +14,10 @@ pub fn share(
   Share { beneficiary, percent, lapse, backups }
 }
 
+pub fn contingent(who: Person, percent: SharePercent, lapse: ContingentLapse) -> Contingent {
+  Contingent { person: who, percent, lapse }
+}
+
 // Ann's share passes down two generations, Bob's passes across, and Cat's goes to her backups.
 pub fn three_families() -> Plan {
   ann = person("Ann", children: [
@@ -25,6 +29,18 @@ pub fn three_families() -> Plan {
       share(ann, 50, :down, backups: [person("Hal")]),
       share(person("Bob", children: [person("Ivy")]), 30, :across),
       share(person("Cat"), 20, :backups, backups: [person("Hal"), person("Eli")]),
+    ],
+  }
+}
+
+// All goes to Wendy, or else to Al and Bo. Al's part passes down, and Bo's passes across.
+pub fn wife_or_else_children(backups: List<Person> = []) -> Plan {
+  al = person("Al", children: [person("Cy", children: [person("Gus")]), person("Di")])
+  Plan {
+    shares: [share(person("Wendy"), 100, :backups, backups: backups)],
+    contingents: [
+      contingent(al, 60, :down),
+      contingent(person("Bo", children: [person("Eve")]), 40, :across),
     ],
   }
 }

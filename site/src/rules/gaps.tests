@@ -1,4 +1,4 @@
-import ./families { person, share, three_families }
+import ./families { contingent, person, share, three_families, wife_or_else_children }
 import ./plan { Lapse }
 
 fn gap_names(shares: List<Share>) -> List<Text> {
@@ -21,4 +21,26 @@ test "every gap is found, even one too small to be a cent of the sample" {
     share(person("Cat", children: [person("Dee")]), 50, :backups),
   ]
   expect gap_names(shares) == ["Ann", "Cat"]
+}
+
+test "a share that the contingents would catch isn't a gap" {
+  expect gaps_in(wife_or_else_children()).is_empty()
+  expect gap_names(wife_or_else_children().shares) == ["Wendy"]
+}
+
+test "being one's own contingent closes no gap, unless that part can pass down" {
+  (childless, mother) = (person("Wendy"), person("Wendy", children: [person("Al")]))
+  for (wendy, lapse, gaps) in [
+    (childless, Lapse.across, 1),
+    (childless, Lapse.down, 1),
+    (mother, Lapse.across, 1),
+    (mother, Lapse.down, 0),
+  ] {
+    plan = Plan {
+      shares: [share(wendy, 100, :backups)],
+      contingents: [contingent(wendy, 100, lapse)],
+    }
+
+    expect gaps_in(plan).size == gaps
+  }
 }

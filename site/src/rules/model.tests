@@ -1,10 +1,10 @@
 // Compares the payments with a slow model on generated plans. The model asks what exact fraction
 // reaches one person, and shares no code with the rules.
-import ./families { person, share }
+import ./families { contingent, person, share }
 import ./gaps { gaps_in }
 import ./money { Money, Percent }
 import ./payout { pay_out }
-import ./plan { Lapse, Person, Plan, Share }
+import ./plan { Contingent, Lapse, Person, Plan, Share }
 import ./roster { roster }
 
 // There are few people, so that one of them is often named in several places.
@@ -22,19 +22,29 @@ data Sketch {
 
 fn people(names: [Name]) -> List<Person> { names.map(name => person(name.name)) }
 
-fn plan_of(sketches: [Sketch]) -> Plan {
+fn percent_at(at: Int, sketches: [Sketch]) -> Percent {
   whole: Percent = 100
-  percents =
-    whole.split_by_weights(sketches.map(sketch => Int(sketch.weight))) else panic("no weights")
-  var shares = List<Share>()
+  (whole.split_by_weights(sketches.map(sketch => Int(sketch.weight))) else panic("no weights"))[at]
+}
+
+fn head_of(sketch: Sketch) -> Person {
+  children = sketch.children.map(((child, theirs)) => person(child.name, children: people(theirs)))
+  person(sketch.name.name, children: children)
+}
+
+fn plan_of(sketches: [Sketch], reserves: [Sketch]) -> Plan {
+  var shares = List<Share>(), contingents = List<Contingent>()
   for at, sketch in sketches {
-    children =
-      sketch.children.map(((child, theirs)) => person(child.name, children: people(theirs)))
-    beneficiary = person(sketch.name.name, children: children)
-    shares.push(share(beneficiary, percents[at], sketch.lapse, backups: people(sketch.backups)))
+    percent = percent_at(at, sketches)
+    shares.push(share(head_of(sketch), percent, sketch.lapse, backups: people(sketch.backups)))
   }
 
-  Plan { shares }
+  for at, sketch in reserves {
+    lapse: Lapse = if sketch.lapse == :across { :across } else { :down }
+    contingents.push(contingent(head_of(sketch), percent_at(at, reserves), lapse))
+  }
+
+  Plan { shares, contingents }
 }
 
 // Everyone who takes from this person's line, each with their fraction of it.
@@ -50,6 +60,13 @@ fn among_living(weighted: [(Text, F64)], dead: [Text]) -> List<(Text, F64)> {
   living.map(((id, weight)) => (id, weight / whole))
 }
 
+fn contingent_takers(plan: Plan, dead: [Text]) -> List<(Text, F64)> {
+  weighted = plan.contingents
+    .filter(it => it.lapse == :down or not dead.has(it.person.id))
+    .flat_map(it => takers(it.person, dead).map(((id, part)) => (id, part * F64(it.percent.units))))
+  among_living(weighted, dead)
+}
+
 fn takers_of_share(plan: Plan, lapsed: Share, dead: [Text]) -> List<(Text, F64)> {
   if not dead.has(lapsed.beneficiary.id) { return [(lapsed.beneficiary.id, 1.0)] }
   down = takers(lapsed.beneficiary, dead)
@@ -58,7 +75,9 @@ fn takers_of_share(plan: Plan, lapsed: Share, dead: [Text]) -> List<(Text, F64)>
   backups = among_living(lapsed.backups.map(backup => (backup.id, 1.0)), dead)
   if lapsed.lapse == :down and down.size > 0 { return down }
   if lapsed.lapse == :across and across.size > 0 { return across }
-  if backups.size > 0 { backups } else { [("nobody", 1.0)] }
+  if backups.size > 0 { return backups }
+  contingents = contingent_takers(plan, dead)
+  if contingents.size > 0 { contingents } else { [("nobody", 1.0)] }
 }
 
 fn fraction_for(id: Str, plan: Plan, dead: [Text]) -> F64 {
@@ -75,10 +94,11 @@ fn fraction_for(id: Str, plan: Plan, dead: [Text]) -> F64 {
 test "everyone gets their exact fraction, give or take the rounding" (
   first: Sketch,
   rest: Few<Sketch>,
+  reserves: Few<Sketch>,
   died: List<Name>,
   cents: u32,
 ) {
-  plan = plan_of([first] + rest)
+  plan = plan_of([first] + rest, reserves)
   dead: List<Text> = died.map(name => "{name.name}")
   payout = pay_out(plan, Money.units(cents), dead)
   for name in Name.all {
@@ -97,8 +117,9 @@ test "everyone gets their exact fraction, give or take the rounding" (
 test "the gaps are the shares that the model strands after any one death" (
   first: Sketch,
   rest: Few<Sketch>,
+  reserves: Few<Sketch>,
 ) {
-  plan = plan_of([first] + rest)
+  plan = plan_of([first] + rest, reserves)
   expect gaps_in(plan) == plan.shares.filter(
     lapsed => Name.all.any(name => takers_of_share(plan, lapsed, ["{name.name}"])[0].0 == "nobody")
   )
@@ -107,10 +128,11 @@ test "the gaps are the shares that the model strands after any one death" (
 test "the roster's rows and the remainder hold the whole sample" (
   first: Sketch,
   rest: Few<Sketch>,
+  reserves: Few<Sketch>,
   died: List<Name>,
   cents: u32,
 ) {
-  plan = plan_of([first] + rest)
+  plan = plan_of([first] + rest, reserves)
   payout = pay_out(plan, Money.units(cents), died.map(name => "{name.name}"))
   expect roster(plan).sum(member => payout.paid_to(member.id)) + payout.unassigned()
     == Money.units(cents)

@@ -143,6 +143,7 @@ fn settle(plan: Plan, share: Share, amount: Money, dead: [PersonId]) -> Outcome 
     :kept | :down => pay_line(share.beneficiary, amount, dead)
     :across => pay_across(plan, amount, dead)
     :backups => pay_backups(share, amount, dead)
+    :contingents => pay_contingents(plan, amount, dead)
     :nobody => []
   }
 
@@ -194,6 +195,19 @@ fn pay_backups(share: Share, amount: Money, dead: [PersonId]) -> List<Payment> {
 
   backups = share.surviving_backups(dead)
   pay_each(backups, divide_equally(amount, backups.size))
+}
+
+fn pay_contingents(plan: Plan, amount: Money, dead: [PersonId]) -> List<Payment> {
+  proved require amount >= 0 and not plan.counting_contingents(dead).is_empty()
+
+  counting = plan.counting_contingents(dead)
+  parts = divide(amount, counting.map(contingent => contingent.percent.units))
+  var payments = List<Payment>()
+  for at, contingent in counting {
+    payments.append(pay_line(contingent.person, parts[at], dead))
+  }
+
+  payments
 }
 
 fn pay_each(people: [Person], parts: [Money]) -> List<Payment> {

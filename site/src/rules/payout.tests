@@ -1,4 +1,5 @@
-import ./families { person, share, three_families }
+import ./families { contingent, person, share, three_families, wife_or_else_children }
+import ./statement { Statement }
 
 // Lists what $1,000 pays each person in the three families, leaving out those who get nothing.
 fn paid_without(dead: [PersonId]) -> Text {
@@ -46,4 +47,58 @@ test "a single cent goes to one person" {
   plan = Plan { shares: [share(person("Ann"), 50, :across), share(person("Bob"), 50, :across)] }
   payout = pay_out(plan, 0.01, [])
   expect payout.paid_to("Ann") == 0.01 and payout.paid_to("Bob") == 0
+}
+
+// The rows that aren't $0.00, and the remainder if there is one.
+fn paid_under(plan: Plan, dead: [PersonId], sample: Money = 500_000) -> Text {
+  statement = Statement(plan, sample, dead)
+  var paid =
+    statement.rows.filter(row => row.amount > 0).map(row => "{row.member.name} {row.amount}")
+  if statement.unassigned > 0 { paid.push("unassigned {statement.unassigned}") }
+  paid.join(", ")
+}
+
+test "the contingents are paid only once a share has found nobody" {
+  plan = wife_or_else_children()
+  expect paid_under(plan, []) == "Wendy 500000.00"
+  expect paid_under(plan, ["Al"]) == "Wendy 500000.00"
+  expect paid_under(plan, ["Wendy"]) == "Al 300000.00, Bo 200000.00"
+}
+
+test "a dead contingent counts only if their part can pass down" {
+  plan = wife_or_else_children()
+  expect paid_under(plan, ["Wendy", "Al", "Cy"]) == "Gus 150000.00, Di 150000.00, Bo 200000.00"
+  expect paid_under(plan, ["Wendy", "Al", "Bo"]) == "Cy 250000.00, Di 250000.00"
+  expect paid_under(plan, ["Wendy", "Al", "Cy", "Di", "Gus"]) == "Bo 500000.00"
+  expect paid_under(plan, ["Wendy", "Al", "Bo", "Cy", "Di", "Gus"]) == "unassigned 500000.00"
+}
+
+test "a backup comes before the contingents" {
+  plan = wife_or_else_children(backups: [person("Sam")])
+  expect paid_under(plan, ["Wendy"]) == "Sam 500000.00"
+  expect paid_under(plan, ["Wendy", "Sam"]) == "Al 300000.00, Bo 200000.00"
+}
+
+test "each share is rounded among the contingents by itself, and a tie goes to the earlier" {
+  plan = Plan {
+    shares: [share(person("Ann"), 50, :down), share(person("Ben"), 50, :down)],
+    contingents: [contingent(person("Cy"), 50, :across), contingent(person("Di"), 50, :across)],
+  }
+
+  expect paid_under(plan, ["Ann"], sample: 100.02) == "Ben 50.01, Cy 25.01, Di 25.00"
+  expect paid_under(plan, ["Ann", "Ben"], sample: 100.02) == "Cy 50.02, Di 50.00"
+}
+
+test "a share is divided among the contingents in one step" {
+  plan = Plan {
+    shares: [share(person("Ann"), 100, :down)],
+    contingents: [
+      contingent(person("Bo"), 50, :across),
+      contingent(person("Cy"), 25, :across),
+      contingent(person("Di"), 25, :across),
+    ],
+  }
+
+  // Setting Bo's three cents aside first, and then dividing those, would give Cy both odd cents.
+  expect paid_under(plan, ["Ann", "Bo"], sample: 0.06) == "Cy 0.03, Di 0.03"
 }

@@ -20,10 +20,24 @@ pub data Share {
   backups: List<Person> = [],
 }
 
-pub data Plan { shares: List<Share> } where shares.sum(share => share.percent.units) == 100_00
+// A contingent has no backups.
+pub type ContingentLapse = Lapse where it != :backups
+
+// Someone who takes part of any share that finds nobody else.
+pub data Contingent {
+  person: Person,
+  relationship: Text = "",
+  percent: SharePercent,
+  lapse: ContingentLapse,
+}
+
+pub data Plan { shares: List<Share>, contingents: List<Contingent> = [] }
+  where shares.sum(share => share.percent.units) == 100_00
+    and (contingents.is_empty()
+      or contingents.sum(contingent => contingent.percent.units) == 100_00)
 
 // The way that a share actually goes, once it's known who has died.
-pub type Route = kept | down | across | backups | nobody
+pub type Route = kept | down | across | backups | contingents | nobody
 
 // A person, and everyone who is descended from them.
 pub spec fn line_of(person: Person) -> [PersonId] {
@@ -56,9 +70,18 @@ pub fn Share.surviving_backups(self, dead: [PersonId]) -> List<Person> {
   @backups.filter(backup => not dead.has(backup.id))
 }
 
-// Whether this is a beneficiary, a descendant of one, or a backup.
+// A contingent counts if they're living, or if their part can pass down to someone who is.
+pub fn Plan.counting_contingents(self, dead: [PersonId]) -> List<Contingent> {
+  @contingents.filter(contingent => if contingent.lapse == :down {
+    line_survives(contingent.person, dead)
+  } else {
+    not dead.has(contingent.person.id)
+  })
+}
+
+// Whether this is a beneficiary or a contingent, a descendant of one, or a backup.
 pub spec fn Plan.names(self, id: PersonId) -> Bool {
-  any share in @shares {
+  (any contingent in @contingents { line_of(contingent.person).has(id) }) or any share in @shares {
     line_of(share.beneficiary).has(id) or any backup in share.backups { backup.id == id }
   }
 }
@@ -73,20 +96,23 @@ pub spec fn Plan.can_pass(self, share: Share, way: Lapse, dead: [PersonId]) -> B
 }
 
 // A lapsed share goes where the signer chose, or to its backups if nobody is living there.
+// The contingents come last.
 pub fn Plan.route(self, share: Share, dead: [PersonId]) -> Route {
   spec has_lapsed = dead.has(share.beneficiary.id)
   spec passes_as_chosen = has_lapsed and @can_pass(share, share.lapse, dead)
   claim (result == :kept) == not has_lapsed
   claim (result == :down) == (passes_as_chosen and share.lapse == :down)
   claim (result == :across) == (passes_as_chosen and share.lapse == :across)
-  claim (result == :nobody)
+  claim (result is :contingents | :nobody)
     == (has_lapsed and not passes_as_chosen and not @can_pass(share, :backups, dead))
 
   if not dead.has(share.beneficiary.id) { return :kept }
   match share.lapse {
     :down if not surviving_lines(share.beneficiary, dead).is_empty() => :down
     :across if not @surviving_shares(dead).is_empty() => :across
-    else => if share.surviving_backups(dead).is_empty() { :nobody } else { :backups }
+    _ if not share.surviving_backups(dead).is_empty() => :backups
+    _ if not @counting_contingents(dead).is_empty() => :contingents
+    else => :nobody
   }
 }
 

@@ -1,5 +1,5 @@
 // Lists everyone in a plan once, with children under their parents and the backups last.
-import ./plan { Person, PersonId, Plan, Share, line_of }
+import ./plan { Contingent, Person, PersonId, Plan, Share, line_of }
 
 // `generation` is 0 for someone who isn't listed under a parent.
 pub data Member { key id: PersonId, name: Text, generation: Int, roles: List<Text> }
@@ -28,6 +28,7 @@ pub fn roster(plan: Plan) -> List<Member> {
 
   var members = Map<PersonId, Member>()
   for share in plan.shares { add_family(edit members, plan, share.beneficiary, 0) }
+  for contingent in plan.contingents { add_family(edit members, plan, contingent.person, 0) }
   for share in plan.shares {
     for backup in share.backups { add_family(edit members, plan, backup, 0) }
   }
@@ -38,6 +39,8 @@ pub fn roster(plan: Plan) -> List<Member> {
     role = if share.relationship.is_empty() { "beneficiary" } else { share.relationship }
     add_role(edit members, share.beneficiary, role)
   }
+
+  add_contingent_roles(edit members, plan.contingents)
 
   for at, share in plan.shares {
     invariant every other in plan.shares { members.has(other.beneficiary.id) }
@@ -66,6 +69,17 @@ fn add_family(edit members: Map<PersonId, Member>, plan: Plan, person: Person, g
     heads_a_family = plan.shares.any(share => share.beneficiary.id == child.id)
     if not heads_a_family { add_family(edit members, plan, child, generation + 1) }
   }
+}
+
+fn add_contingent_roles(edit members: Map<PersonId, Member>, contingents: [Contingent]) {
+  for contingent in contingents {
+    add_role(edit members, contingent.person, "contingent")
+    if not contingent.relationship.is_empty() {
+      add_role(edit members, contingent.person, contingent.relationship)
+    }
+  }
+
+  for contingent in contingents { add_child_roles(edit members, contingent.person) }
 }
 
 fn add_child_roles(edit members: Map<PersonId, Member>, parent: Person) {

@@ -1,4 +1,4 @@
-import ./families { person, share, three_families }
+import ./families { contingent, person, share, three_families, wife_or_else_children }
 
 fn outline(plan: Plan) -> List<Text> {
   roster(plan)
@@ -30,4 +30,28 @@ test "a child who is listed only under a second mention of their parent still ha
   fay = person("Fay", children: [person("Fay", children: [person("Eli")])])
   expect roster(Plan { shares: [share(fay, 100, :down)] }).map(member => member.name)
     == ["Fay", "Eli"]
+}
+
+test "the contingents' families come after the beneficiaries', and before the backups" {
+  expect outline(wife_or_else_children(backups: [person("Sam"), person("Di")])) == [
+    "Wendy: beneficiary",
+    "Al: contingent",
+    "-Cy: child of Al",
+    "--Gus: child of Cy",
+    "-Di: child of Al, backup for Wendy",
+    "Bo: contingent",
+    "-Eve: child of Bo",
+    "Sam: backup for Wendy",
+  ]
+}
+
+test "a contingent who is also a beneficiary or a child has one row" {
+  wendy = person("Wendy", children: [person("Al")])
+  son = Contingent { ..contingent(person("Al"), 50, :down), relationship: "son" }
+  plan = Plan {
+    shares: [share(wendy, 100, :down)],
+    contingents: [son, contingent(wendy, 50, :down)],
+  }
+
+  expect outline(plan) == ["Wendy: beneficiary, contingent", "-Al: contingent, son, child of Wendy"]
 }
