@@ -16,7 +16,7 @@ fn open_large_family() -> BrowserTab {
     large.add(:backup_for(id), name: "Sam")
   }
 
-  large.split_equally()
+  large.split_equally(:beneficiary)
   tab = open_tab("/")
   tab.store(:local, "beneficiaries", "\{\"sample\":999999999.99,\"form\":{json.encode(large)}}")
   tab

@@ -52,7 +52,7 @@ pub live can_undo = @history.can_undo()
 pub live can_redo = @history.can_redo()
 pub live is_unreadable = @papers.is_unreadable
 
-pub fn add_beneficiary() -> EntryId { change_form((edit it) => it.add_beneficiary()) }
+pub fn add_beneficiary() -> EntryId { change_form((edit it) => it.add_card(:beneficiary)) }
 
 pub fn add(role: Role) -> EntryId { change_form((edit it) => it.blank_entry(role)) }
 
@@ -80,7 +80,7 @@ pub fn set_lapse(id: EntryId, lapse: Lapse) {
   change_form((edit it) => it.change_terms(id, (edit terms) => terms.lapse = lapse))
 }
 
-pub fn split_equally() { change_form((edit it) => it.split_equally()) }
+pub fn split_equally() { change_form((edit it) => it.split_equally(:beneficiary)) }
 
 pub fn load_example() { change_form((edit it) => it = example_form()) }
 

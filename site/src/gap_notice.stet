@@ -13,8 +13,8 @@ pub view GapNotice(gap: Share, children: view()) {
 }
 
 pub view FixLink(gap: Share) {
-  entry =
-    desk.form.beneficiaries().first_where(it => id_for(it.name) == gap.beneficiary.id) else return
+  entry = desk.form.cards(:beneficiary).first_where(it => id_for(it.name) == gap.beneficiary.id)
+    else return
 
   <a href="/name#card-{entry.id}" aria-label="Name someone for {gap.beneficiary.name}'s share">
     "Name someone"

@@ -11,7 +11,7 @@ import ./fields { Mistake, field_id, mistake_in }
 import ./relatives { Relatives }
 
 pub view Card(entry: Entry) {
-  live position = desk.form.position_of(entry.id)
+  live position = desk.form.position_of(entry)
   live who = title_of(desk.form, entry)
 
   terms = entry.terms() else return

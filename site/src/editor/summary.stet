@@ -15,8 +15,8 @@ pub view Summary() {
 }
 
 view Shares() {
-  live beneficiaries = desk.form.beneficiaries()
-  live total = desk.form.total_percent()
+  live beneficiaries = desk.form.cards(:beneficiary)
+  live total = desk.form.total_percent(:beneficiary)
 
   <h2 class="total" class.danger={@total > 100}>"{percent_text(@total)} given out"</h2>
   <div class="share-bar" aria-hidden="true">

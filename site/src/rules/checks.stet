@@ -1,10 +1,10 @@
 // Says what's missing or wrong on a form, and turns a form with no problems into a plan.
 import ./as_typed { keeps_backups, keeps_card, keeps_form, lacks_name }
 import ./family { Family, id_for, is_named, printed }
-import ./form { Entry, EntryId, Form }
+import ./form { Entry, EntryId, Form, Tier, choices_for }
 import ./money { percent_text, read_percent }
 import ./names { could_be_a_name, letters_of }
-import ./plan { Person, Plan, Share }
+import ./plan { Contingent, Person, Plan, Share }
 
 // The part of the form where a problem can be put right.
 pub type Field = name(EntryId) | percent(EntryId) | lapse(EntryId) | whole_form
@@ -26,11 +26,17 @@ pub fn problems(form: Form) -> List<Problem> {
       every done in form.entries[..at] { has_first_spelling(done, family) }
     }
 
-    if name_problem(form, family, entry) is some(problem) { found.push(problem) }
+    if name_problem(form, family, entry) is some(problem) {
+      found.push(with_its_card(problem, form, entry))
+    }
+
     found.append(terms_problems(form, entry))
   }
 
-  if total_problem(form) is some(problem) { found.push(problem) }
+  for tier in Tier.all {
+    if total_problem(form, tier) is some(problem) { found.push(problem) }
+  }
+
   found
 }
 
@@ -44,7 +50,7 @@ pub fn plan_from(form: Form) -> Plan? {
   if not problems(form).is_empty() { return none }
   family = Family(form)
   var shares = List<Share>()
-  cards = form.beneficiaries()
+  cards = form.cards(:beneficiary)
   for at, card in cards {
     invariant shares.size == at
       and every done, share in shares { keeps_card(share, cards[done], form) }
@@ -52,7 +58,7 @@ pub fn plan_from(form: Form) -> Plan? {
     shares.push(try share_from(form, family, card))
   }
 
-  Plan { shares }
+  Plan { shares, contingents: try contingents_from(form, family) }
 }
 
 // Someone who counted as two people could be their own backup, or be paid while crossed out.
@@ -101,10 +107,46 @@ fn backups_from(form: Form, family: Family, card: Entry) -> List<Person> {
   rows.map(row => family.person(id_for(row.name)))
 }
 
-// What to call a beneficiary, who may have no name yet.
-pub fn title_of(form: Form, beneficiary: Entry) -> Text {
-  if is_named(beneficiary) { return printed(beneficiary.name) }
-  "beneficiary {form.position_of(beneficiary.id) + 1}"
+fn contingents_from(form: Form, family: Family) -> List<Contingent>? {
+  var contingents = List<Contingent>()
+  for card in form.cards(:contingent) { contingents.push(try contingent_from(family, card)) }
+  contingents
+}
+
+fn contingent_from(family: Family, card: Entry) -> Contingent? {
+  terms = try card.terms()
+  lapse = try terms.lapse
+  if lapse == :backups { return none }
+  Contingent {
+    person: family.person(id_for(card.name)),
+    relationship: printed(terms.relationship),
+    percent: try card.percent(),
+    lapse,
+  }
+}
+
+// Where a card is, as in "beneficiary 2".
+pub fn place_of(form: Form, card: Entry) -> Text {
+  tier = card.tier() else panic("the entry is a card")
+  "{tier.name} {form.position_of(card) + 1}"
+}
+
+// What to call the person on a card, who may have no name yet.
+pub fn title_of(form: Form, card: Entry) -> Text {
+  if is_named(card) { printed(card.name) } else { place_of(form, card) }
+}
+
+// One person may have a card in each tier, and this tells the two apart.
+pub fn full_title_of(form: Form, card: Entry) -> Text {
+  title = title_of(form, card)
+  if card.tier() == :contingent and is_named(card) { "contingent {title}" } else { title }
+}
+
+// For the same reason, a mistake in a name says which contingent's card it's on.
+fn with_its_card(problem: Problem, form: Form, entry: Entry) -> Problem {
+  card = form.card_of(entry)
+  if problem.is_blank or card.tier() != :contingent { return problem }
+  Problem { ..problem, message: "Contingent {form.position_of(card) + 1}: {problem.message}" }
 }
 
 fn name_problem(form: Form, family: Family, entry: Entry) -> Problem? {
@@ -121,7 +163,7 @@ fn name_problem(form: Form, family: Family, entry: Entry) -> Problem? {
     return Problem { field, message: try name_clash(form, family, entry) }
   }
 
-  if entry.role is :beneficiary(_) {
+  if entry.tier() is not none {
     return Problem { field, message: "Enter a name for {title_of(form, entry)}.", is_blank: true }
   }
 
@@ -155,15 +197,15 @@ fn name_clash(form: Form, family: Family, entry: Entry) -> Text? {
 fn terms_problems(form: Form, entry: Entry) -> List<Problem> {
   claim result.is_empty() == not lacks_terms(entry)
 
-  terms = entry.terms() else return []
-  who = title_of(form, entry)
+  (some(tier), some(terms)) = (entry.tier(), entry.terms()) else return []
+  who = full_title_of(form, entry)
   var found = List<Problem>()
   if entry.percent() is none {
     message = "Give {who} a share from 0.01% to 100%, with at most two decimals."
     found.push(Problem { field: :percent(entry.id), message, is_blank: terms.percent.is_blank() })
   }
 
-  if terms.lapse is none {
+  if not choices_for(tier).any(choice => terms.lapse == choice) {
     message = "Choose where the share goes if {who} dies first."
     found.push(Problem { field: :lapse(entry.id), message, is_blank: true })
   }
@@ -171,12 +213,13 @@ fn terms_problems(form: Form, entry: Entry) -> List<Problem> {
   found
 }
 
-fn total_problem(form: Form) -> Problem? {
-  if form.beneficiaries().is_empty() {
+fn total_problem(form: Form, tier: Tier) -> Problem? {
+  if form.cards(tier).is_empty() {
+    if tier == :contingent { return none }
     return Problem { field: :whole_form, message: "Name at least one beneficiary.", is_blank: true }
   }
 
-  total = form.total_percent()
+  total = form.total_percent(tier)
   if total == 100 { return none }
   cure = if total < 100 {
     "Give out the other {percent_text(100 - total)}."
@@ -184,5 +227,6 @@ fn total_problem(form: Form) -> Problem? {
     "Take back {percent_text(total - 100)}."
   }
 
-  Problem { field: :whole_form, message: "The shares total {percent_text(total)}. {cure}" }
+  shares = if tier == :beneficiary { "The shares" } else { "The contingents' percentages" }
+  Problem { field: :whole_form, message: "{shares} total {percent_text(total)}. {cure}" }
 }

@@ -3,7 +3,10 @@ import ./drawn { cast, drawn_form }
 import ./example { example_form }
 import ./form { Role, Terms }
 import ./gaps { gaps_in }
+import ./lees { entry_for, wendys_form }
 import ./payout { pay_out }
+import ./plan { Lapse }
+import ./roster { roster }
 
 fn add_beneficiary(edit form: Form, name: Str, percent: Str) -> ignorable EntryId {
   form.add(:beneficiary(Terms { percent, lapse: :down }), name: name)
@@ -20,7 +23,7 @@ test "the example has no problems, and an empty form has no plan" {
 
 test "a new beneficiary's blanks are listed, but not as mistakes" {
   var form = example_form()
-  _ = form.add_beneficiary()
+  _ = form.add_card(:beneficiary)
   expect messages(form) == [
     "Enter a name for beneficiary 5.",
     "Give beneficiary 5 a share from 0.01% to 100%, with at most two decimals.",
@@ -184,4 +187,87 @@ test "a new row is refused just if it's a repeat, or someone's own backup or des
       expect problems(form).is_empty() == not (is_repeat or is_own)
     }
   }
+}
+
+fn finished_plan(form: Form) -> Plan { plan_from(form) else panic("the form is complete") }
+
+fn gap_names(form: Form) -> List<Text> {
+  gaps_in(finished_plan(form)).map(gap => gap.beneficiary.name)
+}
+
+test "a new contingent's blanks are listed, but not as mistakes" {
+  var form = wendys_form()
+  _ = form.add_card(:contingent)
+  expect messages(form) == [
+    "Enter a name for contingent 3.",
+    "Give contingent 3 a share from 0.01% to 100%, with at most two decimals.",
+    "Choose where the share goes if contingent 3 dies first.",
+  ]
+  expect problems(form).all(problem => problem.is_blank)
+}
+
+test "the contingents' percentages have to total 100 by themselves" {
+  var form = wendys_form()
+  form.change_terms(entry_for("Bo Lee"), (edit terms) => terms.percent = "30")
+  too_little = "The contingents' percentages total 90%. Give out the other 10%."
+  expect messages(form) == [too_little]
+  add_beneficiary(edit form, "Ann", "10")
+  expect messages(form) == ["The shares total 110%. Take back 10%.", too_little]
+}
+
+test "a contingent needs one of their two choices" {
+  var form = wendys_form()
+  choice: Lapse? = each(none, some(Lapse.backups))
+  form.change_terms(entry_for("Bo Lee"), (edit terms) => terms.lapse = choice)
+  expect messages(form) == ["Choose where the share goes if contingent Bo Lee dies first."]
+}
+
+test "a contingent's name follows the same rules, and a mistake says which card it's on" {
+  (typed, mistake) = each(
+    ("Al Lee", "Al Lee is listed twice."),
+    ("none", "“none” doesn't name anyone. Enter a name there, or remove it."),
+    (
+      "Wendy Lee.",
+      "“Wendy Lee.” looks like “Wendy Lee” on this form. If that's one person, spell it one way.",
+    ),
+  )
+  var form = wendys_form()
+  form.rename(entry_for("Bo Lee"), typed)
+  expect messages(form) == ["Contingent 2: {mistake}"]
+  expect problems(form)[0].field == :name(entry_for("Bo Lee"))
+}
+
+test "a contingent can't be their own descendant" {
+  var form = wendys_form()
+  form.add(:child_of(entry_for("Cy Lee")), name: "Al Lee")
+  expect messages(form) == [
+    "Contingent 1: Cy Lee can't be their own descendant.",
+    "Contingent 1: Al Lee can't be their own descendant.",
+  ]
+}
+
+test "without its contingents a form is still finished, and has the gap that they closed" {
+  var form = wendys_form()
+  expect gap_names(form).is_empty()
+  for name in ["Al Lee", "Bo Lee"] { form.remove(entry_for(name)) }
+  expect form.entries.size == 1 and gap_names(form) == ["Wendy Lee"]
+}
+
+test "beneficiaries who are also the contingents are the same people, with the same children" {
+  var form = Form()
+  al = add_beneficiary(edit form, "Al Lee", "50")
+  form.add(:child_of(al), name: "Cy Lee")
+  add_beneficiary(edit form, "Bo Lee", "30")
+  form.add(:beneficiary(Terms { percent: "20", lapse: :across }), name: "Flo Lee")
+  expect gap_names(form) == ["Bo Lee"]
+
+  for (name, percent) in [("Al Lee", "50"), ("Bo Lee", "30"), ("Flo Lee", "20")] {
+    form.add(:contingent(Terms { percent, lapse: :down }), name: name)
+  }
+
+  plan = finished_plan(form)
+  expect gap_names(form).is_empty() and roster(plan).size == 4
+  payout = pay_out(plan, 500_000, ["bo lee"])
+  expect payout.paid_to("al lee") == 357_142.86 and payout.paid_to("flo lee") == 142_857.14
+  expect pay_out(plan, 500_000, ["al lee", "bo lee", "flo lee"]).paid_to("cy lee") == 500_000
 }

@@ -11,7 +11,7 @@ import ./roster { roster }
 
 fn with_maya_called(name: Str) -> Plan {
   var form = example_form()
-  form.rename(form.beneficiaries()[1].id, name)
+  form.rename(form.cards(:beneficiary)[1].id, name)
   plan_from(form) else panic("the form is complete")
 }
 
@@ -72,7 +72,7 @@ test "no name or relationship changes the order of the words around it" (
     expect is_drawn_in_order(sentence)
   }
 
-  name = copy form.beneficiaries()[0].name
+  name = copy form.cards(:beneficiary)[0].name
   for mistake in [name, "{name}!"] { form.add(:beneficiary(Terms {}), name: mistake) }
   for problem in problems(form) { expect is_drawn_in_order(problem.message) }
 }

@@ -58,8 +58,10 @@ fn names_on(form: Form) -> Map<PersonId, Text> {
 
   var names = Map<PersonId, Text>()
 
-  // A beneficiary's own entry decides how their name is spelled.
-  for entry in (form.beneficiaries() + form.entries).filter(is_named) {
+  // A beneficiary's own entry decides how their name is spelled, and failing that a contingent's.
+  for entry in (form.cards(:beneficiary) + form.cards(:contingent) + form.entries).filter(
+    is_named
+  ) {
     id = id_for(entry.name)
     if not names.has(id) { names[id] = printed(entry.name) }
   }

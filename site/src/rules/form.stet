@@ -8,7 +8,19 @@ pub type EntryId = Int
 // `lapse` has no default choice, since any default would cut somebody out unasked.
 pub data Terms is Json { relationship: Text = "", percent: Text = "", lapse: Lapse? = none }
 
-pub type Role is Json = beneficiary(Terms) | child_of(EntryId) | backup_for(EntryId)
+pub type Role is Json =
+  | beneficiary(Terms)
+  | child_of(EntryId)
+  | backup_for(EntryId)
+  | contingent(Terms)
+
+// The form has two lists of cards, and each gives out its own 100%.
+pub type Tier = beneficiary | contingent
+
+pub table choices_for(tier: Tier) -> List<Lapse> {
+  :beneficiary => [:down, :across, :backups]
+  :contingent  => [:down, :across]
+}
 
 // One place on the form that has a name in it.
 pub data Entry is Json { key id: EntryId, name: Text, role: Role }
@@ -18,40 +30,63 @@ pub type Form { pub readonly entries: List<Entry> = [], next_id: EntryId = 1 }
 pub Form is Json
 
 pub fn Entry.terms(self) -> Terms? {
-  if @role is :beneficiary(terms) { terms } else { none }
+  if @role is :beneficiary(terms) | :contingent(terms) { terms } else { none }
+}
+
+// This is none for a child or a backup, who has no card of their own.
+pub fn Entry.tier(self) -> Tier? {
+  match @role {
+    :beneficiary(_) => :beneficiary
+    :contingent(_) => :contingent
+    :child_of(_) | :backup_for(_) => none
+  }
 }
 
 pub fn Entry.percent(self) -> Percent? { read_percent((try @terms()).percent) }
 
 pub fn Entry.listed_under(self) -> EntryId? {
   match @role {
-    :beneficiary(_) => none
+    :beneficiary(_) | :contingent(_) => none
     :child_of(id) | :backup_for(id) => id
   }
 }
 
-// Whether the two are both beneficiaries, children of one entry, or backups for one entry.
+// Whether the two are cards of one tier, children of one entry, or backups for one entry.
 pub fn Entry.is_listed_with(self, other: Entry) -> Bool {
-  if @role is :beneficiary(_) { other.role is :beneficiary(_) } else { @role == other.role }
+  if @tier() is some(tier) { other.tier() == tier } else { @role == other.role }
 }
 
 pub fn Form.new() -> Form { Form {} }
 
 pub fn Form.entry(self, id: EntryId) -> Entry? { @entries.first_where(entry => entry.id == id) }
 
-pub fn Form.beneficiaries(self) -> List<Entry> {
-  @entries.filter(entry => entry.role is :beneficiary(_))
+pub fn Form.cards(self, tier: Tier) -> List<Entry> {
+  @entries.filter(entry => entry.tier() == tier)
 }
 
-// Where a beneficiary stands among the beneficiaries, counting from 0.
-pub fn Form.position_of(self, id: EntryId) -> Int { @beneficiaries().count(other => other.id < id) }
+// Where a card stands in its tier, counting from 0.
+pub fn Form.position_of(self, card: Entry) -> Int {
+  @entries.count(other => other.id < card.id and card.is_listed_with(other))
+}
+
+// The card that an entry is on.
+pub fn Form.card_of(self, entry: Entry) -> Entry {
+  var card = copy entry
+  for earlier in reverse @entries {
+    if card.listed_under() == earlier.id { card = earlier }
+  }
+
+  card
+}
 
 pub fn Form.with_role(self, role: Role) -> List<Entry> {
   @entries.filter(entry => entry.role == role)
 }
 
 // A share that can't be read yet counts for nothing.
-pub fn Form.total_percent(self) -> Percent { @entries.sum(entry => entry.percent() else 0) }
+pub fn Form.total_percent(self, tier: Tier) -> Percent {
+  @cards(tier).sum(card => card.percent() else 0)
+}
 
 pub fn Form.add(edit self, role: Role, name: Str = "") -> ignorable EntryId {
   id = @next_id
@@ -65,10 +100,11 @@ pub fn Form.blank_entry(edit self, role: Role) -> EntryId {
   @with_role(role).first_where(entry => entry.name.is_blank())?.id else @add(role)
 }
 
-// The new beneficiary starts with whatever hasn't been given out.
-pub fn Form.add_beneficiary(edit self) -> EntryId {
-  left = 100 - @total_percent()
-  @add(:beneficiary(Terms { percent: if left > 0 { percent_digits(left) } else { "" } }))
+// The new card starts with whatever its tier hasn't given out.
+pub fn Form.add_card(edit self, tier: Tier) -> EntryId {
+  left = 100 - @total_percent(tier)
+  terms = Terms { percent: if left > 0 { percent_digits(left) } else { "" } }
+  @add(if tier == :beneficiary { :beneficiary(terms) } else { :contingent(terms) })
 }
 
 pub fn Form.rename(edit self, id: EntryId, name: Str) {
@@ -79,7 +115,9 @@ pub fn Form.rename(edit self, id: EntryId, name: Str) {
 
 pub fn Form.change_terms(edit self, id: EntryId, change: fn(edit Terms)) {
   for edit entry in @entries {
-    if entry.id == id and edit entry.role is :beneficiary(terms) { change(edit terms) }
+    if entry.id == id and edit entry.role is :beneficiary(terms) | :contingent(terms) {
+      change(edit terms)
+    }
   }
 }
 
@@ -93,11 +131,11 @@ pub fn Form.remove(edit self, id: EntryId) {
   @entries.retain(entry => not removed.has(entry.id))
 }
 
-pub fn Form.split_equally(edit self) {
-  beneficiaries = @beneficiaries()
+pub fn Form.split_equally(edit self, tier: Tier) {
+  cards = @cards(tier)
   whole: Percent = 100
-  percents = whole.split_by_weights(List.filled(beneficiaries.size, 1)) else return
-  for at, beneficiary in beneficiaries {
-    @change_terms(beneficiary.id, (edit terms) => terms.percent = percent_digits(percents[at]))
+  percents = whole.split_by_weights(List.filled(cards.size, 1)) else return
+  for at, card in cards {
+    @change_terms(card.id, (edit terms) => terms.percent = percent_digits(percents[at]))
   }
 }

@@ -1,28 +1,29 @@
 import ./example { example_form }
+import ./lees { entry_for, wendys_form }
 
 fn percents(form: Form) -> List<Text> { form.entries.filter_map(entry => entry.terms()?.percent) }
 
 test "a new beneficiary gets what's left, or a blank if nothing is" {
   var form = Form()
-  first = form.add_beneficiary()
+  first = form.add_card(:beneficiary)
   expect percents(form) == ["100"]
   form.change_terms(first, (edit terms) => terms.percent = "62.5")
-  _ = form.add_beneficiary()
-  _ = form.add_beneficiary()
+  _ = form.add_card(:beneficiary)
+  _ = form.add_card(:beneficiary)
   expect percents(form) == ["62.5", "37.5", ""]
 }
 
 test "equal shares total exactly 100" {
   var form = Form()
-  form.split_equally()
-  for _ in 0..3 { _ = form.add_beneficiary() }
-  form.split_equally()
-  expect percents(form) == ["33.34", "33.33", "33.33"] and form.total_percent() == 100
+  form.split_equally(:beneficiary)
+  for _ in 0..3 { _ = form.add_card(:beneficiary) }
+  form.split_equally(:beneficiary)
+  expect percents(form) == ["33.34", "33.33", "33.33"] and form.total_percent(:beneficiary) == 100
 }
 
 test "removing a beneficiary removes their children, grandchildren and backups, and nobody else" {
   var form = example_form()
-  ann = form.add_beneficiary()
+  ann = form.add_card(:beneficiary)
   child = form.add(:child_of(ann))
   form.add(:backup_for(ann))
   form.add(:child_of(child))
@@ -36,4 +37,16 @@ test "a change to an entry that has gone does nothing" {
   form.change_terms(99, (edit terms) => terms.percent = "1")
   form.remove(99)
   expect form == example_form()
+}
+
+test "the contingents have their own 100% to give out and to make equal" {
+  var form = wendys_form()
+  form.change_terms(entry_for("Bo Lee"), (edit terms) => terms.percent = "15")
+  _ = form.add_card(:contingent)
+  _ = form.add_card(:beneficiary)
+  expect percents(form) == ["100", "60", "15", "25", ""]
+  form.split_equally(:beneficiary)
+  expect percents(form) == ["50", "60", "15", "25", "50"]
+  form.split_equally(:contingent)
+  expect percents(form) == ["50", "33.34", "33.33", "33.33", "50"]
 }

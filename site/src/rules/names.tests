@@ -93,7 +93,7 @@ test "a different letter, accent, vowel sign or number does" {
 fn expect_to_be_nobody(typed: Str, seed: u32) {
   (finished, plan) = (drawn_form(seed), drawn_plan(seed))
   expect signed_by(typed, plan) fails Refusal.no_name
-  for card in finished.beneficiaries() {
+  for card in finished.cards(:beneficiary) {
     for role in [Role.child_of(card.id), Role.backup_for(card.id)] {
       var with_row = copy finished
       with_row.add(role, name: typed)

@@ -7,7 +7,7 @@ import ../editor/summary { Summary }
 import ../editor/toolbar { Toolbar }
 
 pub view People() {
-  live beneficiaries = desk.form.beneficiaries()
+  live beneficiaries = desk.form.cards(:beneficiary)
 
   <div class="screen">
     <hgroup>

@@ -1,0 +1,25 @@
+// A form with contingents, for tests of the rules and of the page.
+import ./form { EntryId, Form, Terms }
+
+// All goes to Wendy, or else to Al and Bo. Al's part passes down, and Bo's passes across.
+pub fn wendys_form() -> Form {
+  var form = Form()
+  form.add(:beneficiary(Terms { percent: "100", lapse: :backups }), name: "Wendy Lee")
+
+  al = form.add(
+    :contingent(Terms { relationship: "son", percent: "60", lapse: :down }),
+    name: "Al Lee",
+  )
+  cy = form.add(:child_of(al), name: "Cy Lee")
+  form.add(:child_of(al), name: "Di Lee")
+  form.add(:child_of(cy), name: "Gus Lee")
+
+  bo = form.add(:contingent(Terms { percent: "40", lapse: :across }), name: "Bo Lee")
+  form.add(:child_of(bo), name: "Eve Lee")
+  form
+}
+
+pub fn entry_for(name: Str) -> EntryId {
+  wendys_form().entries.first_where(entry => entry.name == name)?.id
+    else panic("{name} isn't on the form")
+}
