@@ -6,9 +6,11 @@ import ./rules/family { id_for }
 import ./rules/plan { Share }
 
 pub view GapNotice(gap: Share, children: view()) {
+  plan = desk.plan else return
+
   <div class="gap">
     <Icon name={icons.triangle_alert}/>
-    <div><p>{gap_warning(gap)}</p>children()</div>
+    <div><p>{gap_warning(plan, gap)}</p>children()</div>
   </div>
 }
 

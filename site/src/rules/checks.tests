@@ -168,7 +168,7 @@ test "a new row is refused just if it's a repeat, or someone's own backup or des
   seed: u32,
   place: u8,
 ) {
-  finished = drawn_form(seed)
+  finished = drawn_form(seed, has_contingents: each(false, true))
   named = finished.entries.filter(entry => not entry.name.is_blank())
   above = named[Int(place) % named.size]
   var roles: List<Role> = [:child_of(above.id)]

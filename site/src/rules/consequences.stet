@@ -31,8 +31,8 @@ pub fn explain(plan: Plan, payout: Payout) -> List<Text> {
   var explained = List<Text>()
   for at, share in plan.shares {
     outcome = payout.outcomes[at]
-    fate = fate_of(share, outcome) else continue
-    left_out = left_out_note(share, outcome, payout.dead)
+    fate = fate_of(plan, share, outcome) else continue
+    left_out = left_out_note(plan, share, outcome, payout.dead)
     subject = "{share.beneficiary.name}'s {dollars(outcome.amount)}"
     explained.push(without_double_stops("{subject} {fate}.{left_out}"))
   }
@@ -40,9 +40,9 @@ pub fn explain(plan: Plan, payout: Payout) -> List<Text> {
   explained
 }
 
-pub fn gap_warning(gap: Share) -> Text {
+pub fn gap_warning(plan: Plan, gap: Share) -> Text {
   stranded = "{percent_text(gap.percent)} of the payment has no recipient"
-  "If {gap.beneficiary.name} dies first, {stranded}, because {why_stranded(gap)}."
+  "If {gap.beneficiary.name} dies first, {stranded}, because {why_stranded(plan, gap)}."
 }
 
 // Joins words as a sentence does, as in "Ann, Bob and Cat".
@@ -54,27 +54,38 @@ pub fn series(words: [Text], last_link: Str = "and") -> Text {
 // A sentence may end with a name such as "Bob Lee Jr.", which has its own period.
 pub fn without_double_stops(text: Str) -> Text { text.replace("..", ".") }
 
-fn fate_of(share: Share, outcome: Outcome) -> Text? {
+fn fate_of(plan: Plan, share: Share, outcome: Outcome) -> Text? {
   paid = payments_text(outcome)
   backups = if share.backups.size == 1 { "the backup" } else { "the backups" }
+  contingents = if plan.contingents.size == 1 { "the contingent" } else { "the contingents" }
   match outcome.route {
     :kept => none
     :down => "passes down the family: {paid}"
     :across => "passes across: {paid}"
     :backups if share.lapse == :backups => "goes to {backups}: {paid}"
     :backups => "has nobody to pass {share.lapse.name} to, so it goes to {backups}: {paid}"
-    :contingents => "goes to the contingents: {paid}"
-    :nobody => "is left without a recipient, because {why_stranded(share)}"
+    :contingents => "goes to {contingents}, because {series(why_it_found_nobody(share))}: {paid}"
+    :nobody => "is left without a recipient, because {why_stranded(plan, share)}"
   }
 }
 
-fn why_stranded(share: Share) -> Text {
+fn why_stranded(plan: Plan, share: Share) -> Text {
+  var reasons = why_it_found_nobody(share)
+  if not plan.contingents.is_empty() {
+    reasons.push("no contingent is living or has anyone to take their place")
+  }
+
+  series(reasons)
+}
+
+// Why neither the choice nor the backups took a share.
+fn why_it_found_nobody(share: Share) -> List<Text> {
   backup = if share.backups.is_empty() { "no backup is named" } else { "no backup is living" }
   match share.lapse {
-    :down if share.beneficiary.children.is_empty() => "no children are listed and {backup}"
-    :down => "no listed descendant is living and {backup}"
-    :across => "no other beneficiary is living and {backup}"
-    :backups => backup
+    :down if share.beneficiary.children.is_empty() => ["no children are listed", backup]
+    :down => ["no listed descendant is living", backup]
+    :across => ["no other beneficiary is living", backup]
+    :backups => [backup]
   }
 }
 
@@ -83,9 +94,13 @@ fn payments_text(outcome: Outcome) -> Text {
   series(names.map((id, name) => "{dollars(outcome.paid_to(id))} to {name}"))
 }
 
-// Cutting out a beneficiary's children is the consequence that signers least expect.
-fn left_out_note(share: Share, outcome: Outcome, dead: [PersonId]) -> Text {
-  heirs = nearest_living(share.beneficiary, dead)
+// Cutting out someone's children is the consequence that signers least expect.
+fn left_out_note(plan: Plan, share: Share, outcome: Outcome, dead: [PersonId]) -> Text {
+  var heirs = nearest_living(share.beneficiary, dead)
+  if outcome.route is :contingents | :nobody {
+    for contingent in plan.contingents { heirs.append(nearest_living(contingent.person, dead)) }
+  }
+
   left_out = heirs.filter(heir => not outcome.payments.any(payment => payment.to == heir.id))
   if left_out.is_empty() { return "" }
   names = Map.of(left_out, heir => (heir.id, heir.name)).values()

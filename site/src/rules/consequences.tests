@@ -1,5 +1,5 @@
 import ./drawn { all_deaths, drawn_plan, ids_of }
-import ./families { person, share, three_families }
+import ./families { person, share, three_families, wife_or_else_children }
 import ./gaps { gaps_in }
 import ./listener { Heard, hear }
 import ./statement { Statement }
@@ -36,6 +36,24 @@ test "a child who gets part of the share as a beneficiary isn't said to be left 
     == ["Ann's $5.00 passes across: $5.00 to Bob. None of it goes to Cat or Dee."]
 }
 
+fn told_of_wendy(dead: [PersonId]) -> Text {
+  plan = wife_or_else_children()
+  explain(plan, pay_out(plan, 1000, dead)).join(" ")
+}
+
+test "a share that reaches the contingents says why, who has how much, and who is left out" {
+  opening = "Wendy's $1,000.00 goes to the contingents, because no backup is named"
+  expect told_of_wendy(["Wendy"]) == "{opening}: $600.00 to Al and $400.00 to Bo."
+  expect told_of_wendy(["Wendy", "Al", "Bo"])
+    == "{opening}: $500.00 to Cy and $500.00 to Di. None of it goes to Eve."
+}
+
+test "a share that no contingent takes says that too" {
+  expect told_of_wendy(["Wendy", "Al", "Bo", "Cy", "Di", "Gus"])
+    == "Wendy's $1,000.00 is left without a recipient, because no backup is named and "
+      + "no contingent is living or has anyone to take their place. None of it goes to Eve."
+}
+
 test "every person's death is tried, and only a beneficiary's changes anything" {
   deaths = single_deaths(three_families(), 1000)
   expect deaths.size == 9 and not deaths.any(death => death.leaves_gap)
@@ -45,7 +63,7 @@ test "every person's death is tried, and only a beneficiary's changes anything" 
 
 test "the sentences account for every cent that moves, whoever has died" (seed: u32, cents: u32) {
   set_time_limit(120s)
-  (plan, sample) = (drawn_plan(seed), Money.units(cents))
+  (plan, sample) = (drawn_plan(seed, has_contingents: each(false, true)), Money.units(cents))
   usual = pay_out(plan, sample, [])
   for dead in all_deaths() {
     statement = Statement(plan, sample, ids_of(dead))
@@ -69,6 +87,10 @@ fn next_of_kin(parent: Person, dead: [Text]) -> List<Text> {
   living(parent.children, dead) + dead_children.flat_map(child => next_of_kin(child, dead))
 }
 
+fn bereaved(parent: Person, dead: [Text]) -> List<Text> {
+  if dead.has(parent.name) { next_of_kin(parent, dead) } else { [] }
+}
+
 fn are_each_once(said: [Text], people: [Text]) -> Bool {
   Set.of(said) == Set.of(people) and said.size == Set.of(people).size
 }
@@ -78,7 +100,13 @@ fn is_true(words: Str, heard: Heard, plan: Plan, lapsed: Share, dead: [Text]) ->
   kin = next_of_kin(lapsed.beneficiary, dead)
   others = living(plan.shares.map(other => other.beneficiary), dead)
   backups = living(lapsed.backups, dead)
+  contingents = living(plan.contingents.map(it => it.person), dead)
+    + plan.contingents.filter(it => it.lapse == :down).flat_map(it => bereaved(it.person, dead))
   match words {
+    "goes to the contingent" => plan.contingents.size == 1 and are_each_once(paid, contingents)
+    "goes to the contingents" => plan.contingents.size > 1 and are_each_once(paid, contingents)
+    "no contingent is living or has anyone to take their place" =>
+      not plan.contingents.is_empty() and contingents.is_empty()
     "passes down the family" => lapsed.lapse == :down and are_each_once(paid, kin)
     "passes across" => lapsed.lapse == :across and are_each_once(paid, others)
     "goes to the backup" => lapsed.backups.size == 1 and are_each_once(paid, backups)
@@ -96,19 +124,25 @@ fn is_true(words: Str, heard: Heard, plan: Plan, lapsed: Share, dead: [Text]) ->
 
 test "a sentence gives the true way, the true reasons and everyone who is left out" (seed: u32) {
   set_time_limit(120s)
-  plan = drawn_plan(seed)
+  plan = drawn_plan(seed, has_contingents: each(false, true))
   for dead in all_deaths() {
     story = explain(plan, pay_out(plan, 1000, ids_of(dead))).map(sentence => hear(sentence))
     lapsed = plan.shares.filter(it => dead.has(it.beneficiary.name))
     expect story.map(heard => heard.beneficiary) == lapsed.map(it => it.beneficiary.name)
     for at, heard in story {
       for words in heard.phrases { expect is_true(words, heard, plan, lapsed[at], dead) }
-      kin = next_of_kin(lapsed[at].beneficiary, dead)
+      tried_contingents = heard.phrases.any(words => words.contains("contingent"))
+      var kin = next_of_kin(lapsed[at].beneficiary, dead)
+      if tried_contingents {
+        kin.append(plan.contingents.flat_map(it => bereaved(it.person, dead)))
+      }
+
       expect are_each_once(heard.left_out, kin.filter(name => heard.paid_to(name) == 0))
 
       // If the signer's choice found nobody, that's said before anything about backups.
       expect heard.phrases[0].contains("backup") == (lapsed[at].lapse == :backups)
-      if heard.payments.is_empty() {
+      if heard.payments.is_empty() { expect tried_contingents == not plan.contingents.is_empty() }
+      if heard.payments.is_empty() or tried_contingents {
         expect heard.phrases.any(words => words.starts_with("no backup"))
       }
     }
@@ -118,7 +152,7 @@ test "a sentence gives the true way, the true reasons and everyone who is left o
 test "each single death is reported, and one that strands money has a warning of how much" (
   seed: u32,
 ) {
-  plan = drawn_plan(seed)
+  plan = drawn_plan(seed, has_contingents: each(false, true))
   var warnings = List<Text>()
 
   // With a sample of $100, a dollar is one percent.
@@ -127,11 +161,11 @@ test "each single death is reported, and one that strands money has a warning of
     expect death.sentences == explain(plan, payout) and death.unassigned == payout.unassigned()
     expect death.leaves_gap == (death.unassigned > 0)
     if not death.leaves_gap { continue }
-    why = hear(death.sentences[0]).phrases.join(" and ")
+    why = series(hear(death.sentences[0]).phrases)
     warnings.push(
       "If {death.name} dies first, {death.unassigned.text().without_trailing_zeros()}% of the payment has no recipient, because {why}."
     )
   }
 
-  expect gaps_in(plan).map(gap_warning) == warnings
+  expect gaps_in(plan).map(gap => gap_warning(plan, gap)) == warnings
 }

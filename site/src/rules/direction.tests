@@ -51,7 +51,7 @@ fn all_wording(plan: Plan) -> List<Text> {
   plan.shares.map(gift_clause)
     + plan.shares.map(share => lapse_clause(plan, share))
     + single_deaths(plan, 100).flat_map(death => death.sentences)
-    + gaps_in(plan).map(gap_warning)
+    + gaps_in(plan).map(gap => gap_warning(plan, gap))
     + roster(plan).flat_map(member => member.roles + [member.name])
 }
 
@@ -62,7 +62,7 @@ test "no name or relationship changes the order of the words around it" (
   set_time_limit(120s)
   marks = "{right_to_left_letters}{direction_marks}".chars.list()
   ending = picks.map(pick => "{marks[Int(pick) % marks.size]}").join("")
-  var form = drawn_form(seed)
+  var form = drawn_form(seed, has_contingents: each(false, true))
   for entry in form.entries.filter(row => not row.name.is_blank()) {
     form.rename(entry.id, "{entry.name.trim()}{ending}")
     form.change_terms(entry.id, (edit terms) => terms.relationship += ending)

@@ -13,13 +13,10 @@ pub const cast: List<Text> = [
   "Ann Lee", "Bob", "Cat O’Neil", "Dan Lee, Jr.", "Éli Roy", "Fay", "Gus Anders",
 ]
 
-pub fn drawn_form(seed: u32) -> Form {
+pub fn drawn_form(seed: u32, has_contingents: Bool = false) -> Form {
   var dice = random.new(seed), form = Form()
   heads = some_of(edit dice, List.filled_by(cast.size, at => at), 1 + dice.below(4))
-  var weights = List<Int>()
-  for _ in heads { weights.push(1 + dice.below(40)) }
-  whole: Percent = 100
-  percents = whole.split_by_weights(weights) else panic("the weights are positive")
+  percents = drawn_percents(edit dice, heads.size)
 
   for at, head in heads {
     terms = Terms {
@@ -38,14 +35,39 @@ pub fn drawn_form(seed: u32) -> Form {
     if dice.below(4) == 0 { form.add(:backup_for(card)) }
   }
 
-  // A beneficiary's own card decides how they're spelled, so elsewhere that can be careless.
+  if has_contingents { add_contingents(edit form, edit dice) }
+
+  // Someone's first card decides how they're spelled, so elsewhere that can be careless.
+  cards = form.entries.filter(entry => entry.terms() is not none)
   for entry in copy form.entries {
-    if entry.terms() is none and heads.any(head => cast[head] == entry.name) {
+    if cards.first_where(card => card.name == entry.name) is some(first) and first.id != entry.id {
       form.rename(entry.id, " {unicode.upper(entry.name)} ")
     }
   }
 
   form
+}
+
+fn drawn_percents(edit dice: random.Rng, count: Int) -> List<Percent> {
+  var weights = List<Int>()
+  for _ in 0..count { weights.push(1 + dice.below(40)) }
+  whole: Percent = 100
+  whole.split_by_weights(weights) else panic("the weights are positive")
+}
+
+fn add_contingents(edit form: Form, edit dice: random.Rng) {
+  heads = some_of(edit dice, List.filled_by(cast.size, at => at), 1 + dice.below(3))
+  percents = drawn_percents(edit dice, heads.size)
+  for at, head in heads {
+    terms = Terms {
+      relationship: ["", "cousin"][dice.below(2)],
+      percent: "{percents[at]}",
+      lapse: [Lapse.down, Lapse.across][dice.below(2)],
+    }
+
+    card = form.add(:contingent(terms), name: cast[head])
+    add_children(edit form, edit dice, card, head, 2)
+  }
 }
 
 fn add_children(
@@ -68,8 +90,9 @@ fn some_of(edit dice: random.Rng, take people: List<Int>, most: Int) -> List<Int
   people[..min(most, people.size)]
 }
 
-pub fn drawn_plan(seed: u32) -> Plan {
-  plan_from(drawn_form(seed)) else panic("a drawn form is finished")
+pub fn drawn_plan(seed: u32, has_contingents: Bool = false) -> Plan {
+  plan_from(drawn_form(seed, has_contingents: has_contingents))
+    else panic("a drawn form is finished")
 }
 
 // Every set of people who could die first, by name.

@@ -17,9 +17,12 @@ pub fn hear(sentence: Str) -> Heard {
   reader.words("'s ")
   var heard = Heard { beneficiary, amount: reader.dollars() }
   if reader.sees(" is left without a recipient, because ") {
-    for reason in reader.up_to(".").split_text(" and ") { heard.phrases.push(reason) }
+    heard.phrases = reasons_in(reader.up_to("."))
   } else {
-    for phrase in reader.up_to(":").split_text(", so it ") { heard.phrases.push(phrase.trim()) }
+    fate = reader.up_to(":")
+    (way, why) = fate.cut_text(", because ")
+    if why is some(reasons) { heard.phrases = reasons_in(reasons) }
+    for phrase in way.split_text(", so it ") { heard.phrases.push(phrase.trim()) }
     while reader.sees(": ") or reader.sees(", ") or reader.sees(" and ") {
       amount = reader.dollars()
       reader.words(" to ")
@@ -35,6 +38,10 @@ pub fn hear(sentence: Str) -> Heard {
 
   reader.end()
   heard
+}
+
+fn reasons_in(words: Str) -> List<Text> {
+  words.replace(" and ", ", ").split_text(", ").list().map(reason => "{reason}")
 }
 
 pub fn Heard.paid_to(self, name: Str) -> Money {

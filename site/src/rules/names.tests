@@ -42,8 +42,9 @@ fn retyped(name: Str, seed: u32) -> Text {
 
 test "however one mention of someone is typed, a plan never has them twice" (seed: u32, way: u32) {
   set_time_limit(120s)
-  finished = drawn_form(seed)
-  people = roster(drawn_plan(seed)).size
+  has_contingents = each(false, true)
+  finished = drawn_form(seed, has_contingents: has_contingents)
+  people = roster(drawn_plan(seed, has_contingents: has_contingents)).size
   for entry in finished.entries.filter(row => not row.name.is_blank()) {
     var form = copy finished
     form.rename(entry.id, retyped(entry.name, way))
@@ -60,7 +61,7 @@ test "however the signer's name is typed, it can't be that of anyone on the form
   seed: u32,
   way: u32,
 ) {
-  plan = drawn_plan(seed)
+  plan = drawn_plan(seed, has_contingents: each(false, true))
   for member in roster(plan) {
     expect signed_by(retyped(member.name, way), plan) fails Refusal.signer_is_named
   }
