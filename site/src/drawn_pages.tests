@@ -2,7 +2,7 @@
 import json
 import test_tabs { BrowserTab, css, open_tab }
 import ./rules/drawn { all_deaths, cast, drawn_form, drawn_plan, ids_of }
-import ./rules/insurer { Insurer, estate }
+import ./rules/insurer { Insurer, Section, estate }
 import ./rules/listener { Heard, hear }
 import ./rules/money { Money }
 import ./rules/payout { pay_out }
@@ -12,21 +12,25 @@ with test_tabs
 
 const sample: Money = 1_000_000.03
 
-fn open_paper(seed: Int) -> BrowserTab {
+fn open_paper(seed: Int, has_contingents: Bool = false) -> BrowserTab {
+  form = drawn_form(u32(seed), has_contingents: has_contingents)
   tab = open_tab("/sign")
-  tab.store(
-    :local,
-    "beneficiaries",
-    "\{\"sample\":{sample},\"form\":{json.encode(drawn_form(u32(seed)))}}",
-  )
+  tab.store(:local, "beneficiaries", "\{\"sample\":{sample},\"form\":{json.encode(form)}}")
   tab
+}
+
+fn section_of(tab: BrowserTab, clauses: Str, general: Str) -> Section {
+  Section {
+    gifts: tab.texts(css("{clauses} strong")),
+    lapses: tab.texts(css("{clauses} p")),
+    general: tab.texts(css(general)).join(" "),
+  }
 }
 
 fn insurer_reading(tab: BrowserTab) -> Insurer {
   Insurer(
-    tab.texts(css(".clauses strong")),
-    tab.texts(css(".clauses p")),
-    tab.texts(css(".general"))[0],
+    section_of(tab, ".clauses", ".general"),
+    section_of(tab, ".contingent-clauses", ".contingent-general"),
   )
 }
 
@@ -45,7 +49,7 @@ fn read_usual_payments(line: Str) -> Map<Text, Money> {
 
 test "the printed consequences are what the printed clauses would pay" {
   set_time_limit(120s)
-  tab = open_paper(each(0..20))
+  tab = open_paper(each(0..20), has_contingents: each(false, true))
   insurer = insurer_reading(tab)
   lines = tab.texts(css(".consequences li"))
   usual = read_usual_payments(lines[0])
@@ -78,7 +82,7 @@ test "the printed consequences are what the printed clauses would pay" {
 
 test "the review page's rows are what the printed clauses would pay, as everyone is crossed out" {
   set_time_limit(120s)
-  tab = open_paper(each(0..4))
+  tab = open_paper(each(0..4), has_contingents: each(false, true))
   insurer = insurer_reading(tab)
   tab.click("Review")
   people = tab.texts(css("label.recipient .name"))
@@ -107,7 +111,7 @@ fn warned_of(tab: BrowserTab, selector: Str) -> List<Text> {
 
 test "each share that the printed clauses would strand is pointed out, and has to be ticked" {
   set_time_limit(120s)
-  tab = open_paper(each(0..20))
+  tab = open_paper(each(0..20), has_contingents: each(false, true))
   insurer = insurer_reading(tab)
   gaps = cast.flat_map(name => insurer.stranded([name])).sorted()
   expect warned_of(tab, ".gap p").sorted() == gaps

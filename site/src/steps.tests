@@ -1,9 +1,17 @@
 // Things that several page tests do.
+import json
 import test_tabs { BrowserTab, open_tab }
+import ./rules/form { Form }
 
 pub fn open_example() -> BrowserTab {
   tab = open_tab("/")
   tab.click("Open the example")
+  tab
+}
+
+pub fn open_saved(form: Form, address: Str) -> BrowserTab {
+  tab = open_tab(address)
+  tab.store(:local, "beneficiaries", "\{\"form\":{json.encode(form)}}")
   tab
 }
 

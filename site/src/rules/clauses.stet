@@ -1,45 +1,103 @@
 // The words of the designation, in the signer's own voice.
 import ./consequences { series, without_double_stops }
-import ./money { percent_text }
-import ./plan { Person, Plan, Share }
+import ./money { Percent, percent_text }
+import ./plan { Contingent, Person, Plan, Share }
 
 pub fn gift_clause(share: Share) -> Text {
-  relationship = if share.relationship.is_empty() { "" } else { " ({share.relationship})" }
-  "{percent_text(share.percent)} to {share.beneficiary.name}{relationship}"
+  gift(share.percent, share.beneficiary, share.relationship)
 }
 
 pub fn lapse_clause(plan: Plan, share: Share) -> Text {
   opening = "If {share.beneficiary.name} dies before me, this share"
-  backups = if share.backups.is_empty() {
-    none
-  } else {
-    some(survivors_of(share.backups, "in equal parts"))
-  }
-
-  clause = match (first_choice(plan, share), backups) {
-    (some(first), some(second)) => "{opening} {first}. If nobody is living to take any of this share that way, it goes to {second}."
-    (some(first), none) => "{opening} {first}. This share has no backup."
-    (none, some(second)) => "{opening} goes to {second}."
-    (none, none) => "{opening} has no recipient."
+  failing_that = "If nobody is living to take any of this share that way"
+  clause = match ways_for(plan, share) {
+    [] => "{opening} has no recipient."
+    [only] if first_choice(plan, share) is none => "{opening} {only}."
+    [only] => "{opening} {only}. This share has no backup."
+    [first, second] => "{opening} {first}. {failing_that}, it {second}."
+    [first, second, third, ..] =>
+      "{opening} {first}. {failing_that}, it {second}. {failing_that} either, it {third}."
   }
 
   without_double_stops(clause)
 }
+
+const left_to_the_policy = "is left to the terms of the policy, which may pay it to my estate"
+
+const counting_children =
+  "a child who has died is counted only if a descendant of theirs who is named here survives me"
 
 pub fn general_clauses(plan: Plan) -> List<Text> {
   var clauses: List<Text> = [
     "Only people who are named here, and who survive me, receive anything.",
   ]
   if plan.shares.any(share => share.lapse == :down and not share.beneficiary.children.is_empty()) {
-    clauses.push(
-      "When a share passes down, a child who has died is counted only if a descendant of theirs who is named here survives me."
-    )
+    clauses.push("When a share passes down, {counting_children}.")
   }
 
-  clauses.push(
-    "A share with no recipient is left to the terms of the policy, which may pay it to my estate."
-  )
+  // If there are contingents, this waits until the end of their section.
+  if plan.contingents.is_empty() {
+    clauses.push("A share with no recipient {left_to_the_policy}.")
+  }
+
   clauses
+}
+
+pub const contingents_opening = "A share goes to the contingent beneficiaries only if nobody who is named in its clause above survives me. It then does so even if other beneficiaries survive me."
+
+pub fn contingent_gift_clause(contingent: Contingent) -> Text {
+  gift(contingent.percent, contingent.person, contingent.relationship)
+}
+
+pub fn contingent_lapse_clause(contingent: Contingent) -> Text {
+  name = contingent.person.name
+  if not has_way_down(contingent) {
+    return "If {name} dies before me, they are not counted, and nothing passes down in their place."
+  }
+
+  down = "If {name} dies before me, their part {way_down(contingent.person)}."
+  without_double_stops(
+    "{down} If neither {name} nor any of these descendants survives me, {name} is not counted."
+  )
+}
+
+pub fn contingent_general_clauses(plan: Plan) -> List<Text> {
+  var clauses: List<Text> = [
+    "A contingent beneficiary is counted if they survive me, or if their part passes down to someone who does.",
+    "Each share is divided by itself, in one step, among all who are counted, in proportion to their percentages.",
+  ]
+  if plan.contingents.any(has_way_down) {
+    clauses.push("When a part then passes down, {counting_children}.")
+  }
+
+  clauses + [
+    "Each division is rounded down to the cent, and its odd cents go to the largest remainders, or on a tie to whoever is listed earlier.",
+    "If nobody in a share's clause survives me and no contingent beneficiary is counted, that share {left_to_the_policy}.",
+  ]
+}
+
+fn gift(percent: Percent, to: Person, relationship: Str) -> Text {
+  aside = if relationship.is_empty() { "" } else { " ({relationship})" }
+  "{percent_text(percent)} to {to.name}{aside}"
+}
+
+fn has_way_down(contingent: Contingent) -> Bool {
+  contingent.lapse == :down and not contingent.person.children.is_empty()
+}
+
+// The ways that a lapsed share is tried, in order, without any that could never lead to anyone.
+fn ways_for(plan: Plan, share: Share) -> List<Text> {
+  var ways = List<Text>()
+  if first_choice(plan, share) is some(way) { ways.push(way) }
+  if not share.backups.is_empty() {
+    ways.push("goes to {survivors_of(share.backups, "in equal parts")}")
+  }
+
+  if not plan.counting_contingents([share.beneficiary.id]).is_empty() {
+    ways.push("goes to the contingent beneficiaries")
+  }
+
+  ways
 }
 
 // Where the share goes before any backup, or none if that way leads to nobody.

@@ -1,6 +1,6 @@
 import ./drawn { all_deaths, drawn_plan, ids_of }
-import ./families { person, share, three_families }
-import ./insurer { Insurer, estate }
+import ./families { contingent, person, share, three_families }
+import ./insurer { Insurer, Section, estate }
 import ./plan { Lapse }
 import ./statement { Statement }
 
@@ -33,14 +33,39 @@ test "a choice that leads to nobody isn't written as if it did" (lapse: Lapse) {
     == "If Ann dies before me, this share goes to Hal Jr."
 }
 
+test "every clause ends with the contingents, after its own choice and backups" {
+  plan = Plan { ..three_families(), contingents: [contingent(person("Zoe"), 100, :across)] }
+  failing_that = "If nobody is living to take any of this share that way"
+  ending = "it goes to the contingent beneficiaries."
+  written = plan.shares.map(it => lapse_clause(plan, it))
+  expect written[0].ends_with("{failing_that}, it goes to Hal. {failing_that} either, {ending}")
+  expect written[1].ends_with("in proportion to their own shares. {failing_that}, {ending}")
+  expect written[2].ends_with("Hal and Eli survive me, in equal parts. {failing_that}, {ending}")
+  expect not general_clauses(plan).any(clause => clause.contains("no recipient"))
+}
+
+test "a share isn't said to go to a contingent who has to have died for it to lapse" {
+  wendy = share(person("Wendy"), 100, :down)
+  plan = Plan { shares: [wendy], contingents: [contingent(person("Wendy"), 100, :across)] }
+  expect lapse_clause(plan, wendy) == "If Wendy dies before me, this share has no recipient."
+}
+
 test "an insurer who reads only the clauses pays what the rows show, whoever has died" (seed: u32) {
   set_time_limit(120s)
-  plan = drawn_plan(seed)
-  insurer = Insurer(
-    plan.shares.map(gift_clause),
-    plan.shares.map(it => lapse_clause(plan, it)),
-    general_clauses(plan).join(" "),
-  )
+  plan = drawn_plan(seed, has_contingents: each(false, true))
+  shares = Section {
+    gifts: plan.shares.map(gift_clause),
+    lapses: plan.shares.map(it => lapse_clause(plan, it)),
+    general: general_clauses(plan).join(" "),
+  }
+
+  contingents = Section {
+    gifts: plan.contingents.map(contingent_gift_clause),
+    lapses: plan.contingents.map(contingent_lapse_clause),
+    general: contingent_general_clauses(plan).join(" "),
+  }
+
+  insurer = Insurer(shares, contingents)
   for dead in all_deaths() {
     statement = Statement(plan, 1_000_000.03, ids_of(dead))
     sample = statement.payout.sample

@@ -1,5 +1,5 @@
 import ./checks { plan_from, problems }
-import ./clauses { gift_clause, lapse_clause }
+import ./clauses { contingent_gift_clause, contingent_lapse_clause, gift_clause, lapse_clause }
 import ./consequences { explain, gap_warning, single_deaths }
 import ./drawn { drawn_form }
 import ./example { example_form }
@@ -50,6 +50,8 @@ fn is_drawn_in_order(sentence: Str) -> Bool {
 fn all_wording(plan: Plan) -> List<Text> {
   plan.shares.map(gift_clause)
     + plan.shares.map(share => lapse_clause(plan, share))
+    + plan.contingents.map(contingent_gift_clause)
+    + plan.contingents.map(contingent_lapse_clause)
     + single_deaths(plan, 100).flat_map(death => death.sentences)
     + gaps_in(plan).map(gap => gap_warning(plan, gap))
     + roster(plan).flat_map(member => member.roles + [member.name])

@@ -7,48 +7,91 @@ pub const estate = "the estate"
 data Clause {
   beneficiary: Text,
   fraction: F64,
+  skips_dead_lines: Bool,
   children: Map<Text, List<Text>> = Map(),
   across: List<Text> = [],
   backups: List<Text> = [],
+  has_contingents: Bool = false,
 }
 
 data Part { to: Text, fraction: F64 }
 
-pub type Insurer { clauses: List<Clause>, skips_dead_lines: Bool }
+// The beneficiaries' or the contingents' part of the designation.
+pub data Section { gifts: List<Text>, lapses: List<Text>, general: Text }
 
-pub fn Insurer.new(gifts: [Text], lapses: [Text], general: Str) -> Insurer {
+pub type Insurer { clauses: List<Clause>, contingents: List<Clause> }
+
+pub fn Insurer.new(shares: Section, contingents: Section) -> Insurer {
   Insurer {
-    clauses: List.filled_by(gifts.size, at => read_clause(gifts[at], lapses[at])),
-    skips_dead_lines: general.contains(
-      "a child who has died is counted only if a descendant of theirs who is named here survives me"
-    ),
+    clauses: List.filled_by(shares.gifts.size, at => read_clause(shares, at)),
+    contingents: List.filled_by(contingents.gifts.size, at => read_contingent(contingents, at)),
   }
 }
 
-fn read_clause(gift: Str, lapse: Str) -> Clause {
-  var reader = Reader(gift)
+fn read_gift(section: Section, at: Int) -> Clause {
+  var reader = Reader(section.gifts[at])
   fraction = reader.percent() / 100.0
   reader.words(" to ")
-  var clause = Clause { beneficiary: reader.name(), fraction }
+  skips_dead_lines = section.general.contains(
+    "a child who has died is counted only if a descendant of theirs who is named here survives me"
+  )
+  Clause { beneficiary: reader.name(), fraction, skips_dead_lines }
+}
 
-  reader = Reader(lapse)
+fn read_contingent(section: Section, at: Int) -> Clause {
+  var clause = read_gift(section, at), reader = Reader(section.general)
+  reader.words(
+    "A contingent beneficiary is counted if they survive me, or if their part passes down "
+  )
+  reader.words("to someone who does. Each share is divided by itself, in one step, ")
+  reader.words("among all who are counted, in proportion to their percentages.")
+
+  name = copy clause.beneficiary
+  reader = Reader(section.lapses[at])
+  reader.words("If {name} dies before me, ")
+  if not reader.sees("they are not counted, and nothing passes down in their place.") {
+    reader.words("their part passes ")
+    read_way_down(edit reader, edit clause)
+    reader.words(
+      " If neither {name} nor any of these descendants survives me, {name} is not counted."
+    )
+  }
+
+  reader.end()
+  clause
+}
+
+fn read_clause(section: Section, at: Int) -> Clause {
+  var clause = read_gift(section, at), reader = Reader(section.lapses[at])
   reader.words("If {clause.beneficiary} dies before me, this share ")
   if reader.sees("passes ") {
     read_first_choice(edit reader, edit clause)
     if reader.sees(" If nobody is living to take ") {
       read_whole_share(edit reader, clause, "any of this share", "it")
       reader.words(" that way, it ")
-      clause.backups = read_survivors(edit reader, "goes to", "in equal parts")
+      read_fallbacks(edit reader, edit clause)
     } else {
       read_whole_share(edit reader, clause, " This share", " It")
       reader.words(" has no backup.")
     }
   } else if not reader.sees("has no recipient.") {
-    clause.backups = read_survivors(edit reader, "goes to", "in equal parts")
+    read_fallbacks(edit reader, edit clause)
   }
 
   reader.end()
   clause
+}
+
+fn read_fallbacks(edit reader: Reader, edit clause: Clause) {
+  if not reader.is_at("goes to the contingent") {
+    clause.backups = read_survivors(edit reader, "goes to", "in equal parts")
+    if not reader.sees(" If nobody is living to take any of this share that way") { return }
+    _ = reader.sees(" either")
+    reader.words(", it ")
+  }
+
+  reader.words("goes to the contingent beneficiaries.")
+  clause.has_contingents = true
 }
 
 // Once a clause has spoken of a child's part, a pronoun could mean that.
@@ -60,11 +103,14 @@ fn read_whole_share(edit reader: Reader, clause: Clause, in_full: Str, pronoun: 
 fn read_first_choice(edit reader: Reader, edit clause: Clause) {
   if reader.sees("across ") {
     clause.across = read_survivors(edit reader, "to", "in proportion to their own shares")
-    return
+  } else {
+    read_way_down(edit reader, edit clause)
   }
+}
 
+fn read_way_down(edit reader: Reader, edit clause: Clause) {
   clause.children[clause.beneficiary] = read_children(edit reader)
-  while not reader.is_at(" If nobody") and reader.sees(" If ") {
+  while not reader.is_at(" If nobody") and not reader.is_at(" If neither") and reader.sees(" If ") {
     parent = reader.name()
     reader.words(" also dies before me, that part passes ")
     clause.children[parent] = read_children(edit reader)
@@ -123,7 +169,13 @@ fn Insurer.parts_of(self, clause: Clause, dead: [Text]) -> List<Part> {
     }
   }
 
-  [Part { to: estate, fraction: clause.fraction }]
+  counted = @contingents.filter(
+    it => clause.has_contingents
+      and @passed_down(it, it.beneficiary, 1.0, dead).any(part => part.to != estate)
+  )
+  if counted.is_empty() { return [Part { to: estate, fraction: clause.fraction }] }
+  scale = clause.fraction / counted.sum(it => it.fraction)
+  counted.flat_map(it => @passed_down(it, it.beneficiary, it.fraction * scale, dead))
 }
 
 fn Insurer.passed_down(
@@ -135,7 +187,7 @@ fn Insurer.passed_down(
 ) -> List<Part> {
   if not dead.has(name) { return [Part { to: name, fraction }] }
   counted = (clause.children.get(name) else []).filter(
-    child => not @skips_dead_lines
+    child => not clause.skips_dead_lines
       or @passed_down(clause, child, 1.0, dead).any(part => part.to != estate)
   )
   if counted.is_empty() { return [Part { to: estate, fraction }] }

@@ -1,7 +1,10 @@
 // The designation, as it's shown for signing and as it's printed.
 import locale
 import time
-import ../rules/clauses { general_clauses, gift_clause, lapse_clause }
+import ../rules/clauses {
+  contingent_general_clauses, contingent_gift_clause, contingent_lapse_clause, contingents_opening,
+  general_clauses, gift_clause, lapse_clause,
+}
 import ../rules/consequences { gap_warning, series, single_deaths }
 import ../rules/gaps { gaps_in }
 import ../rules/money { Money, dollars }
@@ -30,6 +33,7 @@ view Paper(designation: Designation, signed_on: time.Date?) {
       <Blank label="Policy number">{signer.policy_number}</Blank>
     </div>
     <Clauses plan={designation.plan}/>
+    if not designation.plan.contingents.is_empty() { <ContingentClauses plan={designation.plan}/> }
     <Consequences plan={designation.plan} sample={designation.sample}/>
     <Gaps plan={designation.plan} is_signed={signed_on is not none}/>
     <div class="blanks">
@@ -56,6 +60,20 @@ view Clauses(plan: Plan) {
     }
   </ol>
   <p class="general">{general_clauses(plan).join(" ")}</p>
+}
+
+view ContingentClauses(plan: Plan) {
+  <h3>"Contingent beneficiaries"</h3>
+  <p>{contingents_opening}</p>
+  <ol class="contingent-clauses">
+    for contingent in plan.contingents key contingent.person.id {
+      <li>
+        <strong>{contingent_gift_clause(contingent)}</strong>
+        <p>{contingent_lapse_clause(contingent)}</p>
+      </li>
+    }
+  </ol>
+  <p class="contingent-general">{contingent_general_clauses(plan).join(" ")}</p>
 }
 
 view Consequences(plan: Plan, sample: Money) {

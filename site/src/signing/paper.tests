@@ -1,5 +1,6 @@
 import test_tabs { css }
-import ../steps { open_example }
+import ../rules/lees { wendys_form }
+import ../steps { open_example, open_saved }
 
 with test_tabs
 
@@ -37,4 +38,24 @@ test "a printout has the designation and its warnings, and none of the page arou
   tab.set_printing(true)
   expect tab.is_visible("Draft, not signed") and tab.is_visible(css(".warnings"))
   expect not tab.is_visible(css("h1")) and not tab.is_visible(css(".masthead"))
+}
+
+test "the contingents have a section of their own, and the consequences say what they'd receive" {
+  tab = open_saved(wendys_form(), "/sign")
+  expect tab.texts(css(".clauses p"))
+    == ["If Wendy Lee dies before me, this share goes to the contingent beneficiaries."]
+  expect tab.texts(css(".paper h3"))[1] == "Contingent beneficiaries"
+  expect tab.texts(css(".contingent-clauses strong")) == ["60% to Al Lee (son)", "40% to Bo Lee"]
+  expect tab.texts(css(".contingent-clauses p")) == [
+    "If Al Lee dies before me, their part passes down to their children Cy Lee and Di Lee, in equal parts. "
+      + "If Cy Lee also dies before me, that part passes down to their child Gus Lee. "
+      + "If neither Al Lee nor any of these descendants survives me, Al Lee is not counted.",
+    "If Bo Lee dies before me, they are not counted, and nothing passes down in their place.",
+  ]
+  expect tab.texts(css(".consequences li")) == [
+    "If everyone survives me, Wendy Lee receives $500,000.00.",
+    "If only Wendy Lee dies before me, Wendy Lee's $500,000.00 goes to the contingents, because no backup is named: $300,000.00 to Al Lee and $200,000.00 to Bo Lee.",
+    "If only Al Lee, Cy Lee, Gus Lee, Di Lee, Bo Lee or Eve Lee dies before me, the payments stay the same.",
+  ]
+  expect tab.texts(css(".warnings p")) == ["There are none."]
 }
