@@ -18,13 +18,14 @@ h1, h2, h3 { margin: 0; font-family: var(--font-heading); font-weight: 600 }
 h1 { font-size: clamp(1.8rem, 4vw, 2.4rem); line-height: 1.1 }
 h2 { font-size: 1.35rem }
 
-/* Each share has one of these colors, on every screen. Red is kept for unassigned money. */
+/* Each share has one of these colors, on every screen. Red is kept for unassigned money, and gray for contingents. */
 .tint-0 { --tint: light-dark(#2a8270, #4dbba4) }
 .tint-1 { --tint: light-dark(#d0901c, #e5b050) }
 .tint-2 { --tint: light-dark(#4673bd, #7fa6e8) }
 .tint-3 { --tint: light-dark(#92599f, #c392cf) }
 .tint-4 { --tint: light-dark(#7b9132, #aec465) }
 .tint-5 { --tint: light-dark(#8d6a4f, #c4a184) }
+.tint-6 { --tint: light-dark(#6b7480, #9aa4b1) }
 
 .panel {
   padding: clamp(0.75rem, 2.5vw, 1.5rem);

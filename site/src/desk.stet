@@ -6,7 +6,7 @@ import extra/undo { History }
 import ./rules/checks
 import ./rules/example { example_form }
 import ./rules/family { Family }
-import ./rules/form { EntryId, Form, Role }
+import ./rules/form { EntryId, Form, Role, Tier }
 import ./rules/gaps { gaps_in }
 import ./rules/money { Sample }
 import ./rules/plan { Lapse, PersonId, Share }
@@ -36,6 +36,7 @@ live papers = storage.slot(storage_key, Papers {}, on.outside_change: forget_his
 
 pub live form = @papers.value.form
 pub live sample = @papers.value.sample
+pub live has_contingents = not @form.cards(:contingent).is_empty()
 pub live family = Family(@form)
 pub live problems = checks.problems(@form)
 pub live plan = checks.plan_from(@form)
@@ -52,7 +53,7 @@ pub live can_undo = @history.can_undo()
 pub live can_redo = @history.can_redo()
 pub live is_unreadable = @papers.is_unreadable
 
-pub fn add_beneficiary() -> EntryId { change_form((edit it) => it.add_card(:beneficiary)) }
+pub fn add_card(tier: Tier) -> EntryId { change_form((edit it) => it.add_card(tier)) }
 
 pub fn add(role: Role) -> EntryId { change_form((edit it) => it.blank_entry(role)) }
 
@@ -80,7 +81,7 @@ pub fn set_lapse(id: EntryId, lapse: Lapse) {
   change_form((edit it) => it.change_terms(id, (edit terms) => terms.lapse = lapse))
 }
 
-pub fn split_equally() { change_form((edit it) => it.split_equally(:beneficiary)) }
+pub fn split_equally(tier: Tier) { change_form((edit it) => it.split_equally(tier)) }
 
 pub fn load_example() { change_form((edit it) => it = example_form()) }
 

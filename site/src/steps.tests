@@ -21,3 +21,10 @@ pub fn add_beneficiary(tab: BrowserTab, number: Int, name: Str, percent: Str, ch
   tab.type("Share of beneficiary {number}", percent)
   tab.click("{choice}, if {name} dies")
 }
+
+pub fn add_contingent(tab: BrowserTab, number: Int, name: Str, percent: Str, choice: Str) {
+  tab.click("Add a contingent")
+  tab.type("Full name of contingent {number}", name)
+  tab.type("Share of contingent {number}", percent)
+  tab.click("{choice}, if contingent {name} dies")
+}

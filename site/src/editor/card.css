@@ -1,5 +1,5 @@
-.beneficiary { display: grid; grid-template-columns: minmax(0, 1fr); gap: 1rem; border-left: 6px solid var(--tint) }
-.beneficiary, .beneficiary :global(input) { scroll-margin-top: 4rem }
+.person-card { display: grid; grid-template-columns: minmax(0, 1fr); gap: 1rem; border-left: 6px solid var(--tint) }
+.person-card, .person-card :global(input) { scroll-margin-top: 4rem }
 .basics { display: grid; grid-template-columns: minmax(0, 3fr) minmax(0, 2fr) 6.5rem auto; gap: 0.75rem; align-items: end }
 .basics input { width: 100%; min-width: 0 }
 

@@ -1,33 +1,33 @@
-// One beneficiary's part of the form.
+// One beneficiary's or contingent's part of the form.
 import icons { Icon }
 import ../desk
 import ../gap_notice { GapNotice }
-import ../rules/checks { title_of }
+import ../rules/checks { full_title_of, place_of }
 import ../rules/family { id_for }
-import ../rules/form { Entry, EntryId }
+import ../rules/form { Entry, EntryId, Tier, choices_for }
 import ../rules/plan { Lapse }
-import ../tints { tint }
+import ../tints { card_tint }
 import ./fields { Mistake, field_id, mistake_in }
 import ./relatives { Relatives }
 
 pub view Card(entry: Entry) {
   live position = desk.form.position_of(entry)
-  live who = title_of(desk.form, entry)
+  live who = full_title_of(desk.form, entry)
 
-  terms = entry.terms() else return
-  number = @position + 1
+  (some(tier), some(terms)) = (entry.tier(), entry.terms()) else return
+  place = place_of(desk.form, entry)
 
   <section
     id="card-{entry.id}"
-    class="beneficiary panel tint-{tint(@position)}"
-    aria-label="Beneficiary {number}"
+    class="person-card {tier.name} panel tint-{card_tint(tier, @position)}"
+    aria-label="{if tier == :beneficiary { "Beneficiary" } else { "Contingent" }} {@position + 1}"
   >
     <div class="basics">
       <label>
         "Full name"
         <input
           id={field_id(:name(entry.id))}
-          aria-label="Full name of beneficiary {number}"
+          aria-label="Full name of {place}"
           aria-invalid={mistake_in(:name(entry.id)) is not none}
           autocomplete="off"
           value={entry.name}
@@ -37,7 +37,7 @@ pub view Card(entry: Entry) {
       <label>
         "Relationship to you"
         <input
-          aria-label="Relationship to you of beneficiary {number}"
+          aria-label="Relationship to you of {place}"
           placeholder="optional"
           value={terms.relationship}
           on.input={desk.set_relationship(entry.id, value)}
@@ -48,7 +48,7 @@ pub view Card(entry: Entry) {
         <span class="input">
           <input
             id={field_id(:percent(entry.id))}
-            aria-label="Share of beneficiary {number}"
+            aria-label="Share of {place}"
             aria-invalid={mistake_in(:percent(entry.id)) is not none}
             inputmode="decimal"
             autocomplete="off"
@@ -60,7 +60,7 @@ pub view Card(entry: Entry) {
       </label>
       <button
         class="remove ghost icon"
-        aria-label="Remove beneficiary {number}"
+        aria-label="Remove {place}"
         on.click={desk.remove(entry.id)}
       >
         <Icon name={icons.trash_2}/>
@@ -68,26 +68,29 @@ pub view Card(entry: Entry) {
     </div>
     <Mistake field={:name(entry.id)}/>
     <Mistake field={:percent(entry.id)}/>
-    <LapseChoice id={entry.id} who={@who} chosen={terms.lapse}/>
+    <LapseChoice id={entry.id} tier={tier} who={@who} chosen={terms.lapse}/>
     <Relatives entry={entry} who={@who} lapse={terms.lapse}/>
-    if desk.gaps.first_where(share => share.beneficiary.id == id_for(entry.name)) is some(gap) {
+    if tier == :beneficiary
+        and desk.gaps.first_where(share => share.beneficiary.id == id_for(entry.name))
+          is some(gap) {
       <GapNotice gap={gap}/>
     }
   </section>
 }
 
-table lapse_wording(lapse: Lapse) -> (Str, Str) {
-  :down    => ("Down the family", "to their children, in equal parts")
-  :across  => ("Across to the others", "in proportion to their shares")
-  :backups => ("Straight to a backup", "to someone else that you choose")
+table lapse_wording(lapse: Lapse, tier: Tier) -> (Str, Str) {
+  :down    | _            => ("Down the family", "to their children, in equal parts")
+  :across  | :beneficiary => ("Across to the others", "in proportion to their shares")
+  :across  | :contingent  => ("Across to the other contingents", "in proportion to their shares")
+  :backups | _            => ("Straight to a backup", "to someone else that you choose")
 }
 
-view LapseChoice(id: EntryId, who: Str, chosen: Lapse?) {
+view LapseChoice(id: EntryId, tier: Tier, who: Str, chosen: Lapse?) {
   <fieldset>
     <legend>"If {who} dies before you, this share passes…"</legend>
     <div class="choices">
-      for at, lapse in Lapse.all key at {
-        (title, detail) = lapse_wording(lapse)
+      for at, lapse in choices_for(tier) key at {
+        (title, detail) = lapse_wording(lapse, tier)
         <label class="choice">
           <input
             type="radio"

@@ -1,4 +1,4 @@
-// The children and backups on a beneficiary's card.
+// The children on a card, and a beneficiary's backups.
 import icons { Icon }
 import text_search
 import widgets/combobox
@@ -10,24 +10,31 @@ import ../rules/plan { Lapse }
 import ./fields { Mistake, field_id, focus_field, mistake_in }
 
 pub view Relatives(entry: Entry, who: Str, lapse: Lapse?) {
+  is_contingent = entry.tier() == :contingent
+  hint = if is_contingent { contingents_children_hint(lapse) } else { children_hint(lapse) }
+
   <div class="relatives">
     <div class="names" tabindex="-1">
-      <p><strong>"Their children"</strong><small>{children_hint(lapse)}</small></p>
+      <p><strong>"Their children"</strong><small>{hint}</small></p>
       for at, child in desk.form.with_role(:child_of(entry.id)) {
         <Child entry={child} place="child {at + 1} of {who}"/>
       }
       <ChildrenElsewhere parent={entry}/>
       <AddButton role={:child_of(entry.id)} label="Add a child of {who}">"Add a child"</AddButton>
     </div>
-    <div class="names" tabindex="-1">
-      <p><strong>"Backups for this share"</strong><small>{backups_hint(lapse)}</small></p>
-      for at, backup in desk.form.with_role(:backup_for(entry.id)) {
-        <NameRow entry={backup} place="backup {at + 1} for {who}"/>
-      }
-      <AddButton role={:backup_for(entry.id)} label="Add a backup for {who}">
-        "Add a backup"
-      </AddButton>
-    </div>
+    if not is_contingent { <Backups entry={entry} who={who} lapse={lapse}/> }
+  </div>
+}
+
+view Backups(entry: Entry, who: Str, lapse: Lapse?) {
+  <div class="names" tabindex="-1">
+    <p><strong>"Backups for this share"</strong><small>{backups_hint(lapse)}</small></p>
+    for at, backup in desk.form.with_role(:backup_for(entry.id)) {
+      <NameRow entry={backup} place="backup {at + 1} for {who}"/>
+    }
+    <AddButton role={:backup_for(entry.id)} label="Add a backup for {who}">
+      "Add a backup"
+    </AddButton>
   </div>
 }
 
@@ -36,6 +43,10 @@ table children_hint(lapse: Lapse?) -> Str {
   some(:down)    => "Only those that you list can take over."
   some(:across)  => "The share passes them by, unless they're also beneficiaries or backups."
   some(:backups) => "The share passes them by, unless they're also backups."
+}
+
+fn contingents_children_hint(lapse: Lapse?) -> Str {
+  if lapse == :across { "This share doesn't pass down to them." } else { children_hint(lapse) }
 }
 
 table backups_hint(lapse: Lapse?) -> Str {

@@ -7,7 +7,7 @@ li { margin: 0 }
 .legend li { display: grid; grid-template-columns: auto minmax(0, 1fr) auto; gap: 0.6rem; align-items: center }
 .legend li::before { content: ""; width: 0.7rem; height: 0.7rem; border-radius: 50%; background: var(--tint) }
 
-h3 { padding-top: 1rem; border-top: 1px solid var(--border); font-size: 1.15rem }
+h3, .total:not(:first-child) { padding-top: 1rem; border-top: 1px solid var(--border); font-size: 1.15rem }
 .to-do li { padding-left: 0.7rem; border-left: 2px solid var(--border) }
 .to-do button { height: auto; font: inherit; text-align: left; white-space: normal }
 

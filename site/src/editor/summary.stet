@@ -3,38 +3,48 @@ import icons { Icon }
 import ../desk
 import ../rules/checks { title_of }
 import ../rules/consequences { series }
+import ../rules/form { Tier }
 import ../rules/money { percent_text }
-import ../tints { tint }
+import ../tints { card_tint }
 import ./fields { focus_field }
 
 pub view Summary() {
   <aside class="summary panel stack" aria-label="Summary">
-    <Shares/>
+    <Shares tier={:beneficiary}/>
+    if desk.has_contingents { <Shares tier={:contingent}/> }
     if desk.problems.is_empty() { <Onward/> } else { <ToDo/> }
   </aside>
 }
 
-view Shares() {
-  live beneficiaries = desk.form.cards(:beneficiary)
-  live total = desk.form.total_percent(:beneficiary)
+// The words after a tier's total, and on its button.
+table tier_wording(tier: Tier) -> (Str, Str) {
+  :beneficiary => ("given out", "Make the shares equal")
+  :contingent  => ("among contingents", "Make the contingents equal")
+}
 
-  <h2 class="total" class.danger={@total > 100}>"{percent_text(@total)} given out"</h2>
+view Shares(tier: Tier) {
+  live cards = desk.form.cards(tier)
+  live total = desk.form.total_percent(tier)
+
+  (given_out, make_equal) = tier_wording(tier)
+
+  <h2 class="total" class.danger={@total > 100}>"{percent_text(@total)} {given_out}"</h2>
   <div class="share-bar" aria-hidden="true">
-    for at, entry in @beneficiaries {
+    for at, entry in @cards {
       percent = entry.percent() else continue
-      <span class="tint-{tint(at)}" style.width="{F64(percent.units) / 100.0}%"></span>
+      <span class="tint-{card_tint(tier, at)}" style.width="{F64(percent.units) / 100.0}%"></span>
     }
   </div>
   <ul class="legend">
-    for at, entry in @beneficiaries {
-      <li class="tint-{tint(at)}">
+    for at, entry in @cards {
+      <li class="tint-{card_tint(tier, at)}">
         <span>"{title_of(desk.form, entry)} "</span>
         <span class="figure">{entry.percent().map(percent_text) else "–"}</span>
       </li>
     }
   </ul>
-  if @beneficiaries.size > 1 {
-    <button class="small" on.click={desk.split_equally()}>"Make the shares equal"</button>
+  if @cards.size > 1 {
+    <button class="small" on.click={desk.split_equally(tier)}>{make_equal}</button>
   }
 }
 

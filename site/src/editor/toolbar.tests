@@ -1,4 +1,5 @@
 import test_tabs { BrowserTab, css, open_tab }
+import ../rules/lees { wendys_form }
 import ../steps { add_beneficiary }
 
 with test_tabs
@@ -189,4 +190,25 @@ test "a saved form that can't be read is reported, and is erased with the rest" 
   tab.click("Erase")
   expect not tab.stored_keys(:local)
     .any(name => (tab.stored(:local, name) else "").contains("Marsh"))
+}
+
+test "Undo brings back a removed contingent with their family, and Erase removes them all" {
+  tab = steps.open_saved(wendys_form(), "/name")
+  tab.click("Remove contingent 1")
+  expect tab.texts(css(".total"))[1] == "40% among contingents"
+  tab.click("Undo")
+  expect tab.value("Full name of child 1 of child 1 of contingent Al Lee") == "Gus Lee"
+  expect tab.count(css(".contingent")) == 2
+  for button in ["Erase the form", "Erase"] { tab.click(button) }
+  expect tab.count(css(".contingent")) == 0
+  expect not (tab.stored(:local, "beneficiaries") else "").contains("Lee")
+}
+
+test "two tabs work on the same contingents, and neither can undo the other's change" {
+  first = steps.open_saved(wendys_form(), "/name")
+  second = open_tab("/name")
+  first.type("Share of contingent 1", "75")
+  second.type("Share of contingent 2", "25")
+  expect first.texts(css(".legend .figure")) == ["100%", "75%", "25%"]
+  expect first.is_disabled("Undo") and second.is_enabled("Undo")
 }

@@ -227,6 +227,6 @@ fn total_problem(form: Form, tier: Tier) -> Problem? {
     "Take back {percent_text(total - 100)}."
   }
 
-  shares = if tier == :beneficiary { "The shares" } else { "The contingents' percentages" }
+  shares = if tier == :beneficiary { "The shares" } else { "The contingents' shares" }
   Problem { field: :whole_form, message: "{shares} total {percent_text(total)}. {cure}" }
 }

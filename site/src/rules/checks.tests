@@ -209,7 +209,7 @@ test "a new contingent's blanks are listed, but not as mistakes" {
 test "the contingents' percentages have to total 100 by themselves" {
   var form = wendys_form()
   form.change_terms(entry_for("Bo Lee"), (edit terms) => terms.percent = "30")
-  too_little = "The contingents' percentages total 90%. Give out the other 10%."
+  too_little = "The contingents' shares total 90%. Give out the other 10%."
   expect messages(form) == [too_little]
   add_beneficiary(edit form, "Ann", "10")
   expect messages(form) == ["The shares total 110%. Take back 10%.", too_little]

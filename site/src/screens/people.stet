@@ -12,7 +12,10 @@ pub view People() {
   <div class="screen">
     <hgroup>
       <h1>"Name your beneficiaries"</h1>
-      <p>"Use full names. If a name appears in two places, the form takes it to be one person."</p>
+      <p>
+        "Use full names. A row is one person, so give everyone their own, and don't write a group "
+        "such as “my children”. If a name appears in two places, the form takes it to be one person."
+      </p>
     </hgroup>
     if desk.is_unreadable {
       <p class="alert warning">
@@ -34,7 +37,7 @@ pub view People() {
           <button
             id="add-beneficiary"
             class.primary={@beneficiaries.is_empty()}
-            on.click={focus_field(:name(desk.add_beneficiary()))}
+            on.click={focus_field(:name(desk.add_card(:beneficiary)))}
           >
             <Icon name={icons.user_plus}/>"Add a beneficiary"
           </button>
@@ -42,8 +45,27 @@ pub view People() {
             <button on.click={toolbar.open_example()}>"Fill it in with the example"</button>
           }
         </div>
+        <Contingents/>
       </div>
       <Summary/>
     </div>
   </div>
+}
+
+view Contingents() {
+  <section id="contingents" class="stack" tabindex="-1" aria-label="Contingent beneficiaries">
+    <hgroup>
+      <h2>"Contingent beneficiaries"</h2>
+      <p>
+        "These are optional. They divide any share whose beneficiary dies before you, if neither "
+        "your choice for that share nor its backups find anyone living."
+      </p>
+    </hgroup>
+    for entry in desk.form.cards(:contingent) { <Card entry={entry}/> }
+    <div class="row">
+      <button on.click={focus_field(:name(desk.add_card(:contingent)))}>
+        <Icon name={icons.user_plus}/>"Add a contingent"
+      </button>
+    </div>
+  </section>
 }

@@ -1,5 +1,6 @@
 import test_tabs { css, open_tab }
-import ../steps { add_beneficiary }
+import ../rules/lees { wendys_form }
+import ../steps { add_beneficiary, add_contingent, open_saved }
 
 with test_tabs
 
@@ -44,4 +45,62 @@ test "removing one beneficiary leaves the next one's entries alone" {
   tab.click("Remove beneficiary 1")
   expect tab.texts(css(".legend li")) == ["Bob 40%"]
   expect tab.is_checked("Across to the others, if Bob dies")
+}
+
+test "the page says that a row is one person, and refuses no group" {
+  tab = open_tab("/name")
+  expect tab.has_text(css(".screen > hgroup"), "A row is one person")
+  add_beneficiary(tab, 1, "my children", "100", "Down the family")
+  expect tab.is_visible("See who would receive what")
+}
+
+test "the contingents have their own running total, and their own way to be made equal" {
+  tab = open_tab("/name")
+  add_beneficiary(tab, 1, "Ann", "70", "Down the family")
+  add_beneficiary(tab, 2, "Bob", "30", "Down the family")
+  add_contingent(tab, 1, "Ann", "60", "Down the family")
+  add_contingent(tab, 2, "Cat", "30", "Across to the other contingents")
+  expect tab.texts(css(".total")) == ["100% given out", "90% among contingents"]
+  expect tab.texts(css(".to-do li"))
+    == ["The contingents' shares total 90%. Give out the other 10%."]
+  tab.click("Make the contingents equal")
+  expect tab.texts(css(".legend li")) == ["Ann 70%", "Bob 30%", "Ann 50%", "Cat 50%"]
+  expect tab.count(css(".to-do li")) == 0
+}
+
+test "a new contingent has two choices, neither of them made, and no backups" {
+  tab = open_tab("/name")
+  tab.click("Add a contingent")
+  expect tab.is_focused("Full name of contingent 1") and tab.count(css(".mistake")) == 0
+  expect tab.texts(css(".choice strong")) == ["Down the family", "Across to the other contingents"]
+  expect tab.texts(css(".names p strong")) == ["Their children"]
+  tab.click("Choose where the share goes if contingent 1 dies first.")
+  expect tab.is_focused("Down the family, if contingent 1 dies")
+}
+
+test "a contingent's mistake is shown on their card, and stops the later steps" {
+  tab = open_saved(wendys_form(), "/name")
+  tab.type("Full name of contingent 2", "none")
+  mistake = "Contingent 2: “none” doesn't name anyone. Enter a name there, or remove it."
+  expect tab.texts(css(`[aria-label="Contingent 2"] .mistake`)) == [mistake]
+  for step in ["Review", "Sign"] {
+    tab.click(step)
+    expect tab.texts(css(".unfinished li")) == [mistake]
+  }
+}
+
+test "a contingent and their family are still there after a reload" {
+  set_time_limit(120s)
+  tab = open_tab("/name")
+  add_contingent(tab, 1, "Al", "60", "Down the family")
+  tab.type("Relationship to you of contingent 1", "son")
+  tab.click("Add a child of contingent Al")
+  tab.type("Full name of child 1 of contingent Al", "Cy")
+  tab.click("Add a child of Cy, child 1 of contingent Al")
+  tab.type("Full name of child 1 of child 1 of contingent Al", "Gus")
+  tab.reload()
+  expect tab.value("Relationship to you of contingent 1") == "son"
+  expect tab.value("Share of contingent 1") == "60"
+  expect tab.is_checked("Down the family, if contingent Al dies")
+  expect tab.value("Full name of child 1 of child 1 of contingent Al") == "Gus"
 }

@@ -1,0 +1,1 @@
+#contingents { margin-top: 1.5rem; outline: none; scroll-margin-top: 4rem }
