@@ -130,10 +130,11 @@ test "each share that the printed clauses would strand is pointed out, and has t
 
 test "a card's hint allows for every way in which its children are paid from its share" {
   set_time_limit(120s)
-  seed = each(0..20)
-  (tab, plan) = (open_paper(seed), drawn_plan(u32(seed)))
+  (seed, has_contingents) = (each(0..20), each(false, true))
+  tab = open_paper(seed, has_contingents: has_contingents)
+  plan = drawn_plan(u32(seed), has_contingents: has_contingents)
   tab.click("Name")
-  hints = tab.texts(css(".relatives > :first-child > p small"))
+  hints = tab.texts(css(".beneficiary .relatives > :first-child > p small"))
   expect hints.size == plan.shares.size
   for dead in all_deaths() {
     for at, outcome in pay_out(plan, sample, ids_of(dead)).outcomes {
@@ -144,6 +145,7 @@ test "a card's hint allows for every way in which its children are paid from its
       way = match outcome.route {
         :across => "beneficiaries"
         :backups => "backups"
+        :contingents => "contingents"
         else => "can take over"
       }
 

@@ -10,7 +10,20 @@ pub view GapNotice(gap: Share, children: view()) {
 
   <div class="gap">
     <Icon name={icons.triangle_alert}/>
-    <div><p>{gap_warning(plan, gap)}</p>children()</div>
+    <div>
+      <p>{gap_warning(plan, gap)}</p>
+      <span class="remedy">
+        <a href="/name#contingents">
+          if plan.contingents.is_empty() {
+            "A contingent beneficiary"
+          } else {
+            "Another contingent beneficiary"
+          }
+        </a>
+        " would close this gap."
+      </span>
+      children()
+    </div>
   </div>
 }
 

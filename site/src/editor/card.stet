@@ -3,7 +3,7 @@ import icons { Icon }
 import ../desk
 import ../gap_notice { GapNotice }
 import ../rules/checks { full_title_of, place_of }
-import ../rules/family { id_for }
+import ../rules/family { id_for, is_named }
 import ../rules/form { Entry, EntryId, Tier, choices_for }
 import ../rules/plan { Lapse }
 import ../tints { card_tint }
@@ -74,8 +74,19 @@ pub view Card(entry: Entry) {
         and desk.gaps.first_where(share => share.beneficiary.id == id_for(entry.name))
           is some(gap) {
       <GapNotice gap={gap}/>
+    } else if goes_straight_to_contingents(entry) {
+      <p class="alert">
+        "No backup is named, so if {@who} dies first, this share goes straight to the contingents."
+      </p>
     }
   </section>
+}
+
+fn goes_straight_to_contingents(card: Entry) -> Bool {
+  desk.has_contingents
+    and card.role is :beneficiary(terms)
+    and terms.lapse == :backups
+    and not desk.form.with_role(:backup_for(card.id)).any(is_named)
 }
 
 table lapse_wording(lapse: Lapse, tier: Tier) -> (Str, Str) {

@@ -11,7 +11,11 @@ import ./fields { Mistake, field_id, focus_field, mistake_in }
 
 pub view Relatives(entry: Entry, who: Str, lapse: Lapse?) {
   is_contingent = entry.tier() == :contingent
-  hint = if is_contingent { contingents_children_hint(lapse) } else { children_hint(lapse) }
+  hint = if is_contingent and lapse == :across {
+    "This share doesn't pass down to them."
+  } else {
+    children_hint(lapse, desk.has_contingents)
+  }
 
   <div class="relatives">
     <div class="names" tabindex="-1">
@@ -38,15 +42,13 @@ view Backups(entry: Entry, who: Str, lapse: Lapse?) {
   </div>
 }
 
-table children_hint(lapse: Lapse?) -> Str {
-  none           => "They take over if the share passes down."
-  some(:down)    => "Only those that you list can take over."
-  some(:across)  => "The share passes them by, unless they're also beneficiaries or backups."
-  some(:backups) => "The share passes them by, unless they're also backups."
-}
-
-fn contingents_children_hint(lapse: Lapse?) -> Str {
-  if lapse == :across { "This share doesn't pass down to them." } else { children_hint(lapse) }
+table children_hint(lapse: Lapse?, has_contingents: Bool) -> Str {
+  none           | _     => "They take over if the share passes down."
+  some(:down)    | _     => "Only those that you list can take over."
+  some(:across)  | false => "The share passes them by, unless they're also beneficiaries or backups."
+  some(:across)  | true  => "The share passes them by, unless they're also beneficiaries or backups, or it reaches them through the contingents."
+  some(:backups) | false => "The share passes them by, unless they're also backups."
+  some(:backups) | true  => "The share passes them by, unless they're also backups, or it reaches them through the contingents."
 }
 
 table backups_hint(lapse: Lapse?) -> Str {

@@ -1,5 +1,6 @@
 import test_tabs { css, open_tab, role }
-import ../steps { add_beneficiary }
+import ../rules/lees { wendys_form }
+import ../steps { add_beneficiary, open_saved }
 
 with test_tabs
 
@@ -8,7 +9,8 @@ test "a gap is pointed out on its card until someone is named to fill it" {
   tab = open_tab("/name")
   add_beneficiary(tab, 1, "Ann", "100", "Down the family")
   expect tab.texts(css(".beneficiary .gap")) == [
-    "If Ann dies first, 100% of the payment has no recipient, because no children are listed and no backup is named.",
+    "If Ann dies first, 100% of the payment has no recipient, because no children are listed and no backup is named. "
+      + "A contingent beneficiary would close this gap.",
   ]
   tab.click("Add a child of Ann")
   expect tab.count(css(".beneficiary .gap")) == 1
@@ -81,4 +83,26 @@ test "a child who is also the backup isn't said to be passed by" {
 
   expect tab.texts(css(".names p small"))[0]
     == "The share passes them by, unless they're also backups."
+}
+
+test "a card says when its share goes straight to the contingents" {
+  set_time_limit(120s)
+  tab = open_saved(wendys_form(), "/name")
+  notice = css(".beneficiary .alert")
+  tab.click("Add a backup for Wendy Lee")
+  expect tab.texts(notice) == [
+    "No backup is named, so if Wendy Lee dies first, this share goes straight to the contingents.",
+  ]
+  tab.type("Full name of backup 1 for Wendy Lee", "Sam Roe")
+  expect tab.count(notice) == 0
+  for button in ["backup 1 for Wendy Lee", "contingent 2", "contingent 1"] {
+    tab.click("Remove {button}")
+  }
+
+  expect tab.count(notice) == 0 and tab.count(css(".beneficiary .gap")) == 1
+}
+
+test "a contingent's card says whether their children take over" {
+  expect open_saved(wendys_form(), "/name").texts(css(".contingent .names p small"))
+    == ["Only those that you list can take over.", "This share doesn't pass down to them."]
 }

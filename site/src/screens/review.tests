@@ -1,5 +1,5 @@
 import test_tabs { BrowserTab, css, open_tab }
-import ../steps { open_example }
+import ../steps { add_contingent, open_example }
 
 with test_tabs
 
@@ -137,4 +137,16 @@ test "at any width, each row holds its whole name and amount, and is as tall as 
     expect tab.bounding_box(css("{row} .who")).height <= box.height
     expect (box.height - boxes[0].height).abs() < 0.1
   }
+}
+
+test "a gap's warning leads to the contingents, and naming one closes it" {
+  set_time_limit(120s)
+  tab = open_review()
+  tab.resize(390, 800)
+  tab.click("Show me Ruth Bell's gap")
+  tab.click("A contingent beneficiary")
+  expect 0.0 < tab.bounding_box("Add a contingent").y < 800.0
+  add_contingent(tab, 1, "Ivy Marsh", "100", "Down the family")
+  tab.click("Review")
+  expect tab.texts(css(".verdict h2")) == ["No gaps"] and rows(tab).has("Ivy Marsh $50,000.00")
 }
