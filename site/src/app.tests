@@ -1,13 +1,15 @@
 import json
 import test_tabs { BrowserTab, css, open_tab }
-import ./rules/form { Form, Terms }
+import ./rules/form { Form, Terms, Tier }
+import ./rules/lees { wendys_form }
 import ./rules/plan { Lapse }
-import ./steps { open_example }
+import ./steps { open_example, open_saved }
 
 with test_tabs
 
-// Twelve beneficiaries with long names, each with three children and the same backup.
-fn open_large_family() -> BrowserTab {
+// Twelve beneficiaries with long names, each with three children and the same backup, and as many
+// contingents as are asked for.
+fn open_large_family(contingents: Int) -> BrowserTab {
   var large = Form()
   for number in 1..=12 {
     terms = Terms { relationship: "second cousin once removed", lapse: Lapse.all[number % 3] }
@@ -16,7 +18,13 @@ fn open_large_family() -> BrowserTab {
     large.add(:backup_for(id), name: "Sam")
   }
 
-  large.split_equally(:beneficiary)
+  for number in 1..=contingents {
+    terms = Terms { relationship: "second cousin twice removed", lapse: Lapse.all[number % 2] }
+    id = large.add(:contingent(terms), name: "Bartholomew Cholmondeley-Adeyemi {number}")
+    for child in 1..=3 { large.add(:child_of(id), name: "Heir {number}.{child}") }
+  }
+
+  for tier in Tier.all { large.split_equally(tier) }
   tab = open_tab("/")
   tab.store(:local, "beneficiaries", "\{\"sample\":999999999.99,\"form\":{json.encode(large)}}")
   tab
@@ -24,7 +32,8 @@ fn open_large_family() -> BrowserTab {
 
 test "a large family with the largest sample adds up, and fits a phone on every screen" {
   set_time_limit(120s)
-  tab = open_large_family()
+  contingents = each(0, 12)
+  tab = open_large_family(contingents)
   tab.resize(360, 740)
   expect not tab.overflows_horizontally(css("html"))
   for step in ["Name", "Sign", "Review"] {
@@ -33,13 +42,18 @@ test "a large family with the largest sample adds up, and fits a phone on every 
   }
 
   tab.click("Cross out Maximiliana Featherstonehaugh-Oyelaran 1")
-  expect tab.count(css("label.recipient")) == 49
+  expect tab.count(css("label.recipient")) == 49 + 4 * contingents
   expect tab.texts(css(".tally")) == ["$999,999,999.99 paid + $0.00 unassigned = $999,999,999.99"]
+
+  // The second share goes straight to Sam, or else to the contingents.
+  for name in ["Maximiliana Featherstonehaugh-Oyelaran 2", "Sam"] { tab.click("Cross out {name}") }
+  expect tab.has_text(css(".tally"), " $0.00 unassigned") == (contingents > 0)
+  expect not tab.overflows_horizontally(css("html"))
 }
 
 test "clicking and typing at random never breaks the page" {
   set_time_limit(120s)
-  tab = open_example()
+  tab = if each(false, true) { open_saved(wendys_form(), "/") } else { open_example() }
   tab.click(each("Name", "Review", "Sign"))
   tab.run_random_steps(40)
 }

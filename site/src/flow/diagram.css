@@ -8,7 +8,7 @@ strong { font-weight: 600 }
 
 .sources { display: flex; flex-direction: column; padding-right: 0.9rem; text-align: right }
 .sources li { display: grid; flex-basis: 0; min-height: 0; align-content: center; font-size: 0.85rem; line-height: 1.3 }
-.sources strong, .roles { overflow: hidden; text-overflow: ellipsis; white-space: nowrap }
+.sources strong { overflow: hidden; text-overflow: ellipsis; white-space: nowrap }
 
 /* The drawing is stretched to the height of the rows, which are all equally tall. */
 .ribbons { position: relative }
@@ -51,6 +51,9 @@ label.recipient:hover { border-color: var(--muted-foreground) }
 
 .who { display: grid; flex: 1; min-width: 0 }
 .name { overflow-wrap: anywhere }
+
+/* Every row is as tall as the tallest, so one person's many roles have to stop somewhere. */
+.roles { display: -webkit-box; -webkit-box-orient: vertical; -webkit-line-clamp: 3; overflow: hidden; overflow-wrap: anywhere }
 .dead .name { text-decoration: line-through 2px var(--red-ink) }
 .sum { display: grid; text-align: right }
 .recipient:not(.paid, .stranded) .amount { font-weight: 400 }

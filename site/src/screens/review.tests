@@ -1,5 +1,6 @@
 import test_tabs { BrowserTab, css, open_tab }
-import ../steps { add_contingent, open_example }
+import ../rules/lees { wendys_form }
+import ../steps { add_contingent, open_example, open_saved }
 
 with test_tabs
 
@@ -149,4 +150,45 @@ test "a gap's warning leads to the contingents, and naming one closes it" {
   add_contingent(tab, 1, "Ivy Marsh", "100", "Down the family")
   tab.click("Review")
   expect tab.texts(css(".verdict h2")) == ["No gaps"] and rows(tab).has("Ivy Marsh $50,000.00")
+}
+
+test "the contingents and their families have rows, ribbons, sentences and single deaths" {
+  set_time_limit(120s)
+  tab = open_saved(wendys_form(), "/review")
+  expect tab.texts(css(".verdict h2")) == ["No gaps"] and tab.count(css(".deaths .person")) == 7
+  expect tab.texts(css(".roles")).join("; ")
+    == "beneficiary; contingent, son; child of Al Lee; child of Cy Lee; child of Al Lee; contingent; child of Bo Lee"
+  for name in ["Wendy", "Al", "Cy"] { tab.click("Cross out {name} Lee") }
+  expect rows(tab) == [
+    "Wendy Lee $0.00",
+    "Al Lee $0.00",
+    "Cy Lee $0.00",
+    "Gus Lee $150,000.00",
+    "Di Lee $150,000.00",
+    "Bo Lee $200,000.00",
+    "Eve Lee $0.00",
+    "Unassigned $0.00",
+  ]
+  expect tab.count(css(".ribbon.flowing.tint-0")) == 3
+  expect tab.texts(css(".story p")) == [
+    "Wendy Lee's $500,000.00 goes to the contingents, because no backup is named: $150,000.00 to Gus Lee, $150,000.00 to Di Lee and $200,000.00 to Bo Lee.",
+  ]
+  for name in ["Gus", "Di", "Bo"] { tab.click("Cross out {name} Lee") }
+  expect tab.texts(css(".tally")) == ["$0.00 paid + $500,000.00 unassigned = $500,000.00"]
+}
+
+test "on a phone, a beneficiary's row shows that they're a contingent too" {
+  set_time_limit(120s)
+  tab = open_example()
+  tab.type("Relationship to you of beneficiary 1", "domestic partner")
+  add_contingent(tab, 1, "Elena Marsh", "100", "Down the family")
+  tab.resize(360, 800)
+  tab.click("Review")
+  elenas = css(".recipients li:first-child .roles")
+  expect tab.texts(elenas) == ["domestic partner, contingent"]
+  expect not tab.overflows_horizontally(elenas)
+
+  // It takes two lines of the three that it may have.
+  heights = tab.bounding_boxes(css(".roles")).map(box => box.height)
+  expect (heights[0] / heights[1]).round() == 2.0
 }
