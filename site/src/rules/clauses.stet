@@ -64,7 +64,7 @@ pub fn contingent_lapse_clause(contingent: Contingent) -> Text {
 pub fn contingent_general_clauses(plan: Plan) -> List<Text> {
   var clauses: List<Text> = [
     "A contingent beneficiary is counted if they survive me, or if their part passes down to someone who does.",
-    "Each share is divided by itself, in one step, among all who are counted, in proportion to their percentages.",
+    "Each share that goes to them is divided separately, in one step, among all who are counted, in proportion to their percentages.",
   ]
   if plan.contingents.any(has_way_down) {
     clauses.push("When a part then passes down, {counting_children}.")

@@ -43,8 +43,8 @@ fn read_contingent(section: Section, at: Int) -> Clause {
   reader.words(
     "A contingent beneficiary is counted if they survive me, or if their part passes down "
   )
-  reader.words("to someone who does. Each share is divided by itself, in one step, ")
-  reader.words("among all who are counted, in proportion to their percentages.")
+  reader.words("to someone who does. Each share that goes to them is divided separately, ")
+  reader.words("in one step, among all who are counted, in proportion to their percentages.")
 
   name = copy clause.beneficiary
   reader = Reader(section.lapses[at])
