@@ -1,5 +1,6 @@
 import test_tabs { BrowserTab, css, open_tab }
-import ../steps { add_beneficiary, open_example }
+import ../rules/lees { wendys_form }
+import ../steps { add_beneficiary, add_contingent, open_example, open_saved }
 
 with test_tabs
 
@@ -187,4 +188,65 @@ test "a form that was signed before there were contingents is still signed, in t
     "If Ruth Bell dies first, 10% of the payment has no recipient, because no children are listed and no backup is named.",
     "I was shown this before signing, and I accept it.",
   ]
+}
+
+test "adding a contingent voids a signature from before there were any" {
+  tab = open_earlier_save()
+  add_contingent(open_tab("/name"), 1, "Al Lee", "100", "Down the family")
+  expect not is_signed(tab) and tab.has_text(css(".alert"), "it needs signing again")
+}
+
+fn try_to_sign(tab: BrowserTab, name: Str) {
+  tab.type("Your full name", name)
+  tab.click("Sign the designation")
+}
+
+test "a form with contingents can't be signed by one's child, and stays signed after a reload" {
+  tab = open_saved(wendys_form(), "/sign")
+  try_to_sign(tab, "Eve Lee")
+  expect tab.has_text(css(".refusal"), "Someone on the form has your name") and not is_signed(tab)
+  try_to_sign(tab, "Tom Lee")
+  tab.reload()
+  expect is_signed(tab) and tab.count(css(".contingent-clauses li")) == 2
+}
+
+test "any change to the contingents or their families voids the signature" {
+  set_time_limit(120s)
+  paper = open_saved(wendys_form(), "/sign")
+  try_to_sign(paper, "Tom Lee")
+  editor = open_tab("/name")
+  for button in [
+    "Make the contingents equal",
+    "Down the family, if contingent Bo Lee dies",
+    "Remove child 1 of child 1 of contingent Al Lee",
+    "Remove child 1 of contingent Bo Lee",
+  ] {
+    editor.click(button)
+    expect_void_until_undone(paper, editor)
+  }
+
+  for field in ["Full name", "Relationship to you"] {
+    editor.type("{field} of contingent 2", "Someone else")
+    expect_void_until_undone(paper, editor)
+  }
+
+  for _ in 0..2 { editor.click("Remove contingent 1") }
+  expect not is_signed(paper) and paper.has_text(css(".alert"), "it needs signing again")
+}
+
+test "someone who is their own only contingent still has a gap to accept" {
+  tab = open_tab("/name")
+  add_beneficiary(tab, 1, "Wendy Lee", "100", "Down the family")
+  add_contingent(tab, 1, "Wendy Lee", "100", "Across to the other contingents")
+  expect tab.texts(css(".gap")) == [
+    "If Wendy Lee dies first, 100% of the payment has no recipient, because no children are listed, "
+      + "no backup is named and no contingent is living or has anyone to take their place. "
+      + "Another contingent beneficiary would close this gap.",
+  ]
+  tab.click("Sign")
+  try_to_sign(tab, "Tom Lee")
+  expect not is_signed(tab) and tab.has_text(css(".refusal"), "accept each gap")
+  tab.click("I accept this gap in Wendy Lee's share")
+  try_to_sign(tab, "Tom Lee")
+  expect is_signed(tab)
 }
