@@ -3,12 +3,14 @@
 import ./family { id_for, is_named, printed }
 import ./form { Entry, Form }
 import ./money { read_percent }
-import ./plan { Person, PersonId, Plan, Share }
+import ./plan { Contingent, Person, PersonId, Plan, Share }
 
-// There's a share for each beneficiary's card, in the same order, and no other.
+// There's a share for each beneficiary's card, in the same order, and no other. The same goes for
+// the contingents.
 pub spec fn keeps_form(plan: Plan, form: Form) -> Bool {
   cards = form.entries.filter(entry => entry.role is :beneficiary(_))
   plan.shares.size == cards.size
+    and keeps_contingents(plan.contingents, form)
     and every at, share in plan.shares { keeps_card(share, cards[at], form) }
 }
 
@@ -23,6 +25,26 @@ pub spec fn keeps_card(share: Share, card: Entry, form: Form) -> Bool {
     and terms.lapse == some(share.lapse)
     and keeps_backups(share.backups, card, form)
     and every person in people_in(share.beneficiary) {
+      keeps_name(person.id, person.name, form) and keeps_children(person, form)
+    }
+}
+
+pub spec fn keeps_contingents(contingents: [Contingent], form: Form) -> Bool {
+  cards = form.entries.filter(entry => entry.role is :contingent(_))
+  contingents.size == cards.size
+    and every at, contingent in contingents { keeps_contingent(contingent, cards[at], form) }
+}
+
+pub spec fn keeps_contingent(contingent: Contingent, card: Entry, form: Form) -> Bool {
+  opaque
+
+  card.role is :contingent(terms)
+    and contingent.person.id == id_for(card.name)
+    and contingent.relationship == printed(terms.relationship)
+    and read_percent(terms.percent) is some(percent)
+    and contingent.percent == percent
+    and terms.lapse == some(contingent.lapse)
+    and every person in people_in(contingent.person) {
       keeps_name(person.id, person.name, form) and keeps_children(person, form)
     }
 }
@@ -64,10 +86,10 @@ pub spec fn is_listed_under(row: Entry, parent: PersonId, form: Form) -> Bool {
     and id_for(above.name) == parent
 }
 
-// A plan can't do without this blank name, or it would lose a share or someone's children.
+// A plan can't do without this blank name, or it would lose a card or someone's children.
 pub spec fn lacks_name(entry: Entry, form: Form) -> Bool {
   not is_named(entry)
-    and (entry.role is :beneficiary(_)
+    and (entry.role is :beneficiary(_) | :contingent(_)
       or any row in form.entries { row.role == :child_of(entry.id) and is_named(row) })
 }
 

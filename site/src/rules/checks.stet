@@ -1,5 +1,7 @@
 // Says what's missing or wrong on a form, and turns a form with no problems into a plan.
-import ./as_typed { keeps_backups, keeps_card, keeps_form, lacks_name }
+import ./as_typed {
+  keeps_backups, keeps_card, keeps_contingent, keeps_contingents, keeps_form, lacks_name,
+}
 import ./family { Family, id_for, is_named, printed }
 import ./form { Entry, EntryId, Form, Tier, choices_for }
 import ./money { percent_text, read_percent }
@@ -81,7 +83,12 @@ spec fn has_first_spelling(entry: Entry, family: Family) -> Bool {
 }
 
 spec fn lacks_terms(entry: Entry) -> Bool {
-  entry.role is :beneficiary(terms) and (read_percent(terms.percent) is none or terms.lapse is none)
+  match entry.role {
+    :beneficiary(terms) => read_percent(terms.percent) is none or terms.lapse is none
+    :contingent(terms) =>
+      read_percent(terms.percent) is none or terms.lapse is none | some(:backups)
+    else => false
+  }
 }
 
 fn share_from(form: Form, family: Family, card: Entry) -> Share? {
@@ -108,12 +115,30 @@ fn backups_from(form: Form, family: Family, card: Entry) -> List<Person> {
 }
 
 fn contingents_from(form: Form, family: Family) -> List<Contingent>? {
+  proved require family.is_from(form)
+  claim if result is some(contingents) {
+    keeps_contingents(contingents, form)
+  } else {
+    any entry in form.entries { lacks_terms(entry) }
+  }
+
   var contingents = List<Contingent>()
-  for card in form.cards(:contingent) { contingents.push(try contingent_from(family, card)) }
+  cards = form.cards(:contingent)
+  for at, card in cards {
+    invariant contingents.size == at
+      and every done, contingent in contingents { keeps_contingent(contingent, cards[done], form) }
+
+    contingents.push(try contingent_from(form, family, card))
+  }
+
   contingents
 }
 
-fn contingent_from(family: Family, card: Entry) -> Contingent? {
+fn contingent_from(form: Form, family: Family, card: Entry) -> Contingent? {
+  proved require family.is_from(form) and card.role is :contingent(_)
+  claim (result is none) == lacks_terms(card)
+  claim if result is some(contingent) { keeps_contingent(contingent, card, form) }
+
   terms = try card.terms()
   lapse = try terms.lapse
   if lapse == :backups { return none }
