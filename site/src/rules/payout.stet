@@ -4,7 +4,8 @@ import ./plan {
   Person, PersonId, Plan, Route, Share, has_living_line, line_of, line_survives, surviving_lines,
 }
 import ./portions {
-  Portion, divided_by, portions_across, portions_down, portions_for_backups, portions_of,
+  Portion, divided_by, portions_across, portions_among, portions_down, portions_for_backups,
+  portions_for_contingents, portions_of, scaled_by,
 }
 
 part proofs/payout
@@ -85,6 +86,21 @@ pub fn pay_out(plan: Plan, sample: Money, dead: [PersonId]) -> Payout {
     disinherits_nobody(result.outcomes[at], plan, share, dead)
   }
 
+  // Nothing is unassigned while any contingent counts.
+  claim if plan.has_contingent_who_counts(dead) {
+    every outcome in result.outcomes { outcome.unassigned == 0 }
+  }
+
+  claim every outcome in result.outcomes {
+    if outcome.route == :contingents { suit_the_contingents(outcome.payments, plan, dead) }
+  }
+
+  // Each share is settled by itself.
+  claim every at, outcome in result.outcomes {
+    settle(plan, plan.shares[at], outcome.amount, dead) returns _
+      and outcome == settle(plan, plan.shares[at], outcome.amount, dead)
+  }
+
   amounts = share_amounts(plan, sample)
   var outcomes = List<Outcome>()
   for at, share in plan.shares { outcomes.push(settle(plan, share, amounts[at], dead)) }
@@ -122,6 +138,18 @@ spec fn disinherits_nobody(outcome: Outcome, plan: Plan, share: Share, dead: [Pe
   }
 }
 
+// No living contingent is passed over, and nobody takes the place of one whose choice was across.
+spec fn suit_the_contingents(payments: [Payment], plan: Plan, dead: [PersonId]) -> Bool {
+  reach_the_living(payments, plan.contingents.map(it => it.person), dead)
+    and every payment in payments { is_for_a_contingent(payment, plan) }
+}
+
+spec fn is_for_a_contingent(payment: Payment, plan: Plan) -> Bool {
+  any it in plan.contingents {
+    payment.to == it.person.id or (it.lapse == :down and line_of(it.person).has(payment.to))
+  }
+}
+
 spec fn reach_the_living(payments: [Payment], people: [Person], dead: [PersonId]) -> Bool {
   every person in people {
     dead.has(person.id) or any payment in payments { payment.to == person.id }
@@ -136,6 +164,7 @@ fn settle(plan: Plan, share: Share, amount: Money, dead: [PersonId]) -> Outcome 
   claim result.amount == amount and stays_if_living(result, share.beneficiary, dead)
   claim pay_portions(result.payments, amount, portions_of(plan, share, dead))
   claim disinherits_nobody(result, plan, share, dead)
+  claim if result.route == :contingents { suit_the_contingents(result.payments, plan, dead) }
   claim every payment in result.payments { plan.names(payment.to) }
 
   route = plan.route(share, dead)
@@ -199,12 +228,26 @@ fn pay_backups(share: Share, amount: Money, dead: [PersonId]) -> List<Payment> {
 
 fn pay_contingents(plan: Plan, amount: Money, dead: [PersonId]) -> List<Payment> {
   proved require amount >= 0 and not plan.counting_contingents(dead).is_empty()
+  claim cents_in(result) == amount.units and go_to_the_living(result, dead)
+  claim pay_portions(result, amount, portions_for_contingents(plan, dead))
+  claim suit_the_contingents(result, plan, dead)
 
   counting = plan.counting_contingents(dead)
   parts = divide(amount, counting.map(contingent => contingent.percent.units))
+  spec whole = counting.sum(contingent => contingent.percent.units)
   var payments = List<Payment>()
   for at, contingent in counting {
-    payments.append(pay_line(contingent.person, parts[at], dead))
+    invariant pay_portions(payments, amount, portions_among(counting[..at], whole, dead))
+    invariant every done in counting[..at] {
+      dead.has(done.person.id) or any payment in payments { payment.to == done.person.id }
+    }
+
+    invariant every payment in payments { is_for_a_contingent(payment, plan) }
+
+    line = pay_line(contingent.person, parts[at], dead)
+    spec due = portions_down(contingent.person, dead)
+    proof pays_one_contingent(line, parts[at], amount, due, contingent.percent.units, whole)
+    payments.append(line)
   }
 
   payments
@@ -249,5 +292,22 @@ pub proof fn only_a_beneficiarys_death_moves_money(plan: Plan, sample: Money, de
   require sample >= 0 and every share in plan.shares { not dead.has(share.beneficiary.id) }
   claim if pay_out(plan, sample, dead) returns payout and pay_out(plan, sample, []) returns usual {
     every at, outcome in payout.outcomes { outcome == usual.outcomes[at] }
+  }
+}
+
+// Naming contingents changes nothing about a share, unless all of it would have been unassigned.
+pub proof fn contingents_take_only_what_was_unassigned(
+  plan: Plan,
+  without: Plan,
+  sample: Money,
+  dead: [PersonId],
+) {
+  require sample >= 0 and without.shares == plan.shares and without.contingents.is_empty()
+  claim if pay_out(plan, sample, dead) returns payout
+      and pay_out(without, sample, dead) returns usual {
+    every at, before in usual.outcomes {
+      payout.outcomes[at] == before
+        or (before.payments.is_empty() and before.unassigned == payout.outcomes[at].amount)
+    }
   }
 }

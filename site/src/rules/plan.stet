@@ -71,7 +71,18 @@ pub fn Share.surviving_backups(self, dead: [PersonId]) -> List<Person> {
 }
 
 // A contingent counts if they're living, or if their part can pass down to someone who is.
+pub spec fn Contingent.counts(self, dead: [PersonId]) -> Bool {
+  not dead.has(@person.id)
+    or (@lapse == :down and any child in @person.children { has_living_line(child, dead) })
+}
+
+pub spec fn Plan.has_contingent_who_counts(self, dead: [PersonId]) -> Bool {
+  any contingent in @contingents { contingent.counts(dead) }
+}
+
 pub fn Plan.counting_contingents(self, dead: [PersonId]) -> List<Contingent> {
+  claim result == @contingents.filter(contingent => contingent.counts(dead))
+
   @contingents.filter(contingent => if contingent.lapse == :down {
     line_survives(contingent.person, dead)
   } else {
@@ -103,8 +114,10 @@ pub fn Plan.route(self, share: Share, dead: [PersonId]) -> Route {
   claim (result == :kept) == not has_lapsed
   claim (result == :down) == (passes_as_chosen and share.lapse == :down)
   claim (result == :across) == (passes_as_chosen and share.lapse == :across)
-  claim (result is :contingents | :nobody)
-    == (has_lapsed and not passes_as_chosen and not @can_pass(share, :backups, dead))
+
+  spec finds_nobody = has_lapsed and not passes_as_chosen and not @can_pass(share, :backups, dead)
+  claim (result == :contingents) == (finds_nobody and @has_contingent_who_counts(dead))
+  claim (result == :nobody) == (finds_nobody and not @has_contingent_who_counts(dead))
 
   if not dead.has(share.beneficiary.id) { return :kept }
   match share.lapse {

@@ -1,6 +1,6 @@
 // Says who is due what fraction of a share. This is the rule that payout.stet is proved to follow,
 // so it deals in no money and calls none of that file's helpers.
-import ./plan { Person, PersonId, Plan, Share, has_living_line }
+import ./plan { Contingent, Person, PersonId, Plan, Share, has_living_line }
 
 // Someone is due `weight` parts in `whole`.
 pub spec data Portion { to: Person, weight: Int, whole: Int }
@@ -14,7 +14,8 @@ pub spec fn portions_of(plan: Plan, share: Share, dead: [PersonId]) -> [Portion]
   match share.lapse {
     :down if plan.can_pass(share, :down, dead) => portions_down(share.beneficiary, dead)
     :across if plan.can_pass(share, :across, dead) => portions_across(plan, dead)
-    else => portions_for_backups(share, dead)
+    _ if plan.can_pass(share, :backups, dead) => portions_for_backups(share, dead)
+    else => portions_for_contingents(plan, dead)
   }
 }
 
@@ -40,4 +41,19 @@ pub spec fn portions_across(plan: Plan, dead: [PersonId]) -> [Portion] {
 pub spec fn portions_for_backups(share: Share, dead: [PersonId]) -> [Portion] {
   living = share.backups.filter(backup => not dead.has(backup.id))
   living.map(backup => Portion { to: backup, weight: 1, whole: living.size })
+}
+
+// Those who count divide a share by their percentages, and a dead one's part passes down.
+pub spec fn portions_for_contingents(plan: Plan, dead: [PersonId]) -> [Portion] {
+  counting = plan.contingents.filter(contingent => contingent.counts(dead))
+  portions_among(counting, counting.sum(contingent => contingent.percent.units), dead)
+}
+
+pub spec fn portions_among(contingents: [Contingent], whole: Int, dead: [PersonId]) -> [Portion] {
+  contingents.flat_map(it => scaled_by(portions_down(it.person, dead), it.percent.units, whole))
+}
+
+// A portion that passes down is always one part in its whole.
+pub spec fn scaled_by(down: [Portion], weight: Int, whole: Int) -> [Portion] {
+  down.map(portion => Portion { to: portion.to, weight, whole: portion.whole * whole })
 }

@@ -17,6 +17,12 @@ spec fn has_rows_for(share: Share, members: Map<PersonId, Member>) -> Bool {
     and every backup in share.backups { members.has(backup.id) }
 }
 
+spec fn has_rows_for_all(contingents: [Contingent], members: Map<PersonId, Member>) -> Bool {
+  every contingent in contingents {
+    every id in line_of(contingent.person) { members.has(id) }
+  }
+}
+
 // Everyone who could be paid has exactly one row.
 pub fn roster(plan: Plan) -> List<Member> {
   claim result.all_distinct(member => member.id)
@@ -45,6 +51,7 @@ pub fn roster(plan: Plan) -> List<Member> {
   for at, share in plan.shares {
     invariant every other in plan.shares { members.has(other.beneficiary.id) }
     invariant every done in plan.shares[..at] { has_rows_for(done, members) }
+    invariant has_rows_for_all(plan.contingents, members)
 
     add_child_roles(edit members, share.beneficiary)
     spec before = members
@@ -72,6 +79,9 @@ fn add_family(edit members: Map<PersonId, Member>, plan: Plan, person: Person, g
 }
 
 fn add_contingent_roles(edit members: Map<PersonId, Member>, contingents: [Contingent]) {
+  proved require is_keyed_by_id(members)
+  claim keeps_rows(members, old members) and has_rows_for_all(contingents, members)
+
   for contingent in contingents {
     add_role(edit members, contingent.person, "contingent")
     if not contingent.relationship.is_empty() {

@@ -15,6 +15,20 @@ proof fn pays_one_branch(
   claim pay_portions(payments, amount, divided_by(due, branches))
 }
 
+// The same goes for rounding once among the contingents, before a part passes down.
+proof fn pays_one_contingent(
+  payments: [Payment],
+  part: Money,
+  amount: Money,
+  due: [Portion],
+  weight: Int,
+  whole: Int,
+) {
+  require every portion in due { portion.weight == 1 }
+  require pay_portions(payments, part, due) and is_within_a_cent(part, amount, weight, whole)
+  claim pay_portions(payments, amount, scaled_by(due, weight, whole))
+}
+
 proof fn nothing_is_due_to_a_dead_line(person: Person, dead: [PersonId]) {
   claim if not has_living_line(person, dead) { portions_down(person, dead).is_empty() }
 
