@@ -197,6 +197,8 @@ fn pay_line(person: Person, amount: Money, dead: [PersonId]) -> List<Payment> {
     invariant pay_portions(payments, amount, portions_of_branches(heirs[..at], heirs.size, dead))
 
     branch = pay_line(heir, parts[at], dead)
+
+    // Being within a cent of this heir's part is enough to be within a cent of the whole.
     proof pays_one_branch(branch, parts[at], amount, portions_down(heir, dead), heirs.size)
     payments.append(branch)
   }
@@ -237,6 +239,7 @@ fn pay_contingents(plan: Plan, amount: Money, dead: [PersonId]) -> List<Payment>
   spec whole = counting.sum(contingent => contingent.percent.units)
   var payments = List<Payment>()
   for at, contingent in counting {
+    // Those who are done have their fractions of the whole amount, and not just of their parts.
     invariant pay_portions(payments, amount, portions_among(counting[..at], whole, dead))
     invariant every done in counting[..at] {
       dead.has(done.person.id) or any payment in payments { payment.to == done.person.id }
