@@ -39,7 +39,7 @@ When a share reaches the contingents:
 And on the form:
 
 - Shares have up to two decimals and have to total 100%. So do the contingents' percentages, by themselves, if there are any. No choice is made for you, and an unfinished form can't be reviewed or signed.
-- One name is one person, whatever its capitals, extra spaces or invisible characters, and their children count wherever they're named. Nobody can be in one list twice, or be their own backup or descendant. A contingent may also be a beneficiary, a child or a backup.
+- One name is one person, whatever its capitals, extra spaces or invisible characters, and their children count wherever they're named. Nobody can be in one list twice, or be their own backup or descendant. A contingent may also be a beneficiary, a child or a backup. So a child who is listed only on someone's contingent card also counts when that person's own share passes down.
 - Other names that have the same letters, such as "Bob Lee Jr" and "Bob Lee, Jr.", are refused until they're spelled one way or told apart. The signer's name can't have the same letters as anyone's on the form.
 - A beneficiary's or a contingent's card has room for children and grandchildren. A row there that's empty, apart from spaces and zero-width characters, is ignored.
 - Any other name needs a letter, and can't be a usual way to say "nobody" in English, such as "none" or "N/A". That goes for the signer's too.
@@ -52,6 +52,7 @@ And on the form:
 
 - **A name is enough to say who someone is.** So two cousins with one name are one person, while "José" and "Jose", or "Bob" and "Robert", are two. One of those can be the other's backup or contingent, which hides a gap, and is still paid when the other is crossed out.
 - **A row is one person,** as the Name page says. "my children" or "Tom and Sue" isn't refused, and takes one part and dies all at once.
+- **A version of the page from before contingents can't read a form that has them,** and shows a blank one. That matters after a rollback, or in a tab that was left open, where typing would set the saved form aside.
 
 ## What's proved
 
@@ -67,18 +68,20 @@ These stop at the figures that the page is given to draw. That a row has the rig
 
 **A lapsed share**
 
-- It goes the way that was chosen if anyone there is living, or else to its living backups. It's unassigned only if both find nobody.
+- It goes the way that was chosen if anyone there is living, or else to its living backups. If both find nobody, it goes to the contingents if any of them counts, and is otherwise unassigned.
+- Nothing is unassigned while any contingent counts. Taking the contingents out of a plan changes no payment from a share, unless all of that share is then unassigned.
 - It's paid to just the people that the rules above give it to. Each payment is within a cent of its exact fraction of the share, however many generations it passes through.
 - A share that's to pass down stays in that family while any of them lives. No living child, beneficiary or backup is passed over by a share that's to go their way, though a tiny part can round to $0.00.
+- A share that reaches the contingents passes over none who is living. It's paid only to contingents, and to the descendants of those whose choice was down.
 
 These don't say who gets an odd cent.
 
 **What was typed**
 
-- A form gives a plan just when it has no problems listed. A beneficiary with no name, readable share or choice is always a problem, and so is a blank row with a named child under it.
+- A form gives a plan just when it has no problems listed. A beneficiary or contingent with no name, readable share or choice is always a problem, and so is a blank row with a named child under it.
 - On a form with no problems, two names that have the same letters are never two people.
-- The plan has each beneficiary in order, with the relationship, percentage, choice and backups on their card, and has no other share.
-- A beneficiary, and each of their descendants, has just the children that are listed under their name anywhere on the form, each once. Their names and the backups' are spelled as they are somewhere on it.
+- The plan has each beneficiary in order, with the relationship, percentage, choice and backups on their card, and has no other share. The same goes for the contingents, who have no backups.
+- A beneficiary or contingent, and each of their descendants, has just the children that are listed under their name anywhere on the form, each once. Their names and the backups' are spelled as they are somewhere on it.
 
 These take on trust how one field is read: which number a percentage is, whether a name is blank, what its letters are, how it's printed, and whether two names are one person.
 
@@ -86,7 +89,7 @@ These take on trust how one field is read: which number a percentage is, whether
 
 - After any one death, no money is unassigned except from a share that's listed as a gap.
 - Signing succeeds just when every gap is in the list of accepted ones, and the signer has given a name whose letters no row has. So under a signed plan, one death strands money only from a share in that list.
-- A signature is counted only if the plan that was signed has all of what's typed now, as above. So it can't outlast a change of beneficiary, share, choice, child, grandchild or backup.
+- A signature is counted only if the plan that was signed has all of what's typed now, as above. So it can't outlast a change of beneficiary, contingent, share, choice, child, grandchild or backup.
 - A saved signature that's read back has its own form, sample, signer and date, and accepts no gap that it didn't list.
 
 These stop at the rules' functions. That the page gives them the current form and the ticked gaps is only tested.
@@ -95,7 +98,7 @@ It's also proved, on Stet's experimental model of a page, that the function that
 
 ## What's only tested
 
-Many of these are tried on *drawn* families, which are random forms that name up to seven people.
+Many of these are tried on *drawn* families, which are random forms that name up to seven people. Most of those tests try each family both with and without contingents.
 
 - **The clauses.** A test reads them as an insurer would, without the plan, and has to arrive at the rows' figures, give or take the rounding. It tries every set of deaths in each drawn family.
 - **The sentences.** On the same families and deaths, they have to account for every cent that moves, give true reasons, and name whoever is left out.
@@ -110,11 +113,11 @@ The payments are also compared with answers worked out by hand, and with a separ
 
 ## What's checked as it runs
 
-Whenever a plan is made, it's checked that the shares total 100%. A saved sample is checked to be in range as it's read, and a saved signature has to pass the rules for signing again.
+Whenever a plan is made, it's checked that the shares total 100%, and that any contingents' percentages do. A saved sample is checked to be in range as it's read, and a saved signature has to pass the rules for signing again.
 
 ## The code
 
-site/src/rules has the rules and the wording, with no vars or views. A `Form` is what's typed, checks.stet turns it into a `Plan`, payout.stet divides a payment under that, and statement.stet makes the rows. portions.stet and as_typed.stet say what the proofs hold that code to, so they have to stay separate from it. desk.stet has the saved state. screens/ has the screens, whose parts are in editor/, flow/ and signing/.
+site/src/rules has the rules and the wording, with no vars or views. A `Form` is what's typed, with a card for each beneficiary and contingent, checks.stet turns it into a `Plan`, payout.stet divides a payment under that, and statement.stet makes the rows. portions.stet and as_typed.stet say what the proofs hold that code to, so they have to stay separate from it. desk.stet has the saved state. screens/ has the screens, whose parts are in editor/, flow/ and signing/.
 
 The page uses Stet's look, icons, dialog, combobox, data_table and undo. It leaves these parts:
 
