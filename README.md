@@ -13,14 +13,27 @@ It isn't legal advice, and an insurer may need its own form. It's written in Ste
     stet prove
     stet release        # writes site/dist, whose host has to answer /name, /review and /sign with index.html
 
+## Open question
+
+Where should an excess go when every beneficiary who has no limit has died? The ticket for limits doesn't say. It can't stay in its share, so here it goes to the contingents, or else is unassigned, and is pointed out as a gap if one death could do that.
+
 ## The rules
 
 These always hold:
 
 - The payments and the unassigned remainder add up to the sample, to the cent.
 - Nobody who is crossed out receives anything.
+- What's left of a share is never more than its limit, whoever receives it.
 - Contingents receive, as contingents, only money that would otherwise be unassigned, and nothing is unassigned while any of them counts.
-- Every *gap*, which is a share that one death would leave without a recipient, is pointed out before signing.
+- Every *gap*, which is a share or an excess that one death would leave without a recipient, is pointed out before signing.
+
+When a share has a limit:
+
+- The payment is first divided by the percentages. A share that's worth more than its limit is cut down to that, and the rest is its *excess*. What's left goes to its beneficiary, or passes on as below.
+- The excess goes to the living beneficiaries who have no limit, in proportion to their percentages. A dead one's children and backups don't take their place. Each excess is divided and rounded by itself.
+- If none of them is living, the excess goes to the contingents as a share would, and is otherwise unassigned. It doesn't return to its share.
+- So if just one beneficiary has no limit, and no contingent would count after that one's death, each limited share's excess is a gap. That's so whatever the sample, since the policy can grow.
+- The limit is on that share alone. Its beneficiary may receive more from other shares, or as a contingent, even out of their own excess. A share that passes across is still divided by the percentages.
 
 When a beneficiary has died:
 
@@ -44,8 +57,9 @@ And on the form:
 - A beneficiary's or a contingent's card has room for children and grandchildren. A row there that's empty, apart from spaces and zero-width characters, is ignored.
 - Any other name needs a letter, and can't be a usual way to say "nobody" in English, such as "none" or "N/A". That goes for the signer's too.
 - The sample is in US dollars, from $0.01 to $999,999,999.99, with at most two decimals. Each division is rounded by itself, and its odd cents go to the largest remainders, or to the earliest on a tie.
+- A beneficiary's "At most" is read as the sample is, and blank means no limit. At least one beneficiary has to have none. Contingents have no limits.
 - A gap may be accepted by ticking it. Its warning offers contingents as a remedy, but not on the printout, where a form with no contingents never mentions them.
-- A signature counts only while the form says what was signed, which includes the contingents and their families. It keeps the sample that it was signed with.
+- A signature counts only while the form says what was signed, which includes the limits, the contingents and their families. It keeps the sample that it was signed with.
 - A signature outlasts new wording that changes no payment. The form is saved, and not its words, so a signed designation is shown in the new wording.
 
 ## Limits
