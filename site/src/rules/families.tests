@@ -1,5 +1,5 @@
 // Short ways for tests to build plans. A person's id is their name.
-import ./plan { Contingent, ContingentLapse, Lapse, Person, Plan, Share, SharePercent }
+import ./plan { Contingent, ContingentLapse, Lapse, Limit, Person, Plan, Share, SharePercent }
 
 pub fn person(name: Str, children: List<Person> = []) -> Person {
   Person { id: name, name, children }
@@ -10,8 +10,9 @@ pub fn share(
   percent: SharePercent,
   lapse: Lapse,
   backups: List<Person> = [],
+  limit: Limit? = none,
 ) -> Share {
-  Share { beneficiary, percent, lapse, backups }
+  Share { beneficiary, percent, limit, lapse, backups }
 }
 
 pub fn contingent(who: Person, percent: SharePercent, lapse: ContingentLapse) -> Contingent {
@@ -41,6 +42,17 @@ pub fn wife_or_else_children(backups: List<Person> = []) -> Plan {
     contingents: [
       contingent(al, 60, :down),
       contingent(person("Bo", children: [person("Eve")]), 40, :across),
+    ],
+  }
+}
+
+// Mae's 20% is at most $50,000. Her share and Al's pass down, and Bo's passes across.
+pub fn mother_with_a_limit() -> Plan {
+  Plan {
+    shares: [
+      share(person("Mae", children: [person("Sam")]), 20, :down, limit: 50_000),
+      share(person("Al", children: [person("Cy"), person("Di")]), 50, :down),
+      share(person("Bo"), 30, :across),
     ],
   }
 }

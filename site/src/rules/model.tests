@@ -1,20 +1,22 @@
-// Compares the payments with a slow model on generated plans. The model asks what exact fraction
+// Compares the payments with a slow model on generated plans. The model asks what exact amount
 // reaches one person, and shares no code with the rules.
 import ./families { contingent, person, share }
 import ./gaps { gaps_in }
 import ./money { Money, Percent }
 import ./payout { pay_out }
-import ./plan { Contingent, Lapse, Person, Plan, Share }
+import ./plan { Contingent, Lapse, Limit, Person, Plan, Share }
 import ./roster { roster }
 
 // There are few people, so that one of them is often named in several places.
 type Name = ann | bob | cat | dee | eli | fay
 type Weight = Int where 1 <= it <= 9
+type Cents = Int where 1 <= it <= 1_000_000_000
 type Few<T> = List<T> where it.size <= 3
 
 data Sketch {
   name: Name,
   weight: Weight,
+  limit_in_cents: Cents?,
   lapse: Lapse,
   children: Few<(Name, Few<Name>)>,
   backups: Few<Name>,
@@ -34,9 +36,18 @@ fn head_of(sketch: Sketch) -> Person {
 
 fn plan_of(sketches: [Sketch], reserves: [Sketch]) -> Plan {
   var shares = List<Share>(), contingents = List<Contingent>()
+
+  // One share has to have no limit.
+  unlimited = sketches.find_where(sketch => sketch.limit_in_cents is none) else 0
   for at, sketch in sketches {
-    percent = percent_at(at, sketches)
-    shares.push(share(head_of(sketch), percent, sketch.lapse, backups: people(sketch.backups)))
+    (percent, backups) = (percent_at(at, sketches), people(sketch.backups))
+    limit: Limit? = if at != unlimited and sketch.limit_in_cents is some(cents) {
+      Money.units(cents)
+    } else {
+      none
+    }
+
+    shares.push(share(head_of(sketch), percent, sketch.lapse, backups: backups, limit: limit))
   }
 
   for at, sketch in reserves {
@@ -80,15 +91,38 @@ fn takers_of_share(plan: Plan, lapsed: Share, dead: [Text]) -> List<(Text, F64)>
   if contingents.size > 0 { contingents } else { [("nobody", 1.0)] }
 }
 
-fn fraction_for(id: Str, plan: Plan, dead: [Text]) -> F64 {
-  var fraction = 0.0
-  for each_share in plan.shares {
+fn takers_of_excess(plan: Plan, dead: [Text]) -> List<(Text, F64)> {
+  unlimited = plan.shares.filter(other => other.limit is none)
+  living =
+    among_living(unlimited.map(other => (other.beneficiary.id, F64(other.percent.units))), dead)
+  if living.size > 0 { return living }
+  contingents = contingent_takers(plan, dead)
+  if contingents.size > 0 { contingents } else { [("nobody", 1.0)] }
+}
+
+fn exact_cents_for(id: Str, plan: Plan, sample: u32, dead: [Text]) -> F64 {
+  var cents = 0.0
+  rounded = Money.units(sample).split_by_weights(plan.shares.map(it => it.percent.units))
+    else panic("no weights")
+  for at, each_share in plan.shares {
+    var worth = F64(sample) * F64(each_share.percent.units) / 10_000.0, excess = 0.0
+
+    // A share is in whole cents by the time that it meets its limit.
+    if each_share.limit is some(limit) and rounded[at] > limit {
+      worth = F64(rounded[at].units)
+      excess = worth - F64(limit.units)
+    }
+
     for (taker, part) in takers_of_share(plan, each_share, dead) {
-      if taker == id { fraction += part * F64(each_share.percent.units) / 10_000.0 }
+      if taker == id { cents += part * (worth - excess) }
+    }
+
+    for (taker, part) in takers_of_excess(plan, dead) {
+      if taker == id { cents += part * excess }
     }
   }
 
-  fraction
+  cents
 }
 
 test "everyone gets their exact fraction, give or take the rounding" (
@@ -101,16 +135,16 @@ test "everyone gets their exact fraction, give or take the rounding" (
   plan = plan_of([first] + rest, reserves)
   dead: List<Text> = died.map(name => "{name.name}")
   payout = pay_out(plan, Money.units(cents), dead)
+  outcomes = payout.outcomes + payout.excesses
   for name in Name.all {
     // Each payment has been rounded at most three times, by less than a cent each time.
-    payments =
-      payout.outcomes.sum(outcome => outcome.payments.count(payment => payment.to == name.name))
-    exact = fraction_for(name.name, plan, dead) * F64(cents)
+    payments = outcomes.sum(outcome => outcome.payments.count(payment => payment.to == name.name))
+    exact = exact_cents_for(name.name, plan, cents, dead)
     expect (F64(payout.paid_to(name.name).units) - exact).abs() <= F64(3 * payments)
   }
 
-  stranded = payout.outcomes.count(outcome => outcome.route == :nobody)
-  exact = fraction_for("nobody", plan, dead) * F64(cents)
+  stranded = outcomes.count(outcome => outcome.route == :nobody)
+  exact = exact_cents_for("nobody", plan, cents, dead)
   expect (F64(payout.unassigned().units) - exact).abs() <= F64(stranded)
 }
 

@@ -5,29 +5,37 @@ import ./plan {
 }
 import ./portions {
   Portion, divided_by, portions_across, portions_among, portions_down, portions_for_backups,
-  portions_for_contingents, portions_of, scaled_by,
+  portions_for_contingents, portions_of, portions_of_excess, scaled_by,
 }
 
 part proofs/payout
 
 pub data Payment { to: PersonId, name: Text, amount: Money }
 
-// What became of one share.
+// What became of one share, once it was cut down to any limit, or of the excess that was cut off.
 pub data Outcome { amount: Money, route: Route, payments: List<Payment>, unassigned: Money }
 
-// One scenario. It has an outcome for each of the plan's shares, in the same order.
+const no_excess = Outcome { amount: 0, route: :kept, payments: [], unassigned: 0 }
+
+// One scenario. It has an outcome and an excess for each of the plan's shares, in the same order.
 pub type Payout {
   pub readonly sample: Money,
   pub readonly dead: List<PersonId>,
   pub readonly outcomes: List<Outcome>,
+  pub readonly excesses: List<Outcome>,
 }
   // The payments and the unassigned remainder add up to the sample, to the cent.
   claim @outcomes.sum(outcome => cents_in(outcome.payments))
       + @outcomes.sum(outcome => outcome.unassigned.units)
+      + @excesses.sum(excess => cents_in(excess.payments))
+      + @excesses.sum(excess => excess.unassigned.units)
     == @sample.units
   // Nobody who is crossed out is paid, and no figure is negative to make the sum come out.
   claim every outcome in @outcomes {
     go_to_the_living(outcome.payments, @dead) and outcome.unassigned >= 0
+  }
+  claim every excess in @excesses {
+    go_to_the_living(excess.payments, @dead) and excess.unassigned >= 0
   }
 
 pub spec fn cents_in(payments: [Payment]) -> Int { payments.sum(payment => payment.amount.units) }
@@ -55,16 +63,30 @@ spec fn pays_portion(payment: Payment, amount: Money, portion: Portion) -> Bool 
 pub fn pay_out(plan: Plan, sample: Money, dead: [PersonId]) -> Payout {
   require sample >= 0
   claim result.sample == sample and result.dead == dead
-  claim result.outcomes.size == plan.shares.size
+  claim result.outcomes.size == plan.shares.size and result.excesses.size == plan.shares.size
   claim every at, outcome in result.outcomes {
     follows_route(outcome, plan.route(plan.shares[at], dead))
   }
 
-  // Each share is worth its percentage, and a living beneficiary never loses any of it.
+  // Each share is worth its percentage. Not even an odd cent of it, or of its excess, depends on
+  // who has died.
+  spec worths = share_amounts(plan, sample)
   claim every at, share in plan.shares {
-    is_within_a_cent(result.outcomes[at].amount, sample, share.percent.units, 100_00)
+    is_within_a_cent(worths[at], sample, share.percent.units, 100_00)
   }
 
+  claim every at, share in plan.shares {
+    is_cut_at_limit(share, worths[at], result.outcomes[at], result.excesses[at])
+  }
+
+  // What's left of a share is never more than its limit, whoever receives it.
+  claim every at, outcome in result.outcomes {
+    if plan.shares[at].limit is some(limit) {
+      cents_in(outcome.payments) + outcome.unassigned.units <= limit.units
+    }
+  }
+
+  // A living beneficiary never loses any of what's left.
   claim every at, share in plan.shares {
     stays_if_living(result.outcomes[at], share.beneficiary, dead)
   }
@@ -74,8 +96,9 @@ pub fn pay_out(plan: Plan, sample: Money, dead: [PersonId]) -> Payout {
     every payment in outcome.payments { plan.names(payment.to) }
   }
 
-  // Not even an odd cent of a share depends on who has died.
-  claim result.outcomes.map(outcome => outcome.amount) == share_amounts(plan, sample)
+  claim every excess in result.excesses {
+    every payment in excess.payments { plan.names(payment.to) }
+  }
 
   // Each share goes to just the people who are due it, and each has their fraction of it.
   claim every at, outcome in result.outcomes {
@@ -86,31 +109,73 @@ pub fn pay_out(plan: Plan, sample: Money, dead: [PersonId]) -> Payout {
     disinherits_nobody(result.outcomes[at], plan, share, dead)
   }
 
+  claim every excess in result.excesses {
+    follows_excess_rule(excess, plan, dead) and suits_the_unlimited(excess, plan, dead)
+  }
+
   // Nothing is unassigned while any contingent counts.
   claim if plan.has_contingent_who_counts(dead) {
-    every outcome in result.outcomes { outcome.unassigned == 0 }
+    (every outcome in result.outcomes { outcome.unassigned == 0 })
+      and every excess in result.excesses { excess.unassigned == 0 }
   }
 
   claim every outcome in result.outcomes {
     if outcome.route == :contingents { suit_the_contingents(outcome.payments, plan, dead) }
   }
 
-  // Each share is settled by itself.
+  // Each share and each excess is settled by itself.
   claim every at, outcome in result.outcomes {
     settle(plan, plan.shares[at], outcome.amount, dead) returns _
       and outcome == settle(plan, plan.shares[at], outcome.amount, dead)
   }
 
+  claim every excess in result.excesses {
+    settle_excess(plan, excess.amount, dead) returns _
+      and excess == settle_excess(plan, excess.amount, dead)
+  }
+
   amounts = share_amounts(plan, sample)
-  var outcomes = List<Outcome>()
-  for at, share in plan.shares { outcomes.push(settle(plan, share, amounts[at], dead)) }
-  Payout { sample, dead, outcomes }
+  var outcomes = List<Outcome>(), excesses = List<Outcome>()
+  for at, share in plan.shares {
+    left: Money = if share.limit is some(limit) { min(amounts[at], limit) } else { amounts[at] }
+    outcomes.push(settle(plan, share, left, dead))
+    excesses.push(settle_excess(plan, amounts[at] - left, dead))
+  }
+
+  Payout { sample, dead, outcomes, excesses }
 }
 
 fn share_amounts(plan: Plan, sample: Money) -> List<Money> {
   proved require sample >= 0
 
   divide(sample, plan.shares.map(share => share.percent.units))
+}
+
+spec fn is_cut_at_limit(share: Share, worth: Money, left: Outcome, excess: Outcome) -> Bool {
+  if share.limit is some(limit) and worth > limit {
+    left.amount == limit and excess.amount.units == worth.units - limit.units
+  } else {
+    left.amount == worth and excess.amount == 0
+  }
+}
+
+spec fn follows_excess_rule(excess: Outcome, plan: Plan, dead: [PersonId]) -> Bool {
+  if excess.amount == 0 { return excess.payments.is_empty() and excess.unassigned == 0 }
+  follows_route(excess, plan.excess_route(dead))
+    and pay_portions(excess.payments, excess.amount, portions_of_excess(plan, dead))
+}
+
+// The harm, said without the portions. While a beneficiary with no limit lives, no excess passes
+// them over, is stranded, or reaches anyone but such a beneficiary.
+spec fn suits_the_unlimited(excess: Outcome, plan: Plan, dead: [PersonId]) -> Bool {
+  unlimited = plan.shares.filter(share => share.limit is none).map(share => share.beneficiary)
+  if excess.amount > 0 and any person in unlimited { not dead.has(person.id) } {
+    excess.unassigned == 0
+      and reach_the_living(excess.payments, unlimited, dead)
+      and every payment in excess.payments {
+        any person in unlimited { person.id == payment.to }
+      }
+  }
 }
 
 // A share is unassigned only if it has nobody to go to, and then all of it is.
@@ -179,6 +244,25 @@ fn settle(plan: Plan, share: Share, amount: Money, dead: [PersonId]) -> Outcome 
   Outcome { amount, route, payments, unassigned: if route == :nobody { amount } else { 0 } }
 }
 
+fn settle_excess(plan: Plan, amount: Money, dead: [PersonId]) -> Outcome {
+  proved require amount >= 0
+  claim cents_in(result.payments) + result.unassigned.units == amount.units
+  claim go_to_the_living(result.payments, dead) and result.unassigned >= 0
+  claim result.amount == amount and follows_excess_rule(result, plan, dead)
+  claim suits_the_unlimited(result, plan, dead)
+  claim every payment in result.payments { plan.names(payment.to) }
+
+  if amount == 0 { return no_excess }
+  route = plan.excess_route(dead)
+  payments: List<Payment> = match route {
+    :across => pay_by_percentages(plan.surviving_unlimited_shares(dead), amount)
+    :contingents => pay_contingents(plan, amount, dead)
+    else => []
+  }
+
+  Outcome { amount, route, payments, unassigned: if route == :nobody { amount } else { 0 } }
+}
+
 // Pays a person if they're living. Otherwise each child whose line survives gets an equal part,
 // which passes on in the same way.
 fn pay_line(person: Person, amount: Money, dead: [PersonId]) -> List<Payment> {
@@ -213,9 +297,14 @@ fn pay_across(plan: Plan, amount: Money, dead: [PersonId]) -> List<Payment> {
   claim pay_portions(result, amount, portions_across(plan, dead))
   claim reach_the_living(result, plan.shares.map(other => other.beneficiary), dead)
 
-  others = plan.surviving_shares(dead)
-  parts = divide(amount, others.map(other => other.percent.units))
-  pay_each(others.map(other => other.beneficiary), parts)
+  pay_by_percentages(plan.surviving_shares(dead), amount)
+}
+
+fn pay_by_percentages(shares: [Share], amount: Money) -> List<Payment> {
+  proved require amount >= 0 and not shares.is_empty()
+
+  parts = divide(amount, shares.map(share => share.percent.units))
+  pay_each(shares.map(share => share.beneficiary), parts)
 }
 
 fn pay_backups(share: Share, amount: Money, dead: [PersonId]) -> List<Payment> {
@@ -277,28 +366,38 @@ pub fn Outcome.paid_to(self, id: PersonId) -> Money {
   @payments.sum(payment => if payment.to == id { payment.amount } else { 0 })
 }
 
+// What the share at a position was worth, before any limit.
+pub fn Payout.worth(self, at: Int) -> Money { @outcomes[at].amount + @excesses[at].amount }
+
 pub fn Payout.paid_to(self, id: PersonId) -> Money {
-  claim result.units == @outcomes.sum(outcome => cents_to(id, outcome.payments))
+  claim result.units
+    == @outcomes.sum(outcome => cents_to(id, outcome.payments))
+      + @excesses.sum(excess => cents_to(id, excess.payments))
   claim if @dead.has(id) { result == 0 }
 
-  @outcomes.sum(outcome => outcome.paid_to(id))
+  @outcomes.sum(outcome => outcome.paid_to(id)) + @excesses.sum(excess => excess.paid_to(id))
 }
 
 pub fn Payout.unassigned(self) -> Money {
-  claim result.units == @sample.units - @outcomes.sum(outcome => cents_in(outcome.payments))
+  claim result.units
+    == @sample.units
+      - @outcomes.sum(outcome => cents_in(outcome.payments))
+      - @excesses.sum(excess => cents_in(excess.payments))
 
-  @outcomes.sum(outcome => outcome.unassigned)
+  @outcomes.sum(outcome => outcome.unassigned) + @excesses.sum(excess => excess.unassigned)
 }
 
 // The page says that the payments stay the same while every beneficiary is living.
 pub proof fn only_a_beneficiarys_death_moves_money(plan: Plan, sample: Money, dead: [PersonId]) {
   require sample >= 0 and every share in plan.shares { not dead.has(share.beneficiary.id) }
   claim if pay_out(plan, sample, dead) returns payout and pay_out(plan, sample, []) returns usual {
-    every at, outcome in payout.outcomes { outcome == usual.outcomes[at] }
+    (every at, outcome in payout.outcomes { outcome == usual.outcomes[at] })
+      and every at, excess in payout.excesses { excess == usual.excesses[at] }
   }
 }
 
-// Naming contingents changes nothing about a share, unless all of it would have been unassigned.
+// Naming contingents changes nothing about a share or an excess, unless all of it would have been
+// unassigned.
 pub proof fn contingents_take_only_what_was_unassigned(
   plan: Plan,
   without: Plan,
@@ -311,6 +410,14 @@ pub proof fn contingents_take_only_what_was_unassigned(
     every at, before in usual.outcomes {
       payout.outcomes[at] == before
         or (before.payments.is_empty() and before.unassigned == payout.outcomes[at].amount)
+    }
+  }
+
+  claim if pay_out(plan, sample, dead) returns payout
+      and pay_out(without, sample, dead) returns usual {
+    every at, before in usual.excesses {
+      payout.excesses[at] == before
+        or (before.payments.is_empty() and before.unassigned == payout.excesses[at].amount)
     }
   }
 }

@@ -1,4 +1,6 @@
-import ./families { contingent, person, share, three_families, wife_or_else_children }
+import ./families {
+  contingent, mother_with_a_limit, person, share, three_families, wife_or_else_children,
+}
 import ./statement { Statement }
 
 // Lists what $1,000 pays each person in the three families, leaving out those who get nothing.
@@ -101,4 +103,51 @@ test "a share is divided among the contingents in one step" {
 
   // Setting Bo's three cents aside first, and then dividing those, would give Cy both odd cents.
   expect paid_under(plan, ["Ann", "Bo"], sample: 0.06) == "Cy 0.03, Di 0.03"
+}
+
+test "a share is cut down to its limit, and the excess goes to those who have none" {
+  plan = mother_with_a_limit()
+  expect paid_under(plan, []) == "Mae 50000.00, Al 281250.00, Bo 168750.00"
+  expect paid_under(plan, [], sample: 100_000) == "Mae 20000.00, Al 50000.00, Bo 30000.00"
+  expect paid_under(plan, [], sample: 250_000) == "Mae 50000.00, Al 125000.00, Bo 75000.00"
+  expect paid_under(plan, [], sample: 250_000.05) == "Mae 50000.00, Al 125000.04, Bo 75000.01"
+}
+
+test "only what's left of a share passes down, and no child takes a part of an excess" {
+  plan = mother_with_a_limit()
+  expect paid_under(plan, ["Mae"]) == "Sam 50000.00, Al 281250.00, Bo 168750.00"
+  expect paid_under(plan, ["Al"]) == "Mae 50000.00, Cy 125000.00, Di 125000.00, Bo 200000.00"
+}
+
+test "a beneficiary may receive more than their limit from another share" {
+  expect paid_under(mother_with_a_limit(), ["Bo"]) == "Mae 92857.14, Al 407142.86"
+}
+
+test "each excess is rounded by itself, and a tie goes to the earlier" {
+  plan = Plan {
+    shares: [
+      share(person("Ann"), 25, :across, limit: 10),
+      share(person("Ben"), 25, :across, limit: 20),
+      share(person("Cy"), 25, :across),
+      share(person("Di"), 25, :across),
+    ],
+  }
+
+  expect paid_under(plan, [], sample: 100.04) == "Ann 10.00, Ben 20.00, Cy 35.03, Di 35.01"
+
+  // Ben is under his limit here, and still takes none of Ann's excess.
+  expect paid_under(plan, [], sample: 60) == "Ann 10.00, Ben 15.00, Cy 17.50, Di 17.50"
+}
+
+test "an excess that no beneficiary can take goes to the contingents, or else is unassigned" {
+  plan = Plan { ..mother_with_a_limit(), contingents: [contingent(person("Zoe"), 100, :across)] }
+  others = "Mae 200000.00, Cy 125000.00, Di 125000.00"
+  expect paid_under(plan, ["Al", "Bo"]) == "{others}, Zoe 50000.00"
+  expect paid_under(plan, ["Al", "Bo", "Zoe"]) == "{others}, unassigned 50000.00"
+  expect paid_under(mother_with_a_limit(), ["Al", "Bo"]) == "{others}, unassigned 50000.00"
+}
+
+test "as a contingent, a beneficiary has no limit, even on their own excess" {
+  plan = Plan { ..mother_with_a_limit(), contingents: [contingent(person("Mae"), 100, :across)] }
+  expect paid_under(plan, ["Al", "Bo"]) == "Mae 250000.00, Cy 125000.00, Di 125000.00"
 }

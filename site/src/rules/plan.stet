@@ -1,6 +1,6 @@
 // A finished designation, and the way that each of its shares goes when people die.
 import json { Json }
-import ./money { Percent }
+import ./money { Percent, Sample }
 
 // Someone who is named in several places has the same id in each.
 pub type PersonId = Text
@@ -12,10 +12,14 @@ pub type Lapse is Json = down | across | backups
 
 pub type SharePercent = Percent where 0 < it <= 100
 
+// The most that a share can be worth. Anything over that is its excess.
+pub type Limit = Sample
+
 pub data Share {
   beneficiary: Person,
   relationship: Text = "",
   percent: SharePercent,
+  limit: Limit? = none,
   lapse: Lapse,
   backups: List<Person> = [],
 }
@@ -33,10 +37,11 @@ pub data Contingent {
 
 pub data Plan { shares: List<Share>, contingents: List<Contingent> = [] }
   where shares.sum(share => share.percent.units) == 100_00
+    and shares.any(share => share.limit is none)
     and (contingents.is_empty()
       or contingents.sum(contingent => contingent.percent.units) == 100_00)
 
-// The way that a share actually goes, once it's known who has died.
+// The way that a share or an excess actually goes, once it's known who has died.
 pub type Route = kept | down | across | backups | contingents | nobody
 
 // A person, and everyone who is descended from them.
@@ -64,6 +69,11 @@ pub fn surviving_lines(parent: Person, dead: [PersonId]) -> List<Person> {
 
 pub fn Plan.surviving_shares(self, dead: [PersonId]) -> List<Share> {
   @shares.filter(share => not dead.has(share.beneficiary.id))
+}
+
+// The beneficiaries of these shares divide any excess.
+pub fn Plan.surviving_unlimited_shares(self, dead: [PersonId]) -> List<Share> {
+  @shares.filter(share => share.limit is none and not dead.has(share.beneficiary.id))
 }
 
 pub fn Share.surviving_backups(self, dead: [PersonId]) -> List<Person> {
@@ -127,6 +137,22 @@ pub fn Plan.route(self, share: Share, dead: [PersonId]) -> Route {
     _ if not @counting_contingents(dead).is_empty() => :contingents
     else => :nobody
   }
+}
+
+pub spec fn Plan.can_pass_excess(self, dead: [PersonId]) -> Bool {
+  any share in @shares { share.limit is none and not dead.has(share.beneficiary.id) }
+}
+
+// An excess passes across to the beneficiaries who have no limit. It can't return to its share, so
+// if they've all died, only the contingents are left.
+pub fn Plan.excess_route(self, dead: [PersonId]) -> Route {
+  claim (result == :across) == @can_pass_excess(dead)
+  claim if not @can_pass_excess(dead) {
+    result == if @has_contingent_who_counts(dead) { :contingents } else { :nobody }
+  }
+
+  if not @surviving_unlimited_shares(dead).is_empty() { return :across }
+  if @counting_contingents(dead).is_empty() { :nobody } else { :contingents }
 }
 
 // Crosses someone out, or brings them back if they're crossed out already.

@@ -19,6 +19,14 @@ pub spec fn portions_of(plan: Plan, share: Share, dead: [PersonId]) -> [Portion]
   }
 }
 
+// The living beneficiaries who have no limit divide an excess by their percentages.
+pub spec fn portions_of_excess(plan: Plan, dead: [PersonId]) -> [Portion] {
+  if not plan.can_pass_excess(dead) { return portions_for_contingents(plan, dead) }
+  living = plan.shares.filter(share => share.limit is none and not dead.has(share.beneficiary.id))
+  whole = living.sum(share => share.percent.units)
+  living.map(share => Portion { to: share.beneficiary, weight: share.percent.units, whole })
+}
+
 // Each child whose line survives counts for an equal part, which passes down in the same way.
 pub spec fn portions_down(person: Person, dead: [PersonId]) -> [Portion] {
   claim every portion in result { portion.weight == 1 }

@@ -24,7 +24,9 @@ pub type Statement {
   }
   // A row has all that's paid to its person, who has no other.
   claim every row in @rows {
-    row.amount.units == @payout.outcomes.sum(outcome => cents_to(row.member.id, outcome.payments))
+    row.amount.units
+      == @payout.outcomes.sum(outcome => cents_to(row.member.id, outcome.payments))
+        + @payout.excesses.sum(excess => cents_to(row.member.id, excess.payments))
   }
   claim @rows.all_distinct(row => row.member.id)
 
@@ -45,7 +47,7 @@ pub fn Statement.new(plan: Plan, sample: Money, dead: [PersonId]) -> Statement {
     is_dead: dead.has(member.id),
   })
 
-  proof rows_hold_every_outcome(rows, payout.outcomes)
+  proof rows_hold_every_outcome(rows, payout.outcomes + payout.excesses)
   paid = rows.sum(row => row.amount)
   unassigned = payout.unassigned()
   Statement { payout, rows, paid, unassigned }
