@@ -6,6 +6,7 @@ pub fn field_id(field: Field) -> HtmlName {
   match field {
     :name(id) => "name-{id}"
     :percent(id) => "percent-{id}"
+    :limit(id) => "limit-{id}"
     :lapse(id) => "lapse-{id}"
     :whole_form => "add-beneficiary"
   }

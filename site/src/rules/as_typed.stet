@@ -2,7 +2,7 @@
 // entries for itself. It shares only the reading of one field with the code.
 import ./family { id_for, is_named, printed }
 import ./form { Entry, Form }
-import ./money { read_percent }
+import ./money { read_percent, read_sample }
 import ./plan { Contingent, Person, PersonId, Plan, Share }
 
 // There's a share for each beneficiary's card, in the same order, and no other. The same goes for
@@ -22,11 +22,17 @@ pub spec fn keeps_card(share: Share, card: Entry, form: Form) -> Bool {
     and share.relationship == printed(terms.relationship)
     and read_percent(terms.percent) is some(percent)
     and share.percent == percent
+    and keeps_limit(share, terms.limit)
     and terms.lapse == some(share.lapse)
     and keeps_backups(share.backups, card, form)
     and every person in people_in(share.beneficiary) {
       keeps_name(person.id, person.name, form) and keeps_children(person, form)
     }
+}
+
+// Only a blank means that there's no limit.
+spec fn keeps_limit(share: Share, typed: Str) -> Bool {
+  if share.limit is some(limit) { read_sample(typed) == some(limit) } else { typed.is_blank() }
 }
 
 pub spec fn keeps_contingents(contingents: [Contingent], form: Form) -> Bool {

@@ -4,12 +4,12 @@ import ./as_typed {
 }
 import ./family { Family, id_for, is_named, printed }
 import ./form { Entry, EntryId, Form, Tier, choices_for }
-import ./money { percent_text, read_percent }
+import ./money { dollars, largest_sample, percent_text, read_percent, read_sample }
 import ./names { could_be_a_name, letters_of }
 import ./plan { Contingent, Person, Plan, Share }
 
 // The part of the form where a problem can be put right.
-pub type Field = name(EntryId) | percent(EntryId) | lapse(EntryId) | whole_form
+pub type Field = name(EntryId) | percent(EntryId) | limit(EntryId) | lapse(EntryId) | whole_form
 
 // A blank is something that hasn't been filled in yet, which isn't shown as a mistake.
 pub data Problem { field: Field, message: Text, is_blank: Bool = false }
@@ -39,6 +39,7 @@ pub fn problems(form: Form) -> List<Problem> {
     if total_problem(form, tier) is some(problem) { found.push(problem) }
   }
 
+  if limits_problem(form) is some(problem) { found.push(problem) }
   found
 }
 
@@ -84,7 +85,9 @@ spec fn has_first_spelling(entry: Entry, family: Family) -> Bool {
 
 spec fn lacks_terms(entry: Entry) -> Bool {
   match entry.role {
-    :beneficiary(terms) => read_percent(terms.percent) is none or terms.lapse is none
+    :beneficiary(terms) => read_percent(terms.percent) is none
+      or terms.lapse is none
+      or (not terms.limit.is_blank() and read_sample(terms.limit) is none)
     :contingent(terms) =>
       read_percent(terms.percent) is none or terms.lapse is none | some(:backups)
     else => false
@@ -101,6 +104,7 @@ fn share_from(form: Form, family: Family, card: Entry) -> Share? {
     beneficiary: family.person(id_for(card.name)),
     relationship: printed(terms.relationship),
     percent: try card.percent(),
+    limit: read_sample(terms.limit),
     lapse: try terms.lapse,
     backups: backups_from(form, family, card),
   }
@@ -230,6 +234,12 @@ fn terms_problems(form: Form, entry: Entry) -> List<Problem> {
     found.push(Problem { field: :percent(entry.id), message, is_blank: terms.percent.is_blank() })
   }
 
+  if entry.has_limit() and read_sample(terms.limit) is none {
+    amounts = "from $0.01 to {dollars(largest_sample)}, with at most two decimals"
+    message = "Give {who} a limit {amounts}, or leave “At most” blank."
+    found.push(Problem { field: :limit(entry.id), message })
+  }
+
   if not choices_for(tier).any(choice => terms.lapse == choice) {
     message = "Choose where the share goes if {who} dies first."
     found.push(Problem { field: :lapse(entry.id), message, is_blank: true })
@@ -254,4 +264,12 @@ fn total_problem(form: Form, tier: Tier) -> Problem? {
 
   shares = if tier == :beneficiary { "The shares" } else { "The contingents' shares" }
   Problem { field: :whole_form, message: "{shares} total {percent_text(total)}. {cure}" }
+}
+
+fn limits_problem(form: Form) -> Problem? {
+  cards = form.cards(:beneficiary)
+  if cards.is_empty() or not cards.all(card => card.has_limit()) { return none }
+  message =
+    "Every beneficiary has a limit. Leave “At most” blank for at least one, to receive any excess."
+  Problem { field: :whole_form, message }
 }

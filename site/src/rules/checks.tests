@@ -3,7 +3,7 @@ import ./drawn { cast, drawn_form }
 import ./example { example_form }
 import ./form { Role, Terms }
 import ./gaps { gaps_in }
-import ./lees { entry_for, wendys_form }
+import ./lees { entry_for, maes_form, wendys_form }
 import ./payout { pay_out }
 import ./plan { Lapse }
 import ./roster { roster }
@@ -270,4 +270,33 @@ test "beneficiaries who are also the contingents are the same people, with the s
   payout = pay_out(plan, 500_000, ["bo lee"])
   expect payout.paid_to("al lee") == 357_142.86 and payout.paid_to("flo lee") == 142_857.14
   expect pay_out(plan, 500_000, ["al lee", "bo lee", "flo lee"]).paid_to("cy lee") == 500_000
+}
+
+test "a limit is read as the sample is, and a blank is no limit" {
+  for typed in ["50000", "$50,000.00", " 50,000 "] {
+    expect finished_plan(maes_form(limit: typed)).shares[0].limit == 50_000
+  }
+
+  for typed in ["", "  "] {
+    expect finished_plan(maes_form(limit: typed)).shares[0].limit is none
+  }
+}
+
+test "a limit that can't be read is a mistake, and is never taken for no limit" {
+  form = maes_form(limit: each("0", "-5", "50k", "50.000", "$", "12,50", "1,000,000,000"))
+  expect messages(form) == [
+    "Give Mae Lee a limit from $0.01 to $999,999,999.99, with at most two decimals, or leave “At most” blank.",
+  ]
+  expect problems(form)[0].field == :limit(1) and plan_from(form) is none
+}
+
+test "one beneficiary has to have no limit, even if there are contingents" {
+  mistake =
+    "Every beneficiary has a limit. Leave “At most” blank for at least one, to receive any excess."
+  expect messages(maes_form(als_limit: "1")).is_empty()
+  expect messages(maes_form(als_limit: "1", bos_limit: "1")) == [mistake]
+
+  var form = wendys_form()
+  form.change_terms(entry_for("Wendy Lee"), (edit terms) => terms.limit = "1")
+  expect messages(form) == [mistake]
 }

@@ -5,8 +5,14 @@ import ./plan { Lapse }
 
 pub type EntryId = Int
 
-// `lapse` has no default choice, since any default would cut somebody out unasked.
-pub data Terms is Json { relationship: Text = "", percent: Text = "", lapse: Lapse? = none }
+// `lapse` has no default choice, since any default would cut somebody out unasked. Only a
+// beneficiary's `limit` is read.
+pub data Terms is Json {
+  relationship: Text = "",
+  percent: Text = "",
+  limit: Text = "",
+  lapse: Lapse? = none,
+}
 
 pub type Role is Json =
   | beneficiary(Terms)
@@ -43,6 +49,9 @@ pub fn Entry.tier(self) -> Tier? {
 }
 
 pub fn Entry.percent(self) -> Percent? { read_percent((try @terms()).percent) }
+
+// Whether a limit has been typed, even one that can't be read.
+pub fn Entry.has_limit(self) -> Bool { @role is :beneficiary(terms) and not terms.limit.is_blank() }
 
 pub fn Entry.listed_under(self) -> EntryId? {
   match @role {

@@ -1,4 +1,4 @@
-// A form with contingents, for tests of the rules and of the page.
+// A form with contingents and one with a limit, for tests of the rules and of the page.
 import ./form { EntryId, Form, Terms }
 
 // All goes to Wendy, or else to Al and Bo. Al's part passes down, and Bo's passes across.
@@ -22,4 +22,18 @@ pub fn wendys_form() -> Form {
 pub fn entry_for(name: Str) -> EntryId {
   wendys_form().entries.first_where(entry => entry.name == name)?.id
     else panic("{name} isn't on the form")
+}
+
+// Mae's 20% has a limit. Her share and Al's pass down, and Bo's passes across.
+pub fn maes_form(limit: Str = "50,000", als_limit: Str = "", bos_limit: Str = "") -> Form {
+  var form = Form()
+  mae = form.add(:beneficiary(Terms { percent: "20", limit, lapse: :down }), name: "Mae Lee")
+  form.add(:child_of(mae), name: "Sam Lee")
+
+  al = form.add(:beneficiary(Terms { percent: "50", limit: als_limit, lapse: :down }), name: "Al Lee")
+  form.add(:child_of(al), name: "Cy Lee")
+  form.add(:child_of(al), name: "Di Lee")
+
+  form.add(:beneficiary(Terms { percent: "30", limit: bos_limit, lapse: :across }), name: "Bo Lee")
+  form
 }
