@@ -7,9 +7,9 @@ import ./rules/checks
 import ./rules/example { example_form }
 import ./rules/family { Family }
 import ./rules/form { EntryId, Form, Role, Tier }
-import ./rules/gaps { gaps_in }
+import ./rules/gaps { Gap, gaps_in }
 import ./rules/money { Sample }
-import ./rules/plan { Lapse, PersonId, Share }
+import ./rules/plan { Lapse, PersonId }
 import ./rules/signature { Designation, SignedCopy, Signer }
 
 const storage_key = "beneficiaries"
@@ -105,7 +105,7 @@ pub fn cross_out_only(dead: [PersonId]) { @crossed_out = dead }
 
 pub fn set_signer(signer: Signer) { @papers.change(it => it.signer = signer) }
 
-pub fn sign(accepted: [Share]) {
+pub fn sign(accepted: [Gap]) {
   designation = @draft else return
   today = locale.local_date(Clock.now()) else panic("the browser knows its own time zone")
   kept = signature.sign(designation, accepted, today).copy_to_keep(@form)

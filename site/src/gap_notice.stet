@@ -3,9 +3,9 @@ import icons { Icon }
 import ./rules/consequences { gap_warning }
 import ./desk
 import ./rules/family { id_for }
-import ./rules/plan { Share }
+import ./rules/gaps { Gap }
 
-pub view GapNotice(gap: Share, children: view()) {
+pub view GapNotice(gap: Gap, children: view()) {
   plan = desk.plan else return
 
   <div class="gap">
@@ -27,11 +27,15 @@ pub view GapNotice(gap: Share, children: view()) {
   </div>
 }
 
-pub view FixLink(gap: Share) {
-  entry = desk.form.cards(:beneficiary).first_where(it => id_for(it.name) == gap.beneficiary.id)
+pub view FixLink(gap: Gap) {
+  entry = desk.form.cards(:beneficiary)
+      .first_where(it => id_for(it.name) == gap.share.beneficiary.id)
     else return
 
-  <a href="/name#card-{entry.id}" aria-label="Name someone for {gap.beneficiary.name}'s share">
-    "Name someone"
+  // A child or a backup wouldn't take an excess.
+  remedy = if gap.stranded == :share { "Name someone" } else { "Go to the limit" }
+
+  <a href="/name#card-{entry.id}" aria-label="{remedy} for {gap.share.beneficiary.name}'s share">
+    {remedy}
   </a>
 }

@@ -13,6 +13,9 @@ import ./relatives { Relatives }
 pub view Card(entry: Entry) {
   live position = desk.form.position_of(entry)
   live who = full_title_of(desk.form, entry)
+  live gaps = desk.gaps.filter(
+    gap => entry.tier() == :beneficiary and gap.share.beneficiary.id == id_for(entry.name)
+  )
 
   (some(tier), some(terms)) = (entry.tier(), entry.terms()) else return
   place = place_of(desk.form, entry)
@@ -70,11 +73,8 @@ pub view Card(entry: Entry) {
     <Mistake field={:percent(entry.id)}/>
     <LapseChoice id={entry.id} tier={tier} who={@who} chosen={terms.lapse}/>
     <Relatives entry={entry} who={@who} lapse={terms.lapse}/>
-    if tier == :beneficiary
-        and desk.gaps.first_where(share => share.beneficiary.id == id_for(entry.name))
-          is some(gap) {
-      <GapNotice gap={gap}/>
-    } else if goes_straight_to_contingents(entry) {
+    for gap in @gaps key gap.stranded { <GapNotice gap={gap}/> }
+    if goes_straight_to_contingents(entry) and not @gaps.any(gap => gap.stranded == :share) {
       <p class="alert">
         "No backup is named, so if {@who} dies first, this share goes straight to the contingents."
       </p>

@@ -4,6 +4,7 @@ import ../desk
 import ../rules/checks { title_of }
 import ../rules/consequences { series }
 import ../rules/form { Tier }
+import ../rules/gaps { Stranded }
 import ../rules/money { percent_text }
 import ../tints { card_tint }
 import ./fields { focus_field }
@@ -49,9 +50,11 @@ view Shares(tier: Tier) {
 }
 
 view Onward() {
-  if not desk.gaps.is_empty() {
-    owners = series(desk.gaps.map(gap => "{gap.beneficiary.name}'s"), last_link: "or")
-    <p class="danger">"One death could leave {owners} share without a recipient."</p>
+  for stranded in Stranded.all {
+    found = desk.gaps.filter(gap => gap.stranded == stranded)
+    if found.is_empty() { continue }
+    owners = series(found.map(gap => "{gap.share.beneficiary.name}'s"), last_link: "or")
+    <p class="danger">"One death could leave {owners} {stranded.name} without a recipient."</p>
   }
   <a class="button primary" href="/review">
     "See who would receive what"<Icon name={icons.arrow_right}/>

@@ -192,7 +192,7 @@ test "a new row is refused just if it's a repeat, or someone's own backup or des
 fn finished_plan(form: Form) -> Plan { plan_from(form) else panic("the form is complete") }
 
 fn gap_names(form: Form) -> List<Text> {
-  gaps_in(finished_plan(form)).map(gap => gap.beneficiary.name)
+  gaps_in(finished_plan(form)).map(gap => gap.share.beneficiary.name)
 }
 
 test "a new contingent's blanks are listed, but not as mistakes" {

@@ -1,4 +1,5 @@
 // Tells what happened in a scenario in plain sentences, and tries each single death.
+import ./gaps { Gap }
 import ./money { Money, dollars, percent_text }
 import ./payout { Outcome, Payout, pay_out }
 import ./plan { Person, PersonId, Plan, Share }
@@ -40,9 +41,18 @@ pub fn explain(plan: Plan, payout: Payout) -> List<Text> {
   explained
 }
 
-pub fn gap_warning(plan: Plan, gap: Share) -> Text {
-  stranded = "{percent_text(gap.percent)} of the payment has no recipient"
-  "If {gap.beneficiary.name} dies first, {stranded}, because {why_stranded(plan, gap)}."
+pub fn gap_warning(plan: Plan, gap: Gap) -> Text {
+  share = gap.share
+  (stranded, why) = match gap.stranded {
+    :share => (
+      "{percent_text(share.percent)} of the payment",
+      why_stranded(plan, why_it_found_nobody(share)),
+    )
+    :excess =>
+      ("any excess over {limit_text(share)}", why_stranded(plan, [no_unlimited_beneficiary]))
+  }
+
+  "If {gap.death_of.name} dies first, {stranded} has no recipient, because {why}."
 }
 
 // Joins words as a sentence does, as in "Ann, Bob and Cat".
@@ -65,12 +75,19 @@ fn fate_of(plan: Plan, share: Share, outcome: Outcome) -> Text? {
     :backups if share.lapse == :backups => "goes to {backups}: {paid}"
     :backups => "has nobody to pass {share.lapse.name} to, so it goes to {backups}: {paid}"
     :contingents => "goes to {contingents}, because {series(why_it_found_nobody(share))}: {paid}"
-    :nobody => "is left without a recipient, because {why_stranded(plan, share)}"
+    :nobody =>
+      "is left without a recipient, because {why_stranded(plan, why_it_found_nobody(share))}"
   }
 }
 
-fn why_stranded(plan: Plan, share: Share) -> Text {
-  var reasons = why_it_found_nobody(share)
+const no_unlimited_beneficiary = "no beneficiary without a limit is living"
+
+fn limit_text(share: Share) -> Text {
+  limit = share.limit else panic("only a share with a limit has an excess")
+  "{share.beneficiary.name}'s limit of {dollars(limit)}"
+}
+
+fn why_stranded(plan: Plan, take reasons: List<Text>) -> Text {
   if not plan.contingents.is_empty() {
     reasons.push("no contingent is living or has anyone to take their place")
   }

@@ -1,8 +1,10 @@
-import ./families { contingent, person, share, three_families, wife_or_else_children }
+import ./families {
+  contingent, mother_with_a_limit, person, share, three_families, wife_or_else_children,
+}
 import ./plan { Lapse }
 
 fn gap_names(shares: List<Share>) -> List<Text> {
-  gaps_in(Plan { shares }).map(gap => gap.beneficiary.name)
+  gaps_in(Plan { shares }).map(gap => gap.share.beneficiary.name)
 }
 
 test "a plan in which every share has somewhere to go has no gaps" {
@@ -42,5 +44,27 @@ test "being one's own contingent closes no gap, unless that part can pass down" 
     }
 
     expect gaps_in(plan).size == gaps
+  }
+}
+
+test "an excess isn't a gap while two beneficiaries have no limit" {
+  expect gaps_in(mother_with_a_limit()).is_empty()
+}
+
+test "if only one has no limit, each excess is a gap, until a contingent would outlive that one" {
+  shares: List<Share> = [
+    share(person("Ann"), 20, :down, limit: 50_000),
+    share(person("Bob"), 30, :backups, backups: [person("Hal")], limit: 999_999_999.99),
+    share(person("Cat", children: [person("Dee")]), 50, :down, backups: [person("Hal")]),
+  ]
+  for (reserve, expected) in [
+    ("", "Ann's share without Ann, Ann's excess without Cat, Bob's excess without Cat"),
+    ("Cat", "Ann's excess without Cat, Bob's excess without Cat"),
+    ("Ann", "Ann's share without Ann"),
+    ("Zoe", ""),
+  ] {
+    contingents = [contingent(person(reserve), 100, :across)].filter(_ => reserve != "")
+    gaps = gaps_in(Plan { shares, contingents })
+    expect gaps.map(gap => "{gap.title()} without {gap.death_of.name}").join(", ") == expected
   }
 }

@@ -30,7 +30,10 @@ pub fn maes_form(limit: Str = "50,000", als_limit: Str = "", bos_limit: Str = ""
   mae = form.add(:beneficiary(Terms { percent: "20", limit, lapse: :down }), name: "Mae Lee")
   form.add(:child_of(mae), name: "Sam Lee")
 
-  al = form.add(:beneficiary(Terms { percent: "50", limit: als_limit, lapse: :down }), name: "Al Lee")
+  al = form.add(
+    :beneficiary(Terms { percent: "50", limit: als_limit, lapse: :down }),
+    name: "Al Lee",
+  )
   form.add(:child_of(al), name: "Cy Lee")
   form.add(:child_of(al), name: "Di Lee")
 

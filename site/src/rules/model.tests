@@ -148,15 +148,22 @@ test "everyone gets their exact fraction, give or take the rounding" (
   expect (F64(payout.unassigned().units) - exact).abs() <= F64(stranded)
 }
 
-test "the gaps are the shares that the model strands after any one death" (
+test "the gaps are the shares and excesses that the model strands after any one death" (
   first: Sketch,
   rest: Few<Sketch>,
   reserves: Few<Sketch>,
 ) {
   plan = plan_of([first] + rest, reserves)
-  expect gaps_in(plan) == plan.shares.filter(
+  gaps = gaps_in(plan)
+  expect gaps.filter(gap => gap.stranded == :share).map(gap => gap.share) == plan.shares.filter(
     lapsed => Name.all.any(name => takers_of_share(plan, lapsed, ["{name.name}"])[0].0 == "nobody")
   )
+  for name in Name.all {
+    strands = takers_of_excess(plan, ["{name.name}"])[0].0 == "nobody"
+    theirs = gaps.filter(gap => gap.stranded == :excess and gap.death_of.id == name.name)
+    expect theirs.map(gap => gap.share)
+      == plan.shares.filter(it => strands and it.limit is not none)
+  }
 }
 
 test "the roster's rows and the remainder hold the whole sample" (

@@ -5,11 +5,11 @@ import ./as_typed { keeps_form }
 import ./checks { plan_from }
 import ./family { id_for }
 import ./form { Form }
-import ./gaps { gaps_in }
+import ./gaps { Gap, Stranded, gap_in, gaps_in, lists_excess }
 import ./money { Money, Sample }
 import ./names { could_be_a_name, letters_of }
 import ./payout { pay_out }
-import ./plan { PersonId, Plan, Share }
+import ./plan { PersonId, Plan }
 import ./roster { roster }
 
 pub data Signer is Json { name: Text = "", policy_number: Text = "" }
@@ -17,11 +17,11 @@ pub data Signer is Json { name: Text = "", policy_number: Text = "" }
 // Everything that the printed designation is made from.
 pub data Designation { plan: Plan, sample: Sample, signer: Signer }
 
-// A gap is accepted as a whole share, so accepting it doesn't carry over to a larger one.
+// A gap is accepted with its whole share, so accepting it doesn't carry over to a larger one.
 pub type Signature {
   pub readonly designation: Designation,
   pub readonly day: time.Date,
-  pub readonly accepted: List<Share>,
+  pub readonly accepted: List<Gap>,
 }
   claim every gap in gaps_in(@designation.plan) { @accepted.has(gap) }
 
@@ -32,12 +32,12 @@ pub data SignedCopy is Json {
   signer: Signer,
   day: time.Date,
   accepted: List<PersonId>,
+  accepted_excesses: List<PersonId> = [],
 }
 
 pub type Refusal = gap_not_accepted | no_name | signer_is_named
 
-pub fn sign(designation: Designation, accepted: [Share], day: time.Date) -> Signature
-    fails Refusal {
+pub fn sign(designation: Designation, accepted: [Gap], day: time.Date) -> Signature fails Refusal {
   claim if succeeds {
     result.designation == designation and result.accepted == accepted and result.day == day
   }
@@ -74,8 +74,26 @@ pub proof fn a_change_voids_the_signature(signature: Signature, form: Form) {
 }
 
 pub fn Signature.copy_to_keep(self, form: Form) -> SignedCopy {
-  accepted = gaps_in(@designation.plan).map(gap => gap.beneficiary.id)
-  SignedCopy { form, sample: @designation.sample, signer: @designation.signer, day: @day, accepted }
+  gaps = gaps_in(@designation.plan)
+  SignedCopy {
+    form,
+    sample: @designation.sample,
+    signer: @designation.signer,
+    day: @day,
+    accepted: owners_of(gaps, :share),
+    accepted_excesses: owners_of(gaps, :excess),
+  }
+}
+
+fn owners_of(gaps: [Gap], stranded: Stranded) -> List<PersonId> {
+  gaps.filter(gap => gap.stranded == stranded).map(gap => gap.share.beneficiary.id)
+}
+
+fn SignedCopy.lists(self, gap: Gap) -> Bool {
+  match gap.stranded {
+    :share => @accepted.has(gap.share.beneficiary.id)
+    :excess => @accepted_excesses.has(gap.share.beneficiary.id)
+  }
 }
 
 pub fn SignedCopy.signature(self) -> Signature? {
@@ -88,24 +106,36 @@ pub fn SignedCopy.signature(self) -> Signature? {
 
   // Reading a copy back accepts no gap that it doesn't list.
   claim if result is some(signature) {
-    every gap in signature.accepted { @accepted.has(gap.beneficiary.id) }
+    every gap in signature.accepted {
+      if gap.stranded == :share {
+        @accepted.has(gap.share.beneficiary.id)
+      } else {
+        @accepted_excesses.has(gap.share.beneficiary.id)
+      }
+    }
   }
 
   plan = try plan_from(@form)
-  accepted = plan.shares.filter(share => @accepted.has(share.beneficiary.id))
+  accepted = gaps_in(plan).filter(gap => @lists(gap))
   sign(Designation { plan, sample: @sample, signer: @signer }, accepted, @day) catch _ {
     return none
   }
 }
 
-// Under a signed form, no single death strands a cent of a share that the signer didn't accept.
+// Under a signed form, no single death strands a cent except through a gap that was accepted.
 pub proof fn no_death_surprises_the_signer(signature: Signature, amount: Money, id: PersonId) {
   require amount >= 0
 
   spec plan = signature.designation.plan
   claim if pay_out(plan, amount, [id]) returns payout {
     every at, outcome in payout.outcomes {
-      if outcome.unassigned != 0 { signature.accepted.has(plan.shares[at]) }
+      if outcome.unassigned != 0 { signature.accepted.has(gap_in(plan.shares[at])) }
+    }
+  }
+
+  claim if pay_out(plan, amount, [id]) returns payout {
+    every at, excess in payout.excesses {
+      if excess.unassigned != 0 { lists_excess(signature.accepted, plan.shares[at], id) }
     }
   }
 }

@@ -1,8 +1,9 @@
 import ./example { example_form }
 import ./families { person, share, three_families }
+import ./lees { maes_form }
 import ./plan { SharePercent }
 
-fn signed(plan: Plan, name: Str, accepted: [Share]) -> Signature {
+fn signed(plan: Plan, name: Str, accepted: [Gap]) -> Signature {
   day = time.Date.of(2027, 1, 8) else panic("that's a date")
   sign(Designation { plan, sample: 100, signer: Signer { name } }, accepted, day)
 }
@@ -13,9 +14,9 @@ fn two_gaps(first: SharePercent, second: SharePercent) -> Plan {
 
 test "every gap has to be accepted, as it now stands" {
   plan = two_gaps(10, 90)
-  expect signed(plan, "Zed", plan.shares).designation.plan == plan
-  expect signed(plan, "Zed", plan.shares[..1]) fails Refusal.gap_not_accepted
-  expect signed(two_gaps(20, 80), "Zed", plan.shares) fails Refusal.gap_not_accepted
+  expect signed(plan, "Zed", gaps_in(plan)).designation.plan == plan
+  expect signed(plan, "Zed", gaps_in(plan)[..1]) fails Refusal.gap_not_accepted
+  expect signed(two_gaps(20, 80), "Zed", gaps_in(plan)) fails Refusal.gap_not_accepted
 }
 
 test "the signer needs a name that nobody on the form has" {
@@ -35,4 +36,21 @@ test "a kept copy gives the signature back, but not once its acceptances have be
   kept = signature.copy_to_keep(example_form())
   expect kept.signature() == signature
   expect SignedCopy { ..kept, accepted: [] }.signature() is none
+}
+
+test "a share and its excess are accepted separately, and are kept so" {
+  var form = maes_form(bos_limit: "1")
+  form.change_terms(form.entries[0].id, (edit terms) => terms.lapse = :backups)
+  plan = plan_from(form) else panic("the form is complete")
+  gaps = gaps_in(plan)
+  expect gaps.map(gap => gap.title()) == ["Mae Lee's share", "Mae Lee's excess", "Bo Lee's excess"]
+  for unticked in gaps {
+    expect signed(plan, "Zed", gaps.filter(gap => gap != unticked)) fails Refusal.gap_not_accepted
+  }
+
+  signature = signed(plan, "Zed", gaps)
+  kept = signature.copy_to_keep(form)
+  expect kept.signature() == signature
+  expect SignedCopy { ..kept, accepted: [] }.signature() is none
+  expect SignedCopy { ..kept, accepted_excesses: [] }.signature() is none
 }

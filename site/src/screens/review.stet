@@ -100,13 +100,18 @@ view Verdict() {
     } else {
       <h2>"{desk.gaps.size.with_noun("gap", "gaps")} to look at"</h2>
     }
-    for gap in desk.gaps key gap.beneficiary.id {
+    for gap in desk.gaps key (gap.share.beneficiary.id, gap.stranded) {
+      subject = if gap.stranded == :share {
+        "{gap.share.beneficiary.name}'s gap"
+      } else {
+        "the gap in {gap.title()}"
+      }
       <GapNotice gap={gap}>
         <div class="row">
           <button
             class="link"
-            aria-label="Show me {gap.beneficiary.name}'s gap"
-            on.click={show_death_of(gap.beneficiary.id)}
+            aria-label="Show me {subject}"
+            on.click={show_death_of(gap.death_of.id)}
           >
             "Show me"
           </button>

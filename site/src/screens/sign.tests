@@ -1,5 +1,5 @@
 import test_tabs { BrowserTab, css, open_tab }
-import ../rules/lees { wendys_form }
+import ../rules/lees { maes_form, wendys_form }
 import ../steps { add_beneficiary, add_contingent, open_example, open_saved }
 
 with test_tabs
@@ -249,4 +249,33 @@ test "someone who is their own only contingent still has a gap to accept" {
   tab.click("I accept this gap in Wendy Lee's share")
   try_to_sign(tab, "Tom Lee")
   expect is_signed(tab)
+}
+
+test "an excess that one death would strand is a gap on every screen, whatever the sample" {
+  set_time_limit(120s)
+  tab = open_saved(maes_form(bos_limit: "200,000"), "/name")
+  warnings = ["Mae Lee's limit of $50,000.00", "Bo Lee's limit of $200,000.00"].map(
+    limit => "If Al Lee dies first, any excess over {limit} has no recipient, because no beneficiary without a limit is living."
+  )
+  expect tab.texts(css(".beneficiary .gap p")) == warnings
+  expect tab.is_visible("One death could leave Mae Lee's or Bo Lee's excess without a recipient.")
+
+  tab.click("Review")
+  tab.click("Show me the gap in Mae Lee's excess")
+  expect tab.texts(css(".dead .name")) == ["Al Lee"]
+  expect tab.texts(css(".tally")) == ["$450,000.00 paid + $50,000.00 unassigned = $500,000.00"]
+  tab.type("Sample payment", "100")
+  expect tab.texts(css(".gap p")) == warnings
+
+  tab.click("Sign")
+  expect tab.is_visible("Go to the limit for Mae Lee's share")
+  for name in ["Mae Lee", "Bo Lee"] {
+    try_to_sign(tab, "Tom Lee")
+    expect not is_signed(tab) and tab.has_text(css(".refusal"), "accept each gap")
+    tab.click("I accept this gap in {name}'s excess")
+  }
+
+  try_to_sign(tab, "Tom Lee")
+  tab.reload()
+  expect is_signed(tab) and tab.texts(css(".warnings p"))[..2] == warnings
 }

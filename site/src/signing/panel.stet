@@ -3,7 +3,7 @@ import icons { Icon }
 import locale
 import ../desk
 import ../gap_notice { FixLink, GapNotice }
-import ../rules/plan { Share }
+import ../rules/gaps { Gap }
 import ../rules/signature { Refusal, Signature, Signer }
 
 table advice(refusal: Refusal) -> Str {
@@ -13,10 +13,10 @@ table advice(refusal: Refusal) -> Str {
 }
 
 pub view SigningPanel(signer: Signer) {
-  var accepted = List<Share>()
+  var accepted = List<Gap>()
   var refusal: Refusal? = none
 
-  fn set_accepted(gap: Share, is_accepted: Bool) {
+  fn set_accepted(gap: Gap, is_accepted: Bool) {
     @accepted.retain(other => other != gap)
     if is_accepted { @accepted.push(gap) }
   }
@@ -45,13 +45,13 @@ pub view SigningPanel(signer: Signer) {
     if desk.gaps.is_empty() {
       <p class="success">"No single death leaves a share without a recipient."</p>
     }
-    for gap in desk.gaps key gap.beneficiary.id {
+    for gap in desk.gaps key (gap.share.beneficiary.id, gap.stranded) {
       <GapNotice gap={gap}>
         <FixLink gap={gap}/>
         <label>
           <input
             type="checkbox"
-            aria-label="I accept this gap in {gap.beneficiary.name}'s share"
+            aria-label="I accept this gap in {gap.title()}"
             checked={@accepted.has(gap)}
             on.change={set_accepted(gap, checked)}
           />

@@ -102,7 +102,9 @@ view Gaps(plan: Plan, is_signed: Bool) {
 
   <h3>"Shares that one death would leave without a recipient"</h3>
   <div class="warnings" class.boxed={not @found.is_empty()}>
-    for gap in @found key gap.beneficiary.id { <p>{gap_warning(plan, gap)}</p> }
+    for gap in @found key (gap.share.beneficiary.id, gap.stranded) {
+      <p>{gap_warning(plan, gap)}</p>
+    }
     if @found.is_empty() {
       <p>"There are none."</p>
     } else if is_signed {
