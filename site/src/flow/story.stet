@@ -7,9 +7,11 @@ pub view Story(plan: Plan, payout: Payout) {
   live sentences = explain(plan, payout)
 
   <div class="story stack" role="status">
-    if payout.dead.is_empty() {
+    if payout.dead.is_empty() and payout.excesses.any(excess => excess.amount > 0) {
+      <p>"Everyone is living, so each beneficiary receives their own share, up to any limit."</p>
+    } else if payout.dead.is_empty() {
       <p>"Everyone is living, so each beneficiary receives their own share."</p>
-    } else if @sentences.is_empty() {
+    } else if payout.outcomes.all(outcome => outcome.route == :kept) {
       <p>"Nothing moves, since every beneficiary is still living."</p>
     }
     for sentence in @sentences { <p>{sentence}</p> }

@@ -17,28 +17,53 @@ pub data SingleDeath {
 pub fn single_deaths(plan: Plan, sample: Money) -> List<SingleDeath> {
   roster(plan).map(member => {
     payout = pay_out(plan, sample, [member.id])
+    has_lapse = payout.outcomes.any(outcome => outcome.route != :kept)
     SingleDeath {
       id: member.id,
       name: member.name,
-      sentences: explain(plan, payout),
+      sentences: if has_lapse { explain(plan, payout) } else { [] },
       unassigned: payout.unassigned(),
-      leaves_gap: payout.outcomes.any(outcome => outcome.route == :nobody),
+      leaves_gap: payout.outcomes.any(outcome => outcome.route == :nobody)
+        or payout.excesses.any(excess => excess.route == :nobody),
     }
   })
 }
 
-// Explains each share that has lapsed.
+// Explains each excess, and each share that has lapsed.
 pub fn explain(plan: Plan, payout: Payout) -> List<Text> {
   var explained = List<Text>()
   for at, share in plan.shares {
+    is_cut = payout.excesses[at].amount > 0
+    if is_cut { explained.push(explain_excess(plan, payout, at)) }
+
     outcome = payout.outcomes[at]
     fate = fate_of(plan, share, outcome) else continue
-    left_out = left_out_note(plan, share, outcome, payout.dead)
-    subject = "{share.beneficiary.name}'s {dollars(outcome.amount)}"
+    left_out =
+      left_out_note(plan, nearest_living(share.beneficiary, payout.dead), outcome, payout.dead)
+    remaining = if is_cut { "remaining " } else { "" }
+    subject = "{share.beneficiary.name}'s {remaining}{dollars(outcome.amount)}"
     explained.push(without_double_stops("{subject} {fate}.{left_out}"))
   }
 
   explained
+}
+
+fn explain_excess(plan: Plan, payout: Payout, at: Int) -> Text {
+  (excess, dead) = (payout.excesses[at], payout.dead)
+  paid = payments_text(excess)
+  fate = match excess.route {
+    :across => "goes to the living beneficiaries who have no limit: {paid}"
+    :contingents => "goes to {the_contingents(plan)}, because {no_unlimited_beneficiary}: {paid}"
+    else => "is left without a recipient, because {why_stranded(plan, [no_unlimited_beneficiary])}"
+  }
+
+  bereaved = plan.shares
+    .filter(share => share.limit is none and dead.has(share.beneficiary.id))
+    .flat_map(share => nearest_living(share.beneficiary, dead))
+  left_out = left_out_note(plan, bereaved, excess, dead)
+  subject = "{plan.shares[at].beneficiary.name}'s {dollars(payout.worth(at))}"
+  cut = "{subject} is cut down to its limit of {dollars(payout.outcomes[at].amount)}"
+  without_double_stops("{cut}. The excess of {dollars(excess.amount)} {fate}.{left_out}")
 }
 
 pub fn gap_warning(plan: Plan, gap: Gap) -> Text {
@@ -67,17 +92,21 @@ pub fn without_double_stops(text: Str) -> Text { text.replace("..", ".") }
 fn fate_of(plan: Plan, share: Share, outcome: Outcome) -> Text? {
   paid = payments_text(outcome)
   backups = if share.backups.size == 1 { "the backup" } else { "the backups" }
-  contingents = if plan.contingents.size == 1 { "the contingent" } else { "the contingents" }
   match outcome.route {
     :kept => none
     :down => "passes down the family: {paid}"
     :across => "passes across: {paid}"
     :backups if share.lapse == :backups => "goes to {backups}: {paid}"
     :backups => "has nobody to pass {share.lapse.name} to, so it goes to {backups}: {paid}"
-    :contingents => "goes to {contingents}, because {series(why_it_found_nobody(share))}: {paid}"
+    :contingents =>
+      "goes to {the_contingents(plan)}, because {series(why_it_found_nobody(share))}: {paid}"
     :nobody =>
       "is left without a recipient, because {why_stranded(plan, why_it_found_nobody(share))}"
   }
+}
+
+fn the_contingents(plan: Plan) -> Text {
+  if plan.contingents.size == 1 { "the contingent" } else { "the contingents" }
 }
 
 const no_unlimited_beneficiary = "no beneficiary without a limit is living"
@@ -112,8 +141,7 @@ fn payments_text(outcome: Outcome) -> Text {
 }
 
 // Cutting out someone's children is the consequence that signers least expect.
-fn left_out_note(plan: Plan, share: Share, outcome: Outcome, dead: [PersonId]) -> Text {
-  var heirs = nearest_living(share.beneficiary, dead)
+fn left_out_note(plan: Plan, take heirs: List<Person>, outcome: Outcome, dead: [PersonId]) -> Text {
   if outcome.route is :contingents | :nobody {
     for contingent in plan.contingents { heirs.append(nearest_living(contingent.person, dead)) }
   }

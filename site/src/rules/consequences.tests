@@ -1,5 +1,7 @@
 import ./drawn { all_deaths, drawn_plan, ids_of }
-import ./families { person, share, three_families, wife_or_else_children }
+import ./families {
+  contingent, mother_with_a_limit, person, share, three_families, wife_or_else_children,
+}
 import ./gaps { gaps_in }
 import ./listener { Heard, hear }
 import ./statement { Statement }
@@ -63,8 +65,11 @@ test "every person's death is tried, and only a beneficiary's changes anything" 
 
 test "the sentences account for every cent that moves, whoever has died" (seed: u32, cents: u32) {
   set_time_limit(120s)
-  (plan, sample) = (drawn_plan(seed, has_contingents: each(false, true)), Money.units(cents))
-  usual = pay_out(plan, sample, [])
+  (has_contingents, sample) = (each(false, true), Money.units(cents))
+  plan = drawn_plan(seed, has_contingents: has_contingents, has_limits: each(false, true))
+
+  // This is with no deaths and no limits.
+  usual = pay_out(drawn_plan(seed, has_contingents: has_contingents), sample, [])
   for dead in all_deaths() {
     statement = Statement(plan, sample, ids_of(dead))
     story = explain(plan, statement.payout).map(sentence => hear(sentence))
@@ -95,10 +100,15 @@ fn are_each_once(said: [Text], people: [Text]) -> Bool {
   Set.of(said) == Set.of(people) and said.size == Set.of(people).size
 }
 
+fn without_limits(plan: Plan) -> List<Person> {
+  plan.shares.filter(it => it.limit is none).map(it => it.beneficiary)
+}
+
 fn is_true(words: Str, heard: Heard, plan: Plan, lapsed: Share, dead: [Text]) -> Bool {
   paid = heard.payments.map(((name, _)) => name)
   kin = next_of_kin(lapsed.beneficiary, dead)
   others = living(plan.shares.map(other => other.beneficiary), dead)
+  unlimited = living(without_limits(plan), dead)
   backups = living(lapsed.backups, dead)
   contingents = living(plan.contingents.map(it => it.person), dead)
     + plan.contingents.filter(it => it.lapse == :down).flat_map(it => bereaved(it.person, dead))
@@ -107,6 +117,8 @@ fn is_true(words: Str, heard: Heard, plan: Plan, lapsed: Share, dead: [Text]) ->
     "goes to the contingents" => plan.contingents.size > 1 and are_each_once(paid, contingents)
     "no contingent is living or has anyone to take their place" =>
       not plan.contingents.is_empty() and contingents.is_empty()
+    "goes to the living beneficiaries who have no limit" => are_each_once(paid, unlimited)
+    "no beneficiary without a limit is living" => unlimited.is_empty()
     "passes down the family" => lapsed.lapse == :down and are_each_once(paid, kin)
     "passes across" => lapsed.lapse == :across and are_each_once(paid, others)
     "goes to the backup" => lapsed.backups.size == 1 and are_each_once(paid, backups)
@@ -168,4 +180,64 @@ test "each single death is reported, and one that strands money has a warning of
   }
 
   expect gaps_in(plan).map(gap => gap_warning(plan, gap)) == warnings
+}
+
+test "an excess has its sentence, whoever has died, and a share within its limit has none" {
+  plan = Plan { ..mother_with_a_limit(), contingents: [contingent(person("Zoe"), 100, :across)] }
+  cut = "Mae's $100,000.00 is cut down to its limit of $50,000.00. The excess of $50,000.00"
+  across = "{cut} goes to the living beneficiaries who have no limit"
+  why = "because no beneficiary without a limit is living"
+  expect explain(plan, pay_out(plan, 250_000, [])).is_empty()
+  expect explain(plan, pay_out(plan, 500_000, ["Mae"])) == [
+    "{across}: $31,250.00 to Al and $18,750.00 to Bo.",
+    "Mae's remaining $50,000.00 passes down the family: $50,000.00 to Sam.",
+  ]
+  expect explain(plan, pay_out(plan, 500_000, ["Al"]))[0]
+    == "{across}: $50,000.00 to Bo. None of it goes to Cy or Di."
+  expect explain(plan, pay_out(plan, 500_000, ["Al", "Bo"]))[0]
+    == "{cut} goes to the contingent, {why}: $50,000.00 to Zoe. None of it goes to Cy or Di."
+  expect explain(plan, pay_out(plan, 500_000, ["Al", "Bo", "Cy", "Di", "Zoe"]))[0]
+    == "{cut} is left without a recipient, {why} and no contingent is living or has anyone to take their place."
+}
+
+test "an excess isn't put down to a death that changes nothing" {
+  deaths = single_deaths(mother_with_a_limit(), 500_000)
+  expect deaths.filter(death => death.sentences.is_empty()).map(death => death.name)
+    == ["Sam", "Cy", "Di"]
+}
+
+test "an excess's sentence gives its limit, the true reasons and everyone who is left out" (
+  seed: u32,
+) {
+  set_time_limit(120s)
+  plan = drawn_plan(seed, has_contingents: each(false, true), has_limits: true)
+
+  // With a sample of $100, a dollar is one percent.
+  cut = plan.shares.filter(it => it.limit is some(limit) and it.percent.units > limit.units)
+  for dead in all_deaths() {
+    story = explain(plan, pay_out(plan, 100, ids_of(dead)))
+      .map(sentence => hear(sentence))
+      .filter(heard => heard.over is not none)
+    expect story.map(heard => heard.beneficiary) == cut.map(it => it.beneficiary.name)
+    for at, heard in story {
+      expect heard.over?.units == cut[at].limit?.units
+      for words in heard.phrases { expect is_true(words, heard, plan, cut[at], dead) }
+      var elders = without_limits(plan)
+      if living(elders, dead).is_empty() { elders.append(plan.contingents.map(it => it.person)) }
+      kin = elders.flat_map(elder => bereaved(elder, dead))
+      expect are_each_once(
+        heard.left_out,
+        kin.filter(name => heard.payments.all(((to, _)) => to != name)),
+      )
+    }
+  }
+}
+
+test "a single death that strands an excess is marked, and is the death in a gap" (seed: u32) {
+  plan = drawn_plan(seed, has_contingents: each(false, true), has_limits: true)
+  for death in single_deaths(plan, 100) {
+    expect death.sentences.sum(sentence => hear(sentence).stranded()) == death.unassigned
+    expect death.leaves_gap == (death.unassigned > 0)
+    if death.leaves_gap { expect gaps_in(plan).any(gap => gap.death_of.id == death.id) }
+  }
 }

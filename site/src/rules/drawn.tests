@@ -13,7 +13,7 @@ pub const cast: List<Text> = [
   "Ann Lee", "Bob", "Cat O’Neil", "Dan Lee, Jr.", "Éli Roy", "Fay", "Gus Anders",
 ]
 
-pub fn drawn_form(seed: u32, has_contingents: Bool = false) -> Form {
+pub fn drawn_form(seed: u32, has_contingents: Bool = false, has_limits: Bool = false) -> Form {
   var dice = random.new(seed), form = Form()
   heads = some_of(edit dice, List.filled_by(cast.size, at => at), 1 + dice.below(4))
   percents = drawn_percents(edit dice, heads.size)
@@ -36,6 +36,7 @@ pub fn drawn_form(seed: u32, has_contingents: Bool = false) -> Form {
   }
 
   if has_contingents { add_contingents(edit form, edit dice) }
+  if has_limits { add_limits(edit form, edit dice) }
 
   // Someone's first card decides how they're spelled, so elsewhere that can be careless.
   cards = form.entries.filter(entry => entry.terms() is not none)
@@ -70,6 +71,15 @@ fn add_contingents(edit form: Form, edit dice: random.Rng) {
   }
 }
 
+// One beneficiary is always left with no limit.
+fn add_limits(edit form: Form, edit dice: random.Rng) {
+  cards = form.cards(:beneficiary).map(card => card.id)
+  for card in some_of(edit dice, cards, cards.size - 1) {
+    typed = ["", "0.01", "12.34", "250", "$200,000.01", "999,999,999.99"][dice.below(6)]
+    form.change_terms(card, (edit terms) => terms.limit = typed)
+  }
+}
+
 fn add_children(
   edit form: Form,
   edit dice: random.Rng,
@@ -90,8 +100,8 @@ fn some_of(edit dice: random.Rng, take people: List<Int>, most: Int) -> List<Int
   people[..min(most, people.size)]
 }
 
-pub fn drawn_plan(seed: u32, has_contingents: Bool = false) -> Plan {
-  plan_from(drawn_form(seed, has_contingents: has_contingents))
+pub fn drawn_plan(seed: u32, has_contingents: Bool = false, has_limits: Bool = false) -> Plan {
+  plan_from(drawn_form(seed, has_contingents: has_contingents, has_limits: has_limits))
     else panic("a drawn form is finished")
 }
 

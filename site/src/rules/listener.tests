@@ -1,10 +1,13 @@
-// Takes from a sentence about a lapsed share just what its words say. It never sees the payout.
+// Takes from a sentence about a lapsed share or an excess just what its words say. It never sees
+// the payout.
 import ./money { Money }
 import ./reader { Reader }
 
 pub data Heard {
   beneficiary: Text,
   amount: Money,
+  // This is the limit, if the amount is an excess over one.
+  over: Money? = none,
   // These say which way the share went, and why.
   phrases: List<Text> = [],
   payments: List<(Text, Money)> = [],
@@ -12,10 +15,31 @@ pub data Heard {
 }
 
 pub fn hear(sentence: Str) -> Heard {
-  var reader = Reader(sentence)
+  [only] = hear_all(sentence) else panic("wanted just one sum in: {sentence}")
+  only
+}
+
+pub fn hear_all(sentences: Str) -> List<Heard> {
+  var reader = Reader(sentences)
+  var story: List<Heard> = [hear_next(edit reader)]
+  while reader.sees(" ") { story.push(hear_next(edit reader)) }
+  reader.end()
+  story
+}
+
+fn hear_next(edit reader: Reader) -> Heard {
   beneficiary = reader.name()
   reader.words("'s ")
+  _ = reader.sees("remaining ")
   var heard = Heard { beneficiary, amount: reader.dollars() }
+  if reader.sees(" is cut down to its limit of ") {
+    limit = reader.dollars()
+    heard.over = limit
+    heard.amount -= limit
+    reader.words(". The excess of ")
+    if reader.dollars() != heard.amount { panic("the limit and the excess don't make the share") }
+  }
+
   if reader.sees(" is left without a recipient, because ") {
     heard.phrases = reasons_in(reader.up_to("."))
   } else {
@@ -36,7 +60,6 @@ pub fn hear(sentence: Str) -> Heard {
     reader.full_stop()
   }
 
-  reader.end()
   heard
 }
 

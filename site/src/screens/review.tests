@@ -1,5 +1,5 @@
 import test_tabs { BrowserTab, css, open_tab }
-import ../rules/lees { wendys_form }
+import ../rules/lees { maes_form, wendys_form }
 import ../steps { add_contingent, open_example, open_saved }
 
 with test_tabs
@@ -191,4 +191,24 @@ test "on a phone, a beneficiary's row shows that they're a contingent too" {
   // It takes two lines of the three that it may have.
   heights = tab.bounding_boxes(css(".roles")).map(box => box.height)
   expect (heights[0] / heights[1]).round() == 2.0
+}
+
+test "an excess is told of with nobody crossed out, but only if the sample makes one" {
+  set_time_limit(120s)
+  tab = open_saved(maes_form(), "/review")
+  excess = "Mae Lee's $100,000.00 is cut down to its limit of $50,000.00. The excess of $50,000.00 "
+    + "goes to the living beneficiaries who have no limit: $31,250.00 to Al Lee and $18,750.00 to Bo Lee."
+  expect tab.texts(css(".verdict h2")) == ["No gaps"]
+  expect tab.texts(css(".paid .amount")) == ["$50,000.00", "$281,250.00", "$168,750.00"]
+  expect tab.texts(css(".story p")) == [
+    "Everyone is living, so each beneficiary receives their own share, up to any limit.",
+    excess,
+  ]
+  tab.click("Cross out Sam Lee")
+  expect tab.texts(css(".story p"))
+    == ["Nothing moves, since every beneficiary is still living.", excess]
+
+  tab.type("Sample payment", "250,000")
+  expect tab.texts(css(".paid .amount")) == ["$50,000.00", "$125,000.00", "$75,000.00"]
+  expect not tab.screen().contains("excess")
 }

@@ -5,7 +5,7 @@ import ../rules/clauses {
   contingent_general_clauses, contingent_gift_clause, contingent_lapse_clause, contingents_opening,
   general_clauses, gift_clause, lapse_clause,
 }
-import ../rules/consequences { gap_warning, series, single_deaths }
+import ../rules/consequences { explain, gap_warning, series, single_deaths }
 import ../rules/gaps { gaps_in }
 import ../rules/money { Money, dollars }
 import ../rules/payout { pay_out }
@@ -78,13 +78,19 @@ view ContingentClauses(plan: Plan) {
 
 view Consequences(plan: Plan, sample: Money) {
   live deaths = single_deaths(plan, sample)
-  live usual = pay_out(plan, sample, []).outcomes.flat_map(outcome => outcome.payments)
+  live usual = pay_out(plan, sample, [])
   live harmless = @deaths.filter(death => death.sentences.is_empty()).map(death => death.name)
 
   <h3>"What this means for a payment of {dollars(sample)}"</h3>
   <ul class="consequences">
-    paid = series(@usual.map(payment => "{payment.name} receives {dollars(payment.amount)}"))
-    <li><strong>"If everyone survives me, "</strong>"{paid}."</li>
+    paid = plan.shares.map(
+      share => "{share.beneficiary.name} receives {dollars(@usual.paid_to(share.beneficiary.id))}"
+    )
+    excesses = explain(plan, @usual).join(" ")
+    <li>
+      <strong>"If everyone survives me, "</strong>"{series(paid)}."
+      if not excesses.is_empty() { " That is because {excesses}" }
+    </li>
     for death in @deaths if not death.sentences.is_empty() {
       <li><strong>"If only {death.name} dies before me, "</strong>{death.sentences.join(" ")}</li>
     }

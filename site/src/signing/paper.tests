@@ -1,5 +1,5 @@
 import test_tabs { css }
-import ../rules/lees { wendys_form }
+import ../rules/lees { maes_form, wendys_form }
 import ../steps { open_example, open_saved }
 
 with test_tabs
@@ -58,4 +58,13 @@ test "the contingents have a section of their own, and the consequences say what
     "If only Al Lee, Cy Lee, Gus Lee, Di Lee, Bo Lee or Eve Lee dies before me, the payments stay the same.",
   ]
   expect tab.texts(css(".warnings p")) == ["There are none."]
+}
+
+test "the consequences give each beneficiary one total, and say where the excess went" {
+  lines = open_saved(maes_form(), "/sign").texts(css(".consequences li"))
+  expect lines[0]
+    == "If everyone survives me, Mae Lee receives $50,000.00, Al Lee receives $281,250.00 and Bo Lee receives $168,750.00. "
+      + "That is because Mae Lee's $100,000.00 is cut down to its limit of $50,000.00. The excess of $50,000.00 "
+      + "goes to the living beneficiaries who have no limit: $31,250.00 to Al Lee and $18,750.00 to Bo Lee."
+  expect lines[4] == "If only Sam Lee, Cy Lee or Di Lee dies before me, the payments stay the same."
 }
