@@ -3,7 +3,7 @@ import json
 import test_tabs { BrowserTab, css, open_tab }
 import ./rules/drawn { all_deaths, cast, drawn_form, drawn_plan, ids_of }
 import ./rules/insurer { Insurer, Section, estate }
-import ./rules/listener { Heard, hear }
+import ./rules/listener { Heard, hear_all }
 import ./rules/money { Money }
 import ./rules/payout { pay_out }
 import ./rules/reader { Reader }
@@ -12,8 +12,8 @@ with test_tabs
 
 const sample: Money = 1_000_000.03
 
-fn open_paper(seed: Int, has_contingents: Bool = false) -> BrowserTab {
-  form = drawn_form(u32(seed), has_contingents: has_contingents)
+fn open_paper(seed: Int, has_contingents: Bool = false, has_limits: Bool = false) -> BrowserTab {
+  form = drawn_form(u32(seed), has_contingents: has_contingents, has_limits: has_limits)
   tab = open_tab("/sign")
   tab.store(:local, "beneficiaries", "\{\"sample\":{sample},\"form\":{json.encode(form)}}")
   tab
@@ -22,7 +22,8 @@ fn open_paper(seed: Int, has_contingents: Bool = false) -> BrowserTab {
 fn section_of(tab: BrowserTab, clauses: Str, general: Str) -> Section {
   Section {
     gifts: tab.texts(css("{clauses} strong")),
-    lapses: tab.texts(css("{clauses} p")),
+    lapses: tab.texts(css("{clauses} p:last-child")),
+    excesses: tab.texts(css("{clauses} .excess")),
     general: tab.texts(css(general)).join(" "),
   }
 }
@@ -47,12 +48,19 @@ fn read_usual_payments(line: Str) -> Map<Text, Money> {
   payments
 }
 
+// What a story adds to someone's own share, less what it takes from that.
+fn net_gain(name: Str, story: [Heard]) -> Money {
+  story.sum(heard => heard.paid_to(name))
+    - story.filter(heard => heard.beneficiary == name).sum(heard => heard.amount)
+}
+
 test "the printed consequences are what the printed clauses would pay" {
   set_time_limit(120s)
-  tab = open_paper(each(0..20), has_contingents: each(false, true))
+  tab = open_paper(each(0..20), has_contingents: each(false, true), has_limits: each(false, true))
   insurer = insurer_reading(tab)
   lines = tab.texts(css(".consequences li"))
   usual = read_usual_payments(lines[0])
+  usual_story = lines[0].cut_text(" That is because ").1.map(words => hear_all(words)) else []
   var tried = List<Text>()
   for line in lines[1..] {
     var reader = Reader(line)
@@ -60,19 +68,17 @@ test "the printed consequences are what the printed clauses would pay" {
     people = reader.names(last_link: "or")
     reader.words(" dies before me, ")
     story: List<Heard> = if reader.sees("the payments stay the same.") {
-      []
+      usual_story
     } else {
-      [hear(reader.rest())]
+      hear_all(reader.rest())
     }
 
     for dead in people {
       tried.push(dead)
       expect insurer.would_pay(estate, story.sum(heard => heard.stranded()), sample, [dead])
       for name in cast {
-        kept: Money = if name == dead { 0 } else { usual.get(name) else 0 }
-        expect insurer.would_pay(name, kept + story.sum(heard => heard.paid_to(name)), sample, [
-          dead,
-        ])
+        own_share = (usual.get(name) else 0) - net_gain(name, usual_story)
+        expect insurer.would_pay(name, own_share + net_gain(name, story), sample, [dead])
       }
     }
   }
@@ -111,17 +117,19 @@ fn warned_of(tab: BrowserTab, selector: Str) -> List<Text> {
 
 test "each share that the printed clauses would strand is pointed out, and has to be ticked" {
   set_time_limit(120s)
-  tab = open_paper(each(0..20), has_contingents: each(false, true))
+  tab = open_paper(each(0..20), has_contingents: each(false, true), has_limits: each(false, true))
   insurer = insurer_reading(tab)
-  gaps = cast.flat_map(name => insurer.stranded([name])).sorted()
-  expect warned_of(tab, ".gap p").sorted() == gaps
-    and warned_of(tab, ".warnings.boxed p").sorted() == gaps
+  gaps = cast.flat_map(name => insurer.stranded([name])).map(name => (name, "{name}'s share"))
+    + insurer.stranded_excesses(cast).map(((dead, name)) => (dead, "{name}'s excess"))
+  deaths = gaps.map(((dead, _)) => dead).sorted()
+  expect warned_of(tab, ".gap p").sorted() == deaths
+    and warned_of(tab, ".warnings.boxed p").sorted() == deaths
 
   tab.type("Your full name", "Zed")
-  for name in gaps {
+  for (_, stranded) in gaps {
     tab.click("Sign the designation")
     expect tab.has_text(css(".refusal"), "accept each gap")
-    tab.click("I accept this gap in {name}'s share")
+    tab.click("I accept this gap in {stranded}")
   }
 
   tab.click("Sign the designation")

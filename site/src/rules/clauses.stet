@@ -1,14 +1,33 @@
 // The words of the designation, in the signer's own voice.
 import ./consequences { series, without_double_stops }
-import ./money { Percent, percent_text }
+import ./money { Percent, dollars, percent_text }
 import ./plan { Contingent, Person, Plan, Share }
 
 pub fn gift_clause(share: Share) -> Text {
-  gift(share.percent, share.beneficiary, share.relationship)
+  words = gift(share.percent, share.beneficiary, share.relationship)
+  if share.limit is some(limit) { "{words}, but no more than {dollars(limit)}" } else { words }
+}
+
+// This is none for a share with no limit.
+pub fn excess_clause(plan: Plan, share: Share) -> Text? {
+  cut = "If this share is worth more than {dollars(try share.limit)}, it is cut down to that"
+  unlimited = plan.surviving_unlimited_shares([]).map(other => other.beneficiary)
+  last_resort = if plan.excess_route(unlimited.map(person => person.id)) == :contingents {
+    "goes to the contingent beneficiaries"
+  } else {
+    "has no recipient"
+  }
+
+  without_double_stops(
+    "{cut}, whether or not {share.beneficiary.name} survives me. "
+      + "The excess goes to {survivors_of(unlimited, "in proportion to their percentages")}. "
+      + "If nobody is living to take the excess that way, it {last_resort}."
+  )
 }
 
 pub fn lapse_clause(plan: Plan, share: Share) -> Text {
-  opening = "If {share.beneficiary.name} dies before me, this share"
+  subject = if share.limit is none { "this share" } else { "what is left of this share" }
+  opening = "If {share.beneficiary.name} dies before me, {subject}"
   failing_that = "If nobody is living to take any of this share that way"
   clause = match ways_for(plan, share) {
     [] => "{opening} has no recipient."
@@ -27,6 +46,9 @@ const left_to_the_policy = "is left to the terms of the policy, which may pay it
 const counting_children =
   "a child who has died is counted only if a descendant of theirs who is named here survives me"
 
+const odd_cents =
+  "its odd cents go to the largest remainders, or on a tie to whoever is listed earlier"
+
 pub fn general_clauses(plan: Plan) -> List<Text> {
   var clauses: List<Text> = [
     "Only people who are named here, and who survive me, receive anything.",
@@ -35,15 +57,30 @@ pub fn general_clauses(plan: Plan) -> List<Text> {
     clauses.push("When a share passes down, {counting_children}.")
   }
 
+  if has_limits(plan) {
+    clauses.append([
+      "A limit is on that share alone, so its beneficiary may receive more in the other ways given here.",
+      "A share that passes across is divided by the percentages, whatever the limits.",
+      "Each excess is divided separately, its parts are rounded down to the cent, and {odd_cents}.",
+    ])
+  }
+
   // If there are contingents, this waits until the end of their section.
   if plan.contingents.is_empty() {
-    clauses.push("A share with no recipient {left_to_the_policy}.")
+    subject = if has_limits(plan) { "A share or an excess" } else { "A share" }
+    clauses.push("{subject} with no recipient {left_to_the_policy}.")
   }
 
   clauses
 }
 
-pub const contingents_opening = "A share goes to the contingent beneficiaries only if nobody who is named in its clause above survives me. It then does so even if other beneficiaries survive me."
+pub fn contingents_opening(plan: Plan) -> Text {
+  opening = "A share goes to the contingent beneficiaries only if nobody who is named in its clause above survives me. It then does so even if other beneficiaries survive me."
+  if not has_limits(plan) { return opening }
+
+  // Otherwise someone who is named only for the excess would seem to keep the rest from them.
+  "{opening} Throughout this section, an excess and what is left of its share count as two shares, and the clause of each is just the paragraph that says where it goes."
+}
 
 pub fn contingent_gift_clause(contingent: Contingent) -> Text {
   gift(contingent.percent, contingent.person, contingent.relationship)
@@ -71,7 +108,7 @@ pub fn contingent_general_clauses(plan: Plan) -> List<Text> {
   }
 
   clauses + [
-    "Each division is rounded down to the cent, and its odd cents go to the largest remainders, or on a tie to whoever is listed earlier.",
+    "Each division is rounded down to the cent, and {odd_cents}.",
     "If nobody in a share's clause survives me and no contingent beneficiary is counted, that share {left_to_the_policy}.",
   ]
 }
@@ -80,6 +117,8 @@ fn gift(percent: Percent, to: Person, relationship: Str) -> Text {
   aside = if relationship.is_empty() { "" } else { " ({relationship})" }
   "{percent_text(percent)} to {to.name}{aside}"
 }
+
+fn has_limits(plan: Plan) -> Bool { plan.shares.any(share => share.limit is not none) }
 
 fn has_way_down(contingent: Contingent) -> Bool {
   contingent.lapse == :down and not contingent.person.children.is_empty()

@@ -1,5 +1,5 @@
 import ./drawn { all_deaths, drawn_plan, ids_of }
-import ./families { contingent, person, share, three_families }
+import ./families { contingent, mother_with_a_limit, person, share, three_families }
 import ./insurer { Insurer, Section, estate }
 import ./plan { Lapse }
 import ./statement { Statement }
@@ -50,13 +50,34 @@ test "a share isn't said to go to a contingent who has to have died for it to la
   expect lapse_clause(plan, wendy) == "If Wendy dies before me, this share has no recipient."
 }
 
+test "a limit's clause says where the excess goes, and where it goes after that" {
+  plan = Plan { ..mother_with_a_limit(), contingents: [contingent(person("Zoe"), 100, :across)] }
+  expect plan.shares.filter_map(it => excess_clause(plan, it)) == [
+    "If this share is worth more than $50,000.00, it is cut down to that, whether or not Mae survives me. "
+      + "The excess goes to whichever of Al and Bo survive me, in proportion to their percentages. "
+      + "If nobody is living to take the excess that way, it goes to the contingent beneficiaries.",
+  ]
+
+  // Al and Bo are named under Mae's share, but don't keep what's left of it from Zoe.
+  expect Statement(plan, 500_000, ["Mae", "Sam"]).payout.paid_to("Zoe") == 50_000
+  expect contingents_opening(plan).contains("an excess and what is left of its share count as two")
+}
+
+test "a form with no limits never mentions them" (seed: u32) {
+  plan = drawn_plan(seed, has_contingents: each(false, true))
+  for words in general_clauses(plan) + [contingents_opening(plan)] {
+    expect not words.contains("limit") and not words.contains("excess")
+  }
+}
+
 test "an insurer who reads only the clauses pays what the rows show, whoever has died" (seed: u32) {
   set_time_limit(120s)
-  plan = drawn_plan(seed, has_contingents: each(false, true))
+  plan = drawn_plan(seed, has_contingents: each(false, true), has_limits: each(false, true))
   shares = Section {
     gifts: plan.shares.map(gift_clause),
     lapses: plan.shares.map(it => lapse_clause(plan, it)),
     general: general_clauses(plan).join(" "),
+    excesses: plan.shares.filter_map(it => excess_clause(plan, it)),
   }
 
   contingents = Section {

@@ -1,5 +1,7 @@
 import ./checks { plan_from, problems }
-import ./clauses { contingent_gift_clause, contingent_lapse_clause, gift_clause, lapse_clause }
+import ./clauses {
+  contingent_gift_clause, contingent_lapse_clause, excess_clause, gift_clause, lapse_clause,
+}
 import ./consequences { explain, gap_warning, single_deaths }
 import ./drawn { drawn_form }
 import ./example { example_form }
@@ -50,6 +52,7 @@ fn is_drawn_in_order(sentence: Str) -> Bool {
 fn all_wording(plan: Plan) -> List<Text> {
   plan.shares.map(gift_clause)
     + plan.shares.map(share => lapse_clause(plan, share))
+    + plan.shares.filter_map(share => excess_clause(plan, share))
     + plan.contingents.map(contingent_gift_clause)
     + plan.contingents.map(contingent_lapse_clause)
     + single_deaths(plan, 100).flat_map(death => death.sentences)
@@ -64,7 +67,7 @@ test "no name or relationship changes the order of the words around it" (
   set_time_limit(120s)
   marks = "{right_to_left_letters}{direction_marks}".chars.list()
   ending = picks.map(pick => "{marks[Int(pick) % marks.size]}").join("")
-  var form = drawn_form(seed, has_contingents: each(false, true))
+  var form = drawn_form(seed, has_contingents: each(false, true), has_limits: each(false, true))
   for entry in form.entries.filter(row => not row.name.is_blank()) {
     form.rename(entry.id, "{entry.name.trim()}{ending}")
     form.change_terms(entry.id, (edit terms) => terms.relationship += ending)

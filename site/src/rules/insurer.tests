@@ -14,18 +14,37 @@ data Clause {
   has_contingents: Bool = false,
 }
 
+// An excess is paid like a share that's cut from another, and has no beneficiary to go to first.
+data Excess { limit: Money, clause: Clause }
+
 data Part { to: Text, fraction: F64 }
 
 // The beneficiaries' or the contingents' part of the designation.
-pub data Section { gifts: List<Text>, lapses: List<Text>, general: Text }
+pub data Section { gifts: List<Text>, lapses: List<Text>, general: Text, excesses: List<Text> = [] }
 
-pub type Insurer { clauses: List<Clause>, contingents: List<Clause> }
+pub type Insurer { clauses: List<Clause>, contingents: List<Clause>, excesses: List<Excess> }
 
 pub fn Insurer.new(shares: Section, contingents: Section) -> Insurer {
   Insurer {
     clauses: List.filled_by(shares.gifts.size, at => read_clause(shares, at)),
     contingents: List.filled_by(contingents.gifts.size, at => read_contingent(contingents, at)),
+    excesses: shares.excesses.map(words => read_excess(words)),
   }
+}
+
+fn read_excess(words: Str) -> Excess {
+  var reader = Reader(words)
+  reader.words("If this share is worth more than ")
+  limit = reader.dollars()
+  reader.words(", it is cut down to that, whether or not ")
+  var clause = Clause { beneficiary: reader.name(), fraction: 0.0, skips_dead_lines: false }
+  reader.words(" survives me. The excess ")
+  clause.across = read_survivors(edit reader, "goes to", "in proportion to their percentages")
+  reader.words(" If nobody is living to take the excess that way, it ")
+  clause.has_contingents = reader.sees("goes to the contingent beneficiaries.")
+  if not clause.has_contingents { reader.words("has no recipient.") }
+  reader.end()
+  Excess { limit, clause }
 }
 
 fn read_gift(section: Section, at: Int) -> Clause {
@@ -63,7 +82,9 @@ fn read_contingent(section: Section, at: Int) -> Clause {
 
 fn read_clause(section: Section, at: Int) -> Clause {
   var clause = read_gift(section, at), reader = Reader(section.lapses[at])
-  reader.words("If {clause.beneficiary} dies before me, this share ")
+  reader.words("If {clause.beneficiary} dies before me, ")
+  if section.gifts[at].contains("but no more than") { reader.words("what is left of ") }
+  reader.words("this share ")
   if reader.sees("passes ") {
     read_first_choice(edit reader, edit clause)
     if reader.sees(" If nobody is living to take ") {
@@ -139,7 +160,9 @@ fn read_people(edit reader: Reader, has_several: Bool, manner: Str) -> List<Text
 // Whether the clauses give someone this amount. A part is rounded twice, as a share and then as a
 // portion of that, and by less than a cent each time.
 pub fn Insurer.would_pay(self, name: Str, amount: Money, sample: Money, dead: [Text]) -> Bool {
-  parts = @clauses.flat_map(clause => @parts_of(clause, dead)).filter(part => part.to == name)
+  parts = @clauses
+    .flat_map(clause => @parts_within_limit(clause, sample, dead))
+    .filter(part => part.to == name)
   exact = parts.sum(part => part.fraction) * F64(sample.units)
   (F64(amount.units) - exact).abs() <= F64(2 * parts.size)
 }
@@ -151,10 +174,30 @@ pub fn Insurer.stranded(self, dead: [Text]) -> List<Text> {
     .map(clause => clause.beneficiary)
 }
 
+// Each death that would send an excess to the estate, with the beneficiary whose excess it is.
+pub fn Insurer.stranded_excesses(self, people: [Text]) -> List<(Text, Text)> {
+  people.flat_map(
+    dead => @excesses
+      .filter(excess => @passed_on(excess.clause, [dead]).any(part => part.to == estate))
+      .map(excess => (dead, excess.clause.beneficiary))
+  )
+}
+
+fn Insurer.parts_within_limit(self, clause: Clause, sample: Money, dead: [Text]) -> List<Part> {
+  excess = @excesses.first_where(it => it.clause.beneficiary == clause.beneficiary)
+    else return @parts_of(clause, dead)
+  most = F64(excess.limit.units) / F64(sample.units)
+  if clause.fraction <= most { return @parts_of(clause, dead) }
+  @parts_of(Clause { ..clause, fraction: most }, dead)
+    + @passed_on(Clause { ..excess.clause, fraction: clause.fraction - most }, dead)
+}
+
 fn Insurer.parts_of(self, clause: Clause, dead: [Text]) -> List<Part> {
   down = @passed_down(clause, clause.beneficiary, clause.fraction, dead)
-  if down.any(part => part.to != estate) { return down }
+  if down.any(part => part.to != estate) { down } else { @passed_on(clause, dead) }
+}
 
+fn Insurer.passed_on(self, clause: Clause, dead: [Text]) -> List<Part> {
   others = @clauses.filter(other => clause.across.has(other.beneficiary))
   across = others.map(other => Part { to: other.beneficiary, fraction: other.fraction })
   backups = clause.backups.map(name => Part { to: name, fraction: 1.0 })

@@ -10,6 +10,7 @@ header { display: flex; flex-wrap: wrap; gap: 0.5rem; align-items: center; justi
 h2 { font-size: 1.8em }
 h3 { margin: 1.4em 0 0.4em; color: var(--primary-text); font-size: 1.15em; break-after: avoid }
 p { margin: 0 }
+.excess { margin-bottom: 0.4em }
 ol, ul { margin: 0.5em 0; padding-left: 1.6em }
 li { margin: 0 0 0.5em; break-inside: avoid }
 .stamp { padding: 0.15rem 0.6rem; border: 2px solid; border-radius: 4px; color: var(--red-ink); font: 700 0.8rem var(--font-sans); rotate: -3deg }

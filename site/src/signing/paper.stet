@@ -3,7 +3,7 @@ import locale
 import time
 import ../rules/clauses {
   contingent_general_clauses, contingent_gift_clause, contingent_lapse_clause, contingents_opening,
-  general_clauses, gift_clause, lapse_clause,
+  excess_clause, general_clauses, gift_clause, lapse_clause,
 }
 import ../rules/consequences { explain, gap_warning, series, single_deaths }
 import ../rules/gaps { gaps_in }
@@ -56,7 +56,11 @@ view Clauses(plan: Plan) {
   <p>"In place of any earlier designation, I direct that the payment be divided as follows."</p>
   <ol class="clauses">
     for share in plan.shares key share.beneficiary.id {
-      <li><strong>{gift_clause(share)}</strong><p>{lapse_clause(plan, share)}</p></li>
+      <li>
+        <strong>{gift_clause(share)}</strong>
+        if excess_clause(plan, share) is some(clause) { <p class="excess">{clause}</p> }
+        <p>{lapse_clause(plan, share)}</p>
+      </li>
     }
   </ol>
   <p class="general">{general_clauses(plan).join(" ")}</p>
@@ -64,7 +68,7 @@ view Clauses(plan: Plan) {
 
 view ContingentClauses(plan: Plan) {
   <h3>"Contingent beneficiaries"</h3>
-  <p>{contingents_opening}</p>
+  <p>{contingents_opening(plan)}</p>
   <ol class="contingent-clauses">
     for contingent in plan.contingents key contingent.person.id {
       <li>
