@@ -21,7 +21,7 @@ data Papers is Json {
   signed_copy: SignedCopy? = none,
 }
 
-type TextField = name(EntryId) | relationship(EntryId) | percent(EntryId)
+type TextField = name(EntryId) | relationship(EntryId) | percent(EntryId) | limit(EntryId)
 
 var history = History<Form>.new()
 var last_typed_in: TextField? = none
@@ -74,6 +74,13 @@ pub fn set_percent(id: EntryId, typed: Str) {
   change_form(
     (edit it) => it.change_terms(id, (edit terms) => terms.percent = typed),
     typed_in: :percent(id),
+  )
+}
+
+pub fn set_limit(id: EntryId, typed: Str) {
+  change_form(
+    (edit it) => it.change_terms(id, (edit terms) => terms.limit = typed),
+    typed_in: :limit(id),
   )
 }
 

@@ -1,7 +1,10 @@
 .person-card { display: grid; grid-template-columns: minmax(0, 1fr); gap: 1rem; border-left: 6px solid var(--tint) }
 .person-card, .person-card :global(input) { scroll-margin-top: 4rem }
 .basics { display: grid; grid-template-columns: minmax(0, 3fr) minmax(0, 2fr) 6.5rem auto; gap: 0.75rem; align-items: end }
-.basics input { width: 100%; min-width: 0 }
+.basics input, .limit input { width: 100%; min-width: 0 }
+.limit { display: flex; flex-wrap: wrap; gap: 0.5rem 0.75rem; align-items: end }
+.limit label { width: 13rem }
+.limit small { flex: 1 1 16rem; color: var(--muted-foreground); overflow-wrap: anywhere }
 
 fieldset { margin: 0; padding: 0; border: none }
 legend { margin-bottom: 0.4rem; padding: 0; font-size: 1rem; font-weight: 500 }

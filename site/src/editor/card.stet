@@ -71,6 +71,7 @@ pub view Card(entry: Entry) {
     </div>
     <Mistake field={:name(entry.id)}/>
     <Mistake field={:percent(entry.id)}/>
+    if tier == :beneficiary { <LimitField entry={entry} place={place} who={@who}/> }
     <LapseChoice id={entry.id} tier={tier} who={@who} chosen={terms.lapse}/>
     <Relatives entry={entry} who={@who} lapse={terms.lapse}/>
     for gap in @gaps key gap.stranded { <GapNotice gap={gap}/> }
@@ -80,6 +81,36 @@ pub view Card(entry: Entry) {
       </p>
     }
   </section>
+}
+
+view LimitField(entry: Entry, place: Str, who: Str) {
+  terms = entry.terms() else return
+
+  <div class="limit">
+    <label>
+      "At most"
+      <span class="input">
+        <span>"$"</span>
+        <input
+          id={field_id(:limit(entry.id))}
+          aria-label="At most, for {place}"
+          aria-invalid={mistake_in(:limit(entry.id)) is not none}
+          placeholder="no limit"
+          inputmode="decimal"
+          autocomplete="off"
+          value={terms.limit}
+          on.input={desk.set_limit(entry.id, value)}
+        />
+      </span>
+    </label>
+    if entry.has_limit() {
+      <small>
+        "Any excess goes to the living beneficiaries who have no limit. "
+        "The limit is on this share alone, so {who} may receive more from other shares."
+      </small>
+    }
+  </div>
+  <Mistake field={:limit(entry.id)}/>
 }
 
 fn goes_straight_to_contingents(card: Entry) -> Bool {

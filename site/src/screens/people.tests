@@ -1,5 +1,5 @@
 import test_tabs { css, open_tab }
-import ../rules/lees { wendys_form }
+import ../rules/lees { maes_form, wendys_form }
 import ../steps { add_beneficiary, add_contingent, open_saved }
 
 with test_tabs
@@ -103,4 +103,31 @@ test "a contingent and their family are still there after a reload" {
   expect tab.value("Share of contingent 1") == "60"
   expect tab.is_checked("Down the family, if contingent Al dies")
   expect tab.value("Full name of child 1 of child 1 of contingent Al") == "Gus"
+}
+
+test "only a beneficiary has a limit, and their card says what it covers once it's typed" {
+  tab = open_saved(maes_form(limit: ""), "/name")
+  add_contingent(tab, 1, "Zoe", "100", "Down the family")
+  expect tab.count(css(".limit input")) == 3 and tab.count(css(".limit small")) == 0
+  tab.type("At most, for beneficiary 1", "50000")
+  tab.reload()
+  expect tab.value("At most, for beneficiary 1") == "50000"
+  expect tab.texts(css(".limit small")) == [
+    "Any excess goes to the living beneficiaries who have no limit. "
+      + "The limit is on this share alone, so Mae Lee may receive more from other shares.",
+  ]
+}
+
+test "a limit that can't be read, or one on every card, leaves the form unfinished" {
+  tab = open_saved(maes_form(limit: "50k"), "/name")
+  mistakes = tab.texts(css(`[aria-label="Beneficiary 1"] .mistake`))
+  expect mistakes.size == 1 and tab.texts(css(".to-do li")) == mistakes
+  tab.click(mistakes[0])
+  expect tab.is_focused("At most, for beneficiary 1")
+
+  for number in 1..=3 { tab.type("At most, for beneficiary {number}", "50,000") }
+  tab.click("Review")
+  expect tab.texts(css(".unfinished li")) == [
+    "Every beneficiary has a limit. Leave “At most” blank for at least one, to receive any excess.",
+  ]
 }

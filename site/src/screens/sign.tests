@@ -279,3 +279,23 @@ test "an excess that one death would strand is a gap on every screen, whatever t
   tab.reload()
   expect is_signed(tab) and tab.texts(css(".warnings p"))[..2] == warnings
 }
+
+test "adding, changing or removing a limit voids the signature, but respelling it doesn't" {
+  set_time_limit(120s)
+  paper = open_saved(maes_form(), "/sign")
+  try_to_sign(paper, "Tom Lee")
+  paper.reload()
+  expect is_signed(paper)
+
+  editor = open_tab("/name")
+  editor.type("At most, for beneficiary 1", "$50,000.00")
+  expect is_signed(paper)
+  for (number, typed) in [(2, "1"), (1, "$60,000"), (1, "")] {
+    editor.type("At most, for beneficiary {number}", typed)
+    expect_void_until_undone(paper, editor)
+  }
+
+  editor.click("Redo")
+  expect paper.texts(css(".consequences li"))[0]
+    == "If everyone survives me, Mae Lee receives $100,000.00, Al Lee receives $250,000.00 and Bo Lee receives $150,000.00."
+}

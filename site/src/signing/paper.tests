@@ -68,3 +68,19 @@ test "the consequences give each beneficiary one total, and say where the excess
       + "goes to the living beneficiaries who have no limit: $31,250.00 to Al Lee and $18,750.00 to Bo Lee."
   expect lines[4] == "If only Sam Lee, Cy Lee or Di Lee dies before me, the payments stay the same."
 }
+
+test "the clause gives a limit and where its excess goes, even if the sample doesn't reach it" {
+  set_time_limit(120s)
+  tab = open_saved(maes_form(), "/review")
+  tab.type("Sample payment", "100,000")
+  tab.click("Read it and sign")
+  expect tab.texts(css(".consequences li"))[0]
+    == "If everyone survives me, Mae Lee receives $20,000.00, Al Lee receives $50,000.00 and Bo Lee receives $30,000.00."
+  expect tab.texts(css(".clauses li:first-child > *")) == [
+    "20% to Mae Lee, but no more than $50,000.00",
+    "If this share is worth more than $50,000.00, it is cut down to that, whether or not Mae Lee survives me. "
+      + "The excess goes to whichever of Al Lee and Bo Lee survive me, in proportion to their percentages. "
+      + "If nobody is living to take the excess that way, it has no recipient.",
+    "If Mae Lee dies before me, what is left of this share passes down to their child Sam Lee. This share has no backup.",
+  ]
+}
