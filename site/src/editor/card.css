@@ -1,6 +1,6 @@
 .person-card { display: grid; grid-template-columns: minmax(0, 1fr); gap: 1rem; border-left: 6px solid var(--tint) }
 .person-card, .person-card :global(input) { scroll-margin-top: 4rem }
-.basics { display: grid; grid-template-columns: minmax(0, 3fr) minmax(0, 2fr) 6.5rem auto; gap: 0.75rem; align-items: end }
+.basics { display: grid; grid-template-columns: minmax(0, 3fr) minmax(0, 2fr) 8.25rem auto; gap: 0.75rem; align-items: end }
 .basics input, .limit input { width: 100%; min-width: 0 }
 .limit { display: flex; flex-wrap: wrap; gap: 0.5rem 0.75rem; align-items: end }
 .limit label { width: 13rem }
@@ -17,7 +17,7 @@ legend { margin-bottom: 0.4rem; padding: 0; font-size: 1rem; font-weight: 500 }
 .choice small { color: var(--muted-foreground); font-size: 0.8rem }
 
 @media (width < 40rem) {
-  .basics { grid-template-columns: minmax(0, 1fr) 3rem 2.75rem }
+  .basics { grid-template-columns: minmax(0, 1fr) 4.75rem 2.75rem }
   .basics > :nth-child(odd) { grid-column: span 2 }
   .basics .remove { grid-area: 1 / 3 }
 }

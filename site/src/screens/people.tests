@@ -131,3 +131,18 @@ test "a limit that can't be read, or one on every card, leaves the form unfinish
     "Every beneficiary has a limit. Leave “At most” blank for at least one, to receive any excess.",
   ]
 }
+
+test "at any width, a share and a limit show their longest values" {
+  set_time_limit(120s)
+  tab = open_saved(wendys_form(), "/name")
+  tab.type("Share of beneficiary 1", "100.00")
+  tab.type("Share of contingent 1", "100.00%")
+  tab.type("At most, for beneficiary 1", "$999,999,999.99")
+  for width in [320, 390, 640, 1000, 1280] {
+    tab.resize(width, 800)
+    expect not tab.overflows_horizontally(css("html"))
+    for field in ["Share of beneficiary 1", "Share of contingent 1", "At most, for beneficiary 1"] {
+      expect not tab.overflows_horizontally(field)
+    }
+  }
+}
