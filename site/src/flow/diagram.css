@@ -19,6 +19,7 @@ path { vector-effect: non-scaling-stroke; transition: d 0.7s ease-in-out }
 .ribbon.flowing { opacity: 1; transition-delay: 0s }
 .ribbon.lost { --tint: var(--red-ink) }
 .band { fill: var(--tint); stroke: var(--tint); stroke-width: 0.75px; opacity: 0.42 }
+.excess .band { fill-opacity: 0.2; stroke-width: 1.25px; stroke-dasharray: 5 4; opacity: 1 }
 .coins { fill: none; stroke: var(--tint); stroke-width: 4px; stroke-linecap: round; stroke-dasharray: 0 18 }
 .flowing .coins { animation: drift 4s ease-out }
 @keyframes drift { to { stroke-dashoffset: -180 } }
@@ -63,6 +64,7 @@ label.recipient:hover { border-color: var(--muted-foreground) }
 .unassigned .cross { border: none; color: inherit; font-size: 1rem }
 .unassigned.stranded { border-color: var(--red-ink); background: var(--red-wash); color: var(--red-ink) }
 
+.key { display: block; margin-top: 0.5rem }
 .tally { margin: 0.9rem 0 0; padding: 0.8rem 0.7rem 0; border-top: 3px double var(--border); font-size: 0.95rem; text-align: right }
 
 @container (width < 34rem) {

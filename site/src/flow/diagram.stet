@@ -26,6 +26,9 @@ pub view Diagram(plan: Plan, statement: Statement, on.toggle: PersonId) {
         <Unassigned amount={statement.unassigned}/>
       </ul>
     </div>
+    if statement.payout.has_excess() {
+      <small class="key">"A ribbon with dashed edges is an excess over a share's limit."</small>
+    }
     <p class="tally">
       <span class="figure">"{dollars(statement.paid)} paid"</span>
       " + "
@@ -43,7 +46,10 @@ view Sources(plan: Plan, payout: Payout, layout: Layout) {
     for at, share in plan.shares key at {
       <li class="tint-{tint(at)}" style.flex-grow={layout.sources[at].slot}>
         <strong>"{percent_text(share.percent)} · {share.beneficiary.name}"</strong>
-        <small class="figure">{dollars(payout.outcomes[at].amount)}</small>
+        <small class="figure">{dollars(payout.worth(at))}</small>
+        if payout.excesses[at].amount > 0 {
+          <small class="figure">"excess {dollars(payout.excesses[at].amount)}"</small>
+        }
       </li>
     }
   </ul>
@@ -52,10 +58,11 @@ view Sources(plan: Plan, payout: Payout, layout: Layout) {
 view Ribbons(layout: Layout, unassigned_row: Int) {
   <div class="ribbons">
     <svg viewBox="0 0 100 {layout.height}" preserveAspectRatio="none" aria-hidden="true">
-      for ribbon in layout.ribbons key (ribbon.share, ribbon.row) {
+      for ribbon in layout.ribbons key (ribbon.share, ribbon.is_excess, ribbon.row) {
         <g
           class="ribbon tint-{tint(ribbon.share)}"
           class.flowing={not ribbon.is_empty()}
+          class.excess={ribbon.is_excess}
           class.lost={ribbon.row == unassigned_row}
         >
           <path class="band" d={ribbon.outline()}/>

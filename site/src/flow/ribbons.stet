@@ -12,26 +12,41 @@ const whole_at_share = 170.0
 pub data Span { top: F64, size: F64 }
 
 // There's a ribbon for every share and row, even if it's empty, so that it can grow into view.
-pub data Ribbon { share: Int, row: Int, start: Span, end: Span }
+// An excess has ribbons of its own, which leave from the foot of its share's bar.
+pub data Ribbon { share: Int, is_excess: Bool, row: Int, start: Span, end: Span }
 
 // A share's slot has room for its label, with its bar in the middle.
 pub data Source { slot: F64, bar: Span }
 
 pub data Layout { height: F64, sources: List<Source>, ribbons: List<Ribbon> }
 
+// What's left of a share, or its excess. `offset` is how much of the payment is above it in the
+// bar.
+data Stream { share: Int, is_excess: Bool, offset: F64, fractions: List<F64> }
+
 // The last row, after the members, is for what's unassigned.
 pub fn lay_out(payout: Payout, members: [Member]) -> Layout {
   height = row_height * F64(members.size + 1)
-  grid = payout.outcomes.map(outcome => fractions_by_row(outcome, members, payout.sample))
-  sources = place_sources(grid.map(fractions => fractions.sum()), height)
+  var streams = List<Stream>(), worths = List<F64>()
+  for share, outcome in payout.outcomes {
+    left = fractions_by_row(outcome, members, payout.sample)
+    streams.push(Stream { share, is_excess: false, offset: 0.0, fractions: left })
+    worths.push(left.sum())
+    if payout.excesses[share].amount == 0 { continue }
+    excess = fractions_by_row(payout.excesses[share], members, payout.sample)
+    streams.push(Stream { share, is_excess: true, offset: left.sum(), fractions: excess })
+    worths[share] += excess.sum()
+  }
 
+  sources = place_sources(worths, height)
+  scale = source_scale(sources.size, height)
   var ribbons = List<Ribbon>()
-  for share, fractions in grid {
-    bar = sources[share].bar
-    scale = source_scale(grid.size, height)
+  for at, stream in streams {
+    Stream { share, is_excess, offset, fractions } = stream
+    top = sources[share].bar.top + offset * scale
     for row, fraction in fractions {
-      start = Span { top: bar.top + fractions[..row].sum() * scale, size: fraction * scale }
-      ribbons.push(Ribbon { share, row, start, end: arrival(grid, share, row) })
+      start = Span { top: top + fractions[..row].sum() * scale, size: fraction * scale }
+      ribbons.push(Ribbon { share, is_excess, row, start, end: arrival(streams, at, row) })
     }
   }
 
@@ -62,10 +77,10 @@ fn place_sources(fractions: [F64], height: F64) -> List<Source> {
 }
 
 // The ribbons that reach a row are stacked in the shares' order, around its middle.
-fn arrival(grid: [List<F64>], share: Int, row: Int) -> Span {
-  sizes = grid.map(fractions => fractions[row] * whole_at_row)
+fn arrival(streams: [Stream], at: Int, row: Int) -> Span {
+  sizes = streams.map(stream => stream.fractions[row] * whole_at_row)
   middle = row_height * (F64(row) + 0.5)
-  Span { top: middle - sizes.sum() / 2.0 + sizes[..share].sum(), size: sizes[share] }
+  Span { top: middle - sizes.sum() / 2.0 + sizes[..at].sum(), size: sizes[at] }
 }
 
 pub fn Ribbon.is_empty(self) -> Bool { @start.size == 0.0 }

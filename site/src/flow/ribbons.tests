@@ -1,10 +1,13 @@
 import ../rules/families { person, share }
 import ../rules/payout { pay_out }
-import ../rules/plan { Plan }
+import ../rules/plan { Limit, Plan }
 import ../rules/roster { roster }
 
-fn drawn(dead: [Text]) -> List<Text> {
-  plan = Plan { shares: [share(person("Ann"), 75, :down), share(person("Bob"), 25, :across)] }
+fn drawn(dead: [Text], limit: Limit? = none) -> List<Text> {
+  plan = Plan {
+    shares: [share(person("Ann"), 75, :down, limit: limit), share(person("Bob"), 25, :across)],
+  }
+
   layout = lay_out(pay_out(plan, 100, dead), roster(plan))
   layout.ribbons.filter(ribbon => not ribbon.is_empty()).map(ribbon => ribbon.outline())
 }
@@ -21,4 +24,12 @@ test "ribbons that reach one row are stacked, each as wide as its money" {
 test "a stranded share runs to the last row" {
   expect drawn(["Ann"])[0]
     == "M0 24.0 C50 24.0 50 122.0 100 122.0 L100 158.0 C50 158.0 50 78.0 0 78.0 Z"
+}
+
+test "an excess leaves from the foot of its share's bar, and is stacked where it arrives" {
+  expect drawn([], limit: 50) == [
+    "M0 24.0 C50 24.0 50 16.0 100 16.0 L100 40.0 C50 40.0 50 60.0 0 60.0 Z",
+    "M0 60.0 C50 60.0 50 72.0 100 72.0 L100 84.0 C50 84.0 50 78.0 0 78.0 Z",
+    "M0 126.0 C50 126.0 50 84.0 100 84.0 L100 96.0 C50 96.0 50 144.0 0 144.0 Z",
+  ]
 }

@@ -7,7 +7,7 @@ pub view Story(plan: Plan, payout: Payout) {
   live sentences = explain(plan, payout)
 
   <div class="story stack" role="status">
-    if payout.dead.is_empty() and payout.excesses.any(excess => excess.amount > 0) {
+    if payout.dead.is_empty() and payout.has_excess() {
       <p>"Everyone is living, so each beneficiary receives their own share, up to any limit."</p>
     } else if payout.dead.is_empty() {
       <p>"Everyone is living, so each beneficiary receives their own share."</p>

@@ -369,6 +369,8 @@ pub fn Outcome.paid_to(self, id: PersonId) -> Money {
 // What the share at a position was worth, before any limit.
 pub fn Payout.worth(self, at: Int) -> Money { @outcomes[at].amount + @excesses[at].amount }
 
+pub fn Payout.has_excess(self) -> Bool { @excesses.any(excess => excess.amount > 0) }
+
 pub fn Payout.paid_to(self, id: PersonId) -> Money {
   claim result.units
     == @outcomes.sum(outcome => cents_to(id, outcome.payments))

@@ -212,3 +212,17 @@ test "an excess is told of with nobody crossed out, but only if the sample makes
   expect tab.texts(css(".paid .amount")) == ["$50,000.00", "$125,000.00", "$75,000.00"]
   expect not tab.screen().contains("excess")
 }
+
+test "an excess has its own ribbons, in its share's color, to whoever receives it" {
+  set_time_limit(120s)
+  tab = open_saved(maes_form(), "/review")
+  expect tab.texts(css(".sources small"))
+    == ["$100,000.00", "excess $50,000.00", "$250,000.00", "$150,000.00"]
+  expect tab.count(css(".flowing.excess.tint-0")) == 2 and tab.is_visible(css(".key"))
+
+  // Bo's row is the sixth, and the excess is 4.8 of the 19.2 that arrive there.
+  tab.click("Cross out Al Lee")
+  expect (tab.attribute(css(".flowing.excess .band"), "d") else "").contains("100 298.4 L100 303.2")
+  tab.click("Cross out Bo Lee")
+  expect tab.count(css(".flowing.excess")) == 1 and tab.count(css(".flowing.excess.lost")) == 1
+}
