@@ -67,12 +67,14 @@ test "the printed consequences are what the printed clauses would pay" {
     reader.words("If only ")
     people = reader.names(last_link: "or")
     reader.words(" dies before me, ")
-    story: List<Heard> = if reader.sees("the payments stay the same.") {
-      usual_story
+    changes: List<Heard> = if reader.sees("the payments stay the same.") {
+      []
     } else {
       hear_all(reader.rest())
     }
 
+    story =
+      changes + usual_story.filter(heard => changes.all(it => it.beneficiary != heard.beneficiary))
     for dead in people {
       tried.push(dead)
       expect insurer.would_pay(estate, story.sum(heard => heard.stranded()), sample, [dead])

@@ -15,13 +15,13 @@ pub data SingleDeath {
 }
 
 pub fn single_deaths(plan: Plan, sample: Money) -> List<SingleDeath> {
+  usual = pay_out(plan, sample, [])
   roster(plan).map(member => {
     payout = pay_out(plan, sample, [member.id])
-    has_lapse = payout.outcomes.any(outcome => outcome.route != :kept)
     SingleDeath {
       id: member.id,
       name: member.name,
-      sentences: if has_lapse { explain(plan, payout) } else { [] },
+      sentences: explain_changes(plan, payout, usual),
       unassigned: payout.unassigned(),
       leaves_gap: payout.outcomes.any(outcome => outcome.route == :nobody)
         or payout.excesses.any(excess => excess.route == :nobody),
@@ -32,20 +32,33 @@ pub fn single_deaths(plan: Plan, sample: Money) -> List<SingleDeath> {
 // Explains each excess, and each share that has lapsed.
 pub fn explain(plan: Plan, payout: Payout) -> List<Text> {
   var explained = List<Text>()
-  for at, share in plan.shares {
-    is_cut = payout.excesses[at].amount > 0
-    if is_cut { explained.push(explain_excess(plan, payout, at)) }
+  for at in 0..plan.shares.size { explained.append(explain_share(plan, payout, at)) }
+  explained
+}
 
-    outcome = payout.outcomes[at]
-    fate = fate_of(plan, share, outcome) else continue
-    left_out =
-      left_out_note(plan, nearest_living(share.beneficiary, payout.dead), outcome, payout.dead)
-    remaining = if is_cut { "remaining " } else { "" }
-    subject = "{share.beneficiary.name}'s {remaining}{dollars(outcome.amount)}"
-    explained.push(without_double_stops("{subject} {fate}.{left_out}"))
+// This leaves out a living beneficiary's excess, if it goes as it does with everyone living.
+fn explain_changes(plan: Plan, payout: Payout, usual: Payout) -> List<Text> {
+  var explained = List<Text>()
+  for at, outcome in payout.outcomes {
+    if outcome.route != :kept or payout.excesses[at] != usual.excesses[at] {
+      explained.append(explain_share(plan, payout, at))
+    }
   }
 
   explained
+}
+
+fn explain_share(plan: Plan, payout: Payout, at: Int) -> List<Text> {
+  share = plan.shares[at]
+  outcome = payout.outcomes[at]
+  is_cut = payout.excesses[at].amount > 0
+  cut: List<Text> = if is_cut { [explain_excess(plan, payout, at)] } else { [] }
+  fate = fate_of(plan, share, outcome) else return cut
+  heirs = nearest_living(share.beneficiary, payout.dead)
+  left_out = left_out_note(plan, heirs, outcome, payout.dead)
+  remaining = if is_cut { "remaining " } else { "" }
+  subject = "{share.beneficiary.name}'s {remaining}{dollars(outcome.amount)}"
+  cut + [without_double_stops("{subject} {fate}.{left_out}")]
 }
 
 fn explain_excess(plan: Plan, payout: Payout, at: Int) -> Text {

@@ -200,10 +200,22 @@ test "an excess has its sentence, whoever has died, and a share within its limit
     == "{cut} is left without a recipient, {why} and no contingent is living or has anyone to take their place."
 }
 
-test "an excess isn't put down to a death that changes nothing" {
+test "an excess isn't put down to a death that doesn't change it" {
   deaths = single_deaths(mother_with_a_limit(), 500_000)
   expect deaths.filter(death => death.sentences.is_empty()).map(death => death.name)
     == ["Sam", "Cy", "Di"]
+
+  plan = Plan {
+    shares: [
+      share(person("Ann"), 25, :down, limit: 10),
+      share(person("Ben"), 25, :down, limit: 20),
+      share(person("Cy"), 50, :down),
+    ],
+  }
+
+  subjects =
+    single_deaths(plan, 100).map(death => death.sentences.map(it => "{it.cut(' ').0}").join(" "))
+  expect subjects == ["Ann's Ann's", "Ben's Ben's", "Ann's Ben's Cy's"]
 }
 
 test "an excess's sentence gives its limit, the true reasons and everyone who is left out" (
