@@ -81,9 +81,10 @@ fn explain_excess(plan: Plan, payout: Payout, at: Int) -> Text {
 
 pub fn gap_warning(plan: Plan, gap: Gap) -> Text {
   share = gap.share
+  up_to = if share.limit is some(limit) { ", up to {dollars(limit)}," } else { "" }
   (stranded, why) = match gap.stranded {
     :share => (
-      "{percent_text(share.percent)} of the payment",
+      "{percent_text(share.percent)} of the payment{up_to}",
       why_stranded(plan, why_it_found_nobody(share)),
     )
     :excess =>

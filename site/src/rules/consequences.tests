@@ -253,3 +253,12 @@ test "a single death that strands an excess is marked, and is the death in a gap
     if death.leaves_gap { expect gaps_in(plan).any(gap => gap.death_of.id == death.id) }
   }
 }
+
+test "a gap in a share with a limit is no larger than that" {
+  plan = Plan {
+    shares: [share(person("Ann"), 25, :backups, limit: 10), share(person("Ben"), 75, :across)],
+  }
+
+  expect gap_warning(plan, gaps_in(plan)[0])
+    == "If Ann dies first, 25% of the payment, up to $10.00, has no recipient, because no backup is named."
+}

@@ -59,6 +59,9 @@ view Contingents() {
       <p>
         "These are optional. They divide any share whose beneficiary dies before you, if neither "
         "your choice for that share nor its backups find anyone living."
+        if desk.form.entries.any(entry => entry.has_limit()) {
+          " They also divide any excess, if no beneficiary without a limit is living."
+        }
       </p>
     </hgroup>
     for entry in desk.form.cards(:contingent) { <Card entry={entry}/> }

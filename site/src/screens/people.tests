@@ -112,6 +112,7 @@ test "only a beneficiary has a limit, and their card says what it covers once it
   tab.type("At most, for beneficiary 1", "50000")
   tab.reload()
   expect tab.value("At most, for beneficiary 1") == "50000"
+  expect tab.has_text(css("#contingents hgroup"), "They also divide any excess")
   expect tab.texts(css(".limit small")) == [
     "Any excess goes to the living beneficiaries who have no limit. "
       + "The limit is on this share alone, so Mae Lee may receive more from other shares.",
