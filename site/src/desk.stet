@@ -19,6 +19,17 @@ data Papers is Json {
   sample: Sample = 500_000,
   signer: Signer = Signer {},
   signed_copy: SignedCopy? = none,
+  // A version of the page from before limits skips them as it reads. It skips this too, or it would
+  // show the signature under a designation that has lost its limits.
+  signed_copy_with_limits: SignedCopy? = none,
+}
+
+fn Papers.signed(self) -> SignedCopy? { @signed_copy_with_limits else @signed_copy }
+
+fn Papers.set_signed(edit self, kept: SignedCopy?) {
+  has_limits = kept is some(it) and it.form.entries.any(entry => entry.has_limit())
+  @signed_copy = if has_limits { none } else { kept }
+  @signed_copy_with_limits = if has_limits { kept } else { none }
 }
 
 type TextField = name(EntryId) | relationship(EntryId) | percent(EntryId) | limit(EntryId)
@@ -45,7 +56,7 @@ pub live gaps = @plan.map(gaps_in) else []
 pub live draft =
   @plan.map(it => Designation { plan: it, sample: @sample, signer: @papers.value.signer })
 
-live last_signed = @papers.value.signed_copy?.signature()
+live last_signed = @papers.value.signed()?.signature()
 pub live signed = @last_signed?.if_it_covers(@plan)
 pub live has_outdated_signature = @last_signed is not none and @signed is none
 
@@ -116,10 +127,10 @@ pub fn sign(accepted: [Gap]) {
   designation = @draft else return
   today = locale.local_date(Clock.now()) else panic("the browser knows its own time zone")
   kept = signature.sign(designation, accepted, today).copy_to_keep(@form)
-  @papers.change(it => it.signed_copy = kept)
+  @papers.change(it => it.set_signed(kept))
 }
 
-pub fn remove_signature() { @papers.change(it => it.signed_copy = none) }
+pub fn remove_signature() { @papers.change(it => it.set_signed(none)) }
 
 // The slot sets aside any text that it couldn't read in full, which has names in it too.
 pub fn erase() {

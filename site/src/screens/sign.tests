@@ -299,3 +299,19 @@ test "adding, changing or removing a limit voids the signature, but respelling i
   expect paper.texts(css(".consequences li"))[0]
     == "If everyone survives me, Mae Lee receives $100,000.00, Al Lee receives $250,000.00 and Bo Lee receives $150,000.00."
 }
+
+test "a signature with limits is kept where a page that doesn't know them won't find it" {
+  set_time_limit(120s)
+  paper = open_saved(maes_form(), "/sign")
+  editor = open_tab("/name")
+  for limit in ["", "50,000", "", "60,000"] {
+    editor.type("At most, for beneficiary 1", limit)
+    try_to_sign(paper, "Tom Lee")
+    saved = paper.stored(:local, "beneficiaries") else panic("the form is saved")
+    expect is_signed(paper) and saved.contains(`"signed_copy":`) == limit.is_empty()
+  }
+
+  paper.click("Remove my signature")
+  paper.reload()
+  expect not is_signed(paper)
+}
