@@ -104,7 +104,7 @@ fn share_from(form: Form, family: Family, card: Entry) -> Share? {
     beneficiary: family.person(id_for(card.name)),
     relationship: printed(terms.relationship),
     percent: try card.percent(),
-    limit: read_sample(terms.limit),
+    limit: if card.has_limit() { some(try read_sample(terms.limit)) } else { none },
     lapse: try terms.lapse,
     backups: backups_from(form, family, card),
   }
