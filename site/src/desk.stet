@@ -26,7 +26,7 @@ data Papers is Json {
 
 fn Papers.signed(self) -> SignedCopy? { @signed_copy_with_limits else @signed_copy }
 
-fn Papers.set_signed(edit self, kept: SignedCopy?) {
+fn Papers.set_signed(edit self, take kept: SignedCopy?) {
   has_limits = kept is some(it) and it.form.entries.any(entry => entry.has_limit())
   @signed_copy = if has_limits { none } else { kept }
   @signed_copy_with_limits = if has_limits { kept } else { none }
