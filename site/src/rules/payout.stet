@@ -72,7 +72,7 @@ pub fn pay_out(plan: Plan, sample: Money, dead: [PersonId]) -> Payout {
   // who has died.
   spec worths = share_amounts(plan, sample)
   claim every at, share in plan.shares {
-    is_within_a_cent(worths[at], sample, share.percent.units, 100_00)
+    is_within_a_cent(result.worth(at), sample, share.percent.units, 100_00)
   }
 
   claim every at, share in plan.shares {
@@ -137,6 +137,12 @@ pub fn pay_out(plan: Plan, sample: Money, dead: [PersonId]) -> Payout {
   amounts = share_amounts(plan, sample)
   var outcomes = List<Outcome>(), excesses = List<Outcome>()
   for at, share in plan.shares {
+    invariant outcomes.sum(outcome => cents_in(outcome.payments))
+        + outcomes.sum(outcome => outcome.unassigned.units)
+        + excesses.sum(excess => cents_in(excess.payments))
+        + excesses.sum(excess => excess.unassigned.units)
+      == amounts[..at].sum(amount => amount.units)
+
     left: Money = if share.limit is some(limit) { min(amounts[at], limit) } else { amounts[at] }
     outcomes.push(settle(plan, share, left, dead))
     excesses.push(settle_excess(plan, amounts[at] - left, dead))
@@ -395,6 +401,18 @@ pub proof fn only_a_beneficiarys_death_moves_money(plan: Plan, sample: Money, de
   claim if pay_out(plan, sample, dead) returns payout and pay_out(plan, sample, []) returns usual {
     (every at, outcome in payout.outcomes { outcome == usual.outcomes[at] })
       and every at, excess in payout.excesses { excess == usual.excesses[at] }
+  }
+
+  if pay_out(plan, sample, dead) returns payout and pay_out(plan, sample, []) returns usual {
+    prove every at, outcome in payout.outcomes { outcome.amount == usual.outcomes[at].amount }
+    prove every at, excess in payout.excesses { excess.amount == usual.excesses[at].amount }
+    prove every at, outcome in payout.outcomes { outcome == usual.outcomes[at] } by {
+      share_is_settled_as_usual(plan, plan.shares[at], outcome.amount, dead)
+    }
+
+    prove every at, excess in payout.excesses { excess == usual.excesses[at] } by {
+      excess_is_settled_as_usual(plan, excess.amount, dead)
+    }
   }
 }
 

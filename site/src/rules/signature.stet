@@ -5,7 +5,7 @@ import ./as_typed { keeps_form }
 import ./checks { plan_from }
 import ./family { id_for }
 import ./form { Form }
-import ./gaps { Gap, Stranded, gap_in, gaps_in, lists_excess }
+import ./gaps { Gap, Stranded, gap_in, gaps_in, lists_excess, one_death_strands_only_gaps }
 import ./money { Money, Sample }
 import ./names { could_be_a_name, letters_of }
 import ./payout { pay_out }
@@ -23,6 +23,7 @@ pub type Signature {
   pub readonly day: time.Date,
   pub readonly accepted: List<Gap>,
 }
+  claim gaps_in(@designation.plan) returns _
   claim every gap in gaps_in(@designation.plan) { @accepted.has(gap) }
 
 // What the browser keeps of a signature. It has to pass `sign` again whenever it's read.
@@ -137,5 +138,16 @@ pub proof fn no_death_surprises_the_signer(signature: Signature, amount: Money, 
     every at, excess in payout.excesses {
       if excess.unassigned != 0 { lists_excess(signature.accepted, plan.shares[at], id) }
     }
+  }
+
+  one_death_strands_only_gaps(plan, amount, id)
+  prove gaps_in(plan) returns _
+  prove every gap in gaps_in(plan) { signature.accepted.has(gap) }
+  prove every share in plan.shares {
+    if gaps_in(plan).has(gap_in(share)) { signature.accepted.has(gap_in(share)) }
+  }
+
+  prove every share in plan.shares {
+    if lists_excess(gaps_in(plan), share, id) { lists_excess(signature.accepted, share, id) }
   }
 }

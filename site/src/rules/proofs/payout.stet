@@ -60,3 +60,24 @@ proof fn only_living_lines_count(parent: Person, heirs: [Person], dead: [PersonI
     child => divided_by(portions_down(child, dead), heirs.size),
   )
 }
+
+proof fn share_is_settled_as_usual(plan: Plan, share: Share, amount: Money, dead: [PersonId]) {
+  require amount >= 0 and plan.shares.has(share) and not dead.has(share.beneficiary.id)
+  claim if settle(plan, share, amount, dead) returns outcome
+      and settle(plan, share, amount, []) returns usual {
+    outcome == usual
+  }
+}
+
+proof fn excess_is_settled_as_usual(plan: Plan, amount: Money, dead: [PersonId]) {
+  require amount >= 0 and every share in plan.shares { not dead.has(share.beneficiary.id) }
+  claim if settle_excess(plan, amount, dead) returns excess
+      and settle_excess(plan, amount, []) returns usual {
+    excess == usual
+  }
+
+  spec unlimited = plan.shares.filter(share => share.limit is none)
+  prove plan.surviving_unlimited_shares(dead) == unlimited
+  prove plan.surviving_unlimited_shares([]) == unlimited
+  prove plan.excess_route(dead) == :across and plan.excess_route([]) == :across
+}
