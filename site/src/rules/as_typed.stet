@@ -3,7 +3,7 @@
 import ./family { id_for, is_named, printed }
 import ./form { Entry, Form }
 import ./money { read_percent, read_sample }
-import ./plan { Contingent, Person, PersonId, Plan, Share }
+import ./plan { Contingent, Limit, Person, PersonId, Plan, Share }
 
 // There's a share for each beneficiary's card, in the same order, and no other. The same goes for
 // the contingents.
@@ -22,7 +22,7 @@ pub spec fn keeps_card(share: Share, card: Entry, form: Form) -> Bool {
     and share.relationship == printed(terms.relationship)
     and read_percent(terms.percent) is some(percent)
     and share.percent == percent
-    and keeps_limit(share, terms.limit)
+    and keeps_limit(share.limit, terms.limit)
     and terms.lapse == some(share.lapse)
     and keeps_backups(share.backups, card, form)
     and every person in people_in(share.beneficiary) {
@@ -31,8 +31,10 @@ pub spec fn keeps_card(share: Share, card: Entry, form: Form) -> Bool {
 }
 
 // Only a blank means that there's no limit.
-spec fn keeps_limit(share: Share, typed: Str) -> Bool {
-  if share.limit is some(limit) { read_sample(typed) == some(limit) } else { typed.is_blank() }
+pub spec fn keeps_limit(limit: Limit?, typed: Str) -> Bool {
+  opaque
+
+  if limit is some(amount) { read_sample(typed) == some(amount) } else { typed.is_blank() }
 }
 
 pub spec fn keeps_contingents(contingents: [Contingent], form: Form) -> Bool {

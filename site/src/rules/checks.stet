@@ -1,12 +1,13 @@
 // Says what's missing or wrong on a form, and turns a form with no problems into a plan.
 import ./as_typed {
-  keeps_backups, keeps_card, keeps_contingent, keeps_contingents, keeps_form, lacks_name,
+  keeps_backups, keeps_card, keeps_contingent, keeps_contingents, keeps_form, keeps_limit,
+  lacks_name,
 }
 import ./family { Family, id_for, is_named, printed }
 import ./form { Entry, EntryId, Form, Tier, choices_for }
 import ./money { dollars, largest_sample, percent_text, read_percent, read_sample }
 import ./names { could_be_a_name, letters_of }
-import ./plan { Contingent, Person, Plan, Share }
+import ./plan { Contingent, Limit, Person, Plan, Share }
 
 // The part of the form where a problem can be put right.
 pub type Field = name(EntryId) | percent(EntryId) | limit(EntryId) | lapse(EntryId) | whole_form
@@ -100,11 +101,15 @@ fn share_from(form: Form, family: Family, card: Entry) -> Share? {
   claim if result is some(share) { keeps_card(share, card, form) }
 
   terms = try card.terms()
+  limit: Limit? = if card.has_limit() { some(try read_sample(terms.limit)) } else { none }
+
+  // This step keeps the proof's search short.
+  prove keeps_limit(limit, terms.limit)
   Share {
     beneficiary: family.person(id_for(card.name)),
     relationship: printed(terms.relationship),
     percent: try card.percent(),
-    limit: if card.has_limit() { some(try read_sample(terms.limit)) } else { none },
+    limit,
     lapse: try terms.lapse,
     backups: backups_from(form, family, card),
   }

@@ -404,8 +404,6 @@ pub proof fn only_a_beneficiarys_death_moves_money(plan: Plan, sample: Money, de
   }
 
   if pay_out(plan, sample, dead) returns payout and pay_out(plan, sample, []) returns usual {
-    prove every at, outcome in payout.outcomes { outcome.amount == usual.outcomes[at].amount }
-    prove every at, excess in payout.excesses { excess.amount == usual.excesses[at].amount }
     prove every at, outcome in payout.outcomes { outcome == usual.outcomes[at] } by {
       share_is_settled_as_usual(plan, plan.shares[at], outcome.amount, dead)
     }

@@ -141,8 +141,6 @@ pub proof fn no_death_surprises_the_signer(signature: Signature, amount: Money, 
   }
 
   one_death_strands_only_gaps(plan, amount, id)
-  prove gaps_in(plan) returns _
-  prove every gap in gaps_in(plan) { signature.accepted.has(gap) }
   prove every share in plan.shares {
     if gaps_in(plan).has(gap_in(share)) { signature.accepted.has(gap_in(share)) }
   }

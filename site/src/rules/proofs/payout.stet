@@ -76,8 +76,7 @@ proof fn excess_is_settled_as_usual(plan: Plan, amount: Money, dead: [PersonId])
     excess == usual
   }
 
+  // Either way, it's divided among all who have no limit.
   spec unlimited = plan.shares.filter(share => share.limit is none)
-  prove plan.surviving_unlimited_shares(dead) == unlimited
   prove plan.surviving_unlimited_shares([]) == unlimited
-  prove plan.excess_route(dead) == :across and plan.excess_route([]) == :across
 }
