@@ -2,7 +2,7 @@
 
 A life insurance beneficiary form that shows who would receive what if some of the people you name died before you. It runs in the browser, saves there as you type, and sends nothing anywhere. A browser that's killed can lose the last minute's changes.
 
-1. **Name** your beneficiaries, their shares, their children and their backups. For each share, choose whether it passes down that family, across to the others or straight to a backup. You may also name *contingent beneficiaries*, who take any share that finds nobody else.
+1. **Name** your beneficiaries, their shares, their children and their backups. For each share, choose whether it passes down that family, across to the others or straight to a backup. A share may have a dollar limit. You may also name *contingent beneficiaries*, who take any share that finds nobody else.
 2. **Review** it by crossing people out and watching a sample payment move. The form also tries each single death itself.
 3. **Sign** and print the designation, which gives its consequences in plain sentences.
 
@@ -67,6 +67,7 @@ And on the form:
 - **A name is enough to say who someone is.** So two cousins with one name are one person, while "José" and "Jose", or "Bob" and "Robert", are two. One of those can be the other's backup or contingent, which hides a gap, and is still paid when the other is crossed out.
 - **A row is one person,** as the Name page says. "my children" or "Tom and Sue" isn't refused, and takes one part and dies all at once.
 - **A version of the page from before contingents can't read a form that has them,** and shows a blank one. That matters after a rollback, or in a tab that was left open, where typing would set the saved form aside.
+- **A version from before dollar limits shows a form without its limits, and unsigned.** Typing there loses the limits and the signature.
 
 ## What's proved
 
@@ -76,11 +77,17 @@ Each of these holds for every form, sample and set of deaths, whenever the calcu
 
 - The review page's rows and the remainder add up to the sample exactly. Everyone who could be paid has just one row, which holds all that's paid to them.
 - Nobody who is crossed out is paid, and no payment or remainder is negative.
-- Each share is worth its percentage to within a cent, and a living beneficiary is paid all of theirs. While every beneficiary lives, no other death moves a cent.
+- Each share is worth its percentage to within a cent, and a living beneficiary is paid all of theirs, up to any limit. While every beneficiary lives, no other death moves a cent.
 
 These stop at the figures that the page is given to draw. That a row has the right name and roles on it is only tested.
 
-**A lapsed share**
+**A limit**
+
+- A share that's worth more than its limit is cut down to exactly that, and the rest is its excess. No other share has one. What's left pays out no more than the limit, whoever receives it.
+- While any beneficiary with no limit is living, an excess is paid to all such beneficiaries and nobody else. Each payment is within a cent of its exact fraction.
+- Otherwise it's divided among the contingents as a share is, or is unassigned if none of them counts. Taking the contingents out changes no payment from an excess, unless all of it is then unassigned.
+
+**A lapsed share,** or what's left of one that has a limit
 
 - It goes the way that was chosen if anyone there is living, or else to its living backups. If both find nobody, it goes to the contingents if any of them counts, and is otherwise unassigned.
 - Nothing is unassigned while any contingent counts. Taking the contingents out of a plan changes no payment from a share, unless all of that share is then unassigned.
@@ -92,18 +99,18 @@ These don't say who gets an odd cent.
 
 **What was typed**
 
-- A form gives a plan just when it has no problems listed. A beneficiary or contingent with no name, readable share or choice is always a problem, and so is a blank row with a named child under it.
+- A form gives a plan just when it has no problems listed. A beneficiary or contingent with no name, readable share or choice is always a problem, and so is a limit that can't be read, or a blank row with a named child under it.
 - On a form with no problems, two names that have the same letters are never two people.
-- The plan has each beneficiary in order, with the relationship, percentage, choice and backups on their card, and has no other share. The same goes for the contingents, who have no backups.
+- The plan has each beneficiary in order, with the relationship, percentage, limit, choice and backups on their card, and has no other share. The same goes for the contingents, who have no limits or backups.
 - A beneficiary or contingent, and each of their descendants, has just the children that are listed under their name anywhere on the form, each once. Their names and the backups' are spelled as they are somewhere on it.
 
-These take on trust how one field is read: which number a percentage is, whether a name is blank, what its letters are, how it's printed, and whether two names are one person.
+These take on trust how one field is read: which number a percentage or a limit is, whether a field is blank, what a name's letters are, how it's printed, and whether two names are one person.
 
 **Gaps and signing**
 
-- After any one death, no money is unassigned except from a share that's listed as a gap.
-- Signing succeeds just when every gap is in the list of accepted ones, and the signer has given a name whose letters no row has. So under a signed plan, one death strands money only from a share in that list.
-- A signature is counted only if the plan that was signed has all of what's typed now, as above. So it can't outlast a change of beneficiary, contingent, share, choice, child, grandchild or backup.
+- After any one death, no money is unassigned except from a share or an excess that's listed as a gap.
+- Signing succeeds just when every gap is in the list of accepted ones, and the signer has given a name whose letters no row has. So under a signed plan, one death strands money only from a share or an excess in that list.
+- A signature is counted only if the plan that was signed has all of what's typed now, as above. So it can't outlast a change of beneficiary, contingent, share, limit, choice, child, grandchild or backup.
 - A saved signature that's read back has its own form, sample, signer and date, and accepts no gap that it didn't list.
 
 These stop at the rules' functions. That the page gives them the current form and the ticked gaps is only tested.
@@ -112,13 +119,13 @@ It's also proved, on Stet's experimental model of a page, that the function that
 
 ## What's only tested
 
-Many of these are tried on *drawn* families, which are random forms that name up to seven people. Most of those tests try each family both with and without contingents.
+Many of these are tried on *drawn* families, which are random forms that name up to seven people. Most of those tests try each family both with and without contingents, and the main ones with and without limits too.
 
 - **The clauses.** A test reads them as an insurer would, without the plan, and has to arrive at the rows' figures, give or take the rounding. It tries every set of deaths in each drawn family.
 - **The sentences.** On the same families and deaths, they have to account for every cent that moves, give true reasons, and name whoever is left out.
-- **All that the page draws:** its figures, ribbons and warnings, and the printout. For 20 drawn families the printed clauses are compared with the printed consequences and the gaps to tick, and for four of those with the review page.
+- **All that the page draws:** its figures, ribbons and warnings, and the printout. For 20 drawn families the printed clauses are compared with the printed consequences and the gaps to tick, and for four of those, without limits, with the review page.
 - **Reading a field,** which includes deciding that two names are one person.
-- **Refusing** a repeated name, one that names nobody, or someone's own backup or descendant, and not refusing a good form.
+- **Refusing** a repeated name, one that names nobody, someone's own backup or descendant, or a limit on every beneficiary, and not refusing a good form.
 - That a name which is written from right to left is set apart from the words around it.
 - Who gets an odd cent.
 - That the page voids its signature on each kind of change, and saving, erasing, Undo and working in two tabs.
@@ -127,7 +134,7 @@ The payments are also compared with answers worked out by hand, and with a separ
 
 ## What's checked as it runs
 
-Whenever a plan is made, it's checked that the shares total 100%, and that any contingents' percentages do. A saved sample is checked to be in range as it's read, and a saved signature has to pass the rules for signing again.
+Whenever a plan is made, it's checked that the shares total 100%, that any contingents' percentages do, and that some share has no limit. A saved sample is checked to be in range as it's read, and a saved signature has to pass the rules for signing again.
 
 ## The code
 
