@@ -1,7 +1,7 @@
 // Says what's missing or wrong on a form, and turns a form with no problems into a plan.
 import ./as_typed {
-  keeps_backups, keeps_card, keeps_contingent, keeps_contingents, keeps_form, keeps_limit,
-  lacks_name,
+  keeps_backups, keeps_card, keeps_children, keeps_contingent, keeps_contingents, keeps_form,
+  keeps_limit, keeps_name, lacks_name, people_in,
 }
 import ./family { Family, id_for, is_named, printed }
 import ./form { Entry, EntryId, Form, Tier, choices_for }
@@ -102,11 +102,16 @@ fn share_from(form: Form, family: Family, card: Entry) -> Share? {
 
   terms = try card.terms()
   limit: Limit? = if card.has_limit() { some(try read_sample(terms.limit)) } else { none }
+  beneficiary = family.person(id_for(card.name))
 
-  // This step keeps the proof's search short.
+  // These steps keep the proof's search short.
   prove keeps_limit(limit, terms.limit)
+  prove every person in people_in(beneficiary) {
+    keeps_name(person.id, person.name, form) and keeps_children(person, form)
+  }
+
   Share {
-    beneficiary: family.person(id_for(card.name)),
+    beneficiary,
     relationship: printed(terms.relationship),
     percent: try card.percent(),
     limit,
