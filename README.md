@@ -71,57 +71,65 @@ And on the form:
 
 ## What's proved
 
-Each of these holds for every form, sample and set of deaths, whenever the calculation returns. That it always returns isn't proved. Its work, and a clause's length, double with each generation in which two of someone's descendants share their children, so some 15 such generations stall the page.
+These hold for every form, sample and set of deaths. A *plan* is a finished form, as the calculation reads it. The proofs share four limits:
+
+- **They cover the calculation, and not the page or the printout.** The printed words, which are what an insurer would pay by, are only tested. So is all that the page draws, and that it hands the calculation what you typed, crossed out and ticked.
+- **They take on trust how a field is read:** which number it holds, whether it's blank, what counts as a name, how a name is printed, and whether two names are one person. So someone who is spelled in two ways can be crossed out under one and paid under the other.
+- **"Within a cent" is about one payment from one share or excess.** Someone who receives several can be several cents from their exact total. Who gets an odd cent is only tested.
+- **They don't say that the calculation finishes.** Its work, and a clause's length, double with each generation in which two of someone's descendants share their children, so some 15 such generations stall the page.
 
 **The money**
 
-- The review page's rows and the remainder add up to the sample exactly. Everyone who could be paid has just one row, which holds all that's paid to them.
+- The review page's rows and the unassigned remainder add up to the sample exactly. Everyone who could be paid has just one row, which holds all that's paid to them. That the row has the right name and roles is only tested.
 - Nobody who is crossed out is paid, and no payment or remainder is negative.
-- Each share is worth its percentage to within a cent, and a living beneficiary is paid all of theirs, up to any limit. While every beneficiary lives, no other death moves a cent.
-
-These stop at the figures that the page is given to draw. That a row has the right name and roles on it is only tested.
+- Each share is worth its percentage to within a cent, and a living beneficiary is paid all of theirs, up to any limit.
+- While every beneficiary lives, no other death moves a cent.
 
 **A limit**
 
-- A share that's worth more than its limit is cut down to exactly that, and the rest is its excess. No other share has one. What's left pays out no more than the limit, whoever receives it.
-- While any beneficiary with no limit is living, an excess is paid to all such beneficiaries and nobody else. Each payment is within a cent of its exact fraction.
-- Otherwise it's divided among the contingents as a share is, or is unassigned if none of them counts. Taking the contingents out changes no payment from an excess, unless all of it is then unassigned.
+- A share that's worth more than its limit is cut down to exactly that, and the rest is its excess. No other share has an excess.
+- What's left of the share pays out no more than the limit, whoever receives it.
+- While any beneficiary with no limit is living, an excess goes to all the living ones who have no limit, and to nobody else. They divide it by their percentages, each to within a cent.
+- Otherwise it's divided among the contingents as a share is, or is unassigned if none of them counts.
 
-**A lapsed share,** or what's left of one that has a limit
+**A share whose beneficiary has died,** or what's left of it after a limit
 
 - It goes the way that was chosen if anyone there is living, or else to its living backups. If both find nobody, it goes to the contingents if any of them counts, and is otherwise unassigned.
-- Nothing is unassigned while any contingent counts. Taking the contingents out of a plan changes no payment from a share, unless all of that share is then unassigned.
-- It's paid to just the people that the rules above give it to. Each payment is within a cent of its exact fraction of the share, however many generations it passes through.
-- A share that's to pass down stays in that family while any of them lives. No living child, beneficiary or backup is passed over by a share that's to go their way, though a tiny part can round to $0.00.
-- A share that reaches the contingents passes over none who is living. It's paid only to contingents, and to the descendants of those whose choice was down.
+- It's paid to just the people that the rules above give it to. Each payment is within a cent of its exact fraction, however many generations it passes through.
+- A share that's to pass down stays in that family while any of them lives.
+- No living child, beneficiary or backup is passed over by a share that's to go their way, though a tiny part can round to $0.00.
 
-These don't say who gets an odd cent.
+**The contingents**
 
-**What was typed**
+- Nothing is unassigned while any contingent counts.
+- Naming contingents takes nothing from anyone else. They receive only a share or an excess that would have been wholly unassigned.
+- A share that reaches them passes over none who is living. It's paid only to contingents, and to the descendants of those whose choice was down.
 
-- A form gives a plan just when it has no problems listed. A beneficiary or contingent with no name, readable share or choice is always a problem, and so is a limit that can't be read, or a blank row with a named child under it.
+**From the form to the plan**
+
+- A form gives a plan just when it has no problems listed. That a good form has none is only tested.
+- These are always problems: a card that lacks a name, a readable share or a choice; a limit that can't be read; and a blank row with a named child under it.
 - On a form with no problems, two names that have the same letters are never two people.
 - The plan has each beneficiary in order, with the relationship, percentage, limit, choice and backups on their card, and has no other share. The same goes for the contingents, who have no limits or backups.
-- A beneficiary or contingent, and each of their descendants, has just the children that are listed under their name anywhere on the form, each once. Their names and the backups' are spelled as they are somewhere on it.
-
-These take on trust how one field is read: which number a percentage or a limit is, whether a field is blank, what a name's letters are, how it's printed, and whether two names are one person.
+- A beneficiary or contingent, and each of their descendants, has just the children that are listed under their name anywhere on the form, each once.
+- Each of these people, and each backup, has a name that's spelled as it is somewhere on the form.
 
 **Gaps and signing**
 
 - After any one death, no money is unassigned except from a share or an excess that's listed as a gap.
-- Signing succeeds just when every gap is in the list of accepted ones, and the signer has given a name whose letters no row has. So under a signed plan, one death strands money only from a share or an excess in that list.
-- A signature is counted only if the plan that was signed has all of what's typed now, as above. So it can't outlast a change of beneficiary, contingent, share, limit, choice, child, grandchild or backup.
-- A saved signature that's read back has its own form, sample, signer and date, and accepts no gap that it didn't list.
+- Signing succeeds just when every gap has been accepted, and the signer has given a name that doesn't have the same letters as anyone's in the plan. So once it's signed, one death can leave money unassigned only through an accepted gap.
+- A signature counts only while the form has the beneficiaries, contingents, shares, limits, choices, descendants and backups that were signed. A later change to the signer's name, the policy number or the sample doesn't void it: the signed designation keeps the old ones.
+- If a saved signature is read back, it has the form, sample, signer and date that were saved with it, and accepts no further gap. That it's saved rightly, and does come back after a reload, is only tested.
 
-These stop at the rules' functions. That the page gives them the current form and the ticked gaps is only tested.
+**Erasing**
 
-It's also proved, on Stet's experimental model of a page, that the function that erases the form is called only after a yes in a dialog. That the example asks before it replaces a form is only tested.
+- "Erase the form" erases only after a yes in a dialog. This is proved on Stet's experimental model of a page, and covers no other way to lose work. That the example asks before it replaces a form is only tested.
 
 ## What's only tested
 
 Many of these are tried on *drawn* families, which are random forms that name up to seven people. Most of those tests try each family both with and without contingents, and the main ones with and without limits too.
 
-- **The clauses.** A test reads them as an insurer would, without the plan, and has to arrive at the rows' figures, give or take the rounding. It tries every set of deaths in each drawn family.
+- **The clauses.** A test reads them as an insurer would, without the plan, and has to arrive at the rows' figures, give or take the rounding. It tries every set of deaths in each drawn family. It doesn't read the paragraph that opens the contingents' section, which contradicts the clause for an excess, as REVIEWS.md shows.
 - **The sentences.** On the same families and deaths, they have to account for every cent that moves, give true reasons, and name whoever is left out.
 - **All that the page draws:** its figures, ribbons and warnings, and the printout. For 20 drawn families the printed clauses are compared with the printed consequences and the gaps to tick, and for four of those, without limits, with the review page.
 - **Reading a field,** which includes deciding that two names are one person.
