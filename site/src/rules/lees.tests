@@ -40,3 +40,12 @@ pub fn maes_form(limit: Str = "50,000", als_limit: Str = "", bos_limit: Str = ""
   form.add(:beneficiary(Terms { percent: "30", limit: bos_limit, lapse: :across }), name: "Bo Lee")
   form
 }
+
+// Mae's 20% has a limit and Al's 80% has none. Both pass across, and Zoe is the contingent.
+pub fn zoes_form() -> Form {
+  var form = Form()
+  form.add(:beneficiary(Terms { percent: "20", limit: "50,000", lapse: :across }), name: "Mae Lee")
+  form.add(:beneficiary(Terms { percent: "80", lapse: :across }), name: "Al Lee")
+  form.add(:contingent(Terms { percent: "100", lapse: :down }), name: "Zoe Fox")
+  form
+}

@@ -1,5 +1,5 @@
 import test_tabs { BrowserTab, css, open_tab }
-import ../rules/lees { maes_form, wendys_form }
+import ../rules/lees { maes_form, wendys_form, zoes_form }
 import ../steps { add_contingent, open_example, open_saved }
 
 with test_tabs
@@ -225,4 +225,16 @@ test "an excess has its own ribbons, in its share's color, to whoever receives i
   expect (tab.attribute(css(".flowing.excess .band"), "d") else "").contains("100 298.4 L100 303.2")
   tab.click("Cross out Bo Lee")
   expect tab.count(css(".flowing.excess")) == 1 and tab.count(css(".flowing.excess.lost")) == 1
+}
+
+test "with no unlimited beneficiary living, an excess goes to the contingent or is unassigned" {
+  (dead, to_mae, to_zoe, unassigned) = each(
+    ("Al Lee", "$450,000.00", "$50,000.00", "$0.00"),
+    ("Al Lee, Zoe Fox", "$450,000.00", "$0.00", "$50,000.00"),
+    ("Al Lee, Mae Lee", "$0.00", "$500,000.00", "$0.00"),
+  )
+  tab = open_saved(zoes_form(), "/review")
+  for name in dead.split_text(", ") { tab.click("Cross out {name}") }
+  expect rows(tab)
+    == ["Mae Lee {to_mae}", "Al Lee $0.00", "Zoe Fox {to_zoe}", "Unassigned {unassigned}"]
 }

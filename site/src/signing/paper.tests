@@ -1,5 +1,5 @@
 import test_tabs { css }
-import ../rules/lees { maes_form, wendys_form }
+import ../rules/lees { maes_form, wendys_form, zoes_form }
 import ../steps { open_example, open_saved }
 
 with test_tabs
@@ -83,4 +83,18 @@ test "the clause gives a limit and where its excess goes, even if the sample doe
       + "If nobody is living to take the excess that way, it has no recipient.",
     "If Mae Lee dies before me, what is left of this share passes down to their child Sam Lee. This share has no backup.",
   ]
+}
+
+test "the whole paper sends an excess on, whether or not its own beneficiary survives" {
+  tab = open_saved(zoes_form(), "/sign")
+  expect tab.has_text(css(".excess"), "that way, it goes to the contingent beneficiaries.")
+  expect tab.texts(css(".paper > p"))[2]
+    == "A share, less any excess, goes to the contingent beneficiaries only if nobody who could take it under its clause above survives me. "
+      + "It then does so even if other beneficiaries survive me. "
+      + "An excess goes to them only if every beneficiary above whose share has no limit dies before me. "
+      + "It then does so whether or not its own beneficiary survives me, and is divided among them as a share is."
+  expect tab.texts(css(".contingent-general"))[0].ends_with(
+    "If every beneficiary above whose share has no limit dies before me and no contingent beneficiary is counted, "
+      + "any excess is left to the terms of the policy in the same way, whether or not its own beneficiary survives me."
+  )
 }
