@@ -21,6 +21,7 @@ fn open_paper(seed: Int, has_contingents: Bool = false, has_limits: Bool = false
 
 fn section_of(tab: BrowserTab, clauses: Str, general: Str) -> Section {
   Section {
+    opening: tab.texts(css("p:has(+ {clauses})")).join(" "),
     gifts: tab.texts(css("{clauses} strong")),
     lapses: tab.texts(css("{clauses} p:last-child")),
     excesses: tab.texts(css("{clauses} .excess")),

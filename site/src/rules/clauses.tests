@@ -81,6 +81,7 @@ test "an insurer who reads only the clauses pays what the rows show, whoever has
   }
 
   contingents = Section {
+    opening: contingents_opening(plan),
     gifts: plan.contingents.map(contingent_gift_clause),
     lapses: plan.contingents.map(contingent_lapse_clause),
     general: contingent_general_clauses(plan).join(" "),

@@ -1,4 +1,5 @@
 // Pays a claim as an insurer would, from the printed clauses alone. It never sees the plan.
+import ./drawn { cast }
 import ./money { Money }
 import ./reader { Reader }
 
@@ -12,7 +13,15 @@ data Clause {
   across: List<Text> = [],
   backups: List<Text> = [],
   has_contingents: Bool = false,
+  is_excess: Bool = false,
+  named: List<Text> = [],
 }
+
+// What a general sentence asks before it lets money go to the contingents, or to the estate.
+type Condition = nobody_named_survives | no_taker_survives | no_unlimited_survives
+
+// Each is none if no sentence sends that money there.
+data Conditions { share: Condition? = none, excess: Condition? = none }
 
 // An excess is paid like a share that's cut from another, and has no beneficiary to go to first.
 data Excess { limit: Money, clause: Clause }
@@ -20,24 +29,110 @@ data Excess { limit: Money, clause: Clause }
 data Part { to: Text, fraction: F64 }
 
 // The beneficiaries' or the contingents' part of the designation.
-pub data Section { gifts: List<Text>, lapses: List<Text>, general: Text, excesses: List<Text> = [] }
+pub data Section {
+  opening: Text = "",
+  gifts: List<Text>,
+  lapses: List<Text>,
+  general: Text,
+  excesses: List<Text> = [],
+}
 
-pub type Insurer { clauses: List<Clause>, contingents: List<Clause>, excesses: List<Excess> }
+pub type Insurer {
+  clauses: List<Clause>,
+  contingents: List<Clause>,
+  excesses: List<Excess>,
+  to_contingents: Conditions,
+  to_estate: Conditions,
+}
 
+// It reads every sentence, since one that it skipped could deny what the others give.
 pub fn Insurer.new(shares: Section, contingents: Section) -> Insurer {
+  var to_contingents = Conditions {}, to_estate = read_general(shares.general)
+  if not contingents.gifts.is_empty() {
+    to_contingents = read_opening(contingents.opening)
+    to_estate = read_contingent_general(contingents.general, to_contingents)
+  }
+
   Insurer {
     clauses: List.filled_by(shares.gifts.size, at => read_clause(shares, at)),
     contingents: List.filled_by(contingents.gifts.size, at => read_contingent(contingents, at)),
     excesses: shares.excesses.map(words => read_excess(words)),
+    to_contingents,
+    to_estate,
   }
 }
+
+const counting_children =
+  "a child who has died is counted only if a descendant of theirs who is named here survives me"
+
+const rounding =
+  "rounded down to the cent, and its odd cents go to the largest remainders, or on a tie to whoever is listed earlier."
+
+const left_to_the_policy = "is left to the terms of the policy, which may pay it to my estate."
+
+fn read_general(words: Str) -> Conditions {
+  var reader = Reader(words), to_estate = Conditions {}
+  reader.words("Only people who are named here, and who survive me, receive anything.")
+  _ = reader.sees(" When a share passes down, {counting_children}.")
+  if reader.sees(" A limit is on that share alone, so its beneficiary may receive more ") {
+    reader.words("in the other ways given here. A share that passes across is divided by the ")
+    reader.words("percentages, whatever the limits. Each excess is divided separately, ")
+    reader.words("its parts are {rounding}")
+  }
+
+  if reader.sees(" A share") {
+    to_estate.share = :no_taker_survives
+    if reader.sees(" or an excess") { to_estate.excess = :no_taker_survives }
+    reader.words(" with no recipient {left_to_the_policy}")
+  }
+
+  reader.end()
+  to_estate
+}
+
+fn read_opening(words: Str) -> Conditions {
+  var reader = Reader(words), conditions = Conditions { share: :nobody_named_survives }
+  reader.words("A share goes to the contingent beneficiaries only if ")
+  reader.words("nobody who is named in its clause above survives me. ")
+  reader.words("It then does so even if other beneficiaries survive me.")
+  if reader.sees(" Throughout this section, an excess and what is left of its share count as two ") {
+    reader.words("shares, and the clause of each is just the paragraph that says where it goes.")
+    conditions.excess = :nobody_named_survives
+  }
+
+  reader.end()
+  conditions
+}
+
+fn read_contingent_general(words: Str, opening: Conditions) -> Conditions {
+  var reader = Reader(words)
+  reader.words(
+    "A contingent beneficiary is counted if they survive me, or if their part passes down "
+  )
+  reader.words("to someone who does. Each share that goes to them is divided separately, ")
+  reader.words("in one step, among all who are counted, in proportion to their percentages.")
+  _ = reader.sees(" When a part then passes down, {counting_children}.")
+  reader.words(" Each division is {rounding} If nobody in a share's clause survives me ")
+  reader.words("and no contingent beneficiary is counted, that share {left_to_the_policy}")
+  reader.end()
+  Conditions { share: :nobody_named_survives, excess: opening.excess }
+}
+
+fn named_in(words: Str) -> List<Text> { cast.filter(name => words.contains(name)) }
 
 fn read_excess(words: Str) -> Excess {
   var reader = Reader(words)
   reader.words("If this share is worth more than ")
   limit = reader.dollars()
   reader.words(", it is cut down to that, whether or not ")
-  var clause = Clause { beneficiary: reader.name(), fraction: 0.0, skips_dead_lines: false }
+  var clause = Clause {
+    beneficiary: reader.name(),
+    fraction: 0.0,
+    skips_dead_lines: false,
+    is_excess: true,
+    named: named_in(words),
+  }
+
   reader.words(" survives me. The excess ")
   clause.across = read_survivors(edit reader, "goes to", "in proportion to their percentages")
   reader.words(" If nobody is living to take the excess that way, it ")
@@ -51,22 +146,17 @@ fn read_gift(section: Section, at: Int) -> Clause {
   var reader = Reader(section.gifts[at])
   fraction = reader.percent() / 100.0
   reader.words(" to ")
-  skips_dead_lines = section.general.contains(
-    "a child who has died is counted only if a descendant of theirs who is named here survives me"
-  )
-  Clause { beneficiary: reader.name(), fraction, skips_dead_lines }
+  Clause {
+    beneficiary: reader.name(),
+    fraction,
+    skips_dead_lines: section.general.contains(counting_children),
+    named: named_in(section.lapses[at]),
+  }
 }
 
 fn read_contingent(section: Section, at: Int) -> Clause {
-  var clause = read_gift(section, at), reader = Reader(section.general)
-  reader.words(
-    "A contingent beneficiary is counted if they survive me, or if their part passes down "
-  )
-  reader.words("to someone who does. Each share that goes to them is divided separately, ")
-  reader.words("in one step, among all who are counted, in proportion to their percentages.")
-
+  var clause = read_gift(section, at), reader = Reader(section.lapses[at])
   name = copy clause.beneficiary
-  reader = Reader(section.lapses[at])
   reader.words("If {name} dies before me, ")
   if not reader.sees("they are not counted, and nothing passes down in their place.") {
     reader.words("their part passes ")
@@ -213,12 +303,31 @@ fn Insurer.passed_on(self, clause: Clause, dead: [Text]) -> List<Part> {
   }
 
   counted = @contingents.filter(
-    it => clause.has_contingents
-      and @passed_down(it, it.beneficiary, 1.0, dead).any(part => part.to != estate)
+    it => @passed_down(it, it.beneficiary, 1.0, dead).any(part => part.to != estate)
   )
-  if counted.is_empty() { return [Part { to: estate, fraction: clause.fraction }] }
+  if counted.is_empty() and @meets(@to_estate, clause, dead) {
+    return [Part { to: estate, fraction: clause.fraction }]
+  }
+
+  if counted.is_empty() or not clause.has_contingents or not @meets(@to_contingents, clause, dead) {
+    panic("the paper sends money from {clause.beneficiary}'s share nowhere: {dead.join("; ")} died")
+  }
+
   scale = clause.fraction / counted.sum(it => it.fraction)
   counted.flat_map(it => @passed_down(it, it.beneficiary, it.fraction * scale, dead))
+}
+
+// This is asked only once a clause's own ways have found nobody to take its money.
+fn Insurer.meets(self, conditions: Conditions, clause: Clause, dead: [Text]) -> Bool {
+  match if clause.is_excess { conditions.excess } else { conditions.share } {
+    none => false
+    some(:nobody_named_survives) => clause.named.all(name => dead.has(name))
+    some(:no_taker_survives) => true
+    some(:no_unlimited_survives) => @clauses.all(
+      it => dead.has(it.beneficiary)
+        or @excesses.any(excess => excess.clause.beneficiary == it.beneficiary)
+    )
+  }
 }
 
 fn Insurer.passed_down(
