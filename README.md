@@ -13,10 +13,6 @@ It isn't legal advice, and an insurer may need its own form. It's written in Ste
     stet prove
     stet release        # writes site/dist, whose host has to answer /name, /review and /sign with index.html
 
-## Open question
-
-Where should an excess go when every beneficiary who has no limit has died? The ticket for limits doesn't say. It can't stay in its share, so here it goes to the contingents, or else is unassigned, and is pointed out as a gap if one death could do that.
-
 ## The rules
 
 These always hold:
@@ -25,13 +21,14 @@ These always hold:
 - Nobody who is crossed out receives anything.
 - What's left of a share is never more than its limit, whoever receives it.
 - Contingents receive, as contingents, only money that would otherwise be unassigned, and nothing is unassigned while any of them counts.
+- Whoever dies, no sentence of the designation denies a payment that the Review page makes, and it says what becomes of all the money.
 - Every *gap*, which is a share or an excess that one death would leave without a recipient, is pointed out before signing.
 
 When a share has a limit:
 
 - The payment is first divided by the percentages. A share that's worth more than its limit is cut down to that, and the rest is its *excess*. What's left goes to its beneficiary, or passes on as below.
 - The excess goes to the living beneficiaries who have no limit, in proportion to their percentages. A dead one's children and backups don't take their place. Each excess is divided and rounded by itself.
-- If none of them is living, the excess goes to the contingents as a share would, and is otherwise unassigned. It doesn't return to its share.
+- If none of them is living, the excess goes to the contingents as a share would, and is otherwise unassigned, whether or not its own beneficiary is living. It doesn't return to its share.
 - So if just one beneficiary has no limit, and no contingent would count after that one's death, each limited share's excess is a gap. That's so whatever the sample, since the policy can grow.
 - The limit is on that share alone. Its beneficiary may receive more from other shares, or as a contingent, even out of their own excess. A share that passes across is still divided by the percentages.
 
@@ -129,7 +126,7 @@ These hold for every form, sample and set of deaths. A *plan* is a finished form
 
 Many of these are tried on *drawn* families, which are random forms that name up to seven people. Most of those tests try each family both with and without contingents, and the main ones with and without limits too.
 
-- **The clauses.** A test reads them as an insurer would, without the plan, and has to arrive at the rows' figures, give or take the rounding. It tries every set of deaths in each drawn family. It doesn't read the paragraph that opens the contingents' section, which contradicts the clause for an excess, as REVIEWS.md shows.
+- **The clauses.** A test reads them as an insurer would, without the plan, and has to arrive at the rows' figures, give or take the rounding. It tries every set of deaths in each drawn family. It reads every sentence of the clauses and of the contingents' section, and fails if they send any money nowhere.
 - **The sentences.** On the same families and deaths, they have to account for every cent that moves, give true reasons, and name whoever is left out.
 - **All that the page draws:** its figures, ribbons and warnings, and the printout. For 20 drawn families the printed clauses are compared with the printed consequences and the gaps to tick, and for four of those, without limits, with the review page.
 - **Reading a field,** which includes deciding that two names are one person.

@@ -74,12 +74,21 @@ pub fn general_clauses(plan: Plan) -> List<Text> {
   clauses
 }
 
-pub fn contingents_opening(plan: Plan) -> Text {
-  opening = "A share goes to the contingent beneficiaries only if nobody who is named in its clause above survives me. It then does so even if other beneficiaries survive me."
-  if not has_limits(plan) { return opening }
+// A limited share's clause also names those who take only its excess, and an excess moves on even
+// while its own beneficiary lives. So with limits, a share and an excess have a condition each.
+const share_finds_nobody = "nobody who could take it under its clause above survives me"
+const excess_finds_nobody = "every beneficiary above whose share has no limit dies before me"
+const whether_or_not = "whether or not its own beneficiary survives me"
 
-  // Otherwise someone who is named only for the excess would seem to keep the rest from them.
-  "{opening} Throughout this section, an excess and what is left of its share count as two shares, and the clause of each is just the paragraph that says where it goes."
+pub fn contingents_opening(plan: Plan) -> Text {
+  even_so = "It then does so even if other beneficiaries survive me."
+  if not has_limits(plan) {
+    return "A share goes to the contingent beneficiaries only if nobody who is named in its clause above survives me. {even_so}"
+  }
+
+  "A share, less any excess, goes to the contingent beneficiaries only if {share_finds_nobody}. {even_so} "
+    + "An excess goes to them only if {excess_finds_nobody}. "
+    + "It then does so {whether_or_not}, and is divided among them as a share is."
 }
 
 pub fn contingent_gift_clause(contingent: Contingent) -> Text {
@@ -107,10 +116,18 @@ pub fn contingent_general_clauses(plan: Plan) -> List<Text> {
     clauses.push("When a part then passes down, {counting_children}.")
   }
 
-  clauses + [
-    "Each division is rounded down to the cent, and {odd_cents}.",
-    "If nobody in a share's clause survives me and no contingent beneficiary is counted, that share {left_to_the_policy}.",
-  ]
+  clauses
+    + ["Each division is rounded down to the cent, and {odd_cents}.", contingents_closing(plan)]
+}
+
+fn contingents_closing(plan: Plan) -> Text {
+  none_counted = "no contingent beneficiary is counted"
+  if not has_limits(plan) {
+    return "If nobody in a share's clause survives me and {none_counted}, that share {left_to_the_policy}."
+  }
+
+  "A share, less any excess, {left_to_the_policy}, if {share_finds_nobody} and {none_counted}. "
+    + "If {excess_finds_nobody} and {none_counted}, any excess is left to the terms of the policy in the same way, {whether_or_not}."
 }
 
 fn gift(percent: Percent, to: Person, relationship: Str) -> Text {

@@ -60,7 +60,7 @@ test "a limit's clause says where the excess goes, and where it goes after that"
 
   // Al and Bo are named under Mae's share, but don't keep what's left of it from Zoe.
   expect Statement(plan, 500_000, ["Mae", "Sam"]).payout.paid_to("Zoe") == 50_000
-  expect contingents_opening(plan).contains("an excess and what is left of its share count as two")
+  expect contingents_opening(plan).contains("only if nobody who could take it under its clause")
 }
 
 test "a form with no limits never mentions them" (seed: u32) {

@@ -50,7 +50,7 @@ pub fn Insurer.new(shares: Section, contingents: Section) -> Insurer {
   var to_contingents = Conditions {}, to_estate = read_general(shares.general)
   if not contingents.gifts.is_empty() {
     to_contingents = read_opening(contingents.opening)
-    to_estate = read_contingent_general(contingents.general, to_contingents)
+    to_estate = read_contingent_general(contingents.general)
   }
 
   Insurer {
@@ -68,7 +68,7 @@ const counting_children =
 const rounding =
   "rounded down to the cent, and its odd cents go to the largest remainders, or on a tie to whoever is listed earlier."
 
-const left_to_the_policy = "is left to the terms of the policy, which may pay it to my estate."
+const left_to_the_policy = "is left to the terms of the policy, which may pay it to my estate"
 
 fn read_general(words: Str) -> Conditions {
   var reader = Reader(words), to_estate = Conditions {}
@@ -83,39 +83,61 @@ fn read_general(words: Str) -> Conditions {
   if reader.sees(" A share") {
     to_estate.share = :no_taker_survives
     if reader.sees(" or an excess") { to_estate.excess = :no_taker_survives }
-    reader.words(" with no recipient {left_to_the_policy}")
+    reader.words(" with no recipient {left_to_the_policy}.")
   }
 
   reader.end()
   to_estate
 }
 
+const no_taker = "nobody who could take it under its clause above survives me"
+const no_unlimited = "every beneficiary above whose share has no limit dies before me"
+
 fn read_opening(words: Str) -> Conditions {
-  var reader = Reader(words), conditions = Conditions { share: :nobody_named_survives }
-  reader.words("A share goes to the contingent beneficiaries only if ")
-  reader.words("nobody who is named in its clause above survives me. ")
-  reader.words("It then does so even if other beneficiaries survive me.")
-  if reader.sees(" Throughout this section, an excess and what is left of its share count as two ") {
-    reader.words("shares, and the clause of each is just the paragraph that says where it goes.")
-    conditions.excess = :nobody_named_survives
+  var reader = Reader(words), conditions = Conditions { share: :no_taker_survives }
+  if reader.sees("A share goes to the contingent beneficiaries only if ") {
+    reader.words("nobody who is named in its clause above survives me.")
+    conditions.share = :nobody_named_survives
+  } else {
+    reader.words("A share, less any excess, goes to the contingent beneficiaries ")
+    reader.words("only if {no_taker}.")
+  }
+
+  reader.words(" It then does so even if other beneficiaries survive me.")
+  if reader.sees(" An excess goes to them only if {no_unlimited}. It then does so whether or not ") {
+    reader.words("its own beneficiary survives me, and is divided among them as a share is.")
+    conditions.excess = :no_unlimited_survives
   }
 
   reader.end()
   conditions
 }
 
-fn read_contingent_general(words: Str, opening: Conditions) -> Conditions {
-  var reader = Reader(words)
+fn read_contingent_general(words: Str) -> Conditions {
+  var reader = Reader(words), to_estate = Conditions { share: :no_taker_survives }
   reader.words(
     "A contingent beneficiary is counted if they survive me, or if their part passes down "
   )
   reader.words("to someone who does. Each share that goes to them is divided separately, ")
   reader.words("in one step, among all who are counted, in proportion to their percentages.")
   _ = reader.sees(" When a part then passes down, {counting_children}.")
-  reader.words(" Each division is {rounding} If nobody in a share's clause survives me ")
-  reader.words("and no contingent beneficiary is counted, that share {left_to_the_policy}")
+  reader.words(" Each division is {rounding}")
+
+  none_counted = "and no contingent beneficiary is counted"
+  if reader.sees(" If nobody in a share's clause survives me {none_counted}, ") {
+    reader.words("that share {left_to_the_policy}.")
+    to_estate.share = :nobody_named_survives
+  } else {
+    reader.words(" A share, less any excess, {left_to_the_policy}, if {no_taker} {none_counted}.")
+  }
+
+  if reader.sees(" If {no_unlimited} {none_counted}, any excess is left to the terms ") {
+    reader.words("of the policy in the same way, whether or not its own beneficiary survives me.")
+    to_estate.excess = :no_unlimited_survives
+  }
+
   reader.end()
-  Conditions { share: :nobody_named_survives, excess: opening.excess }
+  to_estate
 }
 
 fn named_in(words: Str) -> List<Text> { cast.filter(name => words.contains(name)) }
@@ -321,7 +343,9 @@ fn Insurer.passed_on(self, clause: Clause, dead: [Text]) -> List<Part> {
 fn Insurer.meets(self, conditions: Conditions, clause: Clause, dead: [Text]) -> Bool {
   match if clause.is_excess { conditions.excess } else { conditions.share } {
     none => false
-    some(:nobody_named_survives) => clause.named.all(name => dead.has(name))
+    some(:nobody_named_survives) => (@clauses + @excesses.map(excess => excess.clause))
+      .filter(paragraph => paragraph.beneficiary == clause.beneficiary)
+      .all(paragraph => paragraph.named.all(name => dead.has(name)))
     some(:no_taker_survives) => true
     some(:no_unlimited_survives) => @clauses.all(
       it => dead.has(it.beneficiary)

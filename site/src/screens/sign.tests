@@ -196,6 +196,26 @@ test "adding a contingent voids a signature from before there were any" {
   expect not is_signed(tab) and tab.has_text(css(".alert"), "it needs signing again")
 }
 
+// An earlier version of the page saved this, and worded the contingents' section differently.
+test "a form that was signed in earlier words is still signed, in today's" {
+  form = `{"entries":[`
+    + `{"id":1,"name":"Mae Lee","role":{"beneficiary":{"relationship":"","percent":"20","limit":"50,000","lapse":"across"}}},`
+    + `{"id":2,"name":"Al Lee","role":{"beneficiary":{"relationship":"","percent":"80","limit":"","lapse":"across"}}},`
+    + `{"id":3,"name":"Zoe Fox","role":{"contingent":{"relationship":"","percent":"100","limit":"","lapse":"down"}}}`
+    + `],"next_id":4}`
+  papers = `"form":` + form + `,"sample":500000.00,"signer":{"name":"Tom Lee","policy_number":""}`
+  signing = `"day":"2027-03-01","accepted":[],"accepted_excesses":[]`
+  tab = open_tab("/sign")
+  tab.store(
+    :local,
+    "beneficiaries",
+    "\{{papers},\"signed_copy_with_limits\":\{{papers},{signing}}}",
+  )
+  tab.reload()
+  expect tab.texts(css(".filled")) == ["Tom Lee", "", "Tom Lee", "March 1, 2027"]
+  expect tab.has_text(css(".paper"), "It then does so whether or not its own beneficiary survives")
+}
+
 fn try_to_sign(tab: BrowserTab, name: Str) {
   tab.type("Your full name", name)
   tab.click("Sign the designation")
