@@ -1,4 +1,4 @@
-// A form with contingents and one with a limit, for tests of the rules and of the page.
+// Small forms, for tests of the rules and of the page.
 import ./form { EntryId, Form, Terms }
 
 // All goes to Wendy, or else to Al and Bo. Al's part passes down, and Bo's passes across.
@@ -47,5 +47,18 @@ pub fn zoes_form() -> Form {
   form.add(:beneficiary(Terms { percent: "20", limit: "50,000", lapse: :across }), name: "Mae Lee")
   form.add(:beneficiary(Terms { percent: "80", lapse: :across }), name: "Al Lee")
   form.add(:contingent(Terms { percent: "100", lapse: :down }), name: "Zoe Fox")
+  form
+}
+
+// Zoe is a contingent whose part passes across, and also the child of one whose part passes down.
+pub fn foxes_form() -> Form {
+  var form = Form()
+  form.add(:beneficiary(Terms { percent: "100", lapse: :down }), name: "Al Lee")
+
+  yan = form.add(:contingent(Terms { percent: "50", lapse: :down }), name: "Yan Fox")
+  form.add(:child_of(yan), name: "Zoe Fox")
+
+  zoe = form.add(:contingent(Terms { percent: "50", lapse: :across }), name: "Zoe Fox")
+  form.add(:child_of(zoe), name: "Kit Fox")
   form
 }

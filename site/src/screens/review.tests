@@ -1,5 +1,5 @@
 import test_tabs { BrowserTab, css, open_tab }
-import ../rules/lees { maes_form, wendys_form, zoes_form }
+import ../rules/lees { foxes_form, maes_form, wendys_form, zoes_form }
 import ../steps { add_contingent, open_example, open_saved }
 
 with test_tabs
@@ -237,4 +237,12 @@ test "with no unlimited beneficiary living, an excess goes to the contingent or 
   for name in dead.split_text(", ") { tab.click("Cross out {name}") }
   expect rows(tab)
     == ["Mae Lee {to_mae}", "Al Lee $0.00", "Zoe Fox {to_zoe}", "Unassigned {unassigned}"]
+}
+
+test "a contingent's part passes down through a child whose own part passes across" {
+  tab = open_saved(foxes_form(), "/review")
+  for name in ["Al Lee", "Zoe Fox"] { tab.click("Cross out {name}") }
+  expect rows(tab).filter(row => not row.ends_with(" $0.00")) == ["Yan Fox $500,000.00"]
+  tab.click("Cross out Yan Fox")
+  expect rows(tab).filter(row => not row.ends_with(" $0.00")) == ["Kit Fox $500,000.00"]
 }

@@ -1,5 +1,5 @@
 import test_tabs { css }
-import ../rules/lees { maes_form, wendys_form, zoes_form }
+import ../rules/lees { foxes_form, maes_form, wendys_form, zoes_form }
 import ../steps { open_example, open_saved }
 
 with test_tabs
@@ -97,4 +97,17 @@ test "the whole paper sends an excess on, whether or not its own beneficiary sur
     "If every beneficiary above whose share has no limit dies before me and no contingent beneficiary is counted, "
       + "any excess is left to the terms of the policy in the same way, whether or not its own beneficiary survives me."
   )
+}
+
+test "one contingent's clause doesn't stop what another's passes down through them" {
+  own_part =
+    "own part as a contingent beneficiary, and takes away nothing that another clause gives."
+  expect open_saved(foxes_form(), "/sign").texts(css(".contingent-clauses p")) == [
+    "If Yan Fox dies before me, their part passes down to their child Zoe Fox. "
+      + "If Zoe Fox also dies before me, that part passes down to their child Kit Fox. "
+      + "If neither Yan Fox nor any of these descendants survives me, Yan Fox is not counted. "
+      + "This clause speaks only of Yan Fox's {own_part}",
+    "If Zoe Fox dies before me, they are not counted, and their own part does not pass down. "
+      + "This clause speaks only of Zoe Fox's {own_part}",
+  ]
 }
