@@ -14,6 +14,8 @@ data Clause {
   backups: List<Text> = [],
   has_contingents: Bool = false,
   is_excess: Bool = false,
+  // A clause that says nothing passes down from someone binds the others too, unless it says not.
+  ends_line_everywhere: Bool = false,
   named: List<Text> = [],
 }
 
@@ -180,7 +182,9 @@ fn read_contingent(section: Section, at: Int) -> Clause {
   var clause = read_gift(section, at), reader = Reader(section.lapses[at])
   name = copy clause.beneficiary
   reader.words("If {name} dies before me, ")
-  if not reader.sees("they are not counted, and nothing passes down in their place.") {
+  if reader.sees("they are not counted, and nothing passes down in their place.") {
+    clause.ends_line_everywhere = true
+  } else {
     reader.words("their part passes ")
     read_way_down(edit reader, edit clause)
     reader.words(
@@ -362,6 +366,10 @@ fn Insurer.passed_down(
   dead: [Text],
 ) -> List<Part> {
   if not dead.has(name) { return [Part { to: name, fraction }] }
+  if @contingents.any(it => it.beneficiary == name and it.ends_line_everywhere) {
+    return [Part { to: estate, fraction }]
+  }
+
   counted = (clause.children.get(name) else []).filter(
     child => not clause.skips_dead_lines
       or @passed_down(clause, child, 1.0, dead).any(part => part.to != estate)
