@@ -44,6 +44,7 @@ When a share reaches the contingents:
 
 - A contingent *counts* if they're living, or if their choice is down and they have a living descendant on the form. Their other choice is across, and they have no backups.
 - Those who count divide it in one step, in proportion to their percentages. A dead one's part then passes down as above. So what passes across among contingents can reach a dead one's children.
+- A contingent's choice and clause are about their own part alone. Another contingent's part still passes down through them, if they're that one's descendant.
 - Each share is divided and rounded by itself, and a tie goes to the earlier contingent.
 
 And on the form:

@@ -97,13 +97,17 @@ pub fn contingent_gift_clause(contingent: Contingent) -> Text {
 
 pub fn contingent_lapse_clause(contingent: Contingent) -> Text {
   name = contingent.person.name
-  if not has_way_down(contingent) {
-    return "If {name} dies before me, they are not counted, and nothing passes down in their place."
+  fate = if has_way_down(contingent) {
+    "their part {way_down(contingent.person)}. "
+      + "If neither {name} nor any of these descendants survives me, {name} is not counted"
+  } else {
+    "they are not counted, and their own part does not pass down"
   }
 
-  down = "If {name} dies before me, their part {way_down(contingent.person)}."
+  // Another contingent's part may pass down through this one.
   without_double_stops(
-    "{down} If neither {name} nor any of these descendants survives me, {name} is not counted."
+    "If {name} dies before me, {fate}. This clause speaks only of {name}'s own part "
+      + "as a contingent beneficiary, and takes away nothing that another clause gives."
   )
 }
 

@@ -14,8 +14,6 @@ data Clause {
   backups: List<Text> = [],
   has_contingents: Bool = false,
   is_excess: Bool = false,
-  // A clause that says nothing passes down from someone binds the others too, unless it says not.
-  ends_line_everywhere: Bool = false,
   named: List<Text> = [],
 }
 
@@ -182,9 +180,7 @@ fn read_contingent(section: Section, at: Int) -> Clause {
   var clause = read_gift(section, at), reader = Reader(section.lapses[at])
   name = copy clause.beneficiary
   reader.words("If {name} dies before me, ")
-  if reader.sees("they are not counted, and nothing passes down in their place.") {
-    clause.ends_line_everywhere = true
-  } else {
+  if not reader.sees("they are not counted, and their own part does not pass down.") {
     reader.words("their part passes ")
     read_way_down(edit reader, edit clause)
     reader.words(
@@ -192,6 +188,9 @@ fn read_contingent(section: Section, at: Int) -> Clause {
     )
   }
 
+  // Only this lets each contingent's clause be paid without regard to the others.
+  reader.words(" This clause speaks only of {name}'s own part as a contingent beneficiary, ")
+  reader.words("and takes away nothing that another clause gives.")
   reader.end()
   clause
 }
@@ -366,10 +365,6 @@ fn Insurer.passed_down(
   dead: [Text],
 ) -> List<Part> {
   if not dead.has(name) { return [Part { to: name, fraction }] }
-  if @contingents.any(it => it.beneficiary == name and it.ends_line_everywhere) {
-    return [Part { to: estate, fraction }]
-  }
-
   counted = (clause.children.get(name) else []).filter(
     child => not clause.skips_dead_lines
       or @passed_down(clause, child, 1.0, dead).any(part => part.to != estate)

@@ -4,6 +4,9 @@ import ../steps { open_example, open_saved }
 
 with test_tabs
 
+const own_part =
+  "own part as a contingent beneficiary, and takes away nothing that another clause gives."
+
 test "the designation has every share, each single death at the sample amount, and the gap" {
   tab = open_example()
   tab.click("Review")
@@ -49,8 +52,10 @@ test "the contingents have a section of their own, and the consequences say what
   expect tab.texts(css(".contingent-clauses p")) == [
     "If Al Lee dies before me, their part passes down to their children Cy Lee and Di Lee, in equal parts. "
       + "If Cy Lee also dies before me, that part passes down to their child Gus Lee. "
-      + "If neither Al Lee nor any of these descendants survives me, Al Lee is not counted.",
-    "If Bo Lee dies before me, they are not counted, and nothing passes down in their place.",
+      + "If neither Al Lee nor any of these descendants survives me, Al Lee is not counted. "
+      + "This clause speaks only of Al Lee's {own_part}",
+    "If Bo Lee dies before me, they are not counted, and their own part does not pass down. "
+      + "This clause speaks only of Bo Lee's {own_part}",
   ]
   expect tab.texts(css(".consequences li")) == [
     "If everyone survives me, Wendy Lee receives $500,000.00.",
@@ -100,8 +105,6 @@ test "the whole paper sends an excess on, whether or not its own beneficiary sur
 }
 
 test "one contingent's clause doesn't stop what another's passes down through them" {
-  own_part =
-    "own part as a contingent beneficiary, and takes away nothing that another clause gives."
   expect open_saved(foxes_form(), "/sign").texts(css(".contingent-clauses p")) == [
     "If Yan Fox dies before me, their part passes down to their child Zoe Fox. "
       + "If Zoe Fox also dies before me, that part passes down to their child Kit Fox. "
