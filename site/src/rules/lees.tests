@@ -62,3 +62,14 @@ pub fn foxes_form() -> Form {
   form.add(:child_of(zoe), name: "Kit Fox")
   form
 }
+
+// Al has a share of his own, and is also Mae's child. Both shares pass down.
+pub fn als_form() -> Form {
+  var form = Form()
+  mae = form.add(:beneficiary(Terms { percent: "50", lapse: :down }), name: "Mae Lee")
+  form.add(:child_of(mae), name: "Al Lee")
+
+  al = form.add(:beneficiary(Terms { percent: "50", lapse: :down }), name: "Al Lee")
+  form.add(:child_of(al), name: "Cy Lee")
+  form
+}

@@ -1,0 +1,76 @@
+import test_tabs { BrowserTab, css }
+import ../rules/lees { als_form }
+import ../steps { open_saved }
+
+with test_tabs
+
+const als_card = "Full name of beneficiary 2"
+const maes_child = "Full name of child 1 of Mae Lee"
+
+fn notices(tab: BrowserTab) -> List<Text> { tab.texts(css(".old-name")) }
+
+fn notice(name: Str, places: Str) -> Text {
+  "{name} is still {places}, and now counts as a different person from this one. "
+    + "If they're one person, give them the same name everywhere."
+}
+
+fn type_by_keys(tab: BrowserTab, field: Str, name: Str) {
+  for size in 0..=name.size { tab.type(field, name[..size]) }
+}
+
+test "correcting a name on a card says where the old one is still used, until that's corrected" {
+  set_time_limit(120s)
+  tab = open_saved(als_form(), "/name")
+  for size in 0..="Albert Lee".size {
+    tab.type(als_card, "Albert Lee"[..size])
+    expect tab.texts(css("#card-3 .old-name")) == [notice("Al Lee", "named as a child of Mae Lee")]
+  }
+
+  expect tab.value(maes_child) == "Al Lee" and notices(tab).size == 1
+  type_by_keys(tab, maes_child, "Albert Lee")
+  expect notices(tab).is_empty()
+
+  tab.click("Review")
+  for name in ["Mae Lee", "Albert Lee"] { tab.click("Cross out {name}") }
+  expect tab.texts(css(".paid .name, .paid .amount")) == ["Cy Lee", "$500,000.00"]
+}
+
+test "the notice blocks nothing, and isn't printed" {
+  set_time_limit(120s)
+  tab = open_saved(als_form(), "/name")
+  tab.type(als_card, "Albert Lee")
+  expect tab.is_visible(css(".old-name"))
+  tab.set_printing(true)
+  expect not tab.is_visible(css(".old-name"))
+  tab.set_printing(false)
+
+  tab.click("See who would receive what")
+  tab.click("Read it and sign")
+  tab.type("Your full name", "Tom Lee")
+  tab.click("Sign the designation")
+  expect tab.is_visible(css(".autograph")) and not tab.screen().contains("different person")
+}
+
+test "a child's row has the notice too, and Undo takes it away" {
+  set_time_limit(120s)
+  tab = open_saved(als_form(), "/name")
+  type_by_keys(tab, maes_child, "Albert Lee")
+  expect tab.texts(css("#card-1 .name-row + .old-name")) == [notice("Al Lee", "a beneficiary")]
+  tab.click("Undo")
+  expect notices(tab).is_empty() and tab.value(maes_child) == "Al Lee"
+}
+
+test "new capitals, a name that no other row had, or typing past someone's name brings no notice" {
+  set_time_limit(120s)
+  tab = open_saved(als_form(), "/name")
+  type_by_keys(tab, als_card, "AL LEE")
+  expect notices(tab).is_empty()
+  type_by_keys(tab, "Full name of child 1 of AL LEE", "Cyrus Lee")
+  expect notices(tab).is_empty()
+
+  tab.click("Add a backup for Mae Lee")
+  for size in 1..="Al Leeson".size {
+    tab.type("Full name of backup 1 for Mae Lee", "Al Leeson"[..size])
+    expect notices(tab).is_empty()
+  }
+}
