@@ -1,4 +1,8 @@
+import random
 import test_tabs { BrowserTab, css }
+import unicode
+import ../rules/drawn { cast, drawn_form }
+import ../rules/form { EntryId, Form }
 import ../rules/lees { als_form }
 import ../steps { open_saved }
 
@@ -72,5 +76,57 @@ test "new capitals, a name that no other row had, or typing past someone's name 
   for size in 1..="Al Leeson".size {
     tab.type("Full name of backup 1 for Mae Lee", "Al Leeson"[..size])
     expect notices(tab).is_empty()
+  }
+}
+
+// The form, and each row that's due a notice, with the name that it was taken from.
+data Model { form: Form, due: List<(EntryId, Text)> = [] }
+
+fn plain(name: Str) -> Text { unicode.lower(name.trim()) }
+
+fn Model.after_typing(self, row: EntryId, name: Str) -> Model {
+  var form = copy @form
+  before = plain(@form.entry(row)?.name else panic("the row is on the form"))
+  form.rename(row, name)
+  due = (@due + [(row, before)]).filter(((id, old_name)) => {
+    holders = form.entries.filter(entry => plain(entry.name) == old_name)
+    old_name != "" and not holders.is_empty() and holders.all(entry => entry.id != id)
+  })
+
+  Model { form, due }
+}
+
+fn expect_notices(tab: BrowserTab, model: Model) {
+  expect tab.count(css(".old-name p")) == model.due.size
+  for (row, old_name) in model.due {
+    beside = tab.texts(css(":is(.basics, .name-row):has(#name-{row}) + .old-name p"))
+    expect beside.any(words => plain(words).starts_with("{old_name} is still "))
+  }
+}
+
+test "after any edits, just the rows that were taken from a name in use have a notice" {
+  set_time_limit(120s)
+  seed = u32(each(0..6))
+  var dice = random.new(seed), model = Model { form: drawn_form(seed, has_contingents: true) }
+  tab = open_saved(model.form, "/name")
+  names = cast + ["Zed", "ZED ", ""]
+  for _ in 0..10 {
+    before = copy model
+    row = model.form.entries[dice.below(model.form.entries.size)].id
+
+    // A name that's only passed through on the way is never the old name.
+    tab.focus("Erase the form")
+    for name in ["Z", names[dice.below(names.size)], names[dice.below(names.size)]] {
+      tab.type(css("#name-{row}"), name)
+      model = before.after_typing(row, name)
+      expect_notices(tab, model)
+    }
+
+    if dice.below(3) == 0 {
+      tab.click("Undo")
+      expect_notices(tab, before)
+      tab.click("Redo")
+      expect_notices(tab, model)
+    }
   }
 }
