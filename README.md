@@ -51,6 +51,7 @@ And on the form:
 
 - Shares have up to two decimals and have to total 100%. So do the contingents' percentages, by themselves, if there are any. No choice is made for you, and an unfinished form can't be reviewed or signed.
 - One name is one person, whatever its capitals, extra spaces or invisible characters, and their children count wherever they're named. Nobody can be in one list twice, or be their own backup or descendant. A contingent may also be a beneficiary, a child or a backup. So a child who is listed only on someone's contingent card also counts when that person's own share passes down.
+- An edit changes only its own row. If it takes that row from a name that other rows still have, a notice beside it gives the old name, says where that's still used, and says that the two now count as different people. The old name is the one that the row had before you began typing in it. The notice goes when the row has that name again, or no other row has it. Undo and Redo bring a form back with the notices that it had.
 - Other names that have the same letters, such as "Bob Lee Jr" and "Bob Lee, Jr.", are refused until they're spelled one way or told apart. The signer's name can't have the same letters as anyone's on the form.
 - A beneficiary's or a contingent's card has room for children and grandchildren. A row there that's empty, apart from spaces and zero-width characters, is ignored.
 - Any other name needs a letter, and can't be a usual way to say "nobody" in English, such as "none" or "N/A". That goes for the signer's too.
@@ -63,6 +64,7 @@ And on the form:
 ## Limits
 
 - **A name is enough to say who someone is.** So two cousins with one name are one person, while "José" and "Jose", or "Bob" and "Robert", are two. One of those can be the other's backup or contingent, which hides a gap, and is still paid when the other is crossed out.
+- **The notice of a changed name is only a reminder.** It blocks nothing, isn't printed and isn't saved. It shows only on the Name page of the tab where you typed, and may not outlast leaving that page: a reload loses it.
 - **A row is one person,** as the Name page says. "my children" or "Tom and Sue" isn't refused, and takes one part and dies all at once.
 - **A version of the page from before contingents can't read a form that has them,** and shows a blank one. That matters after a rollback, or in a tab that was left open, where typing would set the saved form aside.
 - **A version from before dollar limits shows a form without its limits, and unsigned.** Typing there loses the limits and the signature.
@@ -132,6 +134,7 @@ Many of these are tried on *drawn* families, which are random forms that name up
 - **All that the page draws:** its figures, ribbons and warnings, and the printout. For 20 drawn families the printed clauses are compared with the printed consequences and the gaps to tick, and for four of those, without limits, with the review page.
 - **Reading a field,** which includes deciding that two names are one person.
 - **Refusing** a repeated name, one that names nobody, someone's own backup or descendant, or a limit on every beneficiary, and not refusing a good form.
+- **The notice of a changed name,** which is compared with a model after random edits to six drawn families.
 - That a name which is written from right to left is set apart from the words around it.
 - Who gets an odd cent.
 - That the page voids its signature on each kind of change, and saving, erasing, Undo and working in two tabs.

@@ -9,6 +9,7 @@ import ./rules/family { Family }
 import ./rules/form { EntryId, Form, Role, Tier }
 import ./rules/gaps { Gap, gaps_in }
 import ./rules/money { Sample }
+import ./rules/old_names { OldName, shared_name }
 import ./rules/plan { Lapse, PersonId }
 import ./rules/signature { Designation, SignedCopy, Signer }
 
@@ -34,8 +35,15 @@ fn Papers.set_signed(edit self, take kept: SignedCopy?) {
 
 type TextField = name(EntryId) | relationship(EntryId) | percent(EntryId) | limit(EntryId)
 
-var history = History<Form>.new()
+// Undo brings a form back with the notices that it had.
+data Version { form: Form, old_names: List<OldName> }
+
+var history = History<Version>.new()
 var last_typed_in: TextField? = none
+
+// Only a run of typing's first key adds to these or drops any, so the names that a row passes through
+// on the way don't count.
+var old_names = List<OldName>()
 
 // This outlasts the review screen, so that someone can change the form and come back to the same
 // deaths.
@@ -52,6 +60,7 @@ pub live family = Family(@form)
 pub live problems = checks.problems(@form)
 pub live plan = checks.plan_from(@form)
 pub live gaps = @plan.map(gaps_in) else []
+pub live names_left_behind = @old_names.filter(it => it.is_left_behind(@form))
 
 pub live draft =
   @plan.map(it => Designation { plan: it, sample: @sample, signer: @papers.value.signer })
@@ -101,19 +110,22 @@ pub fn set_lapse(id: EntryId, lapse: Lapse) {
 
 pub fn split_equally(tier: Tier) { change_form((edit it) => it.split_equally(tier)) }
 
-pub fn load_example() { change_form((edit it) => it = example_form()) }
+pub fn load_example() {
+  change_form((edit it) => it = example_form())
+  @old_names = []
+}
 
 pub fn end_run_of_typing() { @last_typed_in = none }
 
 pub fn undo_change() {
   @papers.read_again()
-  var earlier = copy @form
+  var earlier = Version { form: @form, old_names: @old_names }
   if @history.undo(edit earlier) { restore(earlier) }
 }
 
 pub fn redo_change() {
   @papers.read_again()
-  var later = copy @form
+  var later = Version { form: @form, old_names: @old_names }
   if @history.redo(edit later) { restore(later) }
 }
 
@@ -151,13 +163,22 @@ fn change_form<R: Owned>(change: pure fn(edit Form) -> R, typed_in: TextField? =
   before = copy @form
   answer = @papers.change(it => change(edit it.form))
   if @form == before { return answer }
-  if typed_in is none or typed_in != @last_typed_in { @history.record(before) }
+  if typed_in is none or typed_in != @last_typed_in { begin_step(before, typed_in) }
   @last_typed_in = typed_in
   answer
 }
 
-fn restore(version: Form) {
-  @papers.change(it => it.form = version)
+fn begin_step(before: Form, typed_in: TextField?) {
+  @old_names.retain(it => it.is_left_behind(before))
+  @history.record(Version { form: before, old_names: @old_names })
+  if typed_in is some(:name(row)) and shared_name(before, row) is some(old_name) {
+    @old_names.push(old_name)
+  }
+}
+
+fn restore(version: Version) {
+  @papers.change(it => it.form = version.form)
+  @old_names = version.old_names
   @last_typed_in = none
 }
 

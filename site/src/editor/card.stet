@@ -8,6 +8,7 @@ import ../rules/form { Entry, EntryId, Tier, choices_for }
 import ../rules/plan { Lapse }
 import ../tints { card_tint }
 import ./fields { Mistake, field_id, mistake_in }
+import ./old_names { OldNames }
 import ./relatives { Relatives }
 
 pub view Card(entry: Entry) {
@@ -69,6 +70,7 @@ pub view Card(entry: Entry) {
         <Icon name={icons.trash_2}/>
       </button>
     </div>
+    <OldNames row={entry.id}/>
     <Mistake field={:name(entry.id)}/>
     <Mistake field={:percent(entry.id)}/>
     if tier == :beneficiary { <LimitField entry={entry} place={place} who={@who}/> }

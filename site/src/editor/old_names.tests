@@ -1,10 +1,10 @@
 import random
-import test_tabs { BrowserTab, css }
+import test_tabs { BrowserTab, css, open_tab, role }
 import unicode
 import ../rules/drawn { cast, drawn_form }
 import ../rules/form { EntryId, Form }
 import ../rules/lees { als_form }
-import ../steps { open_saved }
+import ../steps { open_example, open_saved }
 
 with test_tabs
 
@@ -77,6 +77,63 @@ test "new capitals, a name that no other row had, or typing past someone's name 
     tab.type("Full name of backup 1 for Mae Lee", "Al Leeson"[..size])
     expect notices(tab).is_empty()
   }
+}
+
+test "a notice outlasts more typing in its row, and goes when the old name is picked again" {
+  set_time_limit(120s)
+  tab = open_saved(als_form(), "/name")
+  tab.type(maes_child, "Albert")
+  tab.type("Share of beneficiary 1", "40")
+  tab.type(maes_child, "Al")
+  expect notices(tab) == [notice("Al Lee", "a beneficiary")]
+  tab.click(role(:option, "Al Lee"))
+  expect notices(tab).is_empty()
+}
+
+test "the suggestions don't cover a notice" {
+  set_time_limit(120s)
+  tab = open_saved(als_form(), "/name")
+  tab.type(maes_child, "Al")
+  option = tab.bounding_box(role(:option, "Al Lee"))
+  expect option.y + option.height <= tab.bounding_box(css(".old-name")).y
+}
+
+test "a notice goes with the last row that has the old name, and only Undo brings it back" {
+  set_time_limit(120s)
+  tab = open_saved(als_form(), "/name")
+  tab.type(als_card, "Albert Lee")
+  tab.click("Remove child 1 of Mae Lee")
+  expect notices(tab).is_empty()
+  tab.click("Undo")
+  expect notices(tab).size == 1
+
+  tab.click("Redo")
+  tab.click("Add a child of Mae Lee")
+  tab.type(maes_child, "Al Lee")
+  expect notices(tab).is_empty()
+}
+
+test "a notice goes when another tab corrects the other row" {
+  set_time_limit(120s)
+  tab = open_saved(als_form(), "/name")
+  tab.type(als_card, "Albert Lee")
+  other = open_tab("/name")
+  other.type("Share of beneficiary 1", "40")
+  expect notices(tab).size == 1 and notices(other).is_empty()
+  other.type(maes_child, "Albert Lee")
+  expect notices(tab).is_empty() and notices(other).is_empty()
+}
+
+test "the example doesn't take over a notice from the form that it replaces" {
+  set_time_limit(120s)
+  tab = open_example()
+  tab.type("Full name of backup 1 for Elena Marsh", "Maya Lin")
+  tab.press("tab")
+  tab.type("Full name of backup 1 for Elena Marsh", "Maya Roe")
+  expect notices(tab).size == 1
+  for button in ["Naming Your Beneficiaries", "Open the example", "Replace"] { tab.click(button) }
+  expect tab.value("Full name of backup 1 for Elena Marsh") == "Sam Okafor"
+  expect notices(tab).is_empty()
 }
 
 // The form, and each row that's due a notice, with the name that it was taken from.

@@ -2,12 +2,14 @@
 import icons { Icon }
 import text_search
 import widgets/combobox
+import widgets/floating { Placement }
 import ../desk
 import ../rules/consequences { series }
 import ../rules/family { id_for, is_named, printed }
 import ../rules/form { Entry, Role }
 import ../rules/plan { Lapse }
 import ./fields { Mistake, field_id, focus_field, mistake_in }
+import ./old_names { OldNames }
 
 pub view Relatives(entry: Entry, who: Str, lapse: Lapse?) {
   is_contingent = entry.tier() == :contingent
@@ -90,6 +92,9 @@ view NameRow(entry: Entry, place: Str) {
   live suggestions = desk.family.all_names()
     .filter(name => id_for(name) != id_for(entry.name) and text_search.contains(name, entry.name))
 
+  // Below the field, the suggestions would cover its notice.
+  live has_notice = desk.names_left_behind.any(old_name => old_name.row == entry.id)
+
   <div class="name-row">
     <combobox.Combobox
       id={field_id(:name(entry.id))}
@@ -98,6 +103,7 @@ view NameRow(entry: Entry, place: Str) {
       placeholder="Full name"
       text={entry.name}
       options={@suggestions}
+      placement={Placement { side: if @has_notice { :top } else { :bottom } }}
       on.input={desk.rename(entry.id, value)}
       on.pick={desk.rename(entry.id, value)}
     >
@@ -107,6 +113,7 @@ view NameRow(entry: Entry, place: Str) {
       <Icon name={icons.x}/>
     </button>
   </div>
+  <OldNames row={entry.id}/>
   <Mistake field={:name(entry.id)}/>
 }
 
