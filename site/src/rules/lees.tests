@@ -73,3 +73,11 @@ pub fn als_form() -> Form {
   form.add(:child_of(al), name: "Cy Lee")
   form
 }
+
+// All goes to Mae, or else down to these children.
+pub fn mother_of(children: [Text]) -> Form {
+  var form = Form()
+  mae = form.add(:beneficiary(Terms { percent: "100", lapse: :down }), name: "Mae Lee")
+  for name in children { form.add(:child_of(mae), name: name) }
+  form
+}

@@ -1,5 +1,5 @@
 import test_tabs { css }
-import ../rules/lees { foxes_form, maes_form, wendys_form, zoes_form }
+import ../rules/lees { foxes_form, maes_form, mother_of, wendys_form, zoes_form }
 import ../steps { open_example, open_saved }
 
 with test_tabs
@@ -113,4 +113,23 @@ test "one contingent's clause doesn't stop what another's passes down through th
     "If Zoe Fox dies before me, they are not counted, and their own part does not pass down. "
       + "This clause speaks only of Zoe Fox's {own_part}",
   ]
+}
+
+test "names that have commas are separated by semicolons, even if there are just two" {
+  tab = open_saved(mother_of(["Lee, Ann", "Lee, Bob", "Cy Lee, Jr."]), "/sign")
+  expect tab.has_text(css(".clauses"), "children Lee, Ann; Lee, Bob; and Cy Lee, Jr., in equal")
+  expect tab.texts(css(".consequences li"))[1..] == [
+    "If only Mae Lee dies before me, Mae Lee's $500,000.00 passes down the family: "
+      + "$166,666.67 to Lee, Ann; $166,666.67 to Lee, Bob; and $166,666.66 to Cy Lee, Jr.",
+    "If only Lee, Ann; Lee, Bob; or Cy Lee, Jr. dies before me, the payments stay the same.",
+  ]
+
+  two = open_saved(mother_of(["Bob Lee, Jr.", "Ann Lee"]), "/sign")
+  expect two.has_text(css(".clauses"), "children Bob Lee, Jr.; and Ann Lee, in equal parts")
+}
+
+test "the commas in amounts bring no semicolons" {
+  tab = open_saved(mother_of(["Ann Lee", "Bob Lee", "Cy Lee"]), "/sign")
+  expect tab.texts(css(".consequences li"))[1]
+    .ends_with(": $166,666.67 to Ann Lee, $166,666.67 to Bob Lee and $166,666.66 to Cy Lee.")
 }
