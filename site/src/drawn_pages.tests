@@ -38,12 +38,13 @@ fn insurer_reading(tab: BrowserTab) -> Insurer {
 
 fn read_usual_payments(line: Str) -> Map<Text, Money> {
   var reader = Reader(line), payments = Map<Text, Money>()
-  reader.words("If everyone survives me")
-  while reader.sees(", ") or reader.sees(" and ") {
-    name = reader.name()
-    reader.words(" receives ")
-    payments[name] = reader.dollars()
-  }
+  reader.words("If everyone survives me, ")
+  _ = reader.list((edit item) => {
+    name = item.name()
+    item.words(" receives ")
+    payments[name] = item.dollars()
+    name
+  })
 
   reader.full_stop()
   payments
@@ -163,4 +164,29 @@ test "a card's hint allows for every way in which its children are paid from its
       expect hints[at].contains(way)
     }
   }
+}
+
+test "the Name page's lists of people can be told apart, whoever is in them" {
+  set_time_limit(120s)
+  tab = open_paper(each(0..20), has_limits: true)
+  tab.click("Name")
+  for words in tab.texts(css(".elsewhere")) {
+    var reader = Reader(words)
+    reader.words("Also counted, from elsewhere on this form: ")
+    _ = reader.names()
+    reader.end()
+  }
+
+  for words in tab.texts(css(".summary p.danger")) {
+    var reader = Reader(words)
+    reader.words("One death could leave ")
+    _ = reader.list(read_owner, last_link: "or")
+    expect reader.sees(" share ") or reader.sees(" excess ")
+  }
+}
+
+fn read_owner(edit reader: Reader) -> Text {
+  name = reader.name()
+  reader.words("'s")
+  name
 }

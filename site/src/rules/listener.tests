@@ -47,11 +47,14 @@ fn hear_next(edit reader: Reader) -> Heard {
     (way, why) = fate.cut_text(", because ")
     if why is some(reasons) { heard.phrases = reasons_in(reasons) }
     for phrase in way.split_text(", so it ") { heard.phrases.push(phrase.trim()) }
-    while reader.sees(": ") or reader.sees(", ") or reader.sees(" and ") {
-      amount = reader.dollars()
-      reader.words(" to ")
-      heard.payments.push((reader.name(), amount))
-    }
+    reader.words(": ")
+    _ = reader.list((edit item) => {
+      amount = item.dollars()
+      item.words(" to ")
+      name = item.name()
+      heard.payments.push((name, amount))
+      name
+    })
   }
 
   reader.full_stop()

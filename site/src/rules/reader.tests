@@ -47,14 +47,35 @@ pub fn Reader.name(edit self) -> Text {
 }
 
 pub fn Reader.names(edit self, last_link: Str = "and") -> List<Text> {
-  var names: List<Text> = [@name()]
-  while cast.any(name => @is_at(", {name}")) {
-    @words(", ")
-    names.push(@name())
+  @list((edit reader) => reader.name(), last_link: last_link)
+}
+
+// Reads a list in which each item names one person, and gives their names. A stranger has only the
+// links to tell the items apart by, so those are semicolons just when a name has a comma.
+pub fn Reader.list(
+  edit self,
+  read_item: fn(edit Reader) -> Text,
+  last_link: Str = "and",
+) -> List<Text> {
+  var names: List<Text> = [read_item(edit self)], links = List<Text>()
+  possible: List<Text> = [", ", "; ", " {last_link} ", "; {last_link} "]
+  while possible.first_where(link => @has_item_after(link)) is some(link) {
+    @words(link)
+    links.push(link)
+    names.push(read_item(edit self))
   }
 
-  if @sees(" {last_link} ") { names.push(@name()) }
+  (between, last) = if names.any(name => name.has(',')) { ("; ", "; ") } else { (", ", " ") }
+  for at, link in links {
+    due = if at + 1 < links.size { "{between}" } else { "{last}{last_link} " }
+    if link != due { @is_lost("“{due}” before {names[at + 1]}") }
+  }
+
   names
+}
+
+fn Reader.has_item_after(self, link: Str) -> Bool {
+  @is_at("{link}$") or cast.any(name => @is_at("{link}{name}"))
 }
 
 pub fn Reader.dollars(edit self) -> Money {
