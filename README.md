@@ -53,6 +53,7 @@ And on the form:
 - One name is one person, whatever its capitals, extra spaces or invisible characters, and their children count wherever they're named. Nobody can be in one list twice, or be their own backup or descendant. A contingent may also be a beneficiary, a child or a backup. So a child who is listed only on someone's contingent card also counts when that person's own share passes down.
 - An edit changes only its own row. If it takes that row from a name that other rows still have, a notice beside it gives the old name, says where that's still used, and says that the two now count as different people. The old name is the one that the row had before you began typing in it. The notice goes when the row has that name again, or no other row has it. Undo and Redo bring a form back with the notices that it had.
 - Other names that have the same letters, such as "Bob Lee Jr" and "Bob Lee, Jr.", are refused until they're spelled one way or told apart. The signer's name can't have the same letters as anyone's on the form.
+- If any name in a list of people or of their payments has a comma, all of that list's items are separated by semicolons, even if there are just two. Other lists, such as a row's roles on the Review page, keep their commas.
 - A beneficiary's or a contingent's card has room for children and grandchildren. A row there that's empty, apart from spaces and zero-width characters, is ignored.
 - Any other name needs a letter, and can't be a usual way to say "nobody" in English, such as "none" or "N/A". That goes for the signer's too.
 - The sample is in US dollars, from $0.01 to $999,999,999.99, with at most two decimals. Each division is rounded by itself, and its odd cents go to the largest remainders, or to the earliest on a tie.
@@ -135,7 +136,7 @@ Many of these are tried on *drawn* families, which are random forms that name up
 - **Reading a field,** which includes deciding that two names are one person.
 - **Refusing** a repeated name, one that names nobody, someone's own backup or descendant, or a limit on every beneficiary, and not refusing a good form.
 - **The notice of a changed name,** which is compared with a model after random edits to six drawn families.
-- That a name which is written from right to left is set apart from the words around it.
+- That a name which is written from right to left is set apart from the words around it, and that names with commas don't run together.
 - Who gets an odd cent.
 - That the page voids its signature on each kind of change, and saving, erasing, Undo and working in two tabs.
 

@@ -94,11 +94,21 @@ pub fn gap_warning(plan: Plan, gap: Gap) -> Text {
   "If {gap.death_of.name} dies first, {stranded} has no recipient, because {why}."
 }
 
-// Joins words as a sentence does, as in "Ann, Bob and Cat".
-pub fn series(words: [Text], last_link: Str = "and") -> Text {
-  if words.size < 2 { return words.join("") }
-  "{words[..words.size - 1].join(", ")} {last_link} {words[words.size - 1]}"
+// Joins items as a sentence does, as in "Ann, Bob and Cat", or "Lee, Ann; Bob; and Cat" if a name
+// has a comma. Give the `names` if the items also have amounts, whose commas don't count.
+pub fn series(items: [Text], last_link: Str = "and", names: [Text]? = none) -> Text {
+  if items.size < 2 { return items.join("") }
+  (between, before_last) = if (names else items).any(has_comma) {
+    ("; ", "; ")
+  } else {
+    (", ", " ")
+  }
+
+  "{items[..items.size - 1].join(between)}{before_last}{last_link} {items[items.size - 1]}"
 }
+
+// Arabic, Chinese and Japanese have commas of their own.
+fn has_comma(name: Str) -> Bool { name.chars.any(mark => mark is ',' | '،' | '、' | '，') }
 
 // A sentence may end with a name such as "Bob Lee Jr.", which has its own period.
 pub fn without_double_stops(text: Str) -> Text { text.replace("..", ".") }
@@ -151,7 +161,7 @@ fn why_it_found_nobody(share: Share) -> List<Text> {
 
 fn payments_text(outcome: Outcome) -> Text {
   names = Map.of(outcome.payments, payment => (payment.to, payment.name))
-  series(names.map((id, name) => "{dollars(outcome.paid_to(id))} to {name}"))
+  series(names.map((id, name) => "{dollars(outcome.paid_to(id))} to {name}"), names: names.values())
 }
 
 // Cutting out someone's children is the consequence that signers least expect.

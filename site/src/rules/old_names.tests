@@ -22,3 +22,12 @@ test "two blank rows don't share a name" {
   _ = form.add_card(:contingent)
   expect shared_name(form, first) is none
 }
+
+test "the places in a notice don't run together if a name in them has a comma" {
+  var form = Form()
+  mae = form.add(:beneficiary(Terms {}), name: "Lee, Mae")
+  form.add(:child_of(mae), name: "Al")
+  form.add(:contingent(Terms {}), name: "Al")
+  expect OldName { row: mae, name: "Al" }.notice(form)
+    .starts_with("Al is still named as a child of Lee, Mae; and a contingent, and now counts")
+}

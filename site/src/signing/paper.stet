@@ -90,9 +90,10 @@ view Consequences(plan: Plan, sample: Money) {
     paid = plan.shares.map(
       share => "{share.beneficiary.name} receives {dollars(@usual.paid_to(share.beneficiary.id))}"
     )
+    names = plan.shares.map(share => share.beneficiary.name)
     excesses = explain(plan, @usual).join(" ")
     <li>
-      <strong>"If everyone survives me, "</strong>"{series(paid)}."
+      <strong>"If everyone survives me, "</strong>"{series(paid, names: names)}."
       if not excesses.is_empty() { " That is because {excesses}" }
     </li>
     for death in @deaths if not death.sentences.is_empty() {
