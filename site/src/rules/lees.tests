@@ -81,3 +81,12 @@ pub fn mother_of(children: [Text]) -> Form {
   for name in children { form.add(:child_of(mae), name: name) }
   form
 }
+
+// Al alone has no limit, so his death would strand Mae's excess, which starts above $750,000.
+pub fn high_limit_form() -> Form {
+  var form = Form()
+  form.add(:beneficiary(Terms { percent: "20", limit: "150,000", lapse: :across }), name: "Mae Lee")
+  al = form.add(:beneficiary(Terms { percent: "80", lapse: :down }), name: "Al Lee")
+  form.add(:child_of(al), name: "Cy Lee")
+  form
+}

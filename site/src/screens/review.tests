@@ -1,5 +1,5 @@
 import test_tabs { BrowserTab, css, open_tab }
-import ../rules/lees { foxes_form, maes_form, wendys_form, zoes_form }
+import ../rules/lees { foxes_form, high_limit_form, maes_form, wendys_form, zoes_form }
 import ../steps { add_contingent, open_example, open_saved }
 
 with test_tabs
@@ -245,4 +245,28 @@ test "a contingent's part passes down through a child whose own part passes acro
   expect rows(tab).filter(row => not row.ends_with(" $0.00")) == ["Yan Fox $500,000.00"]
   tab.click("Cross out Yan Fox")
   expect rows(tab).filter(row => not row.ends_with(" $0.00")) == ["Kit Fox $500,000.00"]
+}
+
+test "a gap's warning says when the sample has no excess for “Show me” to show" {
+  set_time_limit(120s)
+  (sample, to_mae, to_cy, unassigned) = each(
+    ("500,000.00", "$100,000.00", "$400,000.00", "$0.00"),
+    ("750,000.00", "$150,000.00", "$600,000.00", "$0.00"),
+    ("750,000.05", "$150,000.00", "$600,000.04", "$0.01"),
+    ("1,000,000.00", "$150,000.00", "$800,000.00", "$50,000.00"),
+  )
+  tab = open_saved(high_limit_form(), "/review")
+  tab.type("Sample payment", sample)
+  expect tab.texts(css(".verdict h2")) == ["1 gap to look at"]
+  note = "This sample gives Mae Lee's share no excess, but a larger payment could, and could leave money unassigned."
+  expect tab.has_text(css(".gap"), note) == (unassigned == "$0.00")
+
+  tab.click("Show me the gap in Mae Lee's excess")
+  expect rows(tab)
+    == ["Mae Lee {to_mae}", "Al Lee $0.00", "Cy Lee {to_cy}", "Unassigned {unassigned}"]
+  expect tab.value("Sample payment") == sample
+  for step in ["Name", "Sign"] {
+    tab.click(step)
+    expect tab.count(css(".gap")) == 1 and not tab.screen().contains("This sample")
+  }
 }
