@@ -2,6 +2,7 @@
 import json
 import test_tabs { BrowserTab, css, open_tab }
 import ./rules/drawn { all_deaths, cast, drawn_form, drawn_plan, ids_of }
+import ./rules/gaps { gaps_in }
 import ./rules/insurer { Insurer, Section, estate }
 import ./rules/listener { Heard, hear_all }
 import ./rules/money { Money }
@@ -138,6 +139,28 @@ test "each share that the printed clauses would strand is pointed out, and has t
 
   tab.click("Sign the designation")
   expect tab.is_visible(css(".autograph")) and insurer_reading(tab) == insurer
+}
+
+test "“Show me” strands money from its gap, or else the warning says that a larger payment could" {
+  set_time_limit(120s)
+  seed = each(0..8)
+  tab = open_paper(seed, has_limits: true)
+  tab.click("Review")
+  for typed in ["0.01", "1,000", "999,999,999.99"] {
+    tab.type("Sample payment", typed)
+    for at, gap in gaps_in(drawn_plan(u32(seed), has_limits: true)) {
+      (name, is_excess) = (gap.share.beneficiary.name, gap.stranded == :excess)
+      tab.click(if is_excess { "Show me the gap in {gap.title()}" } else { "Show me {name}'s gap" })
+      is_shown = tab.texts(css(".story p"))
+        .flat_map(words => hear_all(words))
+        .any(
+          heard => heard.beneficiary == name
+            and (heard.over is not none) == is_excess
+            and heard.stranded() > 0
+        )
+      expect tab.texts(css(".gap"))[at].contains("a larger payment could") == not is_shown
+    }
+  }
 }
 
 test "a card's hint allows for every way in which its children are paid from its share" {
