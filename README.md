@@ -59,6 +59,7 @@ And on the form:
 - The sample is in US dollars, from $0.01 to $999,999,999.99, with at most two decimals. Each division is rounded by itself, and its odd cents go to the largest remainders, or to the earliest on a tie.
 - A beneficiary's "At most" is read as the sample is, and blank means no limit. At least one beneficiary has to have none. Contingents have no limits.
 - A gap may be accepted by ticking it. Its warning offers contingents as a remedy, but not on the printout, where a form with no contingents never mentions them.
+- If the sample gives a gap nothing to strand, because its share has no excess or comes to $0.00, its warning on the Review page says so, and that a larger payment could leave money unassigned. "Show me" doesn't change the sample.
 - A signature counts only while the form says what was signed, which includes the limits, the contingents and their families. It keeps the sample that it was signed with.
 - A signature outlasts new wording that changes no payment. The form is saved, and not its words, so a signed designation is shown in the new wording.
 
@@ -132,7 +133,7 @@ Many of these are tried on *drawn* families, which are random forms that name up
 
 - **The clauses.** A test reads them as an insurer would, without the plan, and has to arrive at the rows' figures, give or take the rounding. It tries every set of deaths in each drawn family. It reads every sentence of the clauses and of the contingents' section, and fails if they send any money nowhere.
 - **The sentences.** On the same families and deaths, they have to account for every cent that moves, give true reasons, and name whoever is left out.
-- **All that the page draws:** its figures, ribbons and warnings, and the printout. For 20 drawn families the printed clauses are compared with the printed consequences and the gaps to tick, and for four of those, without limits, with the review page.
+- **All that the page draws:** its figures, ribbons and warnings, and the printout. For 20 drawn families the printed clauses are compared with the printed consequences and the gaps to tick, and for four of those, without limits, with the review page. For eight, "Show me" has to strand money from each gap, unless its warning says why it can't.
 - **Reading a field,** which includes deciding that two names are one person.
 - **Refusing** a repeated name, one that names nobody, someone's own backup or descendant, or a limit on every beneficiary, and not refusing a good form.
 - **The notice of a changed name,** which is compared with a model after random edits to six drawn families.

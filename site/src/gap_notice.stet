@@ -1,17 +1,18 @@
-// Points out a gap, in the same words on every screen.
+// Points out a gap, in the same words on every screen. Review may add a caveat about its sample.
 import icons { Icon }
 import ./rules/consequences { gap_warning }
 import ./desk
 import ./rules/family { id_for }
 import ./rules/gaps { Gap }
 
-pub view GapNotice(gap: Gap, children: view()) {
+pub view GapNotice(gap: Gap, caveat: Text? = none, children: view()) {
   plan = desk.plan else return
 
   <div class="gap">
     <Icon name={icons.triangle_alert}/>
     <div>
       <p>{gap_warning(plan, gap)}</p>
+      if caveat is some(words) { <span class="caveat">{words}</span> }
       <span class="remedy">
         <a href="/name#contingents">
           if plan.contingents.is_empty() {

@@ -94,6 +94,21 @@ pub fn gap_warning(plan: Plan, gap: Gap) -> Text {
   "If {gap.death_of.name} dies first, {stranded} has no recipient, because {why}."
 }
 
+// A gap that strands nothing at this sample would look like a false alarm. Any payout of the sample
+// will do, since what a share and its excess are worth doesn't depend on who has died.
+pub fn sample_caveat(plan: Plan, gap: Gap, payout: Payout) -> Text? {
+  at = plan.shares.find_where(share => share.beneficiary.id == gap.share.beneficiary.id)
+    else panic("the gap is in this plan")
+  gives = "This sample gives {gap.share.beneficiary.name}'s share"
+  match gap.stranded {
+    :excess if payout.excesses[at].amount == 0 =>
+      "{gives} no excess, but a larger payment could, and could leave money unassigned."
+    :share if payout.outcomes[at].amount == 0 =>
+      "{gives} less than a cent, but a larger payment could leave money unassigned."
+    else => none
+  }
+}
+
 // Joins items as a sentence does, as in "Ann, Bob and Cat", or "Lee, Ann; Bob; and Cat" if a name
 // has a comma. Give the `names` if the items also have amounts, whose commas don't count.
 pub fn series(items: [Text], last_link: Str = "and", names: [Text]? = none) -> Text {

@@ -4,7 +4,9 @@ import ../desk
 import ../flow/diagram { Diagram }
 import ../flow/story { Story }
 import ../gap_notice { FixLink, GapNotice }
+import ../rules/consequences { sample_caveat }
 import ../rules/money { dollars, largest_sample, money_digits, read_sample }
+import ../rules/payout { Payout }
 import ../rules/plan { PersonId, Plan, toggled }
 import ../rules/roster { roster }
 import ../rules/statement { Statement }
@@ -49,7 +51,7 @@ view Scenario(plan: Plan) {
         <h2>"What happens"</h2>
         <Story plan={plan} payout={@statement.payout}/>
       </section>
-      <Verdict/>
+      <Verdict plan={plan} payout={@statement.payout}/>
     </div>
   </div>
   <DeathTable plan={plan} sample={desk.sample} on.show={show_death_of(value)}/>
@@ -90,7 +92,7 @@ view SampleField() {
   }
 }
 
-view Verdict() {
+view Verdict(plan: Plan, payout: Payout) {
   <section class="verdict panel stack">
     if desk.gaps.is_empty() {
       <h2 class="success"><Icon name={icons.circle_check}/>" No gaps"</h2>
@@ -106,7 +108,7 @@ view Verdict() {
       } else {
         "the gap in {gap.title()}"
       }
-      <GapNotice gap={gap}>
+      <GapNotice gap={gap} caveat={sample_caveat(plan, gap, payout)}>
         <div class="row">
           <button
             class="link"

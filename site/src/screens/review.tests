@@ -270,3 +270,15 @@ test "a gap's warning says when the sample has no excess for “Show me” to sh
     expect tab.count(css(".gap")) == 1 and not tab.screen().contains("This sample")
   }
 }
+
+test "a gap's caveat follows the form as another tab changes it" {
+  set_time_limit(120s)
+  tab = open_saved(high_limit_form(), "/review")
+  editor = open_tab("/name")
+  expect tab.count(css(".caveat")) == 1
+  editor.type("At most, for beneficiary 1", "99,999.99")
+  expect tab.count(css(".caveat")) == 0 and tab.count(css(".gap")) == 1
+  editor.click("Undo")
+  editor.type("Full name of beneficiary 1", "May Lee")
+  expect tab.has_text(css(".caveat"), "This sample gives May Lee's share no excess")
+}
