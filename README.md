@@ -131,7 +131,7 @@ These hold for every form, sample and set of deaths. A *plan* is a finished form
 
 Many of these are tried on *drawn* families, which are random forms that name up to seven people. Most of those tests try each family both with and without contingents, and the main ones with and without limits too.
 
-- **The clauses.** A test reads them as an insurer would, without the plan, and has to arrive at the rows' figures, give or take the rounding. It tries every set of deaths in each drawn family. It reads every sentence of the clauses and of the contingents' section, and fails if they send any money nowhere.
+- **The clauses.** A test reads them as an insurer would, without the plan, and has to arrive at the rows' figures, give or take the rounding. It tries every set of deaths in each drawn family. It also obeys the general sentences, such as those that open and end the contingents' section, and fails if they send any money nowhere.
 - **The sentences.** On the same families and deaths, they have to account for every cent that moves, give true reasons, and name whoever is left out.
 - **All that the page draws:** its figures, ribbons and warnings, and the printout. For 20 drawn families the printed clauses are compared with the printed consequences and the gaps to tick, and for four of those, without limits, with the review page. For eight, "Show me" has to strand money from each gap, unless its warning says why it can't.
 - **Reading a field,** which includes deciding that two names are one person.
