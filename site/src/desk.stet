@@ -41,8 +41,8 @@ data Version { form: Form, old_names: List<OldName> }
 var history = History<Version>.new()
 var last_typed_in: TextField? = none
 
-// Only a run of typing's first key adds to these or drops any, so the names that a row passes through
-// on the way don't count.
+// Only a run of typing's first key adds to these or drops any, so the names that a row passes
+// through on the way don't count.
 var old_names = List<OldName>()
 
 // This outlasts the review screen, so that someone can change the form and come back to the same

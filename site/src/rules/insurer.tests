@@ -65,8 +65,7 @@ pub fn Insurer.new(shares: Section, contingents: Section) -> Insurer {
 const counting_children =
   "a child who has died is counted only if a descendant of theirs who is named here survives me"
 
-const rounding =
-  "rounded down to the cent, and its odd cents go to the largest remainders, or on a tie to whoever is listed earlier."
+const rounding = "rounded down to the cent, and its odd cents go to the largest remainders, or on a tie to whoever is listed earlier."
 
 const left_to_the_policy = "is left to the terms of the policy, which may pay it to my estate"
 
@@ -104,7 +103,9 @@ fn read_opening(words: Str) -> Conditions {
   }
 
   reader.words(" It then does so even if other beneficiaries survive me.")
-  if reader.sees(" An excess goes to them only if {no_unlimited}. It then does so whether or not ") {
+  if reader.sees(
+    " An excess goes to them only if {no_unlimited}. It then does so whether or not "
+  ) {
     reader.words("its own beneficiary survives me, and is divided among them as a share is.")
     conditions.excess = :no_unlimited_survives
   }
