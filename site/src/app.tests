@@ -1,9 +1,9 @@
 import json
 import test_tabs { BrowserTab, css, open_tab }
 import ./rules/form { Form, Terms, Tier }
-import ./rules/lees { wendys_form }
 import ./rules/plan { Lapse }
-import ./steps { open_example, open_saved }
+import ./testing/forms { wendys_form }
+import ./testing/steps { open_example, open_saved }
 
 with test_tabs
 

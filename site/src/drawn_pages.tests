@@ -1,13 +1,13 @@
 // Opens drawn families on the page, and checks what one part of it shows against another.
 import json
 import test_tabs { BrowserTab, css, open_tab }
-import ./rules/drawn { all_deaths, cast, drawn_form, drawn_plan, ids_of }
 import ./rules/gaps { gaps_in }
-import ./rules/insurer { Insurer, Section, estate }
-import ./rules/listener { Heard, hear_all }
 import ./rules/money { Money }
 import ./rules/payout { pay_out }
-import ./rules/reader { Reader }
+import ./testing/drawn { all_deaths, cast, drawn_form, drawn_plan, ids_of }
+import ./testing/insurer { Insurer, Section, estate }
+import ./testing/listener { Heard, hear_all }
+import ./testing/reader { Reader }
 
 with test_tabs
 

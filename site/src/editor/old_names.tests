@@ -1,10 +1,10 @@
 import random
 import test_tabs { BrowserTab, css, open_tab, role }
 import unicode
-import ../rules/drawn { cast, drawn_form }
 import ../rules/form { EntryId, Form }
-import ../rules/lees { als_form }
-import ../steps { open_example, open_saved }
+import ../testing/drawn { cast, drawn_form }
+import ../testing/forms { als_form }
+import ../testing/steps { open_example, open_saved }
 
 with test_tabs
 

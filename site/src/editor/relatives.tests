@@ -1,6 +1,6 @@
 import test_tabs { css, open_tab, role }
-import ../rules/lees { wendys_form }
-import ../steps { add_beneficiary, open_saved }
+import ../testing/forms { wendys_form }
+import ../testing/steps { add_beneficiary, open_saved }
 
 with test_tabs
 

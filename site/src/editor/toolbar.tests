@@ -1,6 +1,6 @@
 import test_tabs { BrowserTab, css, open_tab }
-import ../rules/lees { wendys_form }
-import ../steps { add_beneficiary }
+import ../testing/forms { wendys_form }
+import ../testing/steps { add_beneficiary }
 
 with test_tabs
 

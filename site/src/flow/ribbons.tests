@@ -1,7 +1,7 @@
-import ../rules/families { person, share }
 import ../rules/payout { pay_out }
 import ../rules/plan { Limit, Plan }
 import ../rules/roster { roster }
+import ../testing/plans { person, share }
 
 fn drawn(dead: [Text], limit: Limit? = none) -> List<Text> {
   plan = Plan {

@@ -1,9 +1,9 @@
 import unicode
-import ./drawn { cast, drawn_form }
+import ../testing/drawn { cast, drawn_form }
+import ../testing/forms { entry_for, maes_form, wendys_form }
 import ./example { example_form }
 import ./form { Role, Terms }
 import ./gaps { gaps_in }
-import ./lees { entry_for, maes_form, wendys_form }
 import ./payout { pay_out }
 import ./plan { Lapse }
 import ./roster { roster }

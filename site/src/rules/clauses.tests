@@ -1,6 +1,6 @@
-import ./drawn { all_deaths, drawn_plan, ids_of }
-import ./families { contingent, mother_with_a_limit, person, share, three_families }
-import ./insurer { Insurer, Section, estate }
+import ../testing/drawn { all_deaths, drawn_plan, ids_of }
+import ../testing/insurer { Insurer, Section, estate }
+import ../testing/plans { contingent, mother_with_a_limit, person, share, three_families }
 import ./plan { Lapse }
 import ./statement { Statement }
 

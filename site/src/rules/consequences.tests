@@ -1,9 +1,9 @@
-import ./drawn { all_deaths, drawn_plan, ids_of }
-import ./families {
+import ../testing/drawn { all_deaths, drawn_plan, ids_of }
+import ../testing/listener { Heard, hear }
+import ../testing/plans {
   contingent, mother_with_a_limit, person, share, three_families, wife_or_else_children,
 }
 import ./gaps { gaps_in }
-import ./listener { Heard, hear }
 import ./statement { Statement }
 
 fn told(dead: [PersonId]) -> List<Text> {

@@ -1,9 +1,9 @@
+import ../testing/drawn { drawn_form }
 import ./checks { plan_from, problems }
 import ./clauses {
   contingent_gift_clause, contingent_lapse_clause, excess_clause, gift_clause, lapse_clause,
 }
 import ./consequences { explain, gap_warning, single_deaths }
-import ./drawn { drawn_form }
 import ./example { example_form }
 import ./form { Terms }
 import ./gaps { gaps_in }

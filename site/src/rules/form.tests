@@ -1,5 +1,5 @@
+import ../testing/forms { entry_for, wendys_form }
 import ./example { example_form }
-import ./lees { entry_for, wendys_form }
 
 fn percents(form: Form) -> List<Text> { form.entries.filter_map(entry => entry.terms()?.percent) }
 

@@ -1,4 +1,4 @@
-import ./families {
+import ../testing/plans {
   contingent, mother_with_a_limit, person, share, three_families, wife_or_else_children,
 }
 import ./plan { Lapse }

@@ -1,6 +1,6 @@
 // Compares the payments with a slow model on generated plans. The model asks what exact amount
 // reaches one person, and shares no code with the rules.
-import ./families { contingent, person, share }
+import ../testing/plans { contingent, person, share }
 import ./gaps { gaps_in }
 import ./money { Money, Percent }
 import ./payout { pay_out }

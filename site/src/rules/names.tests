@@ -1,8 +1,8 @@
 import random
 import time
 import unicode
+import ../testing/drawn { drawn_form, drawn_plan }
 import ./checks { plan_from, problems }
-import ./drawn { drawn_form, drawn_plan }
 import ./family { id_for }
 import ./form { Form, Role, Terms }
 import ./gaps { gaps_in }

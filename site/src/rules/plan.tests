@@ -1,4 +1,4 @@
-import ./families { person, share, three_families }
+import ../testing/plans { person, share, three_families }
 
 fn routes(plan: Plan, dead: [PersonId]) -> List<Route> {
   plan.shares.map(each_share => plan.route(each_share, dead))

@@ -1,4 +1,4 @@
-import ./families { contingent, person, share, three_families, wife_or_else_children }
+import ../testing/plans { contingent, person, share, three_families, wife_or_else_children }
 
 fn outline(plan: Plan) -> List<Text> {
   roster(plan)

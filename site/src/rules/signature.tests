@@ -1,6 +1,6 @@
+import ../testing/forms { maes_form }
+import ../testing/plans { person, share, three_families }
 import ./example { example_form }
-import ./families { person, share, three_families }
-import ./lees { maes_form }
 import ./plan { SharePercent }
 
 fn signed(plan: Plan, name: Str, accepted: [Gap]) -> Signature {

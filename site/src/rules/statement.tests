@@ -1,4 +1,4 @@
-import ./families { three_families }
+import ../testing/plans { three_families }
 
 test "someone who inherits twice has one row, and those who get nothing have theirs" {
   statement = Statement(three_families(), 1000, ["Ann", "Bob", "Cat", "Dee"])

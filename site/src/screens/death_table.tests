@@ -1,5 +1,5 @@
 import test_tabs { css }
-import ../steps { open_example }
+import ../testing/steps { open_example }
 
 with test_tabs
 

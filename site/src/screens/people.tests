@@ -1,6 +1,6 @@
 import test_tabs { css, open_tab }
-import ../rules/lees { maes_form, wendys_form }
-import ../steps { add_beneficiary, add_contingent, open_saved }
+import ../testing/forms { maes_form, wendys_form }
+import ../testing/steps { add_beneficiary, add_contingent, open_saved }
 
 with test_tabs
 

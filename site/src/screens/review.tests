@@ -1,6 +1,6 @@
 import test_tabs { BrowserTab, css, open_tab }
-import ../rules/lees { foxes_form, high_limit_form, maes_form, wendys_form, zoes_form }
-import ../steps { add_contingent, open_example, open_saved }
+import ../testing/forms { foxes_form, high_limit_form, maes_form, wendys_form, zoes_form }
+import ../testing/steps { add_contingent, open_example, open_saved }
 
 with test_tabs
 

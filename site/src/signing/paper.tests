@@ -1,6 +1,6 @@
 import test_tabs { css }
-import ../rules/lees { foxes_form, maes_form, mother_of, wendys_form, zoes_form }
-import ../steps { open_example, open_saved }
+import ../testing/forms { foxes_form, maes_form, mother_of, wendys_form, zoes_form }
+import ../testing/steps { open_example, open_saved }
 
 with test_tabs
 

@@ -1,6 +1,6 @@
 // Reads the page's sentences a phrase at a time, and panics at any word that it doesn't expect.
+import ../rules/money { Money }
 import ./drawn { cast }
-import ./money { Money }
 
 pub type Reader { text: Text, at: Int = 0 }
 

@@ -1,5 +1,7 @@
 // Short ways for tests to build plans. A person's id is their name.
-import ./plan { Contingent, ContingentLapse, Lapse, Limit, Person, Plan, Share, SharePercent }
+import ../rules/plan {
+  Contingent, ContingentLapse, Lapse, Limit, Person, Plan, Share, SharePercent,
+}
 
 pub fn person(name: Str, children: List<Person> = []) -> Person {
   Person { id: name, name, children }

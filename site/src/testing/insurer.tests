@@ -1,6 +1,6 @@
 // Pays a claim as an insurer would, from the printed clauses alone. It never sees the plan.
+import ../rules/money { Money }
 import ./drawn { cast }
-import ./money { Money }
 import ./reader { Reader }
 
 pub const estate = "the estate"

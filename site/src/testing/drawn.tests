@@ -2,11 +2,11 @@
 // places, and a family can run deeper than one card has room for.
 import random
 import unicode
-import ./checks { plan_from }
-import ./family { id_for }
-import ./form { EntryId, Form, Terms }
-import ./money { Percent }
-import ./plan { Lapse, PersonId, Plan }
+import ../rules/checks { plan_from }
+import ../rules/family { id_for }
+import ../rules/form { EntryId, Form, Terms }
+import ../rules/money { Percent }
+import ../rules/plan { Lapse, PersonId, Plan }
 
 // The eldest is first. One name has its own comma and period, which a sentence mustn't trip on.
 pub const cast: List<Text> = [

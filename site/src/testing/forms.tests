@@ -1,5 +1,5 @@
 // Small forms, for tests of the rules and of the page.
-import ./form { EntryId, Form, Terms }
+import ../rules/form { EntryId, Form, Terms }
 
 // All goes to Wendy, or else to Al and Bo. Al's part passes down, and Bo's passes across.
 pub fn wendys_form() -> Form {

@@ -1,6 +1,6 @@
 // Takes from a sentence about a lapsed share or an excess just what its words say. It never sees
 // the payout.
-import ./money { Money }
+import ../rules/money { Money }
 import ./reader { Reader }
 
 pub data Heard {

@@ -1,7 +1,7 @@
 // Things that several page tests do.
 import json
 import test_tabs { BrowserTab, open_tab }
-import ./rules/form { Form }
+import ../rules/form { Form }
 
 pub fn open_example() -> BrowserTab {
   tab = open_tab("/")
