@@ -2,7 +2,7 @@ import json
 import test_tabs { BrowserTab, css, open_tab }
 import ./rules/form { Form, Terms, Tier }
 import ./rules/plan { Lapse }
-import ./testing/forms { wendys_form }
+import ./testing/forms { wife_or_else_children }
 import ./testing/steps { open_example, open_saved }
 
 with test_tabs
@@ -53,7 +53,7 @@ test "a large family with the largest sample adds up, and fits a phone on every 
 
 test "clicking and typing at random never breaks the page" {
   set_time_limit(120s)
-  tab = if each(false, true) { open_saved(wendys_form(), "/") } else { open_example() }
+  tab = if each(false, true) { open_saved(wife_or_else_children(), "/") } else { open_example() }
   tab.click(each("Name", "Review", "Sign"))
   tab.run_random_steps(40)
 }

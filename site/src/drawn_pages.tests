@@ -4,9 +4,10 @@ import test_tabs { BrowserTab, css, open_tab }
 import ./rules/gaps { gaps_in }
 import ./rules/money { Money }
 import ./rules/payout { pay_out }
-import ./testing/drawn { all_deaths, cast, drawn_form, drawn_plan, ids_of }
+import ./testing/drawn { all_deaths, cast, drawn_form, drawn_plan }
 import ./testing/insurer { Insurer, Section, estate }
 import ./testing/listener { Heard, hear_all }
+import ./testing/plans { ids_of }
 import ./testing/reader { Reader }
 
 with test_tabs

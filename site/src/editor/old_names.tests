@@ -3,7 +3,7 @@ import test_tabs { BrowserTab, css, open_tab, role }
 import unicode
 import ../rules/form { EntryId, Form }
 import ../testing/drawn { cast, drawn_form }
-import ../testing/forms { als_form }
+import ../testing/forms { son_named_twice }
 import ../testing/steps { open_example, open_saved }
 
 with test_tabs
@@ -24,7 +24,7 @@ fn type_by_keys(tab: BrowserTab, field: Str, name: Str) {
 
 test "correcting a name on a card says where the old one is still used, until that's corrected" {
   set_time_limit(120s)
-  tab = open_saved(als_form(), "/name")
+  tab = open_saved(son_named_twice(), "/name")
   for size in 0..="Albert Lee".size {
     tab.type(als_card, "Albert Lee"[..size])
     expect tab.texts(css("#card-3 .old-name")) == [notice("Al Lee", "named as a child of Mae Lee")]
@@ -41,7 +41,7 @@ test "correcting a name on a card says where the old one is still used, until th
 
 test "the notice blocks nothing, and isn't printed" {
   set_time_limit(120s)
-  tab = open_saved(als_form(), "/name")
+  tab = open_saved(son_named_twice(), "/name")
   tab.type(als_card, "Albert Lee")
   expect tab.is_visible(css(".old-name"))
   tab.set_printing(true)
@@ -57,7 +57,7 @@ test "the notice blocks nothing, and isn't printed" {
 
 test "a child's row has the notice too, and Undo takes it away" {
   set_time_limit(120s)
-  tab = open_saved(als_form(), "/name")
+  tab = open_saved(son_named_twice(), "/name")
   type_by_keys(tab, maes_child, "Albert Lee")
   expect tab.texts(css("#card-1 .name-row + .old-name")) == [notice("Al Lee", "a beneficiary")]
   tab.click("Undo")
@@ -66,7 +66,7 @@ test "a child's row has the notice too, and Undo takes it away" {
 
 test "new capitals, a name that no other row had, or typing past someone's name brings no notice" {
   set_time_limit(120s)
-  tab = open_saved(als_form(), "/name")
+  tab = open_saved(son_named_twice(), "/name")
   type_by_keys(tab, als_card, "AL LEE")
   expect notices(tab).is_empty()
   type_by_keys(tab, "Full name of child 1 of AL LEE", "Cyrus Lee")
@@ -81,7 +81,7 @@ test "new capitals, a name that no other row had, or typing past someone's name 
 
 test "a notice outlasts more typing in its row, and goes when the old name is picked again" {
   set_time_limit(120s)
-  tab = open_saved(als_form(), "/name")
+  tab = open_saved(son_named_twice(), "/name")
   tab.type(maes_child, "Albert")
   tab.type("Share of beneficiary 1", "40")
   tab.type(maes_child, "Al")
@@ -92,7 +92,7 @@ test "a notice outlasts more typing in its row, and goes when the old name is pi
 
 test "the suggestions don't cover a notice" {
   set_time_limit(120s)
-  tab = open_saved(als_form(), "/name")
+  tab = open_saved(son_named_twice(), "/name")
   tab.type(maes_child, "Al")
   option = tab.bounding_box(role(:option, "Al Lee"))
   expect option.y + option.height <= tab.bounding_box(css(".old-name")).y
@@ -100,7 +100,7 @@ test "the suggestions don't cover a notice" {
 
 test "a notice goes with the last row that has the old name, and only Undo brings it back" {
   set_time_limit(120s)
-  tab = open_saved(als_form(), "/name")
+  tab = open_saved(son_named_twice(), "/name")
   tab.type(als_card, "Albert Lee")
   tab.click("Remove child 1 of Mae Lee")
   expect notices(tab).is_empty()
@@ -115,7 +115,7 @@ test "a notice goes with the last row that has the old name, and only Undo bring
 
 test "a notice goes when another tab corrects the other row" {
   set_time_limit(120s)
-  tab = open_saved(als_form(), "/name")
+  tab = open_saved(son_named_twice(), "/name")
   tab.type(als_card, "Albert Lee")
   other = open_tab("/name")
   other.type("Share of beneficiary 1", "40")

@@ -1,5 +1,5 @@
 import test_tabs { css, open_tab, role }
-import ../testing/forms { wendys_form }
+import ../testing/forms { wife_or_else_children }
 import ../testing/steps { add_beneficiary, open_saved }
 
 with test_tabs
@@ -87,7 +87,7 @@ test "a child who is also the backup isn't said to be passed by" {
 
 test "a card says when its share goes straight to the contingents" {
   set_time_limit(120s)
-  tab = open_saved(wendys_form(), "/name")
+  tab = open_saved(wife_or_else_children(), "/name")
   notice = css(".beneficiary .alert")
   tab.click("Add a backup for Wendy Lee")
   expect tab.texts(notice) == [
@@ -103,6 +103,6 @@ test "a card says when its share goes straight to the contingents" {
 }
 
 test "a contingent's card says whether their children take over" {
-  expect open_saved(wendys_form(), "/name").texts(css(".contingent .names p small"))
+  expect open_saved(wife_or_else_children(), "/name").texts(css(".contingent .names p small"))
     == ["Only those that you list can take over.", "This share doesn't pass down to them."]
 }

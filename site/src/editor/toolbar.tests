@@ -1,5 +1,5 @@
 import test_tabs { BrowserTab, css, open_tab }
-import ../testing/forms { wendys_form }
+import ../testing/forms { wife_or_else_children }
 import ../testing/steps { add_beneficiary }
 
 with test_tabs
@@ -193,7 +193,7 @@ test "a saved form that can't be read is reported, and is erased with the rest" 
 }
 
 test "Undo brings back a removed contingent with their family, and Erase removes them all" {
-  tab = steps.open_saved(wendys_form(), "/name")
+  tab = steps.open_saved(wife_or_else_children(), "/name")
   tab.click("Remove contingent 1")
   expect tab.texts(css(".total"))[1] == "40% among contingents"
   tab.click("Undo")
@@ -205,7 +205,7 @@ test "Undo brings back a removed contingent with their family, and Erase removes
 }
 
 test "two tabs work on the same contingents, and neither can undo the other's change" {
-  first = steps.open_saved(wendys_form(), "/name")
+  first = steps.open_saved(wife_or_else_children(), "/name")
   second = open_tab("/name")
   first.type("Share of contingent 1", "75")
   second.type("Share of contingent 2", "25")

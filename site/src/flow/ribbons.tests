@@ -1,14 +1,14 @@
 import ../rules/payout { pay_out }
 import ../rules/plan { Limit, Plan }
 import ../rules/roster { roster }
-import ../testing/plans { person, share }
+import ../testing/plans { ids_of, person, share }
 
 fn drawn(dead: [Text], limit: Limit? = none) -> List<Text> {
   plan = Plan {
     shares: [share(person("Ann"), 75, :down, limit: limit), share(person("Bob"), 25, :across)],
   }
 
-  layout = lay_out(pay_out(plan, 100, dead), roster(plan))
+  layout = lay_out(pay_out(plan, 100, ids_of(dead)), roster(plan))
   layout.ribbons.filter(ribbon => not ribbon.is_empty()).map(ribbon => ribbon.outline())
 }
 

@@ -1,6 +1,7 @@
 import unicode
 import ../testing/drawn { cast, drawn_form }
-import ../testing/forms { entry_for, maes_form, wendys_form }
+import ../testing/forms { entry_for, mother_with_a_limit, wife_or_else_children }
+import ../testing/plans { finished_plan }
 import ./example { example_form }
 import ./form { Role, Terms }
 import ./gaps { gaps_in }
@@ -80,7 +81,7 @@ test "a person's children count wherever that person is named" {
   form.add(:child_of(ann), name: "bob")
   bob = add_beneficiary(edit form, "Bob", "30")
   form.add(:child_of(bob), name: "Cat")
-  plan = plan_from(form) else panic("the form is complete")
+  plan = finished_plan(form)
   expect plan.shares[0].beneficiary.children[0].name == "Bob"
   expect pay_out(plan, 100, ["ann", "bob"]).paid_to("cat") == 100
 }
@@ -111,7 +112,7 @@ test "a row that only looks blank doesn't hide a gap" {
     each(Role.child_of(ann), Role.backup_for(ann)),
     name: each("\u{200b}", "\u{202a} \u{202c}", "\u{ad}"),
   )
-  plan = plan_from(form) else panic("the form is complete")
+  plan = finished_plan(form)
   expect gaps_in(plan).size == 1
 }
 
@@ -131,7 +132,7 @@ test "someone who is crossed out isn't paid under a pasted copy of their name" {
     :backup_for(ann),
     name: each("\u{202a}Bob Lee\u{202c}", "Bob \u{200b} Lee", "Bob\u{feff}Lee"),
   )
-  plan = plan_from(form) else panic("the form is complete")
+  plan = finished_plan(form)
   expect pay_out(plan, 100, ["ann", "bob lee"]).unassigned() == 100
 }
 
@@ -189,14 +190,12 @@ test "a new row is refused just if it's a repeat, or someone's own backup or des
   }
 }
 
-fn finished_plan(form: Form) -> Plan { plan_from(form) else panic("the form is complete") }
-
 fn gap_names(form: Form) -> List<Text> {
   gaps_in(finished_plan(form)).map(gap => gap.share.beneficiary.name)
 }
 
 test "a new contingent's blanks are listed, but not as mistakes" {
-  var form = wendys_form()
+  var form = wife_or_else_children()
   _ = form.add_card(:contingent)
   expect messages(form) == [
     "Enter a name for contingent 3.",
@@ -207,8 +206,8 @@ test "a new contingent's blanks are listed, but not as mistakes" {
 }
 
 test "the contingents' percentages have to total 100 by themselves" {
-  var form = wendys_form()
-  form.change_terms(entry_for("Bo Lee"), (edit terms) => terms.percent = "30")
+  var form = wife_or_else_children()
+  form.change_terms(entry_for(form, "Bo Lee"), (edit terms) => terms.percent = "30")
   too_little = "The contingents' shares total 90%. Give out the other 10%."
   expect messages(form) == [too_little]
   add_beneficiary(edit form, "Ann", "10")
@@ -216,9 +215,9 @@ test "the contingents' percentages have to total 100 by themselves" {
 }
 
 test "a contingent needs one of their two choices" {
-  var form = wendys_form()
+  var form = wife_or_else_children()
   choice: Lapse? = each(none, some(Lapse.backups))
-  form.change_terms(entry_for("Bo Lee"), (edit terms) => terms.lapse = choice)
+  form.change_terms(entry_for(form, "Bo Lee"), (edit terms) => terms.lapse = choice)
   expect messages(form) == ["Choose where the share goes if contingent Bo Lee dies first."]
 }
 
@@ -231,15 +230,16 @@ test "a contingent's name follows the same rules, and a mistake says which card 
       "“Wendy Lee.” looks like “Wendy Lee” on this form. If that's one person, spell it one way.",
     ),
   )
-  var form = wendys_form()
-  form.rename(entry_for("Bo Lee"), typed)
+  var form = wife_or_else_children()
+  card = entry_for(form, "Bo Lee")
+  form.rename(card, typed)
   expect messages(form) == ["Contingent 2: {mistake}"]
-  expect problems(form)[0].field == :name(entry_for("Bo Lee"))
+  expect problems(form)[0].field == :name(card)
 }
 
 test "a contingent can't be their own descendant" {
-  var form = wendys_form()
-  form.add(:child_of(entry_for("Cy Lee")), name: "Al Lee")
+  var form = wife_or_else_children()
+  form.add(:child_of(entry_for(form, "Cy Lee")), name: "Al Lee")
   expect messages(form) == [
     "Contingent 1: Cy Lee can't be their own descendant.",
     "Contingent 1: Al Lee can't be their own descendant.",
@@ -247,9 +247,9 @@ test "a contingent can't be their own descendant" {
 }
 
 test "without its contingents a form is still finished, and has the gap that they closed" {
-  var form = wendys_form()
+  var form = wife_or_else_children()
   expect gap_names(form).is_empty()
-  for name in ["Al Lee", "Bo Lee"] { form.remove(entry_for(name)) }
+  for name in ["Al Lee", "Bo Lee"] { form.remove(entry_for(form, name)) }
   expect form.entries.size == 1 and gap_names(form) == ["Wendy Lee"]
 }
 
@@ -274,16 +274,16 @@ test "beneficiaries who are also the contingents are the same people, with the s
 
 test "a limit is read as the sample is, and a blank is no limit" {
   for typed in ["50000", "$50,000.00", " 50,000 "] {
-    expect finished_plan(maes_form(limit: typed)).shares[0].limit == 50_000
+    expect finished_plan(mother_with_a_limit(limit: typed)).shares[0].limit == 50_000
   }
 
   for typed in ["", "  "] {
-    expect finished_plan(maes_form(limit: typed)).shares[0].limit is none
+    expect finished_plan(mother_with_a_limit(limit: typed)).shares[0].limit is none
   }
 }
 
 test "a limit that can't be read is a mistake, and is never taken for no limit" {
-  form = maes_form(limit: each("0", "-5", "50k", "50.000", "$", "12,50", "1,000,000,000"))
+  form = mother_with_a_limit(limit: each("0", "-5", "50k", "50.000", "$", "12,50", "1,000,000,000"))
   expect messages(form) == [
     "Give Mae Lee a limit from $0.01 to $999,999,999.99, with at most two decimals, or leave “At most” blank.",
   ]
@@ -293,10 +293,10 @@ test "a limit that can't be read is a mistake, and is never taken for no limit" 
 test "one beneficiary has to have no limit, even if there are contingents" {
   mistake =
     "Every beneficiary has a limit. Leave “At most” blank for at least one, to receive any excess."
-  expect messages(maes_form(als_limit: "1")).is_empty()
-  expect messages(maes_form(als_limit: "1", bos_limit: "1")) == [mistake]
+  expect messages(mother_with_a_limit(als_limit: "1")).is_empty()
+  expect messages(mother_with_a_limit(als_limit: "1", bos_limit: "1")) == [mistake]
 
-  var form = wendys_form()
-  form.change_terms(entry_for("Wendy Lee"), (edit terms) => terms.limit = "1")
+  var form = wife_or_else_children()
+  form.change_terms(entry_for(form, "Wendy Lee"), (edit terms) => terms.limit = "1")
   expect messages(form) == [mistake]
 }

@@ -1,6 +1,9 @@
-import ../testing/drawn { all_deaths, drawn_plan, ids_of }
+import ../testing/drawn { all_deaths, drawn_plan }
+import ../testing/forms { mother_with_a_limit }
 import ../testing/insurer { Insurer, Section, estate }
-import ../testing/plans { contingent, mother_with_a_limit, person, share, three_families }
+import ../testing/plans {
+  contingent, finished_plan, ids_of, paid_under, person, share, three_families,
+}
 import ./plan { Lapse }
 import ./statement { Statement }
 
@@ -18,8 +21,8 @@ test "each choice has its clause, which names everyone who could take" {
 
 test "the backup's sentence can't be read as giving them one child's part" {
   plan = three_families()
-  payout = Statement(plan, 100, ["Ann", "Dee", "Fay", "Gus"]).payout
-  expect payout.paid_to("Eli") == 50 and payout.paid_to("Hal") == 0
+  expect paid_under(plan, ["Ann", "Dee", "Fay", "Gus"], sample: 100)
+    == "Eli 50.00, Bob 30.00, Cat 20.00"
   expect lapse_clause(plan, plan.shares[0])
     .ends_with("If nobody is living to take any of this share that way, it goes to Hal.")
 }
@@ -51,15 +54,16 @@ test "a share isn't said to go to a contingent who has to have died for it to la
 }
 
 test "a limit's clause says where the excess goes, and where it goes after that" {
-  plan = Plan { ..mother_with_a_limit(), contingents: [contingent(person("Zoe"), 100, :across)] }
+  plan = finished_plan(mother_with_a_limit(contingent: "Zoe"))
   expect plan.shares.filter_map(it => excess_clause(plan, it)) == [
-    "If this share is worth more than $50,000.00, it is cut down to that, whether or not Mae survives me. "
-      + "The excess goes to whichever of Al and Bo survive me, in proportion to their percentages. "
+    "If this share is worth more than $50,000.00, it is cut down to that, whether or not Mae Lee survives me. "
+      + "The excess goes to whichever of Al Lee and Bo Lee survive me, in proportion to their percentages. "
       + "If nobody is living to take the excess that way, it goes to the contingent beneficiaries.",
   ]
 
   // Al and Bo are named under Mae's share, but don't keep what's left of it from Zoe.
-  expect Statement(plan, 500_000, ["Mae", "Sam"]).payout.paid_to("Zoe") == 50_000
+  expect paid_under(plan, ["Mae Lee", "Sam Lee"])
+    == "Al Lee 281250.00, Bo Lee 168750.00, Zoe 50000.00"
   expect contingents_opening(plan).contains("only if nobody who could take it under its clause")
 }
 

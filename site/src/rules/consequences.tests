@@ -1,23 +1,23 @@
-import ../testing/drawn { all_deaths, drawn_plan, ids_of }
+import ../testing/drawn { all_deaths, drawn_plan }
+import ../testing/forms { mother_with_a_limit, wife_or_else_children }
 import ../testing/listener { Heard, hear }
-import ../testing/plans {
-  contingent, mother_with_a_limit, person, share, three_families, wife_or_else_children,
-}
+import ../testing/plans { finished_plan, ids_of, person, share, three_families }
 import ./gaps { gaps_in }
 import ./statement { Statement }
 
-fn told(dead: [PersonId]) -> List<Text> {
-  explain(three_families(), pay_out(three_families(), 1000, dead))
+fn told(plan: Plan, dead: [Text], sample: Money = 1000) -> List<Text> {
+  explain(plan, pay_out(plan, sample, ids_of(dead)))
 }
 
 test "each way that a share can go has its sentence" {
-  expect told([]).is_empty()
-  expect told(["Ann", "Dee"])
+  expect told(three_families(), []).is_empty()
+  expect told(three_families(), ["Ann", "Dee"])
     == ["Ann's $500.00 passes down the family: $125.00 to Fay, $125.00 to Gus and $250.00 to Eli."]
-  expect told(["Bob"])
+  expect told(three_families(), ["Bob"])
     == ["Bob's $300.00 passes across: $214.29 to Ann and $85.71 to Cat. None of it goes to Ivy."]
-  expect told(["Cat", "Eli"]) == ["Cat's $200.00 goes to the backups: $200.00 to Hal."]
-  expect told(["Ann", "Dee", "Eli", "Fay", "Gus"])
+  expect told(three_families(), ["Cat", "Eli"])
+    == ["Cat's $200.00 goes to the backups: $200.00 to Hal."]
+  expect told(three_families(), ["Ann", "Dee", "Eli", "Fay", "Gus"])
     == ["Ann's $500.00 has nobody to pass down to, so it goes to the backup: $500.00 to Hal."]
 }
 
@@ -27,7 +27,7 @@ test "a comma in any script brings semicolons" {
 }
 
 test "a stranded share says why" {
-  expect told(["Ann", "Bob", "Cat", "Dee", "Eli", "Fay", "Gus", "Hal", "Ivy"])
+  expect told(three_families(), ["Ann", "Bob", "Cat", "Dee", "Eli", "Fay", "Gus", "Hal", "Ivy"])
       .map(sentence => sentence.replace("is left without a recipient, because", "…"))
     == [
       "Ann's $500.00 … no listed descendant is living and no backup is living.",
@@ -39,26 +39,24 @@ test "a stranded share says why" {
 test "a child who gets part of the share as a beneficiary isn't said to be left out" {
   ann = person("Ann", children: [person("Bob"), person("Cat"), person("Dee")])
   plan = Plan { shares: [share(ann, 50, :across), share(person("Bob"), 50, :across)] }
-  expect explain(plan, pay_out(plan, 10, ["Ann"]))
+  expect told(plan, ["Ann"], sample: 10)
     == ["Ann's $5.00 passes across: $5.00 to Bob. None of it goes to Cat or Dee."]
 }
 
-fn told_of_wendy(dead: [PersonId]) -> Text {
-  plan = wife_or_else_children()
-  explain(plan, pay_out(plan, 1000, dead)).join(" ")
-}
-
 test "a share that reaches the contingents says why, who has how much, and who is left out" {
-  opening = "Wendy's $1,000.00 goes to the contingents, because no backup is named"
-  expect told_of_wendy(["Wendy"]) == "{opening}: $600.00 to Al and $400.00 to Bo."
-  expect told_of_wendy(["Wendy", "Al", "Bo"])
-    == "{opening}: $500.00 to Cy and $500.00 to Di. None of it goes to Eve."
+  plan = finished_plan(wife_or_else_children())
+  opening = "Wendy Lee's $1,000.00 goes to the contingents, because no backup is named"
+  expect told(plan, ["Wendy Lee"]).join(" ")
+    == "{opening}: $600.00 to Al Lee and $400.00 to Bo Lee."
+  expect told(plan, ["Wendy Lee", "Al Lee", "Bo Lee"]).join(" ")
+    == "{opening}: $500.00 to Cy Lee and $500.00 to Di Lee. None of it goes to Eve Lee."
 }
 
 test "a share that no contingent takes says that too" {
-  expect told_of_wendy(["Wendy", "Al", "Bo", "Cy", "Di", "Gus"])
-    == "Wendy's $1,000.00 is left without a recipient, because no backup is named and "
-      + "no contingent is living or has anyone to take their place. None of it goes to Eve."
+  plan = finished_plan(wife_or_else_children())
+  expect told(plan, ["Wendy Lee", "Al Lee", "Bo Lee", "Cy Lee", "Di Lee", "Gus Lee"]).join(" ")
+    == "Wendy Lee's $1,000.00 is left without a recipient, because no backup is named and "
+      + "no contingent is living or has anyone to take their place. None of it goes to Eve Lee."
 }
 
 test "every person's death is tried, and only a beneficiary's changes anything" {
@@ -188,27 +186,27 @@ test "each single death is reported, and one that strands money has a warning of
 }
 
 test "an excess has its sentence, whoever has died, and a share within its limit has none" {
-  plan = Plan { ..mother_with_a_limit(), contingents: [contingent(person("Zoe"), 100, :across)] }
-  cut = "Mae's $100,000.00 is cut down to its limit of $50,000.00. The excess of $50,000.00"
+  plan = finished_plan(mother_with_a_limit(contingent: "Zoe"))
+  cut = "Mae Lee's $100,000.00 is cut down to its limit of $50,000.00. The excess of $50,000.00"
   across = "{cut} goes to the living beneficiaries who have no limit"
   why = "because no beneficiary without a limit is living"
-  expect explain(plan, pay_out(plan, 250_000, [])).is_empty()
-  expect explain(plan, pay_out(plan, 500_000, ["Mae"])) == [
-    "{across}: $31,250.00 to Al and $18,750.00 to Bo.",
-    "Mae's remaining $50,000.00 passes down the family: $50,000.00 to Sam.",
+  expect told(plan, [], sample: 250_000).is_empty()
+  expect told(plan, ["Mae Lee"], sample: 500_000) == [
+    "{across}: $31,250.00 to Al Lee and $18,750.00 to Bo Lee.",
+    "Mae Lee's remaining $50,000.00 passes down the family: $50,000.00 to Sam Lee.",
   ]
-  expect explain(plan, pay_out(plan, 500_000, ["Al"]))[0]
-    == "{across}: $50,000.00 to Bo. None of it goes to Cy or Di."
-  expect explain(plan, pay_out(plan, 500_000, ["Al", "Bo"]))[0]
-    == "{cut} goes to the contingent, {why}: $50,000.00 to Zoe. None of it goes to Cy or Di."
-  expect explain(plan, pay_out(plan, 500_000, ["Al", "Bo", "Cy", "Di", "Zoe"]))[0]
+  expect told(plan, ["Al Lee"], sample: 500_000)[0]
+    == "{across}: $50,000.00 to Bo Lee. None of it goes to Cy Lee or Di Lee."
+  expect told(plan, ["Al Lee", "Bo Lee"], sample: 500_000)[0]
+    == "{cut} goes to the contingent, {why}: $50,000.00 to Zoe. None of it goes to Cy Lee or Di Lee."
+  expect told(plan, ["Al Lee", "Bo Lee", "Cy Lee", "Di Lee", "Zoe"], sample: 500_000)[0]
     == "{cut} is left without a recipient, {why} and no contingent is living or has anyone to take their place."
 }
 
 test "an excess isn't put down to a death that doesn't change it" {
-  deaths = single_deaths(mother_with_a_limit(), 500_000)
+  deaths = single_deaths(finished_plan(mother_with_a_limit()), 500_000)
   expect deaths.filter(death => death.sentences.is_empty()).map(death => death.name)
-    == ["Sam", "Cy", "Di"]
+    == ["Sam Lee", "Cy Lee", "Di Lee"]
 
   plan = Plan {
     shares: [

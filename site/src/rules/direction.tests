@@ -1,4 +1,5 @@
 import ../testing/drawn { drawn_form }
+import ../testing/plans { finished_plan }
 import ./checks { plan_from, problems }
 import ./clauses {
   contingent_gift_clause, contingent_lapse_clause, excess_clause, gift_clause, lapse_clause,
@@ -14,7 +15,7 @@ import ./roster { roster }
 fn with_maya_called(name: Str) -> Plan {
   var form = example_form()
   form.rename(form.cards(:beneficiary)[1].id, name)
-  plan_from(form) else panic("the form is complete")
+  finished_plan(form)
 }
 
 test "a Hebrew name is set apart, so that the next amount isn't drawn in front of it" {
@@ -73,9 +74,7 @@ test "no name or relationship changes the order of the words around it" (
     form.change_terms(entry.id, (edit terms) => terms.relationship += ending)
   }
 
-  for sentence in all_wording(plan_from(form) else panic("the form is complete")) {
-    expect is_drawn_in_order(sentence)
-  }
+  for sentence in all_wording(finished_plan(form)) { expect is_drawn_in_order(sentence) }
 
   name = copy form.cards(:beneficiary)[0].name
   for mistake in [name, "{name}!"] { form.add(:beneficiary(Terms {}), name: mistake) }

@@ -1,4 +1,4 @@
-import ../testing/forms { entry_for, wendys_form }
+import ../testing/forms { entry_for, wife_or_else_children }
 import ./example { example_form }
 
 fn percents(form: Form) -> List<Text> { form.entries.filter_map(entry => entry.terms()?.percent) }
@@ -40,8 +40,8 @@ test "a change to an entry that has gone does nothing" {
 }
 
 test "the contingents have their own 100% to give out and to make equal" {
-  var form = wendys_form()
-  form.change_terms(entry_for("Bo Lee"), (edit terms) => terms.percent = "15")
+  var form = wife_or_else_children()
+  form.change_terms(entry_for(form, "Bo Lee"), (edit terms) => terms.percent = "15")
   _ = form.add_card(:contingent)
   _ = form.add_card(:beneficiary)
   expect percents(form) == ["100", "60", "15", "25", ""]

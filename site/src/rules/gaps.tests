@@ -1,6 +1,5 @@
-import ../testing/plans {
-  contingent, mother_with_a_limit, person, share, three_families, wife_or_else_children,
-}
+import ../testing/forms { mother_with_a_limit, wife_or_else_children }
+import ../testing/plans { contingent, finished_plan, person, share, three_families }
 import ./plan { Lapse }
 
 fn gap_names(shares: List<Share>) -> List<Text> {
@@ -26,8 +25,8 @@ test "every gap is found, even one too small to be a cent of the sample" {
 }
 
 test "a share that the contingents would catch isn't a gap" {
-  expect gaps_in(wife_or_else_children()).is_empty()
-  expect gap_names(wife_or_else_children().shares) == ["Wendy"]
+  expect gaps_in(finished_plan(wife_or_else_children())).is_empty()
+  expect gap_names(finished_plan(wife_or_else_children()).shares) == ["Wendy Lee"]
 }
 
 test "being one's own contingent closes no gap, unless that part can pass down" {
@@ -48,7 +47,7 @@ test "being one's own contingent closes no gap, unless that part can pass down" 
 }
 
 test "an excess isn't a gap while two beneficiaries have no limit" {
-  expect gaps_in(mother_with_a_limit()).is_empty()
+  expect gaps_in(finished_plan(mother_with_a_limit())).is_empty()
 }
 
 test "if only one has no limit, each excess is a gap, until a contingent would outlive that one" {

@@ -1,7 +1,7 @@
-import ../testing/plans { person, share, three_families }
+import ../testing/plans { ids_of, person, share, three_families }
 
-fn routes(plan: Plan, dead: [PersonId]) -> List<Route> {
-  plan.shares.map(each_share => plan.route(each_share, dead))
+fn routes(plan: Plan, dead: [Text]) -> List<Route> {
+  plan.shares.map(each_share => plan.route(each_share, ids_of(dead)))
 }
 
 test "a living beneficiary keeps their share, whoever else has died" {

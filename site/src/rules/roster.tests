@@ -1,4 +1,5 @@
-import ../testing/plans { contingent, person, share, three_families, wife_or_else_children }
+import ../testing/forms { wife_or_else_children }
+import ../testing/plans { contingent, finished_plan, person, share, three_families }
 
 fn outline(plan: Plan) -> List<Text> {
   roster(plan)
@@ -33,15 +34,15 @@ test "a child who is listed only under a second mention of their parent still ha
 }
 
 test "the contingents' families come after the beneficiaries', and before the backups" {
-  expect outline(wife_or_else_children(backups: [person("Sam"), person("Di")])) == [
-    "Wendy: beneficiary",
-    "Al: contingent",
-    "-Cy: child of Al",
-    "--Gus: child of Cy",
-    "-Di: child of Al, backup for Wendy",
-    "Bo: contingent",
-    "-Eve: child of Bo",
-    "Sam: backup for Wendy",
+  expect outline(finished_plan(wife_or_else_children(backups: ["Sam Lee", "Di Lee"]))) == [
+    "Wendy Lee: beneficiary",
+    "Al Lee: contingent, son",
+    "-Cy Lee: child of Al Lee",
+    "--Gus Lee: child of Cy Lee",
+    "-Di Lee: child of Al Lee, backup for Wendy Lee",
+    "Bo Lee: contingent",
+    "-Eve Lee: child of Bo Lee",
+    "Sam Lee: backup for Wendy Lee",
   ]
 }
 

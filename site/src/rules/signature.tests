@@ -1,5 +1,5 @@
-import ../testing/forms { maes_form }
-import ../testing/plans { person, share, three_families }
+import ../testing/forms { mother_with_a_limit }
+import ../testing/plans { finished_plan, person, share, three_families }
 import ./example { example_form }
 import ./plan { SharePercent }
 
@@ -31,7 +31,7 @@ test "a period left off their name doesn't let the signer be a backup" {
 }
 
 test "a kept copy gives the signature back, but not once its acceptances have been taken out" {
-  plan = plan_from(example_form()) else panic("the example is complete")
+  plan = finished_plan(example_form())
   signature = signed(plan, "Zed", gaps_in(plan))
   kept = signature.copy_to_keep(example_form())
   expect kept.signature() == signature
@@ -39,9 +39,9 @@ test "a kept copy gives the signature back, but not once its acceptances have be
 }
 
 test "a share and its excess are accepted separately, and are kept so" {
-  var form = maes_form(bos_limit: "1")
+  var form = mother_with_a_limit(bos_limit: "1")
   form.change_terms(form.entries[0].id, (edit terms) => terms.lapse = :backups)
-  plan = plan_from(form) else panic("the form is complete")
+  plan = finished_plan(form)
   gaps = gaps_in(plan)
   expect gaps.map(gap => gap.title()) == ["Mae Lee's share", "Mae Lee's excess", "Bo Lee's excess"]
   for unticked in gaps {

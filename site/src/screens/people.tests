@@ -1,5 +1,5 @@
 import test_tabs { css, open_tab }
-import ../testing/forms { maes_form, wendys_form }
+import ../testing/forms { mother_with_a_limit, wife_or_else_children }
 import ../testing/steps { add_beneficiary, add_contingent, open_saved }
 
 with test_tabs
@@ -79,7 +79,7 @@ test "a new contingent has two choices, neither of them made, and no backups" {
 }
 
 test "a contingent's mistake is shown on their card, and stops the later steps" {
-  tab = open_saved(wendys_form(), "/name")
+  tab = open_saved(wife_or_else_children(), "/name")
   tab.type("Full name of contingent 2", "none")
   mistake = "Contingent 2: “none” doesn't name anyone. Enter a name there, or remove it."
   expect tab.texts(css(`[aria-label="Contingent 2"] .mistake`)) == [mistake]
@@ -106,7 +106,7 @@ test "a contingent and their family are still there after a reload" {
 }
 
 test "only a beneficiary has a limit, and their card says what it covers once it's typed" {
-  tab = open_saved(maes_form(limit: ""), "/name")
+  tab = open_saved(mother_with_a_limit(limit: ""), "/name")
   add_contingent(tab, 1, "Zoe", "100", "Down the family")
   expect tab.count(css(".limit input")) == 3 and tab.count(css(".limit small")) == 0
   tab.type("At most, for beneficiary 1", "50000")
@@ -120,7 +120,7 @@ test "only a beneficiary has a limit, and their card says what it covers once it
 }
 
 test "a limit that can't be read, or one on every card, leaves the form unfinished" {
-  tab = open_saved(maes_form(limit: "50k"), "/name")
+  tab = open_saved(mother_with_a_limit(limit: "50k"), "/name")
   mistakes = tab.texts(css(`[aria-label="Beneficiary 1"] .mistake`))
   expect mistakes.size == 1 and tab.texts(css(".to-do li")) == mistakes
   tab.click(mistakes[0])
@@ -135,7 +135,7 @@ test "a limit that can't be read, or one on every card, leaves the form unfinish
 
 test "at any width, a share and a limit show their longest values" {
   set_time_limit(120s)
-  tab = open_saved(wendys_form(), "/name")
+  tab = open_saved(wife_or_else_children(), "/name")
   tab.type("Share of beneficiary 1", "100.00")
   tab.type("Share of contingent 1", "100.00%")
   tab.type("At most, for beneficiary 1", "$999,999,999.99")

@@ -1,5 +1,8 @@
 import test_tabs { BrowserTab, css, open_tab }
-import ../testing/forms { foxes_form, high_limit_form, maes_form, wendys_form, zoes_form }
+import ../testing/forms {
+  contingent_and_her_child, excess_for_a_contingent, limit_above_the_sample, mother_with_a_limit,
+  wife_or_else_children,
+}
 import ../testing/steps { add_contingent, open_example, open_saved }
 
 with test_tabs
@@ -154,7 +157,7 @@ test "a gap's warning leads to the contingents, and naming one closes it" {
 
 test "the contingents and their families have rows, ribbons, sentences and single deaths" {
   set_time_limit(120s)
-  tab = open_saved(wendys_form(), "/review")
+  tab = open_saved(wife_or_else_children(), "/review")
   expect tab.texts(css(".verdict h2")) == ["No gaps"] and tab.count(css(".deaths .person")) == 7
   expect tab.texts(css(".roles")).join("; ")
     == "beneficiary; contingent, son; child of Al Lee; child of Cy Lee; child of Al Lee; contingent; child of Bo Lee"
@@ -195,7 +198,7 @@ test "on a phone, a beneficiary's row shows that they're a contingent too" {
 
 test "an excess is told of with nobody crossed out, but only if the sample makes one" {
   set_time_limit(120s)
-  tab = open_saved(maes_form(), "/review")
+  tab = open_saved(mother_with_a_limit(), "/review")
   excess = "Mae Lee's $100,000.00 is cut down to its limit of $50,000.00. The excess of $50,000.00 "
     + "goes to the living beneficiaries who have no limit: $31,250.00 to Al Lee and $18,750.00 to Bo Lee."
   expect tab.texts(css(".verdict h2")) == ["No gaps"]
@@ -215,7 +218,7 @@ test "an excess is told of with nobody crossed out, but only if the sample makes
 
 test "an excess has its own ribbons, in its share's color, to whoever receives it" {
   set_time_limit(120s)
-  tab = open_saved(maes_form(), "/review")
+  tab = open_saved(mother_with_a_limit(), "/review")
   expect tab.texts(css(".sources small"))
     == ["$100,000.00", "excess $50,000.00", "$250,000.00", "$150,000.00"]
   expect tab.count(css(".flowing.excess.tint-0")) == 2 and tab.is_visible(css(".key"))
@@ -233,14 +236,14 @@ test "with no unlimited beneficiary living, an excess goes to the contingent or 
     ("Al Lee, Zoe Fox", "$450,000.00", "$0.00", "$50,000.00"),
     ("Al Lee, Mae Lee", "$0.00", "$500,000.00", "$0.00"),
   )
-  tab = open_saved(zoes_form(), "/review")
+  tab = open_saved(excess_for_a_contingent(), "/review")
   for name in dead.split_text(", ") { tab.click("Cross out {name}") }
   expect rows(tab)
     == ["Mae Lee {to_mae}", "Al Lee $0.00", "Zoe Fox {to_zoe}", "Unassigned {unassigned}"]
 }
 
 test "a contingent's part passes down through a child whose own part passes across" {
-  tab = open_saved(foxes_form(), "/review")
+  tab = open_saved(contingent_and_her_child(), "/review")
   for name in ["Al Lee", "Zoe Fox"] { tab.click("Cross out {name}") }
   expect rows(tab).filter(row => not row.ends_with(" $0.00")) == ["Yan Fox $500,000.00"]
   tab.click("Cross out Yan Fox")
@@ -255,7 +258,7 @@ test "a gap's warning says when the sample has no excess for “Show me” to sh
     ("750,000.05", "$150,000.00", "$600,000.04", "$0.01"),
     ("1,000,000.00", "$150,000.00", "$800,000.00", "$50,000.00"),
   )
-  tab = open_saved(high_limit_form(), "/review")
+  tab = open_saved(limit_above_the_sample(), "/review")
   tab.type("Sample payment", sample)
   expect tab.texts(css(".verdict h2")) == ["1 gap to look at"]
   note = "This sample gives Mae Lee's share no excess, but a larger payment could, and could leave money unassigned."
@@ -273,7 +276,7 @@ test "a gap's warning says when the sample has no excess for “Show me” to sh
 
 test "a gap's caveat follows the form as another tab changes it" {
   set_time_limit(120s)
-  tab = open_saved(high_limit_form(), "/review")
+  tab = open_saved(limit_above_the_sample(), "/review")
   editor = open_tab("/name")
   expect tab.count(css(".caveat")) == 1
   editor.type("At most, for beneficiary 1", "99,999.99")

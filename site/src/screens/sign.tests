@@ -1,5 +1,5 @@
 import test_tabs { BrowserTab, css, open_tab }
-import ../testing/forms { maes_form, wendys_form }
+import ../testing/forms { mother_with_a_limit, wife_or_else_children }
 import ../testing/steps { add_beneficiary, add_contingent, open_example, open_saved }
 
 with test_tabs
@@ -222,7 +222,7 @@ fn try_to_sign(tab: BrowserTab, name: Str) {
 }
 
 test "a form with contingents can't be signed by one's child, and stays signed after a reload" {
-  tab = open_saved(wendys_form(), "/sign")
+  tab = open_saved(wife_or_else_children(), "/sign")
   try_to_sign(tab, "Eve Lee")
   expect tab.has_text(css(".refusal"), "Someone on the form has your name") and not is_signed(tab)
   try_to_sign(tab, "Tom Lee")
@@ -232,7 +232,7 @@ test "a form with contingents can't be signed by one's child, and stays signed a
 
 test "any change to the contingents or their families voids the signature" {
   set_time_limit(120s)
-  paper = open_saved(wendys_form(), "/sign")
+  paper = open_saved(wife_or_else_children(), "/sign")
   try_to_sign(paper, "Tom Lee")
   editor = open_tab("/name")
   for button in [
@@ -273,7 +273,7 @@ test "someone who is their own only contingent still has a gap to accept" {
 
 test "an excess that one death would strand is a gap on every screen, whatever the sample" {
   set_time_limit(120s)
-  tab = open_saved(maes_form(bos_limit: "200,000"), "/name")
+  tab = open_saved(mother_with_a_limit(bos_limit: "200,000"), "/name")
   warnings = ["Mae Lee's limit of $50,000.00", "Bo Lee's limit of $200,000.00"].map(
     limit => "If Al Lee dies first, any excess over {limit} has no recipient, because no beneficiary without a limit is living."
   )
@@ -302,7 +302,7 @@ test "an excess that one death would strand is a gap on every screen, whatever t
 
 test "adding, changing or removing a limit voids the signature, but respelling it doesn't" {
   set_time_limit(120s)
-  paper = open_saved(maes_form(), "/sign")
+  paper = open_saved(mother_with_a_limit(), "/sign")
   try_to_sign(paper, "Tom Lee")
   paper.reload()
   expect is_signed(paper)
@@ -322,7 +322,7 @@ test "adding, changing or removing a limit voids the signature, but respelling i
 
 test "a signature with limits is kept where a page that doesn't know them won't find it" {
   set_time_limit(120s)
-  paper = open_saved(maes_form(), "/sign")
+  paper = open_saved(mother_with_a_limit(), "/sign")
   editor = open_tab("/name")
   for limit in ["", "50,000", "", "60,000"] {
     editor.type("At most, for beneficiary 1", limit)

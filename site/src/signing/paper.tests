@@ -1,5 +1,8 @@
 import test_tabs { css }
-import ../testing/forms { foxes_form, maes_form, mother_of, wendys_form, zoes_form }
+import ../testing/forms {
+  contingent_and_her_child, excess_for_a_contingent, mother_of, mother_with_a_limit,
+  wife_or_else_children,
+}
 import ../testing/steps { open_example, open_saved }
 
 with test_tabs
@@ -44,7 +47,7 @@ test "a printout has the designation and its warnings, and none of the page arou
 }
 
 test "the contingents have a section of their own, and the consequences say what they'd receive" {
-  tab = open_saved(wendys_form(), "/sign")
+  tab = open_saved(wife_or_else_children(), "/sign")
   expect tab.texts(css(".clauses p"))
     == ["If Wendy Lee dies before me, this share goes to the contingent beneficiaries."]
   expect tab.texts(css(".paper h3"))[1] == "Contingent beneficiaries"
@@ -66,7 +69,7 @@ test "the contingents have a section of their own, and the consequences say what
 }
 
 test "the consequences give each beneficiary one total, and say where the excess went" {
-  lines = open_saved(maes_form(), "/sign").texts(css(".consequences li"))
+  lines = open_saved(mother_with_a_limit(), "/sign").texts(css(".consequences li"))
   expect lines[0]
     == "If everyone survives me, Mae Lee receives $50,000.00, Al Lee receives $281,250.00 and Bo Lee receives $168,750.00. "
       + "That is because Mae Lee's $100,000.00 is cut down to its limit of $50,000.00. The excess of $50,000.00 "
@@ -76,7 +79,7 @@ test "the consequences give each beneficiary one total, and say where the excess
 
 test "the clause gives a limit and where its excess goes, even if the sample doesn't reach it" {
   set_time_limit(120s)
-  tab = open_saved(maes_form(), "/review")
+  tab = open_saved(mother_with_a_limit(), "/review")
   tab.type("Sample payment", "100,000")
   tab.click("Read it and sign")
   expect tab.texts(css(".consequences li"))[0]
@@ -91,7 +94,7 @@ test "the clause gives a limit and where its excess goes, even if the sample doe
 }
 
 test "the whole paper sends an excess on, whether or not its own beneficiary survives" {
-  tab = open_saved(zoes_form(), "/sign")
+  tab = open_saved(excess_for_a_contingent(), "/sign")
   expect tab.has_text(css(".excess"), "that way, it goes to the contingent beneficiaries.")
   expect tab.texts(css(".paper > p"))[2]
     == "A share, less any excess, goes to the contingent beneficiaries only if nobody who could take it under its clause above survives me. "
@@ -105,7 +108,7 @@ test "the whole paper sends an excess on, whether or not its own beneficiary sur
 }
 
 test "one contingent's clause doesn't stop what another's passes down through them" {
-  expect open_saved(foxes_form(), "/sign").texts(css(".contingent-clauses p")) == [
+  expect open_saved(contingent_and_her_child(), "/sign").texts(css(".contingent-clauses p")) == [
     "If Yan Fox dies before me, their part passes down to their child Zoe Fox. "
       + "If Zoe Fox also dies before me, that part passes down to their child Kit Fox. "
       + "If neither Yan Fox nor any of these descendants survives me, Yan Fox is not counted. "

@@ -2,11 +2,10 @@
 // places, and a family can run deeper than one card has room for.
 import random
 import unicode
-import ../rules/checks { plan_from }
-import ../rules/family { id_for }
 import ../rules/form { EntryId, Form, Terms }
 import ../rules/money { Percent }
 import ../rules/plan { Lapse, PersonId, Plan }
+import ./plans { finished_plan }
 
 // The eldest is first. One name has its own comma and period, which a sentence mustn't trip on.
 pub const cast: List<Text> = [
@@ -101,8 +100,7 @@ fn some_of(edit dice: random.Rng, take people: List<Int>, most: Int) -> List<Int
 }
 
 pub fn drawn_plan(seed: u32, has_contingents: Bool = false, has_limits: Bool = false) -> Plan {
-  plan_from(drawn_form(seed, has_contingents: has_contingents, has_limits: has_limits))
-    else panic("a drawn form is finished")
+  finished_plan(drawn_form(seed, has_contingents: has_contingents, has_limits: has_limits))
 }
 
 // Every set of people who could die first, by name.
@@ -111,5 +109,3 @@ pub fn all_deaths() -> List<List<Text>> {
   for name in cast { sets.append(sets.map(others => others + [name])) }
   sets
 }
-
-pub fn ids_of(names: [Text]) -> List<PersonId> { names.map(name => id_for(name)) }

@@ -1,10 +1,12 @@
-// Small forms, for tests of the rules and of the page.
+// Small forms, each named for what it shows. A page test opens one with `open_saved`, and a test of
+// the rules takes its `finished_plan`.
 import ../rules/form { EntryId, Form, Terms }
 
 // All goes to Wendy, or else to Al and Bo. Al's part passes down, and Bo's passes across.
-pub fn wendys_form() -> Form {
+pub fn wife_or_else_children(backups: List<Text> = []) -> Form {
   var form = Form()
-  form.add(:beneficiary(Terms { percent: "100", lapse: :backups }), name: "Wendy Lee")
+  wendy = form.add(:beneficiary(Terms { percent: "100", lapse: :backups }), name: "Wendy Lee")
+  for name in backups { form.add(:backup_for(wendy), name: name) }
 
   al = form.add(
     :contingent(Terms { relationship: "son", percent: "60", lapse: :down }),
@@ -19,13 +21,13 @@ pub fn wendys_form() -> Form {
   form
 }
 
-pub fn entry_for(name: Str) -> EntryId {
-  wendys_form().entries.first_where(entry => entry.name == name)?.id
-    else panic("{name} isn't on the form")
-}
-
 // Mae's 20% has a limit. Her share and Al's pass down, and Bo's passes across.
-pub fn maes_form(limit: Str = "50,000", als_limit: Str = "", bos_limit: Str = "") -> Form {
+pub fn mother_with_a_limit(
+  limit: Str = "50,000",
+  als_limit: Str = "",
+  bos_limit: Str = "",
+  contingent: Str? = none,
+) -> Form {
   var form = Form()
   mae = form.add(:beneficiary(Terms { percent: "20", limit, lapse: :down }), name: "Mae Lee")
   form.add(:child_of(mae), name: "Sam Lee")
@@ -38,11 +40,15 @@ pub fn maes_form(limit: Str = "50,000", als_limit: Str = "", bos_limit: Str = ""
   form.add(:child_of(al), name: "Di Lee")
 
   form.add(:beneficiary(Terms { percent: "30", limit: bos_limit, lapse: :across }), name: "Bo Lee")
+  if contingent is some(name) {
+    form.add(:contingent(Terms { percent: "100", lapse: :across }), name: name)
+  }
+
   form
 }
 
 // Mae's 20% has a limit and Al's 80% has none. Both pass across, and Zoe is the contingent.
-pub fn zoes_form() -> Form {
+pub fn excess_for_a_contingent() -> Form {
   var form = Form()
   form.add(:beneficiary(Terms { percent: "20", limit: "50,000", lapse: :across }), name: "Mae Lee")
   form.add(:beneficiary(Terms { percent: "80", lapse: :across }), name: "Al Lee")
@@ -51,7 +57,7 @@ pub fn zoes_form() -> Form {
 }
 
 // Zoe is a contingent whose part passes across, and also the child of one whose part passes down.
-pub fn foxes_form() -> Form {
+pub fn contingent_and_her_child() -> Form {
   var form = Form()
   form.add(:beneficiary(Terms { percent: "100", lapse: :down }), name: "Al Lee")
 
@@ -64,7 +70,7 @@ pub fn foxes_form() -> Form {
 }
 
 // Al has a share of his own, and is also Mae's child. Both shares pass down.
-pub fn als_form() -> Form {
+pub fn son_named_twice() -> Form {
   var form = Form()
   mae = form.add(:beneficiary(Terms { percent: "50", lapse: :down }), name: "Mae Lee")
   form.add(:child_of(mae), name: "Al Lee")
@@ -83,10 +89,15 @@ pub fn mother_of(children: [Text]) -> Form {
 }
 
 // Al alone has no limit, so his death would strand Mae's excess, which starts above $750,000.
-pub fn high_limit_form() -> Form {
+pub fn limit_above_the_sample() -> Form {
   var form = Form()
   form.add(:beneficiary(Terms { percent: "20", limit: "150,000", lapse: :across }), name: "Mae Lee")
   al = form.add(:beneficiary(Terms { percent: "80", lapse: :down }), name: "Al Lee")
   form.add(:child_of(al), name: "Cy Lee")
   form
+}
+
+// The first row that has this name.
+pub fn entry_for(form: Form, name: Str) -> EntryId {
+  form.entries.first_where(entry => entry.name == name)?.id else panic("{name} isn't on the form")
 }

@@ -1,10 +1,19 @@
-// Short ways for tests to build plans. A person's id is their name.
+// Short ways for tests to build plans. Tests know people by name, and `ids_of` gives their ids.
+import ../rules/checks { plan_from }
+import ../rules/family { id_for }
+import ../rules/form { Form }
+import ../rules/money { Money }
 import ../rules/plan {
-  Contingent, ContingentLapse, Lapse, Limit, Person, Plan, Share, SharePercent,
+  Contingent, ContingentLapse, Lapse, Limit, Person, PersonId, Plan, Share, SharePercent,
 }
+import ../rules/statement { Statement }
+
+pub fn finished_plan(form: Form) -> Plan { plan_from(form) else panic("the form is finished") }
+
+pub fn ids_of(names: [Text]) -> List<PersonId> { names.map(name => id_for(name)) }
 
 pub fn person(name: Str, children: List<Person> = []) -> Person {
-  Person { id: name, name, children }
+  Person { id: id_for(name), name, children }
 }
 
 pub fn share(
@@ -36,25 +45,11 @@ pub fn three_families() -> Plan {
   }
 }
 
-// All goes to Wendy, or else to Al and Bo. Al's part passes down, and Bo's passes across.
-pub fn wife_or_else_children(backups: List<Person> = []) -> Plan {
-  al = person("Al", children: [person("Cy", children: [person("Gus")]), person("Di")])
-  Plan {
-    shares: [share(person("Wendy"), 100, :backups, backups: backups)],
-    contingents: [
-      contingent(al, 60, :down),
-      contingent(person("Bo", children: [person("Eve")]), 40, :across),
-    ],
-  }
-}
-
-// Mae's 20% is at most $50,000. Her share and Al's pass down, and Bo's passes across.
-pub fn mother_with_a_limit() -> Plan {
-  Plan {
-    shares: [
-      share(person("Mae", children: [person("Sam")]), 20, :down, limit: 50_000),
-      share(person("Al", children: [person("Cy"), person("Di")]), 50, :down),
-      share(person("Bo"), 30, :across),
-    ],
-  }
+// The rows that aren't $0.00, and the remainder if there is one.
+pub fn paid_under(plan: Plan, dead: [Text], sample: Money = 500_000) -> Text {
+  statement = Statement(plan, sample, ids_of(dead))
+  var paid =
+    statement.rows.filter(row => row.amount > 0).map(row => "{row.member.name} {row.amount}")
+  if statement.unassigned > 0 { paid.push("unassigned {statement.unassigned}") }
+  paid.join(", ")
 }
