@@ -1,5 +1,4 @@
-import json
-import test_tabs { BrowserTab, css, open_tab }
+import test_tabs { BrowserTab, css }
 import ./rules/form { Form, Terms, Tier }
 import ./rules/plan { Lapse }
 import ./testing/forms { wife_or_else_children }
@@ -25,9 +24,7 @@ fn open_large_family(contingents: Int) -> BrowserTab {
   }
 
   for tier in Tier.all { large.split_equally(tier) }
-  tab = open_tab("/")
-  tab.store(:local, "beneficiaries", "\{\"sample\":999999999.99,\"form\":{json.encode(large)}}")
-  tab
+  open_saved(large, "/", sample: 999_999_999.99)
 }
 
 test "a large family with the largest sample adds up, and fits a phone on every screen" {

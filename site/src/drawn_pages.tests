@@ -1,6 +1,5 @@
 // Opens drawn families on the page, and checks what one part of it shows against another.
-import json
-import test_tabs { BrowserTab, css, open_tab }
+import test_tabs { BrowserTab, css }
 import ./rules/gaps { gaps_in }
 import ./rules/money { Money }
 import ./rules/payout { pay_out }
@@ -9,6 +8,7 @@ import ./testing/insurer { Insurer, Section, estate }
 import ./testing/listener { Heard, hear_all }
 import ./testing/plans { ids_of }
 import ./testing/reader { Reader }
+import ./testing/steps { is_signed, open_saved, try_to_sign }
 
 with test_tabs
 
@@ -16,9 +16,7 @@ const sample: Money = 1_000_000.03
 
 fn open_paper(seed: Int, has_contingents: Bool = false, has_limits: Bool = false) -> BrowserTab {
   form = drawn_form(u32(seed), has_contingents: has_contingents, has_limits: has_limits)
-  tab = open_tab("/sign")
-  tab.store(:local, "beneficiaries", "\{\"sample\":{sample},\"form\":{json.encode(form)}}")
-  tab
+  open_saved(form, "/sign", sample: sample)
 }
 
 fn section_of(tab: BrowserTab, clauses: Str, general: Str) -> Section {
@@ -131,15 +129,14 @@ test "each share that the printed clauses would strand is pointed out, and has t
   expect warned_of(tab, ".gap p").sorted() == deaths
     and warned_of(tab, ".warnings.boxed p").sorted() == deaths
 
-  tab.type("Your full name", "Zed")
   for (_, stranded) in gaps {
-    tab.click("Sign the designation")
+    try_to_sign(tab, "Zed")
     expect tab.has_text(css(".refusal"), "accept each gap")
     tab.click("I accept this gap in {stranded}")
   }
 
-  tab.click("Sign the designation")
-  expect tab.is_visible(css(".autograph")) and insurer_reading(tab) == insurer
+  try_to_sign(tab, "Zed")
+  expect is_signed(tab) and insurer_reading(tab) == insurer
 }
 
 test "“Show me” strands money from its gap, or else the warning says that a larger payment could" {

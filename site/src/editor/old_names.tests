@@ -4,7 +4,7 @@ import unicode
 import ../rules/form { EntryId, Form }
 import ../testing/drawn { cast, drawn_form }
 import ../testing/forms { son_named_twice }
-import ../testing/steps { open_example, open_saved }
+import ../testing/steps { is_signed, open_example, open_saved, try_to_sign }
 
 with test_tabs
 
@@ -50,9 +50,8 @@ test "the notice blocks nothing, and isn't printed" {
 
   tab.click("See who would receive what")
   tab.click("Read it and sign")
-  tab.type("Your full name", "Tom Lee")
-  tab.click("Sign the designation")
-  expect tab.is_visible(css(".autograph")) and not tab.screen().contains("different person")
+  try_to_sign(tab, "Tom Lee")
+  expect is_signed(tab) and not tab.screen().contains("different person")
 }
 
 test "a child's row has the notice too, and Undo takes it away" {

@@ -1,6 +1,6 @@
 import test_tabs { BrowserTab, css, open_tab }
 import ../testing/forms { wife_or_else_children }
-import ../testing/steps { add_beneficiary }
+import ../testing/steps { add_beneficiary, try_to_sign }
 
 with test_tabs
 
@@ -156,9 +156,8 @@ test "after Erase, every screen is as in a new browser, however much had been sa
 
   tab.set_storage_full(steps_saved < 3)
   tab.click("Sign")
-  tab.type("Your full name", "Tom Marsh")
   tab.click("I accept this gap in Ruth Bell's share")
-  tab.click("Sign the designation")
+  try_to_sign(tab, "Tom Marsh")
 
   for button in ["Name", "Erase the form", "Erase"] { tab.click(button) }
   kept = tab.stored_keys(:local).filter_map(name => tab.stored(:local, name)).join("")

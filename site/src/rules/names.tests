@@ -1,14 +1,13 @@
 import random
-import time
 import unicode
 import ../testing/drawn { drawn_form, drawn_plan }
+import ../testing/plans { signed_by }
 import ./checks { plan_from, problems }
 import ./family { id_for }
 import ./form { Form, Role, Terms }
 import ./gaps { gaps_in }
-import ./plan { Plan }
 import ./roster { roster }
-import ./signature { Designation, Refusal, Signature, Signer, sign }
+import ./signature { Refusal }
 
 // What a keyboard, a phone or a paste may put between a name's letters.
 const fillers: List<Text> = [
@@ -63,13 +62,8 @@ test "however the signer's name is typed, it can't be that of anyone on the form
 ) {
   plan = drawn_plan(seed, has_contingents: each(false, true))
   for member in roster(plan) {
-    expect signed_by(retyped(member.name, way), plan) fails Refusal.signer_is_named
+    expect signed_by(retyped(member.name, way), plan, gaps_in(plan)) fails Refusal.signer_is_named
   }
-}
-
-fn signed_by(name: Str, plan: Plan) -> Signature {
-  day = time.Date.of(2027, 1, 8) else panic("that's a date")
-  sign(Designation { plan, sample: 100, signer: Signer { name } }, gaps_in(plan), day)
 }
 
 fn can_be_backup(backup: Str, beneficiary: Str) -> Bool {
@@ -93,7 +87,7 @@ test "a different letter, accent, vowel sign or number does" {
 
 fn expect_to_be_nobody(typed: Str, seed: u32) {
   (finished, plan) = (drawn_form(seed), drawn_plan(seed))
-  expect signed_by(typed, plan) fails Refusal.no_name
+  expect signed_by(typed, plan, gaps_in(plan)) fails Refusal.no_name
   for card in finished.cards(:beneficiary) {
     for role in [Role.child_of(card.id), Role.backup_for(card.id)] {
       var with_row = copy finished

@@ -1,6 +1,8 @@
 import test_tabs { BrowserTab, css, open_tab }
 import ../testing/forms { mother_with_a_limit, wife_or_else_children }
-import ../testing/steps { add_beneficiary, add_contingent, open_example, open_saved }
+import ../testing/steps {
+  add_beneficiary, add_contingent, is_signed, open_example, open_saved, try_to_sign,
+}
 
 with test_tabs
 
@@ -13,8 +15,6 @@ fn ready_to_sign() -> BrowserTab {
   tab.click(accept_ruths_gap)
   tab
 }
-
-fn is_signed(tab: BrowserTab) -> Bool { tab.is_visible(css(".autograph")) }
 
 test "a signed designation has the name, the policy and the accepted gap, and outlasts a reload" {
   tab = ready_to_sign()
@@ -44,11 +44,9 @@ test "neither the button nor Enter signs past a gap that isn't accepted" {
 
 test "signing needs a name, which isn't a beneficiary's" {
   tab = ready_to_sign()
-  tab.type("Your full name", " ")
-  tab.click("Sign the designation")
+  try_to_sign(tab, " ")
   expect tab.texts(css(".refusal")) == ["Enter your full name to sign."]
-  tab.type("Your full name", "daniel marsh")
-  tab.click("Sign the designation")
+  try_to_sign(tab, "daniel marsh")
   expect tab.has_text(css(".refusal"), "Someone on the form has your name") and not is_signed(tab)
 }
 
@@ -147,8 +145,7 @@ test "a form with no gaps goes from blank to signed with nothing to accept" {
   add_beneficiary(tab, 2, "Bob", "40", "Across to the others")
   tab.click("See who would receive what")
   tab.click("Read it and sign")
-  tab.type("Your full name", "Zed")
-  tab.click("Sign the designation")
+  try_to_sign(tab, "Zed")
   expect is_signed(tab) and tab.texts(css(".warnings p")) == ["There are none."]
 }
 
@@ -214,11 +211,6 @@ test "a form that was signed in earlier words is still signed, in today's" {
   tab.reload()
   expect tab.texts(css(".filled")) == ["Tom Lee", "", "Tom Lee", "March 1, 2027"]
   expect tab.has_text(css(".paper"), "It then does so whether or not its own beneficiary survives")
-}
-
-fn try_to_sign(tab: BrowserTab, name: Str) {
-  tab.type("Your full name", name)
-  tab.click("Sign the designation")
 }
 
 test "a form with contingents can't be signed by one's child, and stays signed after a reload" {

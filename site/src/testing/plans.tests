@@ -1,11 +1,15 @@
-// Short ways for tests to build plans. Tests know people by name, and `ids_of` gives their ids.
+// Short ways for tests to build, pay and sign plans. Tests know people by name, and `ids_of` gives
+// their ids.
+import time
 import ../rules/checks { plan_from }
 import ../rules/family { id_for }
 import ../rules/form { Form }
+import ../rules/gaps { Gap }
 import ../rules/money { Money }
 import ../rules/plan {
   Contingent, ContingentLapse, Lapse, Limit, Person, PersonId, Plan, Share, SharePercent,
 }
+import ../rules/signature { Designation, Signature, Signer, sign }
 import ../rules/statement { Statement }
 
 pub fn finished_plan(form: Form) -> Plan { plan_from(form) else panic("the form is finished") }
@@ -52,4 +56,9 @@ pub fn paid_under(plan: Plan, dead: [Text], sample: Money = 500_000) -> Text {
     statement.rows.filter(row => row.amount > 0).map(row => "{row.member.name} {row.amount}")
   if statement.unassigned > 0 { paid.push("unassigned {statement.unassigned}") }
   paid.join(", ")
+}
+
+pub fn signed_by(name: Str, plan: Plan, accepted: [Gap]) -> Signature {
+  day = time.Date.of(2027, 1, 8) else panic("that's a date")
+  sign(Designation { plan, sample: 100, signer: Signer { name } }, accepted, day)
 }

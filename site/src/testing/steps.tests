@@ -1,7 +1,8 @@
 // Things that several page tests do.
 import json
-import test_tabs { BrowserTab, open_tab }
+import test_tabs { BrowserTab, css, open_tab }
 import ../rules/form { Form }
+import ../rules/money { Money }
 
 pub fn open_example() -> BrowserTab {
   tab = open_tab("/")
@@ -9,9 +10,11 @@ pub fn open_example() -> BrowserTab {
   tab
 }
 
-pub fn open_saved(form: Form, address: Str) -> BrowserTab {
+// With no sample, the page uses its own.
+pub fn open_saved(form: Form, address: Str, sample: Money? = none) -> BrowserTab {
+  saved_sample = if sample is some(amount) { "\"sample\":{amount}," } else { "" }
   tab = open_tab(address)
-  tab.store(:local, "beneficiaries", "\{\"form\":{json.encode(form)}}")
+  tab.store(:local, "beneficiaries", "\{{saved_sample}\"form\":{json.encode(form)}}")
   tab
 }
 
@@ -28,3 +31,10 @@ pub fn add_contingent(tab: BrowserTab, number: Int, name: Str, percent: Str, cho
   tab.type("Share of contingent {number}", percent)
   tab.click("{choice}, if contingent {name} dies")
 }
+
+pub fn try_to_sign(tab: BrowserTab, name: Str) {
+  tab.type("Your full name", name)
+  tab.click("Sign the designation")
+}
+
+pub fn is_signed(tab: BrowserTab) -> Bool { tab.is_visible(css(".autograph")) }
