@@ -1,4 +1,4 @@
-import test_tabs { BrowserTab, css }
+import test_tabs { BrowserTab, css, open_tab }
 import ./rules/form { Form, Terms, Tier }
 import ./rules/plan { Lapse }
 import ./testing/forms { wife_or_else_children }
@@ -46,6 +46,12 @@ test "a large family with the largest sample adds up, and fits a phone on every 
   for name in ["Maximiliana Featherstonehaugh-Oyelaran 2", "Sam"] { tab.click("Cross out {name}") }
   expect tab.has_text(css(".tally"), " $0.00 unassigned") == (contingents > 0)
   expect not tab.overflows_horizontally(css("html"))
+}
+
+test "an unknown address says so, under the links to the steps" {
+  tab = open_tab("/nowhere")
+  expect tab.texts(css("nav a, h1"))
+    == ["Name", "Review", "Sign", "There's nothing at this address."]
 }
 
 test "clicking and typing at random never breaks the page" {

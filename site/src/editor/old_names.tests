@@ -3,7 +3,7 @@ import test_tabs { BrowserTab, css, open_tab, role }
 import unicode
 import ../rules/form { EntryId, Form }
 import ../testing/drawn { cast, drawn_form }
-import ../testing/forms { son_named_twice }
+import ../testing/forms { entry_for, son_named_twice }
 import ../testing/steps { is_signed, open_example, open_saved, try_to_sign }
 
 with test_tabs
@@ -87,6 +87,23 @@ test "a notice outlasts more typing in its row, and goes when the old name is pi
   expect notices(tab) == [notice("Al Lee", "a beneficiary")]
   tab.click(role(:option, "Al Lee"))
   expect notices(tab).is_empty()
+}
+
+test "a row has a notice for each name that it has left, until Undo or a reload" {
+  set_time_limit(120s)
+  var form = son_named_twice()
+  form.add(:backup_for(entry_for(form, "Mae Lee")), name: "Bo Lee")
+  tab = open_saved(form, "/name")
+  tab.type(als_card, "Bo Lee")
+  tab.press("tab")
+  tab.type(als_card, "Di Lee")
+  first = notice("Al Lee", "named as a child of Mae Lee")
+  expect tab.texts(css("#card-3 .old-name p"))
+    == [first, notice("Bo Lee", "named as a backup for Mae Lee")]
+  tab.click("Undo")
+  expect notices(tab) == [first]
+  tab.reload()
+  expect notices(tab).is_empty() and tab.value(als_card) == "Bo Lee"
 }
 
 test "the suggestions don't cover a notice" {

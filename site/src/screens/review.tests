@@ -1,7 +1,8 @@
 import test_tabs { BrowserTab, css, open_tab }
+import ../rules/form { Form, Terms }
 import ../testing/forms {
-  contingent_and_her_child, excess_for_a_contingent, limit_above_the_sample, mother_with_a_limit,
-  wife_or_else_children,
+  contingent_and_her_child, excess_for_a_contingent, excess_for_two_families,
+  limit_above_the_sample, mother_with_a_limit, wife_or_else_children,
 }
 import ../testing/steps { add_contingent, open_example, open_saved }
 
@@ -17,6 +18,10 @@ fn rows(tab: BrowserTab) -> List<Text> {
   amounts = tab.texts(css(".recipient .amount"))
   names = tab.texts(css(".recipient .name"))
   List.filled_by(names.size, at => "{names[at]} {amounts[at]}")
+}
+
+fn rows_with_money(tab: BrowserTab) -> List<Text> {
+  rows(tab).filter(row => not row.ends_with(" $0.00"))
 }
 
 test "every row and the tally are right when shares go down, across and nowhere at once" {
@@ -245,9 +250,9 @@ test "with no unlimited beneficiary living, an excess goes to the contingent or 
 test "a contingent's part passes down through a child whose own part passes across" {
   tab = open_saved(contingent_and_her_child(), "/review")
   for name in ["Al Lee", "Zoe Fox"] { tab.click("Cross out {name}") }
-  expect rows(tab).filter(row => not row.ends_with(" $0.00")) == ["Yan Fox $500,000.00"]
+  expect rows_with_money(tab) == ["Yan Fox $500,000.00"]
   tab.click("Cross out Yan Fox")
-  expect rows(tab).filter(row => not row.ends_with(" $0.00")) == ["Kit Fox $500,000.00"]
+  expect rows_with_money(tab) == ["Kit Fox $500,000.00"]
 }
 
 test "a gap's warning says when the sample has no excess for “Show me” to show" {
@@ -284,4 +289,79 @@ test "a gap's caveat follows the form as another tab changes it" {
   editor.click("Undo")
   editor.type("Full name of beneficiary 1", "May Lee")
   expect tab.has_text(css(".caveat"), "This sample gives May Lee's share no excess")
+}
+
+test "equal shares favor the earlier cards by a hundredth of a percent" {
+  set_time_limit(120s)
+  var form = Form()
+  for name in ["Ann", "Bob", "Cat", "Dee", "Eli", "Fay", "Gus"] {
+    form.add(:beneficiary(Terms { lapse: :across }), name: name)
+  }
+
+  tab = open_saved(form, "/name", sample: 700_000)
+  tab.click("Make the shares equal")
+  expect tab.texts(css(".legend .figure"))
+    == List<Text>.filled(4, "14.29%") + List<Text>.filled(3, "14.28%")
+  tab.click("Review")
+  expect tab.texts(css(".paid .amount"))
+    == List<Text>.filled(4, "$100,030.00") + List<Text>.filled(3, "$99,960.00")
+}
+
+test "a gap's warning says when the sample gives its share less than a cent" {
+  set_time_limit(120s)
+  var form = Form()
+  form.add(:beneficiary(Terms { percent: "0.01", lapse: :down }), name: "Ann Lee")
+  form.add(:beneficiary(Terms { percent: "99.99", lapse: :across }), name: "Bob Lee")
+  tab = open_saved(form, "/review", sample: 10)
+  expect tab.texts(css(".gap .caveat")) == [
+    "This sample gives Ann Lee's share less than a cent, but a larger payment could leave money unassigned.",
+  ]
+  tab.click("Show me Ann Lee's gap")
+  expect rows(tab) == ["Ann Lee $0.00", "Bob Lee $10.00", "Unassigned $0.00"]
+
+  tab.type("Sample payment", "100")
+  expect tab.count(css(".gap")) == 1 and not tab.has_text(css(".gap"), "This sample")
+  expect rows(tab) == ["Ann Lee $0.00", "Bob Lee $99.99", "Unassigned $0.01"]
+}
+
+test "an excess passes down a contingent's family, and its sentence says who is left out" {
+  set_time_limit(120s)
+  tab = open_saved(excess_for_two_families(), "/review")
+  others: List<Text> = ["Mae Lee $50,000.00", "Cy Lee $400,000.00"]
+  for name in ["Al Lee", "Zoe Fox"] { tab.click("Cross out {name}") }
+  expect rows_with_money(tab)
+    == others
+      + ["Kit Fox $11,666.67", "Lou Fox $11,666.67", "Max Fox $11,666.66", "Yan Fox $15,000.00"]
+  expect tab.texts(css(".story p"))[0].ends_with(" None of it goes to Cy Lee.")
+
+  tab.click("Cross out Yan Fox")
+  expect rows_with_money(tab)
+    == others + ["Kit Fox $16,666.67", "Lou Fox $16,666.67", "Max Fox $16,666.66"]
+  expect tab.texts(css(".story p"))[0].ends_with(" None of it goes to Cy Lee or Pat Fox.")
+}
+
+test "on every screen, the gaps in shares come before those in excesses" {
+  set_time_limit(120s)
+  var form = Form()
+  form.add(:beneficiary(Terms { percent: "20", limit: "50,000", lapse: :down }), name: "Mae Lee")
+  form.add(:beneficiary(Terms { percent: "80", lapse: :down }), name: "Al Lee")
+  tab = open_saved(form, "/name")
+  expect tab.texts(css(".summary p.danger")) == [
+    "One death could leave Mae Lee's or Al Lee's share without a recipient.",
+    "One death could leave Mae Lee's excess without a recipient.",
+  ]
+
+  why = "because no children are listed and no backup is named."
+  warnings: List<Text> = [
+    "If Mae Lee dies first, 20% of the payment, up to $50,000.00, has no recipient, {why}",
+    "If Al Lee dies first, 80% of the payment has no recipient, {why}",
+    "If Al Lee dies first, any excess over Mae Lee's limit of $50,000.00 has no recipient, because no beneficiary without a limit is living.",
+  ]
+  tab.click("Review")
+  expect tab.texts(css(".verdict h2")) == ["3 gaps to look at"]
+  expect tab.texts(css(".gap p")) == warnings
+  expect tab.texts(css(".deaths .person, .deaths .remainder"))
+    == ["Mae Lee", "$50,000.00", "Al Lee", "$450,000.00"]
+  tab.click("Sign")
+  expect tab.texts(css(".warnings p")) == warnings
 }

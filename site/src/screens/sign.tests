@@ -1,5 +1,5 @@
 import test_tabs { BrowserTab, css, open_tab }
-import ../testing/forms { mother_with_a_limit, wife_or_else_children }
+import ../testing/forms { excess_for_a_contingent, mother_with_a_limit, wife_or_else_children }
 import ../testing/steps {
   add_beneficiary, add_contingent, is_signed, open_example, open_saved, try_to_sign,
 }
@@ -326,4 +326,21 @@ test "a signature with limits is kept where a page that doesn't know them won't 
   paper.click("Remove my signature")
   paper.reload()
   expect not is_signed(paper)
+}
+
+test "a signature that Undo brings back has its own policy number, and is removed unasked" {
+  set_time_limit(120s)
+  tab = open_saved(excess_for_a_contingent(), "/sign")
+  tab.type("Policy number", "A-1")
+  try_to_sign(tab, "Tom Lee")
+  tab.click("Name")
+  tab.type("At most, for beneficiary 1", "$60,000")
+  tab.click("Sign")
+  tab.type("Policy number", "B-2")
+  for button in ["Name", "Undo", "Sign"] { tab.click(button) }
+  expect tab.texts(css(".filled")) == ["Tom Lee", "A-1", "Tom Lee", "March 1, 2027"]
+
+  tab.click("Remove my signature")
+  expect tab.is_visible("Draft, not signed")
+  expect tab.texts(css(".filled")) == ["Tom Lee", "B-2", "", ""]
 }

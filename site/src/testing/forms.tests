@@ -56,6 +56,21 @@ pub fn excess_for_a_contingent() -> Form {
   form
 }
 
+// Al alone has no limit, so his death sends Mae's excess to Zoe and Yan, who both have children.
+pub fn excess_for_two_families() -> Form {
+  var form = Form()
+  form.add(:beneficiary(Terms { percent: "20", limit: "50,000", lapse: :across }), name: "Mae Lee")
+  al = form.add(:beneficiary(Terms { percent: "80", lapse: :down }), name: "Al Lee")
+  form.add(:child_of(al), name: "Cy Lee")
+
+  zoe = form.add(:contingent(Terms { percent: "70", lapse: :down }), name: "Zoe Fox")
+  for name in ["Kit Fox", "Lou Fox", "Max Fox"] { form.add(:child_of(zoe), name: name) }
+
+  yan = form.add(:contingent(Terms { percent: "30", lapse: :across }), name: "Yan Fox")
+  form.add(:child_of(yan), name: "Pat Fox")
+  form
+}
+
 // Zoe is a contingent whose part passes across, and also the child of one whose part passes down.
 pub fn contingent_and_her_child() -> Form {
   var form = Form()
