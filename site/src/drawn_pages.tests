@@ -4,7 +4,8 @@ import ./rules/gaps { gaps_in }
 import ./rules/money { Money }
 import ./rules/payout { pay_out }
 import ./testing/drawn { all_deaths, cast, drawn_form, drawn_plan }
-import ./testing/insurer { Insurer, Section, estate }
+import ./testing/instructions { Section }
+import ./testing/insurer { Insurer, estate }
 import ./testing/listener { Heard, hear_all }
 import ./testing/plans { ids_of }
 import ./testing/reader { Reader }

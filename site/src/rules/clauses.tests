@@ -1,6 +1,7 @@
 import ../testing/drawn { all_deaths, drawn_plan }
 import ../testing/forms { mother_with_a_limit }
-import ../testing/insurer { Insurer, Section, estate }
+import ../testing/instructions { Section }
+import ../testing/insurer { Insurer, estate }
 import ../testing/plans {
   contingent, finished_plan, ids_of, paid_under, person, share, three_families,
 }
