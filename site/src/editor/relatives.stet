@@ -4,10 +4,10 @@ import text_search
 import widgets/combobox
 import widgets/floating { Placement }
 import ../desk
-import ../rules/consequences { series }
 import ../rules/family { id_for, is_named, printed }
 import ../rules/form { Entry, Role }
 import ../rules/plan { Lapse }
+import ../rules/prose { series }
 import ./fields { Mistake, field_id, focus_field, mistake_in }
 import ./old_names { OldNames }
 

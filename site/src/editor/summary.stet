@@ -2,10 +2,10 @@
 import icons { Icon }
 import ../desk
 import ../rules/checks { title_of }
-import ../rules/consequences { series }
 import ../rules/form { Tier }
 import ../rules/gaps { Stranded }
 import ../rules/money { percent_text }
+import ../rules/prose { series }
 import ../tints { card_tint }
 import ./fields { focus_field }
 

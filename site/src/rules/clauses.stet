@@ -1,7 +1,7 @@
 // The words of the designation, in the signer's own voice.
-import ./consequences { series, without_double_stops }
 import ./money { Percent, dollars, percent_text }
 import ./plan { Contingent, Person, Plan, Share }
+import ./prose { series, without_double_stops }
 
 pub fn gift_clause(share: Share) -> Text {
   words = gift(share.percent, share.beneficiary, share.relationship)

@@ -3,6 +3,7 @@ import ./gaps { Gap }
 import ./money { Money, dollars, percent_text }
 import ./payout { Outcome, Payout, pay_out }
 import ./plan { Person, PersonId, Plan, Share }
+import ./prose { payment_series, series, without_double_stops }
 import ./roster { roster }
 
 // What one death would do. It has no sentences if the payments would stay as they are.
@@ -109,25 +110,6 @@ pub fn sample_caveat(plan: Plan, gap: Gap, payout: Payout) -> Text? {
   }
 }
 
-// Joins items as a sentence does, as in "Ann, Bob and Cat", or "Lee, Ann; Bob; and Cat" if a name
-// has a comma. Give the `names` if the items also have amounts, whose commas don't count.
-pub fn series(items: [Text], last_link: Str = "and", names: [Text]? = none) -> Text {
-  if items.size < 2 { return items.join("") }
-  (between, before_last) = if (names else items).any(has_comma) {
-    ("; ", "; ")
-  } else {
-    (", ", " ")
-  }
-
-  "{items[..items.size - 1].join(between)}{before_last}{last_link} {items[items.size - 1]}"
-}
-
-// Arabic, Chinese and Japanese have commas of their own.
-fn has_comma(name: Str) -> Bool { name.chars.any(mark => mark is ',' | '،' | '、' | '，') }
-
-// A sentence may end with a name such as "Bob Lee Jr.", which has its own period.
-pub fn without_double_stops(text: Str) -> Text { text.replace("..", ".") }
-
 fn fate_of(plan: Plan, share: Share, outcome: Outcome) -> Text? {
   paid = payments_text(outcome)
   backups = if share.backups.size == 1 { "the backup" } else { "the backups" }
@@ -176,7 +158,8 @@ fn why_it_found_nobody(share: Share) -> List<Text> {
 
 fn payments_text(outcome: Outcome) -> Text {
   names = Map.of(outcome.payments, payment => (payment.to, payment.name))
-  series(names.map((id, name) => "{dollars(outcome.paid_to(id))} to {name}"), names: names.values())
+  paid = names.map((id, name) => (name, outcome.paid_to(id)))
+  payment_series(paid, (name, amount) => "{amount} to {name}")
 }
 
 // Cutting out someone's children is the consequence that signers least expect.

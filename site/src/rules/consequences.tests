@@ -21,11 +21,6 @@ test "each way that a share can go has its sentence" {
     == ["Ann's $500.00 has nobody to pass down to, so it goes to the backup: $500.00 to Hal."]
 }
 
-test "a comma in any script brings semicolons" {
-  name = each("Lee, Ann", "Lee,Ann", "لي، آن", "李，安", "リー、アン")
-  expect series(["Bob", name], last_link: "or") == "Bob; or {name}" and series([name]) == name
-}
-
 test "a stranded share says why" {
   expect told(three_families(), ["Ann", "Bob", "Cat", "Dee", "Eli", "Fay", "Gus", "Hal", "Ivy"])
       .map(sentence => sentence.replace("is left without a recipient, because", "…"))

@@ -5,11 +5,12 @@ import ../rules/clauses {
   contingent_general_clauses, contingent_gift_clause, contingent_lapse_clause, contingents_opening,
   excess_clause, general_clauses, gift_clause, lapse_clause,
 }
-import ../rules/consequences { explain, gap_warning, series, single_deaths }
+import ../rules/consequences { explain, gap_warning, single_deaths }
 import ../rules/gaps { gaps_in }
 import ../rules/money { Money, dollars }
 import ../rules/payout { pay_out }
 import ../rules/plan { Plan }
+import ../rules/prose { payment_series, series }
 import ../rules/signature { Designation, Signature }
 
 pub view DraftPaper(designation: Designation) {
@@ -87,13 +88,13 @@ view Consequences(plan: Plan, sample: Money) {
 
   <h3>"What this means for a payment of {dollars(sample)}"</h3>
   <ul class="consequences">
-    paid = plan.shares.map(
-      share => "{share.beneficiary.name} receives {dollars(@usual.paid_to(share.beneficiary.id))}"
+    paid = payment_series(
+      plan.shares.map(share => (share.beneficiary.name, @usual.paid_to(share.beneficiary.id))),
+      (name, amount) => "{name} receives {amount}",
     )
-    names = plan.shares.map(share => share.beneficiary.name)
     excesses = explain(plan, @usual).join(" ")
     <li>
-      <strong>"If everyone survives me, "</strong>"{series(paid, names: names)}."
+      <strong>"If everyone survives me, "</strong>"{paid}."
       if not excesses.is_empty() { " That is because {excesses}" }
     </li>
     for death in @deaths if not death.sentences.is_empty() {
