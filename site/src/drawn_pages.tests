@@ -1,5 +1,6 @@
 // Opens drawn families on the page, and checks what one part of it shows against another.
 import test_tabs { BrowserTab, css }
+import ./rules/gap_words { gap_title }
 import ./rules/gaps { gaps_in }
 import ./rules/money { Money }
 import ./rules/payout { pay_out }
@@ -149,7 +150,9 @@ test "“Show me” strands money from its gap, or else the warning says that a 
     tab.type("Sample payment", typed)
     for at, gap in gaps_in(drawn_plan(u32(seed), has_limits: true)) {
       (name, is_excess) = (gap.share.beneficiary.name, gap.stranded == :excess)
-      tab.click(if is_excess { "Show me the gap in {gap.title()}" } else { "Show me {name}'s gap" })
+      tab.click(
+        if is_excess { "Show me the gap in {gap_title(gap)}" } else { "Show me {name}'s gap" }
+      )
       is_shown = tab.texts(css(".story p"))
         .flat_map(words => hear_all(words))
         .any(

@@ -1,8 +1,8 @@
 // Points out a gap, in the same words on every screen. Review may add a caveat about its sample.
 import icons { Icon }
-import ./rules/consequences { gap_warning }
 import ./desk
 import ./rules/family { id_for }
+import ./rules/gap_words { gap_warning, remedy_for, remedy_label }
 import ./rules/gaps { Gap }
 
 pub view GapNotice(gap: Gap, caveat: Text? = none, children: view()) {
@@ -33,10 +33,5 @@ pub view FixLink(gap: Gap) {
       .first_where(it => id_for(it.name) == gap.share.beneficiary.id)
     else return
 
-  // A child or a backup wouldn't take an excess.
-  remedy = if gap.stranded == :share { "Name someone" } else { "Go to the limit" }
-
-  <a href="/name#card-{entry.id}" aria-label="{remedy} for {gap.share.beneficiary.name}'s share">
-    {remedy}
-  </a>
+  <a href="/name#card-{entry.id}" aria-label={remedy_label(gap)}>{remedy_for(gap.stranded)}</a>
 }

@@ -76,7 +76,7 @@ pub view Card(entry: Entry) {
     if tier == :beneficiary { <LimitField entry={entry} place={place} who={@who}/> }
     <LapseChoice id={entry.id} tier={tier} who={@who} chosen={terms.lapse}/>
     <Relatives entry={entry} who={@who} lapse={terms.lapse}/>
-    for gap in @gaps key gap.stranded { <GapNotice gap={gap}/> }
+    for gap in @gaps key gap.id() { <GapNotice gap={gap}/> }
     if goes_straight_to_contingents(entry) and not @gaps.any(gap => gap.stranded == :share) {
       <p class="alert">
         "No backup is named, so if {@who} dies first, this share goes straight to the contingents."

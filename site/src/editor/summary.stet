@@ -3,9 +3,8 @@ import icons { Icon }
 import ../desk
 import ../rules/checks { title_of }
 import ../rules/form { Tier }
-import ../rules/gaps { Stranded }
+import ../rules/gap_words { gap_summaries }
 import ../rules/money { percent_text }
-import ../rules/prose { series }
 import ../tints { card_tint }
 import ./fields { focus_field }
 
@@ -50,12 +49,7 @@ view Shares(tier: Tier) {
 }
 
 view Onward() {
-  for stranded in Stranded.all {
-    found = desk.gaps.filter(gap => gap.stranded == stranded)
-    if found.is_empty() { continue }
-    owners = series(found.map(gap => "{gap.share.beneficiary.name}'s"), last_link: "or")
-    <p class="danger">"One death could leave {owners} {stranded.name} without a recipient."</p>
-  }
+  for at, summary in gap_summaries(desk.gaps) key at { <p class="danger">{summary}</p> }
   <a class="button primary" href="/review">
     "See who would receive what"<Icon name={icons.arrow_right}/>
   </a>

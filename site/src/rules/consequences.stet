@@ -1,9 +1,12 @@
 // Tells what happened in a scenario in plain sentences, and tries each single death.
-import ./gaps { Gap }
-import ./money { Money, dollars, percent_text }
+import ./money { Money, dollars }
 import ./payout { Outcome, Payout, pay_out }
 import ./plan { Person, PersonId, Plan, Share }
 import ./prose { payment_series, series, without_double_stops }
+import ./reasons {
+  why_contingents_take_excess, why_contingents_take_share, why_excess_is_stranded,
+  why_share_is_stranded,
+}
 import ./roster { roster }
 
 // What one death would do. It has no sentences if the payments would stay as they are.
@@ -67,8 +70,8 @@ fn explain_excess(plan: Plan, payout: Payout, at: Int) -> Text {
   paid = payments_text(excess)
   fate = match excess.route {
     :across => "goes to the living beneficiaries who have no limit: {paid}"
-    :contingents => "goes to {the_contingents(plan)}, because {no_unlimited_beneficiary}: {paid}"
-    else => "is left without a recipient, because {why_stranded(plan, [no_unlimited_beneficiary])}"
+    :contingents => "goes to {the_contingents(plan)}, because {why_contingents_take_excess}: {paid}"
+    else => "is left without a recipient, because {why_excess_is_stranded(plan)}"
   }
 
   bereaved = plan.shares
@@ -78,36 +81,6 @@ fn explain_excess(plan: Plan, payout: Payout, at: Int) -> Text {
   subject = "{plan.shares[at].beneficiary.name}'s {dollars(payout.worth(at))}"
   cut = "{subject} is cut down to its limit of {dollars(payout.outcomes[at].amount)}"
   without_double_stops("{cut}. The excess of {dollars(excess.amount)} {fate}.{left_out}")
-}
-
-pub fn gap_warning(plan: Plan, gap: Gap) -> Text {
-  share = gap.share
-  up_to = if share.limit is some(limit) { ", up to {dollars(limit)}," } else { "" }
-  (stranded, why) = match gap.stranded {
-    :share => (
-      "{percent_text(share.percent)} of the payment{up_to}",
-      why_stranded(plan, why_it_found_nobody(share)),
-    )
-    :excess =>
-      ("any excess over {limit_text(share)}", why_stranded(plan, [no_unlimited_beneficiary]))
-  }
-
-  "If {gap.death_of.name} dies first, {stranded} has no recipient, because {why}."
-}
-
-// A gap that strands nothing at this sample would look like a false alarm. Any payout of the sample
-// will do, since what a share and its excess are worth doesn't depend on who has died.
-pub fn sample_caveat(plan: Plan, gap: Gap, payout: Payout) -> Text? {
-  at = plan.shares.find_where(share => share.beneficiary.id == gap.share.beneficiary.id)
-    else panic("the gap is in this plan")
-  gives = "This sample gives {gap.share.beneficiary.name}'s share"
-  match gap.stranded {
-    :excess if payout.excesses[at].amount == 0 =>
-      "{gives} no excess, but a larger payment could, and could leave money unassigned."
-    :share if payout.outcomes[at].amount == 0 =>
-      "{gives} less than a cent, but a larger payment could leave money unassigned."
-    else => none
-  }
 }
 
 fn fate_of(plan: Plan, share: Share, outcome: Outcome) -> Text? {
@@ -120,40 +93,13 @@ fn fate_of(plan: Plan, share: Share, outcome: Outcome) -> Text? {
     :backups if share.lapse == :backups => "goes to {backups}: {paid}"
     :backups => "has nobody to pass {share.lapse.name} to, so it goes to {backups}: {paid}"
     :contingents =>
-      "goes to {the_contingents(plan)}, because {series(why_it_found_nobody(share))}: {paid}"
-    :nobody =>
-      "is left without a recipient, because {why_stranded(plan, why_it_found_nobody(share))}"
+      "goes to {the_contingents(plan)}, because {why_contingents_take_share(share)}: {paid}"
+    :nobody => "is left without a recipient, because {why_share_is_stranded(plan, share)}"
   }
 }
 
 fn the_contingents(plan: Plan) -> Text {
   if plan.contingents.size == 1 { "the contingent" } else { "the contingents" }
-}
-
-const no_unlimited_beneficiary = "no beneficiary without a limit is living"
-
-fn limit_text(share: Share) -> Text {
-  limit = share.limit else panic("only a share with a limit has an excess")
-  "{share.beneficiary.name}'s limit of {dollars(limit)}"
-}
-
-fn why_stranded(plan: Plan, take reasons: List<Text>) -> Text {
-  if not plan.contingents.is_empty() {
-    reasons.push("no contingent is living or has anyone to take their place")
-  }
-
-  series(reasons)
-}
-
-// Why neither the choice nor the backups took a share.
-fn why_it_found_nobody(share: Share) -> List<Text> {
-  backup = if share.backups.is_empty() { "no backup is named" } else { "no backup is living" }
-  match share.lapse {
-    :down if share.beneficiary.children.is_empty() => ["no children are listed", backup]
-    :down => ["no listed descendant is living", backup]
-    :across => ["no other beneficiary is living", backup]
-    :backups => [backup]
-  }
 }
 
 fn payments_text(outcome: Outcome) -> Text {

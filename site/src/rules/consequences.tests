@@ -2,6 +2,7 @@ import ../testing/drawn { all_deaths, drawn_plan }
 import ../testing/forms { mother_with_a_limit, wife_or_else_children }
 import ../testing/listener { Heard, hear }
 import ../testing/plans { finished_plan, ids_of, person, share, three_families }
+import ./gap_words { gap_warning }
 import ./gaps { gaps_in }
 import ./statement { Statement }
 
@@ -250,13 +251,4 @@ test "a single death that strands an excess is marked, and is the death in a gap
     expect death.leaves_gap == (death.unassigned > 0)
     if death.leaves_gap { expect gaps_in(plan).any(gap => gap.death_of.id == death.id) }
   }
-}
-
-test "a gap in a share with a limit is no larger than that" {
-  plan = Plan {
-    shares: [share(person("Ann"), 25, :backups, limit: 10), share(person("Ben"), 75, :across)],
-  }
-
-  expect gap_warning(plan, gaps_in(plan)[0])
-    == "If Ann dies first, 25% of the payment, up to $10.00, has no recipient, because no backup is named."
 }

@@ -4,9 +4,10 @@ import ./checks { plan_from, problems }
 import ./clauses {
   contingent_gift_clause, contingent_lapse_clause, excess_clause, gift_clause, lapse_clause,
 }
-import ./consequences { explain, gap_warning, single_deaths }
+import ./consequences { explain, single_deaths }
 import ./example { example_form }
 import ./form { Terms }
+import ./gap_words { gap_warning }
 import ./gaps { gaps_in }
 import ./payout { pay_out }
 import ./plan { Plan }

@@ -54,8 +54,8 @@ fn excess_gaps(plan: Plan) -> List<Gap> {
     .map(share => Gap { share, stranded: :excess, death_of: unlimited.beneficiary })
 }
 
-// What would be stranded, as in "Ann's share" or "Ann's excess".
-pub fn Gap.title(self) -> Text { "{@share.beneficiary.name}'s {@stranded.name}" }
+// This tells a gap from the plan's others, and stays the same while its share is edited.
+pub fn Gap.id(self) -> (PersonId, Stranded) { (@share.beneficiary.id, @stranded) }
 
 // Whoever dies and whatever the amount, not a cent goes unassigned except through a gap.
 pub proof fn one_death_strands_only_gaps(plan: Plan, sample: Money, id: PersonId) {

@@ -1,5 +1,6 @@
 import ../testing/forms { mother_with_a_limit, wife_or_else_children }
 import ../testing/plans { contingent, finished_plan, person, share, three_families }
+import ./gap_words { gap_title }
 import ./plan { Lapse }
 
 fn gap_names(shares: List<Share>) -> List<Text> {
@@ -64,6 +65,6 @@ test "if only one has no limit, each excess is a gap, until a contingent would o
   ] {
     contingents = [contingent(person(reserve), 100, :across)].filter(_ => reserve != "")
     gaps = gaps_in(Plan { shares, contingents })
-    expect gaps.map(gap => "{gap.title()} without {gap.death_of.name}").join(", ") == expected
+    expect gaps.map(gap => "{gap_title(gap)} without {gap.death_of.name}").join(", ") == expected
   }
 }

@@ -1,6 +1,7 @@
 import ../testing/forms { mother_with_a_limit }
 import ../testing/plans { finished_plan, person, share, signed_by, three_families }
 import ./example { example_form }
+import ./gap_words { gap_title }
 import ./plan { SharePercent }
 
 fn two_gaps(first: SharePercent, second: SharePercent) -> Plan {
@@ -38,7 +39,8 @@ test "a share and its excess are accepted separately, and are kept so" {
   form.change_terms(form.entries[0].id, (edit terms) => terms.lapse = :backups)
   plan = finished_plan(form)
   gaps = gaps_in(plan)
-  expect gaps.map(gap => gap.title()) == ["Mae Lee's share", "Mae Lee's excess", "Bo Lee's excess"]
+  expect gaps.map(gap => gap_title(gap))
+    == ["Mae Lee's share", "Mae Lee's excess", "Bo Lee's excess"]
   for unticked in gaps {
     expect signed_by(
       "Zed",

@@ -4,7 +4,7 @@ import ../desk
 import ../flow/diagram { Diagram }
 import ../flow/story { Story }
 import ../gap_notice { FixLink, GapNotice }
-import ../rules/consequences { sample_caveat }
+import ../rules/gap_words { sample_caveat, show_me_label }
 import ../rules/money { dollars, largest_sample, money_digits, read_sample }
 import ../rules/payout { Payout }
 import ../rules/plan { PersonId, Plan, toggled }
@@ -102,17 +102,12 @@ view Verdict(plan: Plan, payout: Payout) {
     } else {
       <h2>"{desk.gaps.size.with_noun("gap", "gaps")} to look at"</h2>
     }
-    for gap in desk.gaps key (gap.share.beneficiary.id, gap.stranded) {
-      subject = if gap.stranded == :share {
-        "{gap.share.beneficiary.name}'s gap"
-      } else {
-        "the gap in {gap.title()}"
-      }
+    for gap in desk.gaps key gap.id() {
       <GapNotice gap={gap} caveat={sample_caveat(plan, gap, payout)}>
         <div class="row">
           <button
             class="link"
-            aria-label="Show me {subject}"
+            aria-label={show_me_label(gap)}
             on.click={show_death_of(gap.death_of.id)}
           >
             "Show me"

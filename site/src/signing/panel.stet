@@ -3,6 +3,7 @@ import icons { Icon }
 import locale
 import ../desk
 import ../gap_notice { FixLink, GapNotice }
+import ../rules/gap_words { accept_label }
 import ../rules/gaps { Gap }
 import ../rules/signature { Refusal, Signature, Signer }
 
@@ -45,13 +46,13 @@ pub view SigningPanel(signer: Signer) {
     if desk.gaps.is_empty() {
       <p class="success">"No single death leaves a share without a recipient."</p>
     }
-    for gap in desk.gaps key (gap.share.beneficiary.id, gap.stranded) {
+    for gap in desk.gaps key gap.id() {
       <GapNotice gap={gap}>
         <FixLink gap={gap}/>
         <label>
           <input
             type="checkbox"
-            aria-label="I accept this gap in {gap.title()}"
+            aria-label={accept_label(gap)}
             checked={@accepted.has(gap)}
             on.change={set_accepted(gap, checked)}
           />

@@ -5,7 +5,8 @@ import ../rules/clauses {
   contingent_general_clauses, contingent_gift_clause, contingent_lapse_clause, contingents_opening,
   excess_clause, general_clauses, gift_clause, lapse_clause,
 }
-import ../rules/consequences { explain, gap_warning, single_deaths }
+import ../rules/consequences { explain, single_deaths }
+import ../rules/gap_words { gap_warning }
 import ../rules/gaps { gaps_in }
 import ../rules/money { Money, dollars }
 import ../rules/payout { pay_out }
@@ -114,7 +115,7 @@ view Gaps(plan: Plan, is_signed: Bool) {
 
   <h3>"Shares that one death would leave without a recipient"</h3>
   <div class="warnings" class.boxed={not @found.is_empty()}>
-    for gap in @found key (gap.share.beneficiary.id, gap.stranded) {
+    for gap in @found key gap.id() {
       <p>{gap_warning(plan, gap)}</p>
     }
     if @found.is_empty() {
