@@ -1,52 +1,21 @@
-// Tells what happened in a scenario in plain sentences, and tries each single death.
-import ./money { Money, dollars }
-import ./payout { Outcome, Payout, pay_out }
+// Tells what happened in a scenario in plain sentences.
+import ./money { dollars }
+import ./payout { Outcome, Payout }
 import ./plan { Person, PersonId, Plan, Share }
 import ./prose { payment_series, series, without_double_stops }
 import ./reasons {
   why_contingents_take_excess, why_contingents_take_share, why_excess_is_stranded,
   why_share_is_stranded,
 }
-import ./roster { roster }
-
-// What one death would do. It has no sentences if the payments would stay as they are.
-pub data SingleDeath {
-  key id: PersonId,
-  name: Text,
-  sentences: List<Text>,
-  unassigned: Money,
-  leaves_gap: Bool,
-}
-
-pub fn single_deaths(plan: Plan, sample: Money) -> List<SingleDeath> {
-  usual = pay_out(plan, sample, [])
-  roster(plan).map(member => {
-    payout = pay_out(plan, sample, [member.id])
-    SingleDeath {
-      id: member.id,
-      name: member.name,
-      sentences: explain_changes(plan, payout, usual),
-      unassigned: payout.unassigned(),
-      leaves_gap: payout.outcomes.any(outcome => outcome.route == :nobody)
-        or payout.excesses.any(excess => excess.route == :nobody),
-    }
-  })
-}
 
 // Explains each excess, and each share that has lapsed.
-pub fn explain(plan: Plan, payout: Payout) -> List<Text> {
-  var explained = List<Text>()
-  for at in 0..plan.shares.size { explained.append(explain_share(plan, payout, at)) }
-  explained
-}
+pub fn explain(plan: Plan, payout: Payout) -> List<Text> { explain_shares(plan, payout, _ => true) }
 
-// This leaves out a living beneficiary's excess, if it goes as it does with everyone living.
-fn explain_changes(plan: Plan, payout: Payout, usual: Payout) -> List<Text> {
+// Does that for just the shares at the positions that are wanted.
+pub fn explain_shares(plan: Plan, payout: Payout, is_wanted: fn(Int) -> Bool) -> List<Text> {
   var explained = List<Text>()
-  for at, outcome in payout.outcomes {
-    if outcome.route != :kept or payout.excesses[at] != usual.excesses[at] {
-      explained.append(explain_share(plan, payout, at))
-    }
+  for at in 0..plan.shares.size {
+    if is_wanted(at) { explained.append(explain_share(plan, payout, at)) }
   }
 
   explained

@@ -2,8 +2,8 @@ import ../testing/drawn { all_deaths, drawn_plan }
 import ../testing/forms { mother_with_a_limit, wife_or_else_children }
 import ../testing/listener { Heard, hear }
 import ../testing/plans { finished_plan, ids_of, person, share, three_families }
-import ./gap_words { gap_warning }
-import ./gaps { gaps_in }
+import ./money { Money }
+import ./payout { pay_out }
 import ./statement { Statement }
 
 fn told(plan: Plan, dead: [Text], sample: Money = 1000) -> List<Text> {
@@ -53,13 +53,6 @@ test "a share that no contingent takes says that too" {
   expect told(plan, ["Wendy Lee", "Al Lee", "Bo Lee", "Cy Lee", "Di Lee", "Gus Lee"]).join(" ")
     == "Wendy Lee's $1,000.00 is left without a recipient, because no backup is named and "
       + "no contingent is living or has anyone to take their place. None of it goes to Eve Lee."
-}
-
-test "every person's death is tried, and only a beneficiary's changes anything" {
-  deaths = single_deaths(three_families(), 1000)
-  expect deaths.size == 9 and not deaths.any(death => death.leaves_gap)
-  expect deaths.filter(death => death.sentences.size > 0).map(death => death.name)
-    == ["Ann", "Bob", "Cat"]
 }
 
 test "the sentences account for every cent that moves, whoever has died" (seed: u32, cents: u32) {
@@ -160,27 +153,6 @@ test "a sentence gives the true way, the true reasons and everyone who is left o
   }
 }
 
-test "each single death is reported, and one that strands money has a warning of how much" (
-  seed: u32,
-) {
-  plan = drawn_plan(seed, has_contingents: each(false, true))
-  var warnings = List<Text>()
-
-  // With a sample of $100, a dollar is one percent.
-  for death in single_deaths(plan, 100) {
-    payout = pay_out(plan, 100, ids_of([death.name]))
-    expect death.sentences == explain(plan, payout) and death.unassigned == payout.unassigned()
-    expect death.leaves_gap == (death.unassigned > 0)
-    if not death.leaves_gap { continue }
-    why = series(hear(death.sentences[0]).phrases)
-    warnings.push(
-      "If {death.name} dies first, {death.unassigned.text().without_trailing_zeros()}% of the payment has no recipient, because {why}."
-    )
-  }
-
-  expect gaps_in(plan).map(gap => gap_warning(plan, gap)) == warnings
-}
-
 test "an excess has its sentence, whoever has died, and a share within its limit has none" {
   plan = finished_plan(mother_with_a_limit(contingent: "Zoe"))
   cut = "Mae Lee's $100,000.00 is cut down to its limit of $50,000.00. The excess of $50,000.00"
@@ -197,24 +169,6 @@ test "an excess has its sentence, whoever has died, and a share within its limit
     == "{cut} goes to the contingent, {why}: $50,000.00 to Zoe. None of it goes to Cy Lee or Di Lee."
   expect told(plan, ["Al Lee", "Bo Lee", "Cy Lee", "Di Lee", "Zoe"], sample: 500_000)[0]
     == "{cut} is left without a recipient, {why} and no contingent is living or has anyone to take their place."
-}
-
-test "an excess isn't put down to a death that doesn't change it" {
-  deaths = single_deaths(finished_plan(mother_with_a_limit()), 500_000)
-  expect deaths.filter(death => death.sentences.is_empty()).map(death => death.name)
-    == ["Sam Lee", "Cy Lee", "Di Lee"]
-
-  plan = Plan {
-    shares: [
-      share(person("Ann"), 25, :down, limit: 10),
-      share(person("Ben"), 25, :down, limit: 20),
-      share(person("Cy"), 50, :down),
-    ],
-  }
-
-  subjects =
-    single_deaths(plan, 100).map(death => death.sentences.map(it => "{it.cut(' ').0}").join(" "))
-  expect subjects == ["Ann's Ann's", "Ben's Ben's", "Ann's Ben's Cy's"]
 }
 
 test "an excess's sentence gives its limit, the true reasons and everyone who is left out" (
@@ -241,14 +195,5 @@ test "an excess's sentence gives its limit, the true reasons and everyone who is
         kin.filter(name => heard.payments.all(((to, _)) => to != name)),
       )
     }
-  }
-}
-
-test "a single death that strands an excess is marked, and is the death in a gap" (seed: u32) {
-  plan = drawn_plan(seed, has_contingents: each(false, true), has_limits: true)
-  for death in single_deaths(plan, 100) {
-    expect death.sentences.sum(sentence => hear(sentence).stranded()) == death.unassigned
-    expect death.leaves_gap == (death.unassigned > 0)
-    if death.leaves_gap { expect gaps_in(plan).any(gap => gap.death_of.id == death.id) }
   }
 }

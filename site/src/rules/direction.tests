@@ -4,7 +4,7 @@ import ./checks { plan_from, problems }
 import ./clauses {
   contingent_gift_clause, contingent_lapse_clause, excess_clause, gift_clause, lapse_clause,
 }
-import ./consequences { explain, single_deaths }
+import ./consequences { explain }
 import ./example { example_form }
 import ./form { Terms }
 import ./gap_words { gap_warning }
@@ -12,6 +12,7 @@ import ./gaps { gaps_in }
 import ./payout { pay_out }
 import ./plan { Plan }
 import ./roster { roster }
+import ./single_deaths { single_deaths }
 
 fn with_maya_called(name: Str) -> Plan {
   var form = example_form()

@@ -1,9 +1,9 @@
 // The table in which the form reports on each single death.
 import fields
 import extra/data_table
-import ../rules/consequences { SingleDeath, single_deaths }
 import ../rules/money { Money, dollars }
 import ../rules/plan { PersonId, Plan }
+import ../rules/single_deaths { SingleDeath, single_deaths }
 
 data Row { id: PersonId, name: Text, story: Text, unassigned: Text, leaves_gap: Bool }
 Row is fields.Fields

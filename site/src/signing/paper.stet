@@ -5,7 +5,7 @@ import ../rules/clauses {
   contingent_general_clauses, contingent_gift_clause, contingent_lapse_clause, contingents_opening,
   excess_clause, general_clauses, gift_clause, lapse_clause,
 }
-import ../rules/consequences { explain, single_deaths }
+import ../rules/consequences { explain }
 import ../rules/gap_words { gap_warning }
 import ../rules/gaps { gaps_in }
 import ../rules/money { Money, dollars }
@@ -13,6 +13,7 @@ import ../rules/payout { pay_out }
 import ../rules/plan { Plan }
 import ../rules/prose { payment_series, series }
 import ../rules/signature { Designation, Signature }
+import ../rules/single_deaths { single_deaths }
 
 pub view DraftPaper(designation: Designation) {
   <Paper designation={designation} signed_on={none}/>
