@@ -2,10 +2,11 @@
 import icons { Icon }
 import ../desk
 import ../gap_notice { GapNotice }
-import ../rules/checks { full_title_of, place_of }
 import ../rules/family { id_for, is_named }
 import ../rules/form { Entry, EntryId, Tier, choices_for }
 import ../rules/plan { Lapse }
+import ../rules/prose { capitalized }
+import ../rules/titles { full_title_of, place_of }
 import ../tints { card_tint }
 import ./fields { Mistake, field_id, mistake_in }
 import ./old_names { OldNames }
@@ -24,7 +25,7 @@ pub view Card(entry: Entry) {
   <section
     id="card-{entry.id}"
     class="person-card {tier.name} panel tint-{card_tint(tier, @position)}"
-    aria-label="{if tier == :beneficiary { "Beneficiary" } else { "Contingent" }} {@position + 1}"
+    aria-label={capitalized(place)}
   >
     <div class="basics">
       <label>

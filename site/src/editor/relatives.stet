@@ -5,19 +5,15 @@ import widgets/combobox
 import widgets/floating { Placement }
 import ../desk
 import ../rules/family { id_for, is_named, printed }
-import ../rules/form { Entry, Role }
+import ../rules/form { Entry, Role, Tier }
 import ../rules/plan { Lapse }
 import ../rules/prose { series }
 import ./fields { Mistake, field_id, focus_field, mistake_in }
 import ./old_names { OldNames }
 
 pub view Relatives(entry: Entry, who: Str, lapse: Lapse?) {
-  is_contingent = entry.tier() == :contingent
-  hint = if is_contingent and lapse == :across {
-    "This share doesn't pass down to them."
-  } else {
-    children_hint(lapse, desk.has_contingents)
-  }
+  tier = entry.tier() else return
+  hint = children_hint(lapse, tier, desk.has_contingents)
 
   <div class="relatives">
     <div class="names" tabindex="-1">
@@ -28,7 +24,7 @@ pub view Relatives(entry: Entry, who: Str, lapse: Lapse?) {
       <ChildrenElsewhere parent={entry}/>
       <AddButton role={:child_of(entry.id)} label="Add a child of {who}">"Add a child"</AddButton>
     </div>
-    if not is_contingent { <Backups entry={entry} who={who} lapse={lapse}/> }
+    if tier == :beneficiary { <Backups entry={entry} who={who} lapse={lapse}/> }
   </div>
 }
 
@@ -44,13 +40,14 @@ view Backups(entry: Entry, who: Str, lapse: Lapse?) {
   </div>
 }
 
-table children_hint(lapse: Lapse?, has_contingents: Bool) -> Str {
-  none           | _     => "They take over if the share passes down."
-  some(:down)    | _     => "Only those that you list can take over."
-  some(:across)  | false => "The share passes them by, unless they're also beneficiaries or backups."
-  some(:across)  | true  => "The share passes them by, unless they're also beneficiaries or backups, or it reaches them through the contingents."
-  some(:backups) | false => "The share passes them by, unless they're also backups."
-  some(:backups) | true  => "The share passes them by, unless they're also backups, or it reaches them through the contingents."
+table children_hint(lapse: Lapse?, tier: Tier, has_contingents: Bool) -> Str {
+  none           | _            | _     => "They take over if the share passes down."
+  some(:down)    | _            | _     => "Only those that you list can take over."
+  some(:across)  | :contingent  | _     => "This share doesn't pass down to them."
+  some(:across)  | :beneficiary | false => "The share passes them by, unless they're also beneficiaries or backups."
+  some(:across)  | :beneficiary | true  => "The share passes them by, unless they're also beneficiaries or backups, or it reaches them through the contingents."
+  some(:backups) | _            | false => "The share passes them by, unless they're also backups."
+  some(:backups) | _            | true  => "The share passes them by, unless they're also backups, or it reaches them through the contingents."
 }
 
 table backups_hint(lapse: Lapse?) -> Str {

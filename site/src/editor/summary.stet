@@ -1,10 +1,10 @@
 // The column beside the form, with the shares so far and what's left to do.
 import icons { Icon }
 import ../desk
-import ../rules/checks { title_of }
 import ../rules/form { Tier }
 import ../rules/gap_words { gap_summaries }
 import ../rules/money { percent_text }
+import ../rules/titles { title_of }
 import ../tints { card_tint }
 import ./fields { focus_field }
 

@@ -8,6 +8,8 @@ import ./form { Entry, EntryId, Form, Tier, choices_for }
 import ./money { dollars, largest_sample, percent_text, read_percent, read_sample }
 import ./names { could_be_a_name, letters_of }
 import ./plan { Contingent, Limit, Person, Plan, Share }
+import ./prose { capitalized }
+import ./titles { full_title_of, place_of, title_of }
 
 // The part of the form where a problem can be put right.
 pub type Field = name(EntryId) | percent(EntryId) | limit(EntryId) | lapse(EntryId) | whole_form
@@ -164,28 +166,11 @@ fn contingent_from(form: Form, family: Family, card: Entry) -> Contingent? {
   }
 }
 
-// Where a card is, as in "beneficiary 2".
-pub fn place_of(form: Form, card: Entry) -> Text {
-  tier = card.tier() else panic("the entry is a card")
-  "{tier.name} {form.position_of(card) + 1}"
-}
-
-// What to call the person on a card, who may have no name yet.
-pub fn title_of(form: Form, card: Entry) -> Text {
-  if is_named(card) { printed(card.name) } else { place_of(form, card) }
-}
-
-// One person may have a card in each tier, and this tells the two apart.
-pub fn full_title_of(form: Form, card: Entry) -> Text {
-  title = title_of(form, card)
-  if card.tier() == :contingent and is_named(card) { "contingent {title}" } else { title }
-}
-
-// For the same reason, a mistake in a name says which contingent's card it's on.
+// One person may have a card in each tier, so a mistake in a name says which contingent's it's on.
 fn with_its_card(problem: Problem, form: Form, entry: Entry) -> Problem {
   card = form.card_of(entry)
   if problem.is_blank or card.tier() != :contingent { return problem }
-  Problem { ..problem, message: "Contingent {form.position_of(card) + 1}: {problem.message}" }
+  Problem { ..problem, message: "{capitalized(place_of(form, card))}: {problem.message}" }
 }
 
 fn name_problem(form: Form, family: Family, entry: Entry) -> Problem? {

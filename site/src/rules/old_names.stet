@@ -1,9 +1,9 @@
 // An edit changes only its own row, so correcting a name can make two people of one. The form can't
 // know whether that was meant, and only points it out.
-import ./checks { title_of }
 import ./family { id_for, is_named, printed }
 import ./form { Entry, EntryId, Form }
 import ./prose { series }
+import ./titles { title_of }
 
 // The name that a row had before someone began typing in it.
 pub data OldName { row: EntryId, name: Text }

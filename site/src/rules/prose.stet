@@ -24,3 +24,6 @@ fn has_comma(name: Str) -> Bool { name.chars.any(mark => mark is ',' | 'ØŒ' | 'ã
 
 // A sentence may end with a name such as "Bob Lee Jr.", which has its own period.
 pub fn without_double_stops(text: Str) -> Text { text.replace("..", ".") }
+
+// This is for the page's own words, and not for a name.
+pub fn capitalized(words: Str) -> Text { words[..1].upper_ascii() + words[1..] }
