@@ -11,6 +11,7 @@ import ./rules/gaps { Gap, gaps_in }
 import ./rules/money { Sample }
 import ./rules/old_names { OldName, shared_name }
 import ./rules/plan { Lapse, PersonId }
+import ./rules/planning { plan_from }
 import ./rules/signature { Designation, SignedCopy, Signer }
 
 const storage_key = "beneficiaries"
@@ -58,7 +59,7 @@ pub live sample = @papers.value.sample
 pub live has_contingents = not @form.cards(:contingent).is_empty()
 pub live family = Family(@form)
 pub live problems = checks.problems(@form)
-pub live plan = checks.plan_from(@form)
+pub live plan = plan_from(@form)
 pub live gaps = @plan.map(gaps_in) else []
 pub live names_left_behind = @old_names.filter(it => it.is_left_behind(@form))
 

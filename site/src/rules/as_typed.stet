@@ -101,6 +101,18 @@ pub spec fn lacks_name(entry: Entry, form: Form) -> Bool {
       or any row in form.entries { row.role == :child_of(entry.id) and is_named(row) })
 }
 
+// Nor can it do without a card's share and choice, or with a limit that can't be read.
+pub spec fn lacks_terms(entry: Entry) -> Bool {
+  match entry.role {
+    :beneficiary(terms) => read_percent(terms.percent) is none
+      or terms.lapse is none
+      or (not terms.limit.is_blank() and read_sample(terms.limit) is none)
+    :contingent(terms) =>
+      read_percent(terms.percent) is none or terms.lapse is none | some(:backups)
+    else => false
+  }
+}
+
 pub spec fn people_in(head: Person) -> [Person] {
   [head] + head.children.flat_map(child => people_in(child))
 }

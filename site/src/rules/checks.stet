@@ -1,13 +1,9 @@
-// Says what's missing or wrong on a form, and turns a form with no problems into a plan.
-import ./as_typed {
-  keeps_backups, keeps_card, keeps_children, keeps_contingent, keeps_contingents, keeps_form,
-  keeps_limit, keeps_name, lacks_name, people_in,
-}
+// Says what's missing or wrong on a form: first in each row, and then in the form as a whole.
+import ./as_typed { lacks_name, lacks_terms }
 import ./family { Family, id_for, is_named, printed }
 import ./form { Entry, EntryId, Form, Tier, choices_for }
-import ./money { dollars, largest_sample, percent_text, read_percent, read_sample }
+import ./money { dollars, largest_sample, percent_text, read_sample }
 import ./names { could_be_a_name, letters_of }
-import ./plan { Contingent, Limit, Person, Plan, Share }
 import ./prose { capitalized }
 import ./titles { full_title_of, place_of, title_of }
 
@@ -44,133 +40,6 @@ pub fn problems(form: Form) -> List<Problem> {
 
   if limits_problem(form) is some(problem) { found.push(problem) }
   found
-}
-
-pub fn plan_from(form: Form) -> Plan? {
-  claim (result is none) == not problems(form).is_empty()
-  claim if result is some(plan) { keeps_form(plan, form) }
-  claim if result is not none {
-    every entry in form.entries { not lacks_name(entry, form) }
-  }
-
-  if not problems(form).is_empty() { return none }
-  family = Family(form)
-  var shares = List<Share>()
-  cards = form.cards(:beneficiary)
-  for at, card in cards {
-    invariant shares.size == at
-      and every done, share in shares { keeps_card(share, cards[done], form) }
-
-    shares.push(try share_from(form, family, card))
-  }
-
-  Plan { shares, contingents: try contingents_from(form, family) }
-}
-
-// Someone who counted as two people could be their own backup, or be paid while crossed out.
-spec fn has_nobody_twice(form: Form) -> Bool {
-  every one in form.entries {
-    every other in form.entries {
-      if is_named(one)
-          and is_named(other)
-          and letters_of(id_for(one.name)) == letters_of(id_for(other.name)) {
-        id_for(one.name) == id_for(other.name)
-      }
-    }
-  }
-}
-
-spec fn has_first_spelling(entry: Entry, family: Family) -> Bool {
-  if is_named(entry) {
-    family.first_with(letters_of(id_for(entry.name))) == id_for(entry.name)
-  }
-}
-
-spec fn lacks_terms(entry: Entry) -> Bool {
-  match entry.role {
-    :beneficiary(terms) => read_percent(terms.percent) is none
-      or terms.lapse is none
-      or (not terms.limit.is_blank() and read_sample(terms.limit) is none)
-    :contingent(terms) =>
-      read_percent(terms.percent) is none or terms.lapse is none | some(:backups)
-    else => false
-  }
-}
-
-fn share_from(form: Form, family: Family, card: Entry) -> Share? {
-  proved require family.is_from(form) and card.role is :beneficiary(_)
-  claim (result is none) == lacks_terms(card)
-  claim if result is some(share) { keeps_card(share, card, form) }
-
-  terms = try card.terms()
-  limit: Limit? = if card.has_limit() { some(try read_sample(terms.limit)) } else { none }
-  beneficiary = family.person(id_for(card.name))
-
-  // These steps keep the proof's search short.
-  prove keeps_limit(limit, terms.limit)
-  prove every person in people_in(beneficiary) {
-    keeps_name(person.id, person.name, form) and keeps_children(person, form)
-  }
-
-  Share {
-    beneficiary,
-    relationship: printed(terms.relationship),
-    percent: try card.percent(),
-    limit,
-    lapse: try terms.lapse,
-    backups: backups_from(form, family, card),
-  }
-}
-
-fn backups_from(form: Form, family: Family, card: Entry) -> List<Person> {
-  proved require family.is_from(form)
-  claim keeps_backups(result, card, form)
-
-  rows = form.with_role(:backup_for(card.id)).filter(is_named)
-  rows.map(row => family.person(id_for(row.name)))
-}
-
-fn contingents_from(form: Form, family: Family) -> List<Contingent>? {
-  proved require family.is_from(form)
-  claim if result is some(contingents) {
-    keeps_contingents(contingents, form)
-  } else {
-    any entry in form.entries { lacks_terms(entry) }
-  }
-
-  var contingents = List<Contingent>()
-  cards = form.cards(:contingent)
-  for at, card in cards {
-    invariant contingents.size == at
-      and every done, contingent in contingents { keeps_contingent(contingent, cards[done], form) }
-
-    contingents.push(try contingent_from(form, family, card))
-  }
-
-  contingents
-}
-
-fn contingent_from(form: Form, family: Family, card: Entry) -> Contingent? {
-  proved require family.is_from(form) and card.role is :contingent(_)
-  claim (result is none) == lacks_terms(card)
-  claim if result is some(contingent) { keeps_contingent(contingent, card, form) }
-
-  terms = try card.terms()
-  lapse = try terms.lapse
-  if lapse == :backups { return none }
-  Contingent {
-    person: family.person(id_for(card.name)),
-    relationship: printed(terms.relationship),
-    percent: try card.percent(),
-    lapse,
-  }
-}
-
-// One person may have a card in each tier, so a mistake in a name says which contingent's it's on.
-fn with_its_card(problem: Problem, form: Form, entry: Entry) -> Problem {
-  card = form.card_of(entry)
-  if problem.is_blank or card.tier() != :contingent { return problem }
-  Problem { ..problem, message: "{capitalized(place_of(form, card))}: {problem.message}" }
 }
 
 fn name_problem(form: Form, family: Family, entry: Entry) -> Problem? {
@@ -216,6 +85,13 @@ fn name_clash(form: Form, family: Family, entry: Entry) -> Text? {
       "{name} can't be their own descendant. {advice}"
     else => none
   }
+}
+
+// One person may have a card in each tier, so a mistake in a name says which contingent's it's on.
+fn with_its_card(problem: Problem, form: Form, entry: Entry) -> Problem {
+  card = form.card_of(entry)
+  if problem.is_blank or card.tier() != :contingent { return problem }
+  Problem { ..problem, message: "{capitalized(place_of(form, card))}: {problem.message}" }
 }
 
 fn terms_problems(form: Form, entry: Entry) -> List<Problem> {
@@ -267,4 +143,23 @@ fn limits_problem(form: Form) -> Problem? {
   message =
     "Every beneficiary has a limit. Leave “At most” blank for at least one, to receive any excess."
   Problem { field: :whole_form, message }
+}
+
+// Someone who counted as two people could be their own backup, or be paid while crossed out.
+spec fn has_nobody_twice(form: Form) -> Bool {
+  every one in form.entries {
+    every other in form.entries {
+      if is_named(one)
+          and is_named(other)
+          and letters_of(id_for(one.name)) == letters_of(id_for(other.name)) {
+        id_for(one.name) == id_for(other.name)
+      }
+    }
+  }
+}
+
+spec fn has_first_spelling(entry: Entry, family: Family) -> Bool {
+  if is_named(entry) {
+    family.first_with(letters_of(id_for(entry.name))) == id_for(entry.name)
+  }
 }

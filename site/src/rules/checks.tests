@@ -7,6 +7,7 @@ import ./form { Role, Terms }
 import ./gaps { gaps_in }
 import ./payout { pay_out }
 import ./plan { Lapse }
+import ./planning { plan_from }
 import ./roster { roster }
 
 fn add_beneficiary(edit form: Form, name: Str, percent: Str) -> ignorable EntryId {

@@ -1,6 +1,6 @@
 import ../testing/drawn { drawn_form }
 import ../testing/plans { finished_plan }
-import ./checks { plan_from, problems }
+import ./checks { problems }
 import ./clauses {
   contingent_gift_clause, contingent_lapse_clause, excess_clause, gift_clause, lapse_clause,
 }

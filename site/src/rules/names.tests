@@ -2,10 +2,11 @@ import random
 import unicode
 import ../testing/drawn { drawn_form, drawn_plan }
 import ../testing/plans { signed_by }
-import ./checks { plan_from, problems }
+import ./checks { problems }
 import ./family { id_for }
 import ./form { Form, Role, Terms }
 import ./gaps { gaps_in }
+import ./planning { plan_from }
 import ./roster { roster }
 import ./signature { Refusal }
 

@@ -2,7 +2,6 @@
 import json { Json }
 import time
 import ./as_typed { keeps_form }
-import ./checks { plan_from }
 import ./family { id_for }
 import ./form { Form }
 import ./gaps { Gap, Stranded, gap_in, gaps_in, lists_excess, one_death_strands_only_gaps }
@@ -10,6 +9,7 @@ import ./money { Money, Sample }
 import ./names { could_be_a_name, letters_of }
 import ./payout { pay_out }
 import ./plan { PersonId, Plan }
+import ./planning { plan_from }
 import ./roster { roster }
 
 pub data Signer is Json { name: Text = "", policy_number: Text = "" }

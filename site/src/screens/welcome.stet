@@ -4,9 +4,9 @@ import ../desk
 import ../editor/toolbar
 import ../flow/diagram { Diagram }
 import ../flow/story { Story }
-import ../rules/checks { plan_from }
 import ../rules/example { example_form }
 import ../rules/plan { PersonId, toggled }
+import ../rules/planning { plan_from }
 import ../rules/statement { Statement }
 
 pub view Welcome() {

@@ -1,7 +1,6 @@
 // Short ways for tests to build, pay and sign plans. Tests know people by name, and `ids_of` gives
 // their ids.
 import time
-import ../rules/checks { plan_from }
 import ../rules/family { id_for }
 import ../rules/form { Form }
 import ../rules/gaps { Gap }
@@ -9,6 +8,7 @@ import ../rules/money { Money }
 import ../rules/plan {
   Contingent, ContingentLapse, Lapse, Limit, Person, PersonId, Plan, Share, SharePercent,
 }
+import ../rules/planning { plan_from }
 import ../rules/signature { Designation, Signature, Signer, sign }
 import ../rules/statement { Statement }
 
