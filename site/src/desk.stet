@@ -6,7 +6,7 @@ import extra/undo { History }
 import ./rules/checks
 import ./rules/example { example_form }
 import ./rules/family { Family }
-import ./rules/form { EntryId, Form, Role, Tier }
+import ./rules/form { EntryId, Form, Role, TextField, Tier }
 import ./rules/gaps { Gap, gaps_in }
 import ./rules/money { Sample }
 import ./rules/old_names { OldName, shared_name }
@@ -33,8 +33,6 @@ fn Papers.set_signed(edit self, take kept: SignedCopy?) {
   @signed_copy = if has_limits { none } else { kept }
   @signed_copy_with_limits = if has_limits { kept } else { none }
 }
-
-type TextField = name(EntryId) | relationship(EntryId) | percent(EntryId) | limit(EntryId)
 
 // Undo brings a form back with the notices that it had.
 data Version { form: Form, old_names: List<OldName> }
@@ -80,29 +78,8 @@ pub fn add(role: Role) -> EntryId { change_form((edit it) => it.blank_entry(role
 
 pub fn remove(id: EntryId) { change_form((edit it) => it.remove(id)) }
 
-pub fn rename(id: EntryId, name: Str) {
-  change_form((edit it) => it.rename(id, name), typed_in: :name(id))
-}
-
-pub fn set_relationship(id: EntryId, typed: Str) {
-  change_form(
-    (edit it) => it.change_terms(id, (edit terms) => terms.relationship = typed),
-    typed_in: :relationship(id),
-  )
-}
-
-pub fn set_percent(id: EntryId, typed: Str) {
-  change_form(
-    (edit it) => it.change_terms(id, (edit terms) => terms.percent = typed),
-    typed_in: :percent(id),
-  )
-}
-
-pub fn set_limit(id: EntryId, typed: Str) {
-  change_form(
-    (edit it) => it.change_terms(id, (edit terms) => terms.limit = typed),
-    typed_in: :limit(id),
-  )
+pub fn type_in(field: TextField, typed: Str) {
+  change_form((edit it) => it.type_in(field, typed), typed_in: field)
 }
 
 pub fn set_lapse(id: EntryId, lapse: Lapse) {

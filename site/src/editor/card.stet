@@ -36,7 +36,7 @@ pub view Card(entry: Entry) {
           aria-invalid={mistake_in(:name(entry.id)) is not none}
           autocomplete="off"
           value={entry.name}
-          on.input={desk.rename(entry.id, value)}
+          on.input={desk.type_in(:name(entry.id), value)}
         />
       </label>
       <label>
@@ -45,7 +45,7 @@ pub view Card(entry: Entry) {
           aria-label="Relationship to you of {place}"
           placeholder="optional"
           value={terms.relationship}
-          on.input={desk.set_relationship(entry.id, value)}
+          on.input={desk.type_in(:relationship(entry.id), value)}
         />
       </label>
       <label>
@@ -58,7 +58,7 @@ pub view Card(entry: Entry) {
             inputmode="decimal"
             autocomplete="off"
             value={terms.percent}
-            on.input={desk.set_percent(entry.id, value)}
+            on.input={desk.type_in(:percent(entry.id), value)}
           />
           <span>"%"</span>
         </span>
@@ -102,7 +102,7 @@ view LimitField(entry: Entry, place: Str, who: Str) {
           inputmode="decimal"
           autocomplete="off"
           value={terms.limit}
-          on.input={desk.set_limit(entry.id, value)}
+          on.input={desk.type_in(:limit(entry.id), value)}
         />
       </span>
     </label>

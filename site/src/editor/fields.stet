@@ -1,6 +1,6 @@
 // Ties the form's problems to the fields where they can be put right.
 import ../desk
-import ../rules/checks { Field }
+import ../rules/form { Field }
 
 pub fn field_id(field: Field) -> HtmlName {
   match field {
@@ -9,6 +9,7 @@ pub fn field_id(field: Field) -> HtmlName {
     :limit(id) => "limit-{id}"
     :lapse(id) => "lapse-{id}"
     :whole_form => "add-beneficiary"
+    :relationship(_) => panic("a relationship never has a problem to lead to it")
   }
 }
 

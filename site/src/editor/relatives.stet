@@ -101,8 +101,8 @@ view NameRow(entry: Entry, place: Str) {
       text={entry.name}
       options={@suggestions}
       placement={Placement { side: if @has_notice { :top } else { :bottom } }}
-      on.input={desk.rename(entry.id, value)}
-      on.pick={desk.rename(entry.id, value)}
+      on.input={desk.type_in(:name(entry.id), value)}
+      on.pick={desk.type_in(:name(entry.id), value)}
     >
       view row(name) { {name} }
     </combobox.Combobox>

@@ -1,16 +1,14 @@
 // Says what's missing or wrong on a form: first in each row, and then in the form as a whole.
 import ./as_typed { lacks_name, lacks_terms }
 import ./family { Family, id_for, is_named, printed }
-import ./form { Entry, EntryId, Form, Tier, choices_for }
+import ./form { Entry, Field, Form, Tier, choices_for }
 import ./money { dollars, largest_sample, percent_text, read_sample }
 import ./names { could_be_a_name, letters_of }
 import ./prose { capitalized }
 import ./titles { full_title_of, place_of, title_of }
 
-// The part of the form where a problem can be put right.
-pub type Field = name(EntryId) | percent(EntryId) | limit(EntryId) | lapse(EntryId) | whole_form
-
-// A blank is something that hasn't been filled in yet, which isn't shown as a mistake.
+// `field` is where it can be put right. A blank is something that hasn't been filled in yet, which
+// isn't shown as a mistake.
 pub data Problem { field: Field, message: Text, is_blank: Bool = false }
 
 pub fn problems(form: Form) -> List<Problem> {

@@ -3,7 +3,7 @@ import ../testing/drawn { cast, drawn_form }
 import ../testing/forms { entry_for, mother_with_a_limit, wife_or_else_children }
 import ../testing/plans { finished_plan }
 import ./example { example_form }
-import ./form { Role, Terms }
+import ./form { EntryId, Role, Terms }
 import ./gaps { gaps_in }
 import ./payout { pay_out }
 import ./plan { Lapse }

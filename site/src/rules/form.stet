@@ -31,6 +31,17 @@ pub table choices_for(tier: Tier) -> List<Lapse> {
 // One place on the form that has a name in it.
 pub data Entry is Json { key id: EntryId, name: Text, role: Role }
 
+// A part of the form that can be filled in, or have a problem.
+pub type Field =
+  | name(EntryId)
+  | relationship(EntryId)
+  | percent(EntryId)
+  | limit(EntryId)
+  | lapse(EntryId)
+  | whole_form
+
+pub type TextField = Field where it is not :lapse(_) | :whole_form
+
 // An entry always comes after the one that it's listed under.
 pub type Form { pub readonly entries: List<Entry> = [], next_id: EntryId = 1 }
 pub Form is Json
@@ -127,6 +138,16 @@ pub fn Form.change_terms(edit self, id: EntryId, change: fn(edit Terms)) {
     if entry.id == id and edit entry.role is :beneficiary(terms) | :contingent(terms) {
       change(edit terms)
     }
+  }
+}
+
+pub fn Form.type_in(edit self, field: TextField, typed: Str) {
+  match field {
+    :name(id) => @rename(id, typed)
+    :relationship(id) => @change_terms(id, (edit terms) => terms.relationship = typed)
+    :percent(id) => @change_terms(id, (edit terms) => terms.percent = typed)
+    :limit(id) => @change_terms(id, (edit terms) => terms.limit = typed)
+    :lapse(_) | :whole_form => never
   }
 }
 

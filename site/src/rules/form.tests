@@ -50,3 +50,17 @@ test "the contingents have their own 100% to give out and to make equal" {
   form.split_equally(:contingent)
   expect percents(form) == ["50", "33.34", "33.33", "33.33", "50"]
 }
+
+test "typing goes into its own field of its own card" {
+  var form = Form()
+  other = form.add_card(:beneficiary)
+  card = form.add_card(:beneficiary)
+  before = form.entry(other)
+  form.type_in(:name(card), "Ann")
+  form.type_in(:relationship(card), "niece")
+  form.type_in(:percent(card), "25")
+  form.type_in(:limit(card), "900")
+  terms = Terms { relationship: "niece", percent: "25", limit: "900" }
+  expect form.entry(card) == Entry { id: card, name: "Ann", role: :beneficiary(terms) }
+  expect form.entry(other) == before
+}
