@@ -2,14 +2,14 @@
 import json { Json }
 import locale
 import storage
-import extra/undo { History }
+import ./desk/history { Direction }
+import ./desk/notices
 import ./rules/checks
 import ./rules/example { example_form }
 import ./rules/family { Family }
 import ./rules/form { EntryId, Form, Role, TextField, Tier }
 import ./rules/gaps { Gap, gaps_in }
 import ./rules/money { Sample }
-import ./rules/old_names { OldName, shared_name }
 import ./rules/plan { Lapse, PersonId }
 import ./rules/planning { plan_from }
 import ./rules/signature { Designation, SignedCopy, Signer }
@@ -34,23 +34,13 @@ fn Papers.set_signed(edit self, take kept: SignedCopy?) {
   @signed_copy_with_limits = if has_limits { kept } else { none }
 }
 
-// Undo brings a form back with the notices that it had.
-data Version { form: Form, old_names: List<OldName> }
-
-var history = History<Version>.new()
-var last_typed_in: TextField? = none
-
-// Only a run of typing's first key adds to these or drops any, so the names that a row passes
-// through on the way don't count.
-var old_names = List<OldName>()
-
 // This outlasts the review screen, so that someone can change the form and come back to the same
 // deaths.
 pub var crossed_out = List<PersonId>()
 
 // Undo mustn't take back what another tab has done. The browser may not have told of that yet, so
 // whatever uses the history reads the slot again first.
-live papers = storage.slot(storage_key, Papers {}, on.outside_change: forget_history())
+live papers = storage.slot(storage_key, Papers {}, on.outside_change: history.forget())
 
 pub live form = @papers.value.form
 pub live sample = @papers.value.sample
@@ -59,7 +49,7 @@ pub live family = Family(@form)
 pub live problems = checks.problems(@form)
 pub live plan = plan_from(@form)
 pub live gaps = @plan.map(gaps_in) else []
-pub live names_left_behind = @old_names.filter(it => it.is_left_behind(@form))
+pub live names_left_behind = notices.due_on(@form)
 
 pub live draft =
   @plan.map(it => Designation { plan: it, sample: @sample, signer: @papers.value.signer })
@@ -68,8 +58,6 @@ live last_signed = @papers.value.signed()?.signature()
 pub live signed = @last_signed?.if_it_covers(@plan)
 pub live has_outdated_signature = @last_signed is not none and @signed is none
 
-pub live can_undo = @history.can_undo()
-pub live can_redo = @history.can_redo()
 pub live is_unreadable = @papers.is_unreadable
 
 pub fn add_card(tier: Tier) -> EntryId { change_form((edit it) => it.add_card(tier)) }
@@ -90,21 +78,14 @@ pub fn split_equally(tier: Tier) { change_form((edit it) => it.split_equally(tie
 
 pub fn load_example() {
   change_form((edit it) => it = example_form())
-  @old_names = []
+  notices.drop_for_the_example()
 }
 
-pub fn end_run_of_typing() { @last_typed_in = none }
-
-pub fn undo_change() {
+// This is Undo or Redo.
+pub fn step(direction: Direction) {
   @papers.read_again()
-  var earlier = Version { form: @form, old_names: @old_names }
-  if @history.undo(edit earlier) { restore(earlier) }
-}
-
-pub fn redo_change() {
-  @papers.read_again()
-  var later = Version { form: @form, old_names: @old_names }
-  if @history.redo(edit later) { restore(later) }
+  restored = history.step_from(@form, direction) else return
+  @papers.change(it => it.form = restored)
 }
 
 pub fn set_sample(amount: Sample) { @papers.change(it => it.sample = amount) }
@@ -132,35 +113,13 @@ pub fn erase() {
   // that can't save goes on believing that the old text is stored.
   @papers.set(Papers {})
   @crossed_out = []
-  forget_history()
+  history.forget()
 }
 
-// A run of typing in one field is a single step for Undo.
 fn change_form<R: Owned>(change: pure fn(edit Form) -> R, typed_in: TextField? = none) -> R {
   @papers.read_again()
   before = copy @form
   answer = @papers.change(it => change(edit it.form))
-  if @form == before { return answer }
-  if typed_in is none or typed_in != @last_typed_in { begin_step(before, typed_in) }
-  @last_typed_in = typed_in
+  if @form != before { history.record_change(before, typed_in) }
   answer
-}
-
-fn begin_step(before: Form, typed_in: TextField?) {
-  @old_names.retain(it => it.is_left_behind(before))
-  @history.record(Version { form: before, old_names: @old_names })
-  if typed_in is some(:name(row)) and shared_name(before, row) is some(old_name) {
-    @old_names.push(old_name)
-  }
-}
-
-fn restore(version: Version) {
-  @papers.change(it => it.form = version.form)
-  @old_names = version.old_names
-  @last_typed_in = none
-}
-
-fn forget_history() {
-  @history.clear()
-  @last_typed_in = none
 }

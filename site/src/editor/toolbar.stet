@@ -3,14 +3,15 @@ import icons { Icon }
 import router
 import widgets/dialog
 import ../desk
+import ../desk/history
 import ../rules/example { example_form }
 
 pub view Toolbar() {
   <div class="toolbar row">
-    <button class="ghost small" disabled={not desk.can_undo} on.click={desk.undo_change()}>
+    <button class="ghost small" disabled={not history.can_undo} on.click={desk.step(:back)}>
       <Icon name={icons.undo_2}/>"Undo"
     </button>
-    <button class="ghost small" disabled={not desk.can_redo} on.click={desk.redo_change()}>
+    <button class="ghost small" disabled={not history.can_redo} on.click={desk.step(:forward)}>
       <Icon name={icons.redo_2}/>"Redo"
     </button>
     <button class="ghost small end" on.click={ask_to_erase()}>

@@ -1,6 +1,7 @@
 // Step 1, where people are named and given their shares.
 import icons { Icon }
 import ../desk
+import ../desk/history
 import ../editor/card { Card }
 import ../editor/fields { focus_field }
 import ../editor/summary { Summary }
@@ -27,7 +28,7 @@ pub view People() {
       </p>
     }
     <div class="with-aside">
-      <div class="stack" tabindex="-1" on.focusin={desk.end_run_of_typing()}>
+      <div class="stack" tabindex="-1" on.focusin={history.end_run_of_typing()}>
         <Toolbar/>
         if @beneficiaries.is_empty() {
           <p class="empty panel">"Nobody is named yet. Who should receive the payment?"</p>
