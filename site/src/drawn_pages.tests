@@ -174,7 +174,7 @@ test "a card's hint allows for every way in which its children are paid from its
   hints = tab.texts(css(".beneficiary .relatives > :first-child > p small"))
   expect hints.size == plan.shares.size
   for dead in all_deaths() {
-    for at, outcome in pay_out(plan, sample, ids_of(dead)).outcomes {
+    for at, outcome in pay_out(plan, sample, ids_of(dead)).net_shares {
       if plan.shares[at].beneficiary.children.all(child => outcome.paid_to(child.id) == 0) {
         continue
       }

@@ -28,7 +28,7 @@ data Stream { share: Int, is_excess: Bool, offset: F64, fractions: List<F64> }
 pub fn lay_out(payout: Payout, members: [Member]) -> Layout {
   height = row_height * F64(members.size + 1)
   var streams = List<Stream>(), worths = List<F64>()
-  for share, outcome in payout.outcomes {
+  for share, outcome in payout.net_shares {
     left = fractions_by_row(outcome, members, payout.sample)
     streams.push(Stream { share, is_excess: false, offset: 0.0, fractions: left })
     worths.push(left.sum())

@@ -11,7 +11,7 @@ pub view Story(plan: Plan, payout: Payout) {
       <p>"Everyone is living, so each beneficiary receives their own share, up to any limit."</p>
     } else if payout.dead.is_empty() {
       <p>"Everyone is living, so each beneficiary receives their own share."</p>
-    } else if payout.outcomes.all(outcome => outcome.route == :kept) {
+    } else if payout.net_shares.all(outcome => outcome.route == :kept) {
       <p>"Nothing moves, since every beneficiary is still living."</p>
     }
     for sentence in @sentences { <p>{sentence}</p> }

@@ -23,7 +23,7 @@ pub fn explain_shares(plan: Plan, payout: Payout, is_wanted: fn(Int) -> Bool) ->
 
 fn explain_share(plan: Plan, payout: Payout, at: Int) -> List<Text> {
   share = plan.shares[at]
-  outcome = payout.outcomes[at]
+  outcome = payout.net_shares[at]
   is_cut = payout.excesses[at].amount > 0
   cut: List<Text> = if is_cut { [explain_excess(plan, payout, at)] } else { [] }
   fate = fate_of(plan, share, outcome) else return cut
@@ -40,7 +40,8 @@ fn explain_excess(plan: Plan, payout: Payout, at: Int) -> Text {
   fate = match excess.route {
     :across => "goes to the living beneficiaries who have no limit: {paid}"
     :contingents => "goes to {the_contingents(plan)}, because {why_contingents_take_excess}: {paid}"
-    else => "is left without a recipient, because {why_excess_is_stranded(plan)}"
+    :nobody => "is left without a recipient, because {why_excess_is_stranded(plan)}"
+    :kept | :down | :backups => never
   }
 
   bereaved = plan.shares
@@ -48,7 +49,7 @@ fn explain_excess(plan: Plan, payout: Payout, at: Int) -> Text {
     .flat_map(share => nearest_living(share.beneficiary, dead))
   left_out = left_out_note(plan, bereaved, excess, dead)
   subject = "{plan.shares[at].beneficiary.name}'s {dollars(payout.worth(at))}"
-  cut = "{subject} is cut down to its limit of {dollars(payout.outcomes[at].amount)}"
+  cut = "{subject} is cut down to its limit of {dollars(payout.net_shares[at].amount)}"
   without_double_stops("{cut}. The excess of {dollars(excess.amount)} {fate}.{left_out}")
 }
 

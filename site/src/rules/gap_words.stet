@@ -30,7 +30,7 @@ pub fn sample_caveat(plan: Plan, gap: Gap, payout: Payout) -> Text? {
   match gap.stranded {
     :excess if payout.excesses[at].amount == 0 =>
       "{gives} no excess, but a larger payment could, and could leave money unassigned."
-    :share if payout.outcomes[at].amount == 0 =>
+    :share if payout.net_shares[at].amount == 0 =>
       "{gives} less than a cent, but a larger payment could leave money unassigned."
     else => none
   }

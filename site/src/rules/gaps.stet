@@ -61,7 +61,7 @@ pub fn Gap.id(self) -> (PersonId, Stranded) { (@share.beneficiary.id, @stranded)
 pub proof fn one_death_strands_only_gaps(plan: Plan, sample: Money, id: PersonId) {
   require sample >= 0
   claim if pay_out(plan, sample, [id]) returns payout {
-    every at, outcome in payout.outcomes {
+    every at, outcome in payout.net_shares {
       if outcome.unassigned != 0 { gaps_in(plan).has(gap_in(plan.shares[at])) }
     }
   }

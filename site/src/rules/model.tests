@@ -135,7 +135,7 @@ test "everyone gets their exact fraction, give or take the rounding" (
   plan = plan_of([first] + rest, reserves)
   dead: List<Text> = died.map(name => "{name.name}")
   payout = pay_out(plan, Money.units(cents), dead)
-  outcomes = payout.outcomes + payout.excesses
+  outcomes = payout.net_shares + payout.excesses
   for name in Name.all {
     // Each payment has been rounded at most three times, by less than a cent each time.
     payments = outcomes.sum(outcome => outcome.payments.count(payment => payment.to == name.name))

@@ -15,23 +15,26 @@ pub data Payment { to: PersonId, name: Text, amount: Money }
 // What became of one share, once it was cut down to any limit, or of the excess that was cut off.
 pub data Outcome { amount: Money, route: Route, payments: List<Payment>, unassigned: Money }
 
+// A share within its limit keeps all its money, whoever has died. With an excess's own route, these
+// $0.00 would seem to have moved, or to have been stranded.
 const no_excess = Outcome { amount: 0, route: :kept, payments: [], unassigned: 0 }
 
-// One scenario. It has an outcome and an excess for each of the plan's shares, in the same order.
+// One scenario. Each of the plan's shares has two outcomes, at its own position in each list. Its
+// net share is what's left of it after any limit, and its excess is the rest.
 pub type Payout {
   pub readonly sample: Money,
   pub readonly dead: List<PersonId>,
-  pub readonly outcomes: List<Outcome>,
+  pub readonly net_shares: List<Outcome>,
   pub readonly excesses: List<Outcome>,
 }
   // The payments and the unassigned remainder add up to the sample, to the cent.
-  claim @outcomes.sum(outcome => cents_in(outcome.payments))
-      + @outcomes.sum(outcome => outcome.unassigned.units)
+  claim @net_shares.sum(outcome => cents_in(outcome.payments))
+      + @net_shares.sum(outcome => outcome.unassigned.units)
       + @excesses.sum(excess => cents_in(excess.payments))
       + @excesses.sum(excess => excess.unassigned.units)
     == @sample.units
   // Nobody who is crossed out is paid, and no figure is negative to make the sum come out.
-  claim every outcome in @outcomes {
+  claim every outcome in @net_shares {
     go_to_the_living(outcome.payments, @dead) and outcome.unassigned >= 0
   }
   claim every excess in @excesses {
@@ -63,8 +66,8 @@ spec fn pays_portion(payment: Payment, amount: Money, portion: Portion) -> Bool 
 pub fn pay_out(plan: Plan, sample: Money, dead: [PersonId]) -> Payout {
   require sample >= 0
   claim result.sample == sample and result.dead == dead
-  claim result.outcomes.size == plan.shares.size and result.excesses.size == plan.shares.size
-  claim every at, outcome in result.outcomes {
+  claim result.net_shares.size == plan.shares.size and result.excesses.size == plan.shares.size
+  claim every at, outcome in result.net_shares {
     follows_route(outcome, plan.route(plan.shares[at], dead))
   }
 
@@ -76,11 +79,11 @@ pub fn pay_out(plan: Plan, sample: Money, dead: [PersonId]) -> Payout {
   }
 
   claim every at, share in plan.shares {
-    is_cut_at_limit(share, worths[at], result.outcomes[at], result.excesses[at])
+    is_cut_at_limit(share, worths[at], result.net_shares[at], result.excesses[at])
   }
 
   // What's left of a share is never more than its limit, whoever receives it.
-  claim every at, outcome in result.outcomes {
+  claim every at, outcome in result.net_shares {
     if plan.shares[at].limit is some(limit) {
       cents_in(outcome.payments) + outcome.unassigned.units <= limit.units
     }
@@ -88,11 +91,11 @@ pub fn pay_out(plan: Plan, sample: Money, dead: [PersonId]) -> Payout {
 
   // A living beneficiary never loses any of what's left.
   claim every at, share in plan.shares {
-    stays_if_living(result.outcomes[at], share.beneficiary, dead)
+    stays_if_living(result.net_shares[at], share.beneficiary, dead)
   }
 
   // Only people whom the plan names are paid.
-  claim every outcome in result.outcomes {
+  claim every outcome in result.net_shares {
     every payment in outcome.payments { plan.names(payment.to) }
   }
 
@@ -101,12 +104,12 @@ pub fn pay_out(plan: Plan, sample: Money, dead: [PersonId]) -> Payout {
   }
 
   // Each share goes to just the people who are due it, and each has their fraction of it.
-  claim every at, outcome in result.outcomes {
+  claim every at, outcome in result.net_shares {
     pay_portions(outcome.payments, outcome.amount, portions_of(plan, plan.shares[at], dead))
   }
 
   claim every at, share in plan.shares {
-    disinherits_nobody(result.outcomes[at], plan, share, dead)
+    disinherits_nobody(result.net_shares[at], plan, share, dead)
   }
 
   claim every excess in result.excesses {
@@ -115,16 +118,16 @@ pub fn pay_out(plan: Plan, sample: Money, dead: [PersonId]) -> Payout {
 
   // Nothing is unassigned while any contingent counts.
   claim if plan.has_contingent_who_counts(dead) {
-    (every outcome in result.outcomes { outcome.unassigned == 0 })
+    (every outcome in result.net_shares { outcome.unassigned == 0 })
       and every excess in result.excesses { excess.unassigned == 0 }
   }
 
-  claim every outcome in result.outcomes {
+  claim every outcome in result.net_shares {
     if outcome.route == :contingents { suit_the_contingents(outcome.payments, plan, dead) }
   }
 
   // Each share and each excess is settled by itself.
-  claim every at, outcome in result.outcomes {
+  claim every at, outcome in result.net_shares {
     settle(plan, plan.shares[at], outcome.amount, dead) returns _
       and outcome == settle(plan, plan.shares[at], outcome.amount, dead)
   }
@@ -135,20 +138,20 @@ pub fn pay_out(plan: Plan, sample: Money, dead: [PersonId]) -> Payout {
   }
 
   amounts = share_amounts(plan, sample)
-  var outcomes = List<Outcome>(), excesses = List<Outcome>()
+  var net_shares = List<Outcome>(), excesses = List<Outcome>()
   for at, share in plan.shares {
-    invariant outcomes.sum(outcome => cents_in(outcome.payments))
-        + outcomes.sum(outcome => outcome.unassigned.units)
+    invariant net_shares.sum(outcome => cents_in(outcome.payments))
+        + net_shares.sum(outcome => outcome.unassigned.units)
         + excesses.sum(excess => cents_in(excess.payments))
         + excesses.sum(excess => excess.unassigned.units)
       == amounts[..at].sum(amount => amount.units)
 
     left: Money = if share.limit is some(limit) { min(amounts[at], limit) } else { amounts[at] }
-    outcomes.push(settle(plan, share, left, dead))
+    net_shares.push(settle(plan, share, left, dead))
     excesses.push(settle_excess(plan, amounts[at] - left, dead))
   }
 
-  Payout { sample, dead, outcomes, excesses }
+  Payout { sample, dead, net_shares, excesses }
 }
 
 fn share_amounts(plan: Plan, sample: Money) -> List<Money> {
@@ -263,7 +266,8 @@ fn settle_excess(plan: Plan, amount: Money, dead: [PersonId]) -> Outcome {
   payments: List<Payment> = match route {
     :across => pay_by_percentages(plan.surviving_unlimited_shares(dead), amount)
     :contingents => pay_contingents(plan, amount, dead)
-    else => []
+    :nobody => []
+    :kept | :down | :backups => never
   }
 
   Outcome { amount, route, payments, unassigned: if route == :nobody { amount } else { 0 } }
@@ -373,38 +377,38 @@ pub fn Outcome.paid_to(self, id: PersonId) -> Money {
 }
 
 // What the share at a position was worth, before any limit.
-pub fn Payout.worth(self, at: Int) -> Money { @outcomes[at].amount + @excesses[at].amount }
+pub fn Payout.worth(self, at: Int) -> Money { @net_shares[at].amount + @excesses[at].amount }
 
 pub fn Payout.has_excess(self) -> Bool { @excesses.any(excess => excess.amount > 0) }
 
 pub fn Payout.paid_to(self, id: PersonId) -> Money {
   claim result.units
-    == @outcomes.sum(outcome => cents_to(id, outcome.payments))
+    == @net_shares.sum(outcome => cents_to(id, outcome.payments))
       + @excesses.sum(excess => cents_to(id, excess.payments))
   claim if @dead.has(id) { result == 0 }
 
-  @outcomes.sum(outcome => outcome.paid_to(id)) + @excesses.sum(excess => excess.paid_to(id))
+  @net_shares.sum(outcome => outcome.paid_to(id)) + @excesses.sum(excess => excess.paid_to(id))
 }
 
 pub fn Payout.unassigned(self) -> Money {
   claim result.units
     == @sample.units
-      - @outcomes.sum(outcome => cents_in(outcome.payments))
+      - @net_shares.sum(outcome => cents_in(outcome.payments))
       - @excesses.sum(excess => cents_in(excess.payments))
 
-  @outcomes.sum(outcome => outcome.unassigned) + @excesses.sum(excess => excess.unassigned)
+  @net_shares.sum(outcome => outcome.unassigned) + @excesses.sum(excess => excess.unassigned)
 }
 
 // The page says that the payments stay the same while every beneficiary is living.
 pub proof fn only_a_beneficiarys_death_moves_money(plan: Plan, sample: Money, dead: [PersonId]) {
   require sample >= 0 and every share in plan.shares { not dead.has(share.beneficiary.id) }
   claim if pay_out(plan, sample, dead) returns payout and pay_out(plan, sample, []) returns usual {
-    (every at, outcome in payout.outcomes { outcome == usual.outcomes[at] })
+    (every at, outcome in payout.net_shares { outcome == usual.net_shares[at] })
       and every at, excess in payout.excesses { excess == usual.excesses[at] }
   }
 
   if pay_out(plan, sample, dead) returns payout and pay_out(plan, sample, []) returns usual {
-    prove every at, outcome in payout.outcomes { outcome == usual.outcomes[at] } by {
+    prove every at, outcome in payout.net_shares { outcome == usual.net_shares[at] } by {
       share_is_settled_as_usual(plan, plan.shares[at], outcome.amount, dead)
     }
 
@@ -425,9 +429,9 @@ pub proof fn contingents_take_only_what_was_unassigned(
   require sample >= 0 and without.shares == plan.shares and without.contingents.is_empty()
   claim if pay_out(plan, sample, dead) returns payout
       and pay_out(without, sample, dead) returns usual {
-    every at, before in usual.outcomes {
-      payout.outcomes[at] == before
-        or (before.payments.is_empty() and before.unassigned == payout.outcomes[at].amount)
+    every at, before in usual.net_shares {
+      payout.net_shares[at] == before
+        or (before.payments.is_empty() and before.unassigned == payout.net_shares[at].amount)
     }
   }
 

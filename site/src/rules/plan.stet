@@ -44,6 +44,9 @@ pub data Plan { shares: List<Share>, contingents: List<Contingent> = [] }
 // The way that a share or an excess actually goes, once it's known who has died.
 pub type Route = kept | down | across | backups | contingents | nobody
 
+// An excess has only three of those ways to go.
+pub type ExcessRoute = Route where it is :across | :contingents | :nobody
+
 // A person, and everyone who is descended from them.
 pub spec fn line_of(person: Person) -> [PersonId] {
   [person.id] + person.children.flat_map(child => line_of(child))
@@ -145,7 +148,7 @@ pub spec fn Plan.can_pass_excess(self, dead: [PersonId]) -> Bool {
 
 // An excess passes across to the beneficiaries who have no limit. It can't return to its share, so
 // if they've all died, only the contingents are left.
-pub fn Plan.excess_route(self, dead: [PersonId]) -> Route {
+pub fn Plan.excess_route(self, dead: [PersonId]) -> ExcessRoute {
   claim (result == :across) == @can_pass_excess(dead)
   claim if not @can_pass_excess(dead) {
     result == if @has_contingent_who_counts(dead) { :contingents } else { :nobody }

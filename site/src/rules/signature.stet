@@ -129,7 +129,7 @@ pub proof fn no_death_surprises_the_signer(signature: Signature, amount: Money, 
 
   spec plan = signature.designation.plan
   claim if pay_out(plan, amount, [id]) returns payout {
-    every at, outcome in payout.outcomes {
+    every at, outcome in payout.net_shares {
       if outcome.unassigned != 0 { signature.accepted.has(gap_in(plan.shares[at])) }
     }
   }

@@ -23,7 +23,7 @@ pub fn single_deaths(plan: Plan, sample: Money) -> List<SingleDeath> {
       name: member.name,
       sentences: explain_shares(plan, payout, at => has_moved(at, payout, usual)),
       unassigned: payout.unassigned(),
-      leaves_gap: payout.outcomes.any(outcome => outcome.route == :nobody)
+      leaves_gap: payout.net_shares.any(outcome => outcome.route == :nobody)
         or payout.excesses.any(excess => excess.route == :nobody),
     }
   })
@@ -31,5 +31,5 @@ pub fn single_deaths(plan: Plan, sample: Money) -> List<SingleDeath> {
 
 // A living beneficiary's excess isn't put down to a death that doesn't change where it goes.
 fn has_moved(at: Int, payout: Payout, usual: Payout) -> Bool {
-  payout.outcomes[at].route != :kept or payout.excesses[at] != usual.excesses[at]
+  payout.net_shares[at].route != :kept or payout.excesses[at] != usual.excesses[at]
 }

@@ -25,7 +25,7 @@ pub type Statement {
   // A row has all that's paid to its person, who has no other.
   claim every row in @rows {
     row.amount.units
-      == @payout.outcomes.sum(outcome => cents_to(row.member.id, outcome.payments))
+      == @payout.net_shares.sum(outcome => cents_to(row.member.id, outcome.payments))
         + @payout.excesses.sum(excess => cents_to(row.member.id, excess.payments))
   }
   claim @rows.all_distinct(row => row.member.id)
@@ -47,7 +47,7 @@ pub fn Statement.new(plan: Plan, sample: Money, dead: [PersonId]) -> Statement {
     is_dead: dead.has(member.id),
   })
 
-  proof rows_hold_every_outcome(rows, payout.outcomes + payout.excesses)
+  proof rows_hold_every_outcome(rows, payout.net_shares + payout.excesses)
   paid = rows.sum(row => row.amount)
   unassigned = payout.unassigned()
   Statement { payout, rows, paid, unassigned }
