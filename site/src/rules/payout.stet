@@ -1,4 +1,5 @@
-// Divides a sample payment under a plan, once some people have been crossed out.
+// Divides a sample payment under a plan, once some people have been crossed out. The spec
+// functions in its claims are in payout_claims.stet.
 import ./money { Money, divide, divide_equally, is_within_a_cent }
 import ./plan {
   Person, PersonId, Plan, Route, Share, has_living_line, line_of, line_survives, surviving_lines,
@@ -8,7 +9,7 @@ import ./portions {
   portions_for_contingents, portions_of, portions_of_excess, scaled_by,
 }
 
-part proofs/payout
+part payout_claims, proofs/payout
 
 pub data Payment { to: PersonId, name: Text, amount: Money }
 
@@ -41,101 +42,14 @@ pub type Payout {
     go_to_the_living(excess.payments, @dead) and excess.unassigned >= 0
   }
 
-pub spec fn cents_in(payments: [Payment]) -> Int { payments.sum(payment => payment.amount.units) }
-
-pub spec fn cents_to(id: PersonId, payments: [Payment]) -> Int {
-  payments.sum(payment => if payment.to == id { payment.amount.units } else { 0 })
-}
-
-spec fn go_to_the_living(payments: [Payment], dead: [PersonId]) -> Bool {
-  every payment in payments { not dead.has(payment.to) and payment.amount >= 0 }
-}
-
-// There's a payment for each portion and no other, and it's that fraction of the amount.
-spec fn pay_portions(payments: [Payment], amount: Money, due: [Portion]) -> Bool {
-  payments.size == due.size
-    and every at, portion in due { pays_portion(payments[at], amount, portion) }
-}
-
-spec fn pays_portion(payment: Payment, amount: Money, portion: Portion) -> Bool {
-  payment.to == portion.to.id
-    and payment.name == portion.to.name
-    and is_within_a_cent(payment.amount, amount, portion.weight, portion.whole)
-}
-
 pub fn pay_out(plan: Plan, sample: Money, dead: [PersonId]) -> Payout {
   require sample >= 0
   claim result.sample == sample and result.dead == dead
   claim result.net_shares.size == plan.shares.size and result.excesses.size == plan.shares.size
-  claim every at, outcome in result.net_shares {
-    follows_route(outcome, plan.route(plan.shares[at], dead))
-  }
-
-  // Each share is worth its percentage. Not even an odd cent of it, or of its excess, depends on
-  // who has died.
-  spec worths = share_amounts(plan, sample)
-  claim every at, share in plan.shares {
-    is_within_a_cent(result.worth(at), sample, share.percent.units, 100_00)
-  }
-
-  claim every at, share in plan.shares {
-    is_cut_at_limit(share, worths[at], result.net_shares[at], result.excesses[at])
-  }
-
-  // What's left of a share is never more than its limit, whoever receives it.
-  claim every at, outcome in result.net_shares {
-    if plan.shares[at].limit is some(limit) {
-      cents_in(outcome.payments) + outcome.unassigned.units <= limit.units
-    }
-  }
-
-  // A living beneficiary never loses any of what's left.
-  claim every at, share in plan.shares {
-    stays_if_living(result.net_shares[at], share.beneficiary, dead)
-  }
-
-  // Only people whom the plan names are paid.
-  claim every outcome in result.net_shares {
-    every payment in outcome.payments { plan.names(payment.to) }
-  }
-
-  claim every excess in result.excesses {
-    every payment in excess.payments { plan.names(payment.to) }
-  }
-
-  // Each share goes to just the people who are due it, and each has their fraction of it.
-  claim every at, outcome in result.net_shares {
-    pay_portions(outcome.payments, outcome.amount, portions_of(plan, plan.shares[at], dead))
-  }
-
-  claim every at, share in plan.shares {
-    disinherits_nobody(result.net_shares[at], plan, share, dead)
-  }
-
-  claim every excess in result.excesses {
-    follows_excess_rule(excess, plan, dead) and suits_the_unlimited(excess, plan, dead)
-  }
-
-  // Nothing is unassigned while any contingent counts.
-  claim if plan.has_contingent_who_counts(dead) {
-    (every outcome in result.net_shares { outcome.unassigned == 0 })
-      and every excess in result.excesses { excess.unassigned == 0 }
-  }
-
-  claim every outcome in result.net_shares {
-    if outcome.route == :contingents { suit_the_contingents(outcome.payments, plan, dead) }
-  }
-
-  // Each share and each excess is settled by itself.
-  claim every at, outcome in result.net_shares {
-    settle(plan, plan.shares[at], outcome.amount, dead) returns _
-      and outcome == settle(plan, plan.shares[at], outcome.amount, dead)
-  }
-
-  claim every excess in result.excesses {
-    settle_excess(plan, excess.amount, dead) returns _
-      and excess == settle_excess(plan, excess.amount, dead)
-  }
+  claim is_cut_into_shares(result, plan, sample)
+  claim goes_to_those_due(result, plan, dead)
+  claim harms_nobody(result, plan, dead)
+  claim is_settled_separately(result, plan, dead)
 
   amounts = share_amounts(plan, sample)
   var net_shares = List<Outcome>(), excesses = List<Outcome>()
@@ -158,76 +72,6 @@ fn share_amounts(plan: Plan, sample: Money) -> List<Money> {
   proved require sample >= 0
 
   divide(sample, plan.shares.map(share => share.percent.units))
-}
-
-spec fn is_cut_at_limit(share: Share, worth: Money, left: Outcome, excess: Outcome) -> Bool {
-  if share.limit is some(limit) and worth > limit {
-    left.amount == limit and excess.amount.units == worth.units - limit.units
-  } else {
-    left.amount == worth and excess.amount == 0
-  }
-}
-
-spec fn follows_excess_rule(excess: Outcome, plan: Plan, dead: [PersonId]) -> Bool {
-  if excess.amount == 0 { return excess.payments.is_empty() and excess.unassigned == 0 }
-  follows_route(excess, plan.excess_route(dead))
-    and pay_portions(excess.payments, excess.amount, portions_of_excess(plan, dead))
-}
-
-// The harm, said without the portions. While a beneficiary with no limit lives, no excess passes
-// them over, is stranded, or reaches anyone but such a beneficiary.
-spec fn suits_the_unlimited(excess: Outcome, plan: Plan, dead: [PersonId]) -> Bool {
-  unlimited = plan.shares.filter(share => share.limit is none).map(share => share.beneficiary)
-  if excess.amount > 0 and any person in unlimited { not dead.has(person.id) } {
-    excess.unassigned == 0
-      and reach_the_living(excess.payments, unlimited, dead)
-      and every payment in excess.payments {
-        any person in unlimited { person.id == payment.to }
-      }
-  }
-}
-
-// A share is unassigned only if it has nobody to go to, and then all of it is.
-pub spec fn follows_route(outcome: Outcome, route: Route) -> Bool {
-  outcome.route == route and outcome.unassigned == if route == :nobody { outcome.amount } else { 0 }
-}
-
-spec fn stays_if_living(outcome: Outcome, beneficiary: Person, dead: [PersonId]) -> Bool {
-  dead.has(beneficiary.id)
-    or (outcome.payments is [only] and only.to == beneficiary.id and only.amount == outcome.amount)
-}
-
-// The harms that a signer fears, said without the portions. A share that's to pass down doesn't
-// leave the family while any of them lives, and nobody who was chosen and is living is passed over.
-spec fn disinherits_nobody(outcome: Outcome, plan: Plan, share: Share, dead: [PersonId]) -> Bool {
-  (head, payments) = (share.beneficiary, outcome.payments)
-  if not dead.has(head.id) { return true }
-  match share.lapse {
-    :down => reach_the_living(payments, head.children, dead)
-      and if has_living_line(head, dead) {
-        outcome.unassigned == 0 and every payment in payments { line_of(head).has(payment.to) }
-      }
-    :across => reach_the_living(payments, plan.shares.map(other => other.beneficiary), dead)
-    :backups => reach_the_living(payments, share.backups, dead)
-  }
-}
-
-// No living contingent is passed over, and nobody takes the place of one whose choice was across.
-spec fn suit_the_contingents(payments: [Payment], plan: Plan, dead: [PersonId]) -> Bool {
-  reach_the_living(payments, plan.contingents.map(it => it.person), dead)
-    and every payment in payments { is_for_a_contingent(payment, plan) }
-}
-
-spec fn is_for_a_contingent(payment: Payment, plan: Plan) -> Bool {
-  any it in plan.contingents {
-    payment.to == it.person.id or (it.lapse == :down and line_of(it.person).has(payment.to))
-  }
-}
-
-spec fn reach_the_living(payments: [Payment], people: [Person], dead: [PersonId]) -> Bool {
-  every person in people {
-    dead.has(person.id) or any payment in payments { payment.to == person.id }
-  }
 }
 
 fn settle(plan: Plan, share: Share, amount: Money, dead: [PersonId]) -> Outcome {
@@ -397,49 +241,4 @@ pub fn Payout.unassigned(self) -> Money {
       - @excesses.sum(excess => cents_in(excess.payments))
 
   @net_shares.sum(outcome => outcome.unassigned) + @excesses.sum(excess => excess.unassigned)
-}
-
-// The page says that the payments stay the same while every beneficiary is living.
-pub proof fn only_a_beneficiarys_death_moves_money(plan: Plan, sample: Money, dead: [PersonId]) {
-  require sample >= 0 and every share in plan.shares { not dead.has(share.beneficiary.id) }
-  claim if pay_out(plan, sample, dead) returns payout and pay_out(plan, sample, []) returns usual {
-    (every at, outcome in payout.net_shares { outcome == usual.net_shares[at] })
-      and every at, excess in payout.excesses { excess == usual.excesses[at] }
-  }
-
-  if pay_out(plan, sample, dead) returns payout and pay_out(plan, sample, []) returns usual {
-    prove every at, outcome in payout.net_shares { outcome == usual.net_shares[at] } by {
-      share_is_settled_as_usual(plan, plan.shares[at], outcome.amount, dead)
-    }
-
-    prove every at, excess in payout.excesses { excess == usual.excesses[at] } by {
-      excess_is_settled_as_usual(plan, excess.amount, dead)
-    }
-  }
-}
-
-// Naming contingents changes nothing about a share or an excess, unless all of it would have been
-// unassigned.
-pub proof fn contingents_take_only_what_was_unassigned(
-  plan: Plan,
-  without: Plan,
-  sample: Money,
-  dead: [PersonId],
-) {
-  require sample >= 0 and without.shares == plan.shares and without.contingents.is_empty()
-  claim if pay_out(plan, sample, dead) returns payout
-      and pay_out(without, sample, dead) returns usual {
-    every at, before in usual.net_shares {
-      payout.net_shares[at] == before
-        or (before.payments.is_empty() and before.unassigned == payout.net_shares[at].amount)
-    }
-  }
-
-  claim if pay_out(plan, sample, dead) returns payout
-      and pay_out(without, sample, dead) returns usual {
-    every at, before in usual.excesses {
-      payout.excesses[at] == before
-        or (before.payments.is_empty() and before.unassigned == payout.excesses[at].amount)
-    }
-  }
 }
