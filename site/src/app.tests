@@ -2,7 +2,7 @@ import test_tabs { BrowserTab, css, open_tab }
 import ./rules/form { Form, Terms, Tier }
 import ./rules/plan { Lapse }
 import ./testing/forms { wife_or_else_children }
-import ./testing/steps { open_example, open_saved }
+import ./testing/steps { is_signed, open_example, open_saved, rows_with_money, try_to_sign }
 
 with test_tabs
 
@@ -25,6 +25,35 @@ fn open_large_family(contingents: Int) -> BrowserTab {
 
   for tier in Tier.all { large.split_equally(tier) }
   open_saved(large, "/", sample: 999_999_999.99)
+}
+
+test "the example in README.md runs as shown" {
+  set_time_limit(120s)
+  tab = open_example()
+  tab.click("Review")
+  expect rows_with_money(tab) == [
+    "Elena Marsh $250,000.00",
+    "Maya Lin $125,000.00",
+    "Daniel Marsh $75,000.00",
+    "Ruth Bell $50,000.00",
+  ]
+
+  others: List<Text> = [
+    "Elena Marsh $250,000.00",
+    "Zoe Lin $62,500.00",
+    "Leo Lin $62,500.00",
+    "Daniel Marsh $75,000.00",
+  ]
+  tab.click("Cross out Maya Lin")
+  expect rows_with_money(tab) == others + ["Ruth Bell $50,000.00"]
+  tab.click("Cross out Ruth Bell")
+  expect rows_with_money(tab) == others + ["Unassigned $50,000.00"]
+  expect tab.is_visible("1 gap to look at")
+
+  tab.click("Read it and sign")
+  tab.click(css("label", text: "I accept this gap"))
+  try_to_sign(tab, "Tom Marsh")
+  expect is_signed(tab) and tab.is_visible("Signed") and tab.is_visible("Print or save as PDF")
 }
 
 test "a large family with the largest sample adds up, and fits a phone on every screen" {

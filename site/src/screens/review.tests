@@ -4,7 +4,7 @@ import ../testing/forms {
   contingent_and_her_child, excess_for_a_contingent, excess_for_two_families,
   limit_above_the_sample, mother_with_a_limit, wife_or_else_children,
 }
-import ../testing/steps { add_contingent, open_example, open_saved }
+import ../testing/steps { add_contingent, open_example, open_saved, rows, rows_with_money }
 
 with test_tabs
 
@@ -12,16 +12,6 @@ fn open_review() -> BrowserTab {
   tab = open_example()
   tab.click("Review")
   tab
-}
-
-fn rows(tab: BrowserTab) -> List<Text> {
-  amounts = tab.texts(css(".recipient .amount"))
-  names = tab.texts(css(".recipient .name"))
-  List.filled_by(names.size, at => "{names[at]} {amounts[at]}")
-}
-
-fn rows_with_money(tab: BrowserTab) -> List<Text> {
-  rows(tab).filter(row => not row.ends_with(" $0.00"))
 }
 
 test "every row and the tally are right when shares go down, across and nowhere at once" {

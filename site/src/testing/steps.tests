@@ -38,3 +38,14 @@ pub fn try_to_sign(tab: BrowserTab, name: Str) {
 }
 
 pub fn is_signed(tab: BrowserTab) -> Bool { tab.is_visible(css(".autograph")) }
+
+// The Review page's rows, as in "Ann $5.00".
+pub fn rows(tab: BrowserTab) -> List<Text> {
+  amounts = tab.texts(css(".recipient .amount"))
+  names = tab.texts(css(".recipient .name"))
+  List.filled_by(names.size, at => "{names[at]} {amounts[at]}")
+}
+
+pub fn rows_with_money(tab: BrowserTab) -> List<Text> {
+  rows(tab).filter(row => not row.ends_with(" $0.00"))
+}
