@@ -12,7 +12,7 @@ You need Stet, and Node 22.15 or later. Run this in the project's folder:
 
 1. Open http://127.0.0.1:8080 and click **Open the example**. The Name page shows a finished form with four beneficiaries. Each has a share, and a choice of where it goes if they die first: *down* to their children, *across* to the other beneficiaries, or straight to a *backup*.
 2. Click **Review**. The page divides a sample payment of $500,000.00 among them.
-3. Click **Maya Lin** to cross her out. Her share passes down to her two children.
+3. Click the ✕ beside **Maya Lin** to cross her out. Her share passes down to her two children.
 4. Cross out **Ruth Bell** too. Her share is to pass down, but she has no children and no backup, so it's *unassigned*. The page lists that as "1 gap to look at".
 
    | Who | Everyone is living | Maya has died | Maya and Ruth have died |
